@@ -1,0 +1,14 @@
+// The numbers that pass between a frame and its driver. They're in newtons, millimeters and
+// seconds.
+
+// The bounds are far beyond any machine. They keep NaN out, and the driver's arithmetic finite.
+pub type Quantity = F64 where -1e12 <= it <= 1e12
+pub type Positive = F64 where 1e-12 <= it <= 1e12
+pub type Fraction = F64 where 0.0 < it < 1.0
+
+// A command for a 16-bit converter. 0 closes the valve, and a positive one advances the ram.
+pub const valve_full = 32_767
+pub type Valve = Int where -valve_full <= it <= valve_full
+
+// All three rise as the ram advances. The stretch is none if there's no clip-on sensor.
+pub data Reading { force: Quantity, travel: Quantity, stretch: Quantity? = none }
