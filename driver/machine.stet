@@ -1,4 +1,6 @@
-import ./units { Positive }
+import ./units { Fraction, Positive, valve_full }
+
+pub type ValveStep = Int where 1 <= it <= valve_full
 
 // What the driver has to know about its frame. The defaults describe a 100 kN teaching frame.
 pub data Machine {
@@ -6,8 +8,17 @@ pub data Machine {
   top_speed: Positive = 50.0,  // The unloaded ram's speed with the valve fully open, in mm/s.
   frame_stiffness: Positive = 200_000.0,  // In N/mm, with a specimen that doesn't give at all.
 
+  // How fast an error is corrected, in radians a second. Keep it under a quarter of the valve's
+  // own.
+  bandwidth: Positive = 50.0,
+  max_valve_step: ValveStep = 1600,  // The most that the command may change in a tick.
+  max_null_offset: Fraction = 0.02,  // The largest share of full flow that a closed valve leaks.
+
   // The most that noise adds to a reading or takes from it.
   force_noise: Positive = 10.0,
   travel_noise: Positive = 0.0005,
   stretch_noise: Positive = 0.0002,
-} where period >= 1us
+} where period >= 1us and bandwidth * period.float_seconds() <= 0.25
+
+// The share of an error that's corrected in one tick.
+pub fn Machine.pace(self) -> F64 { @bandwidth * @period.float_seconds() }

@@ -1,0 +1,38 @@
+// A driver that's wired to a simulated frame, for the other tests to share.
+
+import beamrig { Driver, Machine, Output, Segment }
+import beamrig/rig { Beam, Hydraulics, Rig }
+
+// One tick: what the driver put out, and the true state of the frame that it was looking at.
+pub data Tick { output: Output, force: F64, travel: F64 }
+
+pub data Bench { rig: Rig, driver: Driver }
+
+pub fn Bench.new(
+  beam: Beam = Beam {},
+  seed: u64 = 1,
+  hydraulics: Hydraulics = Hydraulics {},
+) -> Bench {
+  var rig = Rig(Machine {}, beam, hydraulics, seed)
+  driver = Driver(Machine {}, rig.read())
+  Bench { rig, driver }
+}
+
+pub fn Bench.tick(edit self) -> Tick {
+  tick = Tick { output: @driver.tick(@rig.read()), force: @rig.force, travel: @rig.travel }
+  @rig.drive(tick.output.valve)
+  tick
+}
+
+pub fn Bench.wait(edit self, ticks: Size) -> List<Tick> { List.filled_by(ticks, _ => @tick()) }
+
+pub fn Bench.run(edit self, segment: Segment) -> List<Tick> {
+  @driver.start(segment)
+  var ticks = List<Tick>()
+  while @driver.is_running() {
+    ticks.push(@tick())
+    if ticks.size > 100_000 { panic("the segment doesn't end") }
+  }
+
+  ticks
+}
