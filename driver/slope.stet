@@ -1,0 +1,56 @@
+// Estimates how fast a sensor's reading rises with the ram's travel, by recursive least squares.
+//
+// It takes a sample each time that the ram has moved a stride, and not on each tick. Fitting the
+// noise of a hold would drag the slope to zero, and forgetting during one would wind up the
+// covariance. So its memory is a distance: about ten strides.
+
+import ./machine { Machine }
+
+const forgetting = 0.9
+const settling_samples = 10
+
+// In multiples of the travel sensor's noise, which then can't spoil a sample by more than a tenth.
+const stride_in_noise = 20.0
+
+// The starting value counts for a hundredth of a sample.
+const first_covariance = 100.0
+
+type SampleCount = Int where 0 <= it <= settling_samples
+
+pub type Slope {
+  pub readonly value: F64,
+  covariance: F64 = first_covariance,
+  samples: SampleCount = 0,
+  ceiling: F64,
+  noise: F64,
+  stride: F64,
+
+  // Where the last sample ended.
+  travel: F64,
+  reading: F64,
+}
+
+// The estimate starts at the ceiling, the steepest that's possible, which gives the gentlest gain.
+pub fn Slope.new(machine: Machine, ceiling: F64, noise: F64, travel: F64, reading: F64) -> Slope {
+  stride = stride_in_noise * machine.travel_noise
+  Slope { value: ceiling, ceiling, noise, stride, travel, reading }
+}
+
+pub fn Slope.is_settled(self) -> Bool { @samples == settling_samples }
+
+// Returns the slope of the new sample by itself, if the ram has moved far enough to give one.
+pub fn Slope.observe(edit self, travel: F64, reading: F64) -> F64? {
+  run = (travel - @travel).abs()
+  if run < @stride { return none }
+
+  // A crack drops the force at a stroke. Fitted as it is, it would swamp every other sample.
+  change = if travel > @travel { reading - @reading } else { @reading - reading }
+  rise = change.clamp(-2.0 * @noise, @ceiling * run)
+  (@travel, @reading) = (travel, reading)
+
+  (x, y) = (run / @stride, rise / @stride)
+  @covariance /= forgetting + @covariance * x * x
+  @value += @covariance * x * (y - @value * x)
+  @samples = min(@samples + 1, settling_samples)
+  rise / run
+}
