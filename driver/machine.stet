@@ -1,4 +1,4 @@
-import ./units { Fraction, Positive, valve_full }
+import ./units { Fraction, Mode, Positive, valve_full }
 
 pub type ValveStep = Int where 1 <= it <= valve_full
 
@@ -8,8 +8,7 @@ pub data Machine {
   top_speed: Positive = 50.0,  // The unloaded ram's speed with the valve fully open, in mm/s.
   frame_stiffness: Positive = 200_000.0,  // In N/mm, with a specimen that doesn't give at all.
 
-  // How fast an error is corrected, in radians a second. Keep it under a quarter of the valve's
-  // own.
+  // How fast errors are corrected, in rad/s. Keep it under a quarter of the valve's own bandwidth.
   bandwidth: Positive = 50.0,
   max_valve_step: ValveStep = 1600,  // The most that the command may change in a tick.
   max_null_offset: Fraction = 0.02,  // The largest share of full flow that a closed valve leaks.
@@ -22,3 +21,10 @@ pub data Machine {
 
 // The share of an error that's corrected in one tick.
 pub fn Machine.pace(self) -> F64 { @bandwidth * @period.float_seconds() }
+
+pub fn Machine.noise(self, mode: Mode) -> Positive {
+  match mode {
+    :position => @travel_noise
+    :force => @force_noise
+  }
+}

@@ -1,33 +1,34 @@
 // Turns ramps and holds into a setpoint for each tick.
 
 import ./machine { Machine }
-import ./units { Positive, Quantity }
+import ./units { Mode, Positive, Quantity }
 
 pub data Ramp { to: Quantity, rate: Positive }
-pub type Segment = ramp(Ramp) | hold(Duration)
+pub type Action = ramp(Ramp) | hold(Duration)
+
+// Its numbers are in the mode's own unit, which is N for force and otherwise mm.
+pub data Segment { mode: Mode, action: Action }
 
 pub type Motion {
+  pub readonly mode: Mode,
   pub readonly setpoint: F64,
-  pub readonly rate: F64 = 0.0,    // How fast the setpoint moved in the last tick.
-  pub readonly segment: Segment?,  // What's left to do. With none, the setpoint stays where it is.
+  pub readonly rate: F64 = 0.0,  // How fast the setpoint moved in the last tick.
+  pub readonly action: Action?,  // What's left to do. With none, the setpoint stays where it is.
 }
 
-pub fn Motion.new(setpoint: F64, segment: Segment?) -> Motion { Motion { setpoint, segment } }
+pub fn Motion.new(mode: Mode, setpoint: F64, action: Action?) -> Motion {
+  Motion { mode, setpoint, action }
+}
 
 pub fn Motion.advance(edit self, machine: Machine, measured: F64) {
   @rate = 0.0
-  match @segment else return {
+  match @action else return {
     :ramp(ramp) => {
       @approach(machine, ramp.to, ramp.rate)
-      if @setpoint == ramp.to and measured.is_near(ramp.to, machine.travel_noise) {
-        @segment = none
-      }
+      if @setpoint == ramp.to and measured.is_near(ramp.to, machine.noise(@mode)) { @action = none }
     }
-    :hold(left) => @segment = if left > machine.period {
-      :hold(left - machine.period)
-    } else {
-      none
-    }
+    :hold(left) if left > machine.period => @action = :hold(left - machine.period)
+    :hold(_) => @action = none
   }
 }
 
@@ -35,7 +36,7 @@ pub fn Motion.advance(edit self, machine: Machine, measured: F64) {
 fn Motion.approach(edit self, machine: Machine, target: F64, rate: Positive) {
   seconds = machine.period.float_seconds()
   gap = target - @setpoint
-  stride = min(rate * seconds, max(gap.abs(), machine.travel_noise) * machine.pace())
+  stride = min(rate * seconds, max(gap.abs(), machine.noise(@mode)) * machine.pace())
   next = if stride >= gap.abs() { target } else { @setpoint + stride.copysign(gap) }
   @rate = (next - @setpoint) / seconds
   @setpoint = next

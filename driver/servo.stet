@@ -1,34 +1,46 @@
 // The loop that sets the valve.
 
 import ./machine { Machine }
-import ./units { Valve, valve_full }
+import ./units { Mode, Valve, valve_full }
 
 // The trim only has to find the valve's leak. Any faster, and it would overshoot a ramp's end.
 const trim_slowness = 16.0
 
-// What's asked of the ram, as a distance to make up and a speed to keep.
-pub data Demand { error: F64, speed: F64 }
+// What's asked of the ram: a distance to make up, in mm, and a speed to keep. The units are the
+// same in every mode, so one loop and one integral term serve them all.
+pub data Demand { mode: Mode, error: F64, speed: F64 }
 
 pub type Servo {
   pub readonly valve: Valve = 0,
   trim: F64 = 0.0,  // The integral term, as a share of full flow.
+
+  // After a change of mode, the command fades from the old mode's last one to the new mode's own.
+  pub readonly mode: Mode = :position,
+  inherited: F64 = 0.0,
+  fade: F64 = 0.0,  // The inherited command's weight, from 1 down to 0.
 }
 
 pub fn Servo.new() -> Servo { Servo {} }
 
 pub fn Servo.steer(edit self, machine: Machine, demand: Demand) {
   claim (@valve - old @valve).abs() <= machine.max_valve_step
+  claim @mode == demand.mode
+  claim if @mode != old @mode { @valve == old @valve }
 
+  if demand.mode != @mode {
+    (@mode, @inherited, @fade) = (demand.mode, F64(@valve), 1.0)
+    return
+  }
+
+  @fade = max(@fade - machine.pace(), 0.0)
   correction = machine.bandwidth * demand.error / machine.top_speed
   flow = demand.speed / machine.top_speed + correction + @trim
-  wanted = (flow * F64(valve_full)).round().to_int_clamped(-2 * valve_full, 2 * valve_full)
-  @valve = wanted.clamp(
-    max(@valve - machine.max_valve_step, -valve_full),
-    min(@valve + machine.max_valve_step, valve_full),
-  )
+  own = flow.clamp(-1.0, 1.0) * F64(valve_full)
+  wanted = (own + @fade * (@inherited - own)).round().to_int_clamped(-valve_full, valve_full)
+  @valve = wanted.clamp(@valve - machine.max_valve_step, @valve + machine.max_valve_step)
 
   // While the valve can't do as it's asked, the error says nothing about its leak.
-  if @valve == wanted {
+  if @valve == wanted and flow.abs() < 1.0 and @fade == 0.0 {
     limit = machine.max_null_offset
     @trim = (@trim + correction * machine.pace() / trim_slowness).clamp(-limit, limit)
   }

@@ -4,15 +4,38 @@ test "the valve opens no faster than its step, and no further than full" (error:
   var servo = Servo.new()
   for _ in 0..30 {
     before = servo.valve
-    servo.steer(frame, Demand { error, speed })
+    servo.steer(frame, Demand { mode: :position, error, speed })
     expect (servo.valve - before).abs() <= 1600
   }
 }
 
 test "a demand that the valve can't meet doesn't wind up the trim" {
   var servo = Servo.new()
-  for _ in 0..1000 { servo.steer(frame, Demand { error: 100.0, speed: 0.0 }) }
+  for _ in 0..1000 {
+    servo.steer(frame, Demand { mode: :position, error: 100.0, speed: 0.0 })
+  }
+
   expect servo.valve == valve_full
-  for _ in 0..21 { servo.steer(frame, Demand { error: 0.0, speed: 0.0 }) }
+  for _ in 0..21 {
+    servo.steer(frame, Demand { mode: :position, error: 0.0, speed: 0.0 })
+  }
+
   expect servo.valve == 0
+}
+
+test "a change of mode repeats the command, and then fades to the new one" {
+  var servo = Servo.new()
+  for _ in 0..10 {
+    servo.steer(frame, Demand { mode: :position, error: 0.0, speed: 5.0 })
+  }
+
+  expect servo.valve == 3277
+
+  commands = List.filled_by(21, _ => {
+    servo.steer(frame, Demand { mode: :force, error: 0.0, speed: -5.0 })
+    servo.valve
+  })
+
+  expect commands[0] == 3277 and commands[10] == 0 and commands[20] == -3277
+  for at in 1..21 { expect 327 <= commands[at - 1] - commands[at] <= 329 }
 }

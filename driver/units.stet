@@ -12,3 +12,16 @@ pub type Valve = Int where -valve_full <= it <= valve_full
 
 // All three rise as the ram advances. The stretch is none if there's no clip-on sensor.
 pub data Reading { force: Quantity, travel: Quantity, stretch: Quantity? = none }
+
+// Which sensor the valve is made to follow.
+pub type Mode = position | force
+
+// A reading as the driver took it, with the time since the test began.
+pub data Sample { time: Duration, force: Quantity, travel: Quantity }
+
+pub fn Sample.value(self, mode: Mode) -> Quantity {
+  match mode {
+    :position => @travel
+    :force => @force
+  }
+}

@@ -12,7 +12,7 @@ test "a new driver holds the ram still against the valve's leak" {
 test "a ramp keeps its rate, and stops at its target" (seed: u64) {
   var bench = Bench(Beam {}, seed)
   target = each(1.0, -1.0)
-  ticks = bench.run(ramp(to: target, rate: 1.0))
+  ticks = bench.run(ramp(:position, to: target, rate: 1.0))
   for at in 100..950 {
     expect ticks[at].travel.is_near(target * F64(at) / 1000.0, 0.007)
   }
@@ -23,22 +23,22 @@ test "a ramp keeps its rate, and stops at its target" (seed: u64) {
 
 test "a ramp that's too fast for the valve still gets there, and doesn't fly past" {
   var bench = Bench(Beam { slack: 100.0 })
-  ticks = bench.run(ramp(to: 20.0, rate: 1000.0))
+  ticks = bench.run(ramp(:position, to: 20.0, rate: 1000.0))
   expect ticks.all(tick => tick.travel < 20.1)
   expect bench.rig.travel.is_near(20.0, 0.002)
 }
 
 test "a hold lasts its time, rounded up to a tick" {
   var bench = Bench()
-  expect bench.run(hold(250ms)).size == 250
-  expect bench.run(hold(1500us)).size == 2
-  expect bench.run(hold(0s)).size == 1
+  expect bench.run(hold(:position, 250ms)).size == 250
+  expect bench.run(hold(:position, 1500us)).size == 2
+  expect bench.run(hold(:position, 0s)).size == 1
 }
 
 test "a hold that interrupts a ramp stays where the ram was" {
   var bench = Bench(Beam { slack: 100.0 })
-  bench.driver.start(ramp(to: 20.0, rate: 1000.0))
+  bench.driver.start(ramp(:position, to: 20.0, rate: 1000.0))
   reached = bench.wait(100)[99].travel
-  _ = bench.run(hold(1s))
+  _ = bench.run(hold(:position, 1s))
   expect bench.rig.travel.is_near(reached, 0.005)
 }

@@ -1,0 +1,70 @@
+import beamrig { Mode, hold, ramp }
+import beamrig/rig { Beam }
+import ./bench { Bench }
+
+test "a force ramp keeps its rate on soft and stiff beams, with no tuning by hand" (seed: u64) {
+  stiffness = each(1000.0, 10_000.0, 100_000.0)
+  var bench = Bench(Beam { stiffness, break_deflection: 100.0 }, seed)
+  ticks = bench.run(ramp(:force, to: 10_000.0, rate: 5000.0))
+  for at in 500..1950 { expect ticks[at].force.is_near(5.0 * F64(at), 100.0) }
+  expect bench.run(hold(:force, 500ms)).all(tick => tick.force.is_near(10_000.0, 40.0))
+
+  in_series = 1.0 / (1.0 / stiffness + 1.0 / 200_000.0)
+  expect bench.driver.stiffness() is some(found)
+    and found.is_near(in_series, 0.03 * in_series + 200.0)
+}
+
+test "the stiffness is unknown until the ram has moved" {
+  var bench = Bench()
+  _ = bench.run(hold(:force, 1s))
+  expect bench.driver.stiffness() is none
+}
+
+test "the ramp keeps its rate when the beam yields to a sixth of its stiffness" (seed: u64) {
+  var bench = Bench(Beam {}, seed)
+  ticks = bench.run(ramp(:force, to: 18_000.0, rate: 2000.0))
+  for at in 500..8900 { expect ticks[at].force.is_near(2.0 * F64(at), 120.0) }
+
+  // The ramp begins at a noisy reading, which can put all of it 12 N out. Gains that hadn't been
+  // retuned would be 190 N out.
+  for at in 8200..8900 { expect ticks[at].force.is_near(2.0 * F64(at), 25.0) }
+  expect bench.driver.stiffness() is some(found) and found.is_near(1653.0, 250.0)
+}
+
+test "a beam that has yielded flat can be unloaded by force, though it springs back stiff" (
+  seed: u64,
+) {
+  var bench = Bench(Beam { hardening: 0.0 }, seed)
+  _ = bench.run(ramp(:position, to: 3.0, rate: 2.0))
+  expect bench.driver.stiffness() is some(found) and found.abs() < 250.0
+
+  ticks = bench.run(ramp(:force, to: 0.0, rate: 10_000.0))
+  for at in 0..1450 {
+    expect ticks[at].force.is_near(15_000.0 - 10.0 * F64(at), 400.0)
+  }
+
+  expect bench.rig.force.abs() < 25.0
+}
+
+test "changing mode in mid-ramp repeats the valve command, and the ramp goes smoothly on" (
+  seed: u64,
+) {
+  var bench = Bench(Beam {}, seed)
+  bench.driver.start(ramp(:position, to: 1.4, rate: 1.0))
+  var last = bench.wait(400)[399]
+  for mode in [Mode.force, :position, :force, :position] {
+    bench.driver.start(
+      if mode == :force {
+        ramp(mode, to: 14_000.0, rate: 9500.0)
+      } else {
+        ramp(mode, to: 1.4, rate: 1.0)
+      }
+    )
+
+    ticks = bench.wait(200)
+    expect last.output.mode != mode and ticks[0].output.mode == mode
+    expect ticks[0].output.valve == last.output.valve
+    expect ticks.all(tick => (tick.output.valve - last.output.valve).abs() < 150)
+    last = ticks[199]
+  }
+}
