@@ -5,6 +5,7 @@ pub module
 
 must only panic explicitly
 
+import ./driver/fracture { FractureWatch }
 import ./driver/machine
 import ./driver/motion { Motion }
 import ./driver/servo { Demand, Servo }
@@ -38,6 +39,20 @@ pub fn hold(mode: Mode, time: Duration) -> Segment { Segment { mode, action: :ho
 
 pub data Output { valve: Valve, mode: Mode }
 
+// Why the driver dropped its segment, and is holding the ram where it was.
+pub type Halt = broke
+
+// Why a segment wasn't started.
+pub type Refusal = halted(Halt) | specimen_is_broken
+
+pub data BreakReport {
+  mode: Mode,      // The mode that the break ended.
+  before: Sample,  // Where the fall in the load began.
+  detected: Sample,
+  stiffness: F64?,      // Where the fall began.
+  greatest_force: F64,  // The furthest from zero in the whole test, with its sign.
+}
+
 // The state of one test.
 pub type Driver {
   machine: Machine,
@@ -46,7 +61,14 @@ pub type Driver {
   motion: Motion,
   servo: Servo,
   stiffness_fit: Slope,
+  fracture_watch: FractureWatch,
+  pub readonly halt: Halt? = none,
+  pub readonly break_report: BreakReport? = none,
 }
+  claim if @halt is not none { @motion.mode == :position and @motion.action is none }
+
+  // Once the specimen has broken, only position is ever controlled.
+  claim if @break_report is not none { @motion.mode == :position }
 
 // The driver begins by holding the ram where the first reading has it.
 pub fn Driver.new(
@@ -54,38 +76,61 @@ pub fn Driver.new(
   first: Reading,
   thresholds: Thresholds = Thresholds {},
 ) -> Driver {
+  sample = Sample { time: 0s, force: first.force, travel: first.travel }
   Driver {
     machine,
     thresholds,
-    last: Sample { time: 0s, force: first.force, travel: first.travel },
+    last: sample,
     motion: Motion(:position, first.travel, none),
     servo: Servo(),
     stiffness_fit: Slope(
       machine, machine.frame_stiffness, machine.force_noise, first.travel, first.force,
     ),
+    fracture_watch: FractureWatch(sample),
   }
 }
 
 // Begins a segment on the next tick, in place of any that's running.
-pub fn Driver.start(edit self, segment: Segment) {
+pub fn Driver.start(edit self, segment: Segment) fails Refusal {
+  claim if fails { identical(self, old self) }
+
+  if @halt is some(halt) { fail :halted(halt) }
+  if @break_report is not none and segment.mode != :position { fail :specimen_is_broken }
+
   // A setpoint that's interrupted may be far ahead of the ram. One that's at rest is exact.
   is_at_rest = segment.mode == @motion.mode and not @is_running()
   from = if is_at_rest { @motion.setpoint } else { @last.value(segment.mode) }
   @motion = Motion(segment.mode, from, segment.action)
 }
 
+// Allows segments again after a halt. This is a call of its own so that a loop over segments can't
+// carry on past a break.
+pub fn Driver.clear_halt(edit self) { @halt = none }
+
 // When a segment has ended, the driver keeps its last value until the next one starts.
 pub fn Driver.is_running(self) -> Bool { @motion.action is not none }
 
 // The stiffness of the specimen and the frame together, in N/mm, over the latest travel. It's none
 // until the ram has moved far enough to tell.
-pub fn Driver.stiffness(self) -> F64? {
-  if @stiffness_fit.is_settled() { @stiffness_fit.value } else { none }
-}
+pub fn Driver.stiffness(self) -> F64? { @stiffness_fit.settled_value() }
 
 pub fn Driver.tick(edit self, reading: Reading) -> Output {
+  claim if @break_report is not none { result.mode == :position }
+
   now = Sample { time: @last.time + @machine.period, force: reading.force, travel: reading.travel }
   @last = now
+  if @break_report is none and @fracture_watch.observe(@machine, @thresholds, now, @stiffness_fit) {
+    @break_report = BreakReport {
+      mode: @servo.mode,
+      before: @fracture_watch.sound,
+      detected: now,
+      stiffness: @fracture_watch.sound_stiffness,
+      greatest_force: @fracture_watch.greatest_force,
+    }
+
+    (@halt, @motion) = (:broke, Motion(:position, now.travel, none))
+  }
+
   _ = @stiffness_fit.observe(now.travel, now.force)
 
   measured = now.value(@motion.mode)

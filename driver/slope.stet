@@ -36,7 +36,10 @@ pub fn Slope.new(machine: Machine, ceiling: F64, noise: F64, travel: F64, readin
   Slope { value: ceiling, ceiling, noise, stride, travel, reading }
 }
 
-pub fn Slope.is_settled(self) -> Bool { @samples == settling_samples }
+// Returns none while there are too few samples to rely on.
+pub fn Slope.settled_value(self) -> F64? {
+  if @samples == settling_samples { @value } else { none }
+}
 
 // Returns the slope of the new sample by itself, if the ram has moved far enough to give one.
 pub fn Slope.observe(edit self, travel: F64, reading: F64) -> F64? {

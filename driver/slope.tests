@@ -36,9 +36,9 @@ test "it agrees with weighted least squares that's worked out afresh" (moves: Li
 test "it follows a specimen that softens" {
   var fit = stiffness_fit()
   fit.follow(10_000.0, 9)
-  expect not fit.is_settled()
+  expect fit.settled_value() is none
   fit.follow(10_000.0, 30)
-  expect fit.is_settled() and fit.value.is_near(10_000.0, 10.0)
+  expect fit.settled_value() is some(found) and found.is_near(10_000.0, 10.0)
   fit.follow(2000.0, 50)
   expect fit.value.is_near(2000.0, 50.0)
 }

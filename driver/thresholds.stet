@@ -1,7 +1,12 @@
-import ./units { Positive }
+import ./units { Fraction, Positive }
 
 // The settings that depend on the specimen. The defaults suit a beam that carries some tens of kN.
 pub data Thresholds {
   // The softest specimen that force control is tuned for, in N/mm.
   min_stiffness: Positive = 300.0,
+
+  // A break is the loss of this share of the load, and of at least this many newtons. Keep that
+  // well above the force sensor's noise.
+  break_share: Fraction = 0.2,
+  min_break_drop: Positive = 200.0,
 }

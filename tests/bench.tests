@@ -1,6 +1,6 @@
 // A driver that's wired to a simulated frame, for the other tests to share.
 
-import beamrig { Driver, Machine, Output, Segment }
+import beamrig { BreakReport, Driver, Machine, Output, Segment }
 import beamrig/rig { Beam, Hydraulics, Rig }
 
 // One tick: what the driver put out, and the true state of the frame that it was looking at.
@@ -26,6 +26,7 @@ pub fn Bench.tick(edit self) -> Tick {
 
 pub fn Bench.wait(edit self, ticks: Size) -> List<Tick> { List.filled_by(ticks, _ => @tick()) }
 
+// Runs a segment until it ends or the driver halts.
 pub fn Bench.run(edit self, segment: Segment) -> List<Tick> {
   @driver.start(segment)
   var ticks = List<Tick>()
@@ -35,4 +36,8 @@ pub fn Bench.run(edit self, segment: Segment) -> List<Tick> {
   }
 
   ticks
+}
+
+pub fn Bench.report(self) -> BreakReport {
+  @driver.break_report else panic("no break was reported")
 }

@@ -1,0 +1,71 @@
+// Catches a break: a fall in the load that the ram's own retreat doesn't explain.
+
+import ./machine { Machine }
+import ./slope { Slope }
+import ./thresholds { Thresholds }
+import ./units { Sample }
+
+// A specimen may spring back this much more steeply than it was ever seen to take up load.
+const springback_margin = 2.0
+
+pub type FractureWatch {
+  // The last sample at which the specimen carried all that it should, and its stiffness then.
+  pub readonly sound: Sample,
+  pub readonly sound_stiffness: F64? = none,
+  pub readonly greatest_force: F64,
+
+  // The furthest that the ram has pushed since that sample, which is where a retreat starts.
+  furthest: F64,
+
+  // A beam that has yielded springs back as stiff as it was when new, which the running estimate
+  // has forgotten. So the watch keeps the steepest chord along which the load ever grew.
+  steepest: F64 = 0.0,
+  chord_start: Sample,
+}
+
+pub fn FractureWatch.new(first: Sample) -> FractureWatch {
+  FractureWatch {
+    sound: first,
+    greatest_force: first.force,
+    furthest: first.travel,
+    chord_start: first,
+  }
+}
+
+// Returns true if the specimen has broken. It works the same way in tension and in compression.
+pub fn FractureWatch.observe(
+  edit self,
+  machine: Machine,
+  thresholds: Thresholds,
+  now: Sample,
+  stiffness: Slope,
+) -> Bool {
+  if now.force.abs() > @greatest_force.abs() { @greatest_force = now.force }
+  @measure_chord(machine, thresholds, now)
+
+  held = @sound.force.abs()
+  direction = @sound.force.sign()
+  if direction * (now.travel - @furthest) > 0.0 { @furthest = now.travel }
+  retreat = (@furthest - now.travel).abs()
+  springback = springback_margin * max(@steepest, stiffness.value) * retreat
+  loss = held - springback - direction * now.force
+  if loss <= 0.0 or held < thresholds.min_break_drop {
+    (@sound, @sound_stiffness, @furthest) = (now, stiffness.settled_value(), now.travel)
+    return false
+  }
+
+  loss >= max(thresholds.break_share * held, thresholds.min_break_drop)
+}
+
+// Chords are half of the smallest break, so a load that could break has had a whole one in contact.
+fn FractureWatch.measure_chord(edit self, machine: Machine, thresholds: Thresholds, now: Sample) {
+  rise = (now.force - @chord_start.force).abs()
+  if rise < thresholds.min_break_drop / 2.0 { return }
+
+  if now.force.abs() > @chord_start.force.abs() {
+    run = max((now.travel - @chord_start.travel).abs(), rise / machine.frame_stiffness)
+    @steepest = max(@steepest, rise / run)
+  }
+
+  @chord_start = now
+}
