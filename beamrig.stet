@@ -14,6 +14,8 @@ import ./driver/thresholds
 import ./driver/units
 
 pub type Action = motion.Action
+pub type CycleCount = motion.CycleCount
+pub type Cycles = motion.Cycles
 pub type Fraction = units.Fraction
 pub type Machine = machine.Machine
 pub type Mode = units.Mode
@@ -37,13 +39,24 @@ pub fn ramp(mode: Mode, to: Quantity, rate: Positive) -> Segment {
 // Keeps the value where it is for a time.
 pub fn hold(mode: Mode, time: Duration) -> Segment { Segment { mode, action: :hold(time) } }
 
+// Goes up to `high` and then down to `low`, at a steady rate, `count` times.
+pub fn cycles(
+  mode: Mode,
+  low: Quantity,
+  high: Quantity,
+  rate: Positive,
+  count: CycleCount,
+) -> Segment {
+  Segment { mode, action: :cycles(Cycles { low, high, rate, count }) }
+}
+
 pub data Output { valve: Valve, mode: Mode }
 
 // Why the driver dropped its segment, and is holding the ram where it was.
 pub type Halt = broke
 
 // Why a segment wasn't started.
-pub type Refusal = halted(Halt) | specimen_is_broken
+pub type Refusal = halted(Halt) | specimen_is_broken | limits_out_of_order
 
 pub data BreakReport {
   mode: Mode,      // The mode that the break ended.
@@ -51,6 +64,7 @@ pub data BreakReport {
   detected: Sample,
   stiffness: F64?,      // Where the fall began.
   greatest_force: F64,  // The furthest from zero in the whole test, with its sign.
+  cycle_count: Int,
 }
 
 // The state of one test.
@@ -62,6 +76,7 @@ pub type Driver {
   servo: Servo,
   stiffness_fit: Slope,
   fracture_watch: FractureWatch,
+  pub readonly cycle_count: Int = 0,  // The cycles completed, over all of the test's segments.
   pub readonly halt: Halt? = none,
   pub readonly break_report: BreakReport? = none,
 }
@@ -96,6 +111,7 @@ pub fn Driver.start(edit self, segment: Segment) fails Refusal {
 
   if @halt is some(halt) { fail :halted(halt) }
   if @break_report is not none and segment.mode != :position { fail :specimen_is_broken }
+  if segment.action is :cycles(wave) and wave.low >= wave.high { fail :limits_out_of_order }
 
   // A setpoint that's interrupted may be far ahead of the ram. One that's at rest is exact.
   is_at_rest = segment.mode == @motion.mode and not @is_running()
@@ -126,6 +142,7 @@ pub fn Driver.tick(edit self, reading: Reading) -> Output {
       detected: now,
       stiffness: @fracture_watch.sound_stiffness,
       greatest_force: @fracture_watch.greatest_force,
+      cycle_count: @cycle_count,
     }
 
     (@halt, @motion) = (:broke, Motion(:position, now.travel, none))
@@ -134,7 +151,7 @@ pub fn Driver.tick(edit self, reading: Reading) -> Output {
   _ = @stiffness_fit.observe(now.travel, now.force)
 
   measured = now.value(@motion.mode)
-  @motion.advance(@machine, measured)
+  if @motion.advance(@machine, measured) { @cycle_count += 1 }
   @servo.steer(@machine, @demand(measured))
   Output { valve: @servo.valve, mode: @servo.mode }
 }

@@ -1,10 +1,13 @@
-// Turns ramps and holds into a setpoint for each tick.
+// Turns ramps, holds and cycles into a setpoint for each tick.
 
 import ./machine { Machine }
 import ./units { Mode, Positive, Quantity }
 
+pub type CycleCount = Int where it >= 1
+
 pub data Ramp { to: Quantity, rate: Positive }
-pub type Action = ramp(Ramp) | hold(Duration)
+pub data Cycles { low: Quantity, high: Quantity, rate: Positive, count: CycleCount }
+pub type Action = ramp(Ramp) | hold(Duration) | cycles(Cycles)
 
 // Its numbers are in the mode's own unit, which is N for force and otherwise mm.
 pub data Segment { mode: Mode, action: Action }
@@ -14,22 +17,47 @@ pub type Motion {
   pub readonly setpoint: F64,
   pub readonly rate: F64 = 0.0,  // How fast the setpoint moved in the last tick.
   pub readonly action: Action?,  // What's left to do. With none, the setpoint stays where it is.
+  pub readonly has_reached_high: Bool = false,  // In the cycle that's under way.
 }
 
 pub fn Motion.new(mode: Mode, setpoint: F64, action: Action?) -> Motion {
   Motion { mode, setpoint, action }
 }
 
-pub fn Motion.advance(edit self, machine: Machine, measured: F64) {
+// Returns true if this reading completes a cycle.
+pub fn Motion.advance(edit self, machine: Machine, measured: Quantity) -> Bool {
   @rate = 0.0
-  match @action else return {
+  match @action else return false {
     :ramp(ramp) => {
       @approach(machine, ramp.to, ramp.rate)
       if @setpoint == ramp.to and measured.is_near(ramp.to, machine.noise(@mode)) { @action = none }
     }
     :hold(left) if left > machine.period => @action = :hold(left - machine.period)
     :hold(_) => @action = none
+    :cycles(cycles) => return @cycle(machine, cycles, measured)
   }
+
+  false
+}
+
+// It's the reading that turns a cycle around. The setpoint only waits at each limit until it does.
+fn Motion.cycle(edit self, machine: Machine, cycles: Cycles, measured: Quantity) -> Bool {
+  is_complete = @has_reached_high and measured <= cycles.low
+  @has_reached_high = not is_complete and (@has_reached_high or measured >= cycles.high)
+  if is_complete {
+    if cycles.count == 1 {
+      (@setpoint, @action) = (cycles.low, none)
+      return true
+    }
+
+    @action = :cycles(Cycles { ..cycles, count: cycles.count - 1 })
+  }
+
+  // Aimed at the limit itself, the reading could creep toward it and never get there.
+  margin = machine.noise(@mode)
+  target = if @has_reached_high { cycles.low - margin } else { cycles.high + margin }
+  @approach(machine, target, cycles.rate)
+  is_complete
 }
 
 // The setpoint slows as it nears the target, since a ram that's stopped at full speed overshoots.
