@@ -9,7 +9,7 @@ import ./driver/fracture { FractureWatch }
 import ./driver/machine
 import ./driver/motion { Motion }
 import ./driver/servo { Demand, Servo }
-import ./driver/slope { Slope }
+import ./driver/slope { Scale, Slope }
 import ./driver/thresholds
 import ./driver/units
 
@@ -53,10 +53,14 @@ pub fn cycles(
 pub data Output { valve: Valve, mode: Mode }
 
 // Why the driver dropped its segment, and is holding the ram where it was.
-pub type Halt = broke
+pub type Halt =
+  | broke
+  | gave_way  // The specimen stopped resisting, so force control would have run away.
+  | over_force
+  | over_travel
 
 // Why a segment wasn't started.
-pub type Refusal = halted(Halt) | specimen_is_broken | limits_out_of_order
+pub type Refusal = halted(Halt) | specimen_is_broken | limits_out_of_order | out_of_range
 
 pub data BreakReport {
   mode: Mode,      // The mode that the break ended.
@@ -92,15 +96,19 @@ pub fn Driver.new(
   thresholds: Thresholds = Thresholds {},
 ) -> Driver {
   sample = Sample { time: 0s, force: first.force, travel: first.travel }
+  scale = Scale {
+    floor: thresholds.min_stiffness,
+    ceiling: machine.frame_stiffness,
+    noise: machine.force_noise,
+  }
+
   Driver {
     machine,
     thresholds,
     last: sample,
     motion: Motion(:position, first.travel, none),
     servo: Servo(),
-    stiffness_fit: Slope(
-      machine, machine.frame_stiffness, machine.force_noise, first.travel, first.force,
-    ),
+    stiffness_fit: Slope(machine, scale, first.travel, first.force),
     fracture_watch: FractureWatch(sample),
   }
 }
@@ -109,14 +117,27 @@ pub fn Driver.new(
 pub fn Driver.start(edit self, segment: Segment) fails Refusal {
   claim if fails { identical(self, old self) }
 
-  if @halt is some(halt) { fail :halted(halt) }
-  if @break_report is not none and segment.mode != :position { fail :specimen_is_broken }
-  if segment.action is :cycles(wave) and wave.low >= wave.high { fail :limits_out_of_order }
+  if @refusal(segment) is some(refusal) { fail refusal }
 
   // A setpoint that's interrupted may be far ahead of the ram. One that's at rest is exact.
   is_at_rest = segment.mode == @motion.mode and not @is_running()
   from = if is_at_rest { @motion.setpoint } else { @last.value(segment.mode) }
   @motion = Motion(segment.mode, from, segment.action)
+}
+
+fn Driver.refusal(self, segment: Segment) -> Refusal? {
+  if @halt is some(halt) { return :halted(halt) }
+  if @break_report is not none and segment.mode != :position { return :specimen_is_broken }
+
+  (low, high) = match segment.action {
+    :ramp(ramp) => (ramp.to, ramp.to)
+    :hold(_) => return none
+    :cycles(wave) if wave.low < wave.high => (wave.low, wave.high)
+    :cycles(_) => return :limits_out_of_order
+  }
+
+  is_in_range = @machine.allows(segment.mode, low) and @machine.allows(segment.mode, high)
+  if is_in_range { none } else { :out_of_range }
 }
 
 // Allows segments again after a halt. This is a call of its own so that a loop over segments can't
@@ -135,20 +156,9 @@ pub fn Driver.tick(edit self, reading: Reading) -> Output {
 
   now = Sample { time: @last.time + @machine.period, force: reading.force, travel: reading.travel }
   @last = now
-  if @break_report is none and @fracture_watch.observe(@machine, @thresholds, now, @stiffness_fit) {
-    @break_report = BreakReport {
-      mode: @servo.mode,
-      before: @fracture_watch.sound,
-      detected: now,
-      stiffness: @fracture_watch.sound_stiffness,
-      greatest_force: @fracture_watch.greatest_force,
-      cycle_count: @cycle_count,
-    }
-
-    (@halt, @motion) = (:broke, Motion(:position, now.travel, none))
-  }
-
-  _ = @stiffness_fit.observe(now.travel, now.force)
+  @watch_for_break(now)
+  sampled_stiffness = @stiffness_fit.observe(now.travel, now.force)
+  if @danger(now, sampled_stiffness) is some(reason) { @stop(reason) }
 
   measured = now.value(@motion.mode)
   if @motion.advance(@machine, measured) { @cycle_count += 1 }
@@ -156,11 +166,45 @@ pub fn Driver.tick(edit self, reading: Reading) -> Output {
   Output { valve: @servo.valve, mode: @servo.mode }
 }
 
+fn Driver.watch_for_break(edit self, now: Sample) {
+  if @break_report is not none { return }
+  if not @fracture_watch.observe(@machine, @thresholds, now, @stiffness_fit) { return }
+
+  @stop(:broke)
+  @break_report = BreakReport {
+    mode: @servo.mode,
+    before: @fracture_watch.sound,
+    detected: now,
+    stiffness: @fracture_watch.sound_stiffness,
+    greatest_force: @fracture_watch.greatest_force,
+    cycle_count: @cycle_count,
+  }
+}
+
+// Beyond the machine's range, a ramp that backs off is still allowed, or nothing could unload it.
+fn Driver.danger(self, now: Sample, sampled_stiffness: F64?) -> Halt? {
+  if now.force.abs() > @machine.max_force and @motion.may_worsen(now.force) { return :over_force }
+  if now.travel.abs() > @machine.max_travel and @motion.may_worsen(now.travel) {
+    return :over_travel
+  }
+
+  // The newest sample has to agree with the estimate, which is stale when a yielded beam unloads.
+  if @motion.mode == :force and sampled_stiffness is some(newest) and @stiffness() is some(fitted) {
+    if max(newest, fitted) < @thresholds.min_stiffness / 4.0 { return :gave_way }
+  }
+
+  none
+}
+
+fn Driver.stop(edit self, reason: Halt) {
+  (@halt, @motion) = (reason, Motion(:position, @last.travel, none))
+}
+
 // Dividing by the slope is what retunes the loop: a softer specimen needs more travel for a newton.
 fn Driver.demand(self, measured: F64) -> Demand {
   slope = match @motion.mode {
     :position => 1.0
-    :force => max(@stiffness_fit.value, @thresholds.min_stiffness)
+    :force => @stiffness_fit.for_tuning()
   }
 
   Demand {

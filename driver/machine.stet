@@ -1,4 +1,4 @@
-import ./units { Fraction, Mode, Positive, valve_full }
+import ./units { Fraction, Mode, Positive, Quantity, valve_full }
 
 pub type ValveStep = Int where 1 <= it <= valve_full
 
@@ -7,6 +7,10 @@ pub data Machine {
   period: Duration = 1ms,  // The time from one tick to the next.
   top_speed: Positive = 50.0,  // The unloaded ram's speed with the valve fully open, in mm/s.
   frame_stiffness: Positive = 200_000.0,  // In N/mm, with a specimen that doesn't give at all.
+
+  // The machine's safe range, either side of zero.
+  max_force: Positive = 100_000.0,
+  max_travel: Positive = 50.0,
 
   // How fast errors are corrected, in rad/s. Keep it under a quarter of the valve's own bandwidth.
   bandwidth: Positive = 50.0,
@@ -26,5 +30,12 @@ pub fn Machine.noise(self, mode: Mode) -> Positive {
   match mode {
     :position => @travel_noise
     :force => @force_noise
+  }
+}
+
+pub fn Machine.allows(self, mode: Mode, target: Quantity) -> Bool {
+  match mode {
+    :position => target.abs() < @max_travel
+    :force => target.abs() < @max_force
   }
 }

@@ -24,6 +24,17 @@ pub fn Motion.new(mode: Mode, setpoint: F64, action: Action?) -> Motion {
   Motion { mode, setpoint, action }
 }
 
+// Says whether this may take a force or a travel that has this sign further from zero. Only a
+// position that's held, or ramped the other way, is sure not to.
+pub fn Motion.may_worsen(self, value: Quantity) -> Bool {
+  if @mode != :position { return true }
+  match @action else return false {
+    :ramp(ramp) => (ramp.to - @setpoint) * value > 0.0
+    :hold(_) => false
+    :cycles(_) => true
+  }
+}
+
 // Returns true if this reading completes a cycle.
 pub fn Motion.advance(edit self, machine: Machine, measured: Quantity) -> Bool {
   @rate = 0.0

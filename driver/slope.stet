@@ -17,12 +17,14 @@ const first_covariance = 100.0
 
 type SampleCount = Int where 0 <= it <= settling_samples
 
+// The shallowest slope that matters, the steepest that's possible, and the reading's noise.
+pub data Scale { floor: F64, ceiling: F64, noise: F64 }
+
 pub type Slope {
   pub readonly value: F64,
   covariance: F64 = first_covariance,
   samples: SampleCount = 0,
-  ceiling: F64,
-  noise: F64,
+  scale: Scale,
   stride: F64,
 
   // Where the last sample ended.
@@ -30,11 +32,15 @@ pub type Slope {
   reading: F64,
 }
 
-// The estimate starts at the ceiling, the steepest that's possible, which gives the gentlest gain.
-pub fn Slope.new(machine: Machine, ceiling: F64, noise: F64, travel: F64, reading: F64) -> Slope {
-  stride = stride_in_noise * machine.travel_noise
-  Slope { value: ceiling, ceiling, noise, stride, travel, reading }
+// The estimate starts at the ceiling, which gives the gentlest gain.
+pub fn Slope.new(machine: Machine, scale: Scale, travel: F64, reading: F64) -> Slope {
+  // The second bound keeps the scatter of the estimate to about an eighth of the floor.
+  stride = max(stride_in_noise * machine.travel_noise, 0.5 * scale.noise / scale.floor)
+  Slope { value: scale.ceiling, scale, stride, travel, reading }
 }
+
+// The slope to divide a gain by.
+pub fn Slope.for_tuning(self) -> F64 { max(@value, @scale.floor) }
 
 // Returns none while there are too few samples to rely on.
 pub fn Slope.settled_value(self) -> F64? {
@@ -48,7 +54,7 @@ pub fn Slope.observe(edit self, travel: F64, reading: F64) -> F64? {
 
   // A crack drops the force at a stroke. Fitted as it is, it would swamp every other sample.
   change = if travel > @travel { reading - @reading } else { @reading - reading }
-  rise = change.clamp(-2.0 * @noise, @ceiling * run)
+  rise = change.clamp(-2.0 * @scale.noise, @scale.ceiling * run)
   (@travel, @reading) = (travel, reading)
 
   (x, y) = (run / @stride, rise / @stride)

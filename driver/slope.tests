@@ -2,7 +2,12 @@ import random
 
 // Its stride is 0.01 mm.
 fn stiffness_fit() -> Slope {
-  Slope(Machine {}, ceiling: 200_000.0, noise: 10.0, travel: 0.0, reading: 0.0)
+  Slope(
+    Machine {},
+    Scale { floor: 500.0, ceiling: 200_000.0, noise: 10.0 },
+    travel: 0.0,
+    reading: 0.0,
+  )
 }
 
 // Moves on by some strides along a line.

@@ -2,8 +2,9 @@ import ./units { Fraction, Positive }
 
 // The settings that depend on the specimen. The defaults suit a beam that carries some tens of kN.
 pub data Thresholds {
-  // The softest specimen that force control is tuned for, in N/mm.
-  min_stiffness: Positive = 300.0,
+  // The softest specimen that force control is tuned for, in N/mm. It halts at a quarter of this,
+  // which leaves room for the scatter of the estimate.
+  min_stiffness: Positive = 500.0,
 
   // A break is the loss of this share of the load, and of at least this many newtons. Keep that
   // well above the force sensor's noise.

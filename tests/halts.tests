@@ -1,0 +1,58 @@
+import beamrig { Driver, Machine, Reading, cycles, hold, ramp }
+import beamrig/rig { Beam }
+import ./bench { Bench }
+
+test "force control halts on a beam that yields flat without breaking" (seed: u64) {
+  var bench = Bench(Beam { hardening: 0.0, break_deflection: 40.0 }, seed)
+  _ = bench.run(ramp(:force, to: 20_000.0, rate: 5000.0))
+  expect bench.driver.halt == :gave_way and bench.driver.break_report is none
+
+  // It yielded at 1.575 mm.
+  expect bench.wait(500).all(tick => tick.output.mode == :position and tick.travel < 3.0)
+}
+
+test "force control halts in an empty frame" (seed: u64) {
+  var bench = Bench(Beam { slack: 100.0 }, seed)
+  _ = bench.run(ramp(:force, to: 5000.0, rate: each(100.0, 50_000.0)))
+  expect bench.driver.halt == :gave_way
+  expect bench.wait(500).all(tick => tick.travel.abs() < 1.5)
+}
+
+test "an overload halts the ram, which can then only back off" (seed: u64) {
+  sign = each(1.0, -1.0)
+  var bench = Bench(Beam { stiffness: 100_000.0, yield_force: 1e6 }, seed)
+  _ = bench.run(ramp(:position, to: sign * 5.0, rate: 10.0))
+  expect bench.driver.halt == :over_force
+
+  // The valve takes 7 ms to close, in which the ram goes 0.07 mm further, at 67 kN/mm.
+  expect bench.wait(200).all(tick => tick.force.abs() < 104_700.0)
+
+  bench.driver.clear_halt()
+  expect bench.run(ramp(:position, to: sign * 5.0, rate: 10.0)).size < 10
+  expect bench.driver.halt == :over_force
+
+  bench.driver.clear_halt()
+  _ = bench.run(ramp(:position, to: 0.0, rate: 10.0))
+  expect bench.driver.halt is none and bench.rig.force.abs() < 100.0
+}
+
+test "force control works on the softest beam, and halts at the end of the travel" (seed: u64) {
+  var bench = Bench(Beam { stiffness: 500.0, yield_force: 1e6, break_deflection: 100.0 }, seed)
+  _ = bench.run(ramp(:force, to: 40_000.0, rate: 5000.0))
+  expect bench.driver.halt == :over_travel
+  expect bench.wait(200).all(tick => tick.travel < 50.2)
+}
+
+test "a target beyond the machine's range is refused, and the running segment carries on" {
+  var driver = Driver(Machine {}, Reading { force: 0.0, travel: 0.0 })
+  driver.start(hold(:force, 1s))
+  segment = each(
+    ramp(:force, to: 100_000.0, rate: 1.0),
+    ramp(:position, to: -50.0, rate: 1.0),
+    cycles(:force, low: -100_000.0, high: 0.0, rate: 1.0, count: 1),
+    cycles(:position, low: 0.0, high: 51.0, rate: 1.0, count: 1),
+  )
+
+  expect driver.start(segment) fails :out_of_range
+  expect driver.is_running()
+}
