@@ -5,6 +5,7 @@ pub module
 
 must only panic explicitly
 
+import ./driver/clip_on { ClipOn }
 import ./driver/fracture { FractureWatch }
 import ./driver/machine
 import ./driver/motion { Motion }
@@ -17,6 +18,7 @@ pub type Action = motion.Action
 pub type CycleCount = motion.CycleCount
 pub type Cycles = motion.Cycles
 pub type Fraction = units.Fraction
+pub type Grip = clip_on.Grip
 pub type Machine = machine.Machine
 pub type Mode = units.Mode
 pub type Positive = units.Positive
@@ -50,7 +52,7 @@ pub fn cycles(
   Segment { mode, action: :cycles(Cycles { low, high, rate, count }) }
 }
 
-pub data Output { valve: Valve, mode: Mode }
+pub data Output { valve: Valve, mode: Mode, sample: Sample }
 
 // Why the driver dropped its segment, and is holding the ram where it was.
 pub type Halt =
@@ -78,6 +80,7 @@ pub type Driver {
   last: Sample,
   motion: Motion,
   servo: Servo,
+  clip_on: ClipOn,
   stiffness_fit: Slope,
   fracture_watch: FractureWatch,
   pub readonly cycle_count: Int = 0,  // The cycles completed, over all of the test's segments.
@@ -95,7 +98,7 @@ pub fn Driver.new(
   first: Reading,
   thresholds: Thresholds = Thresholds {},
 ) -> Driver {
-  sample = Sample { time: 0s, force: first.force, travel: first.travel }
+  sample = Sample { time: 0s, force: first.force, travel: first.travel, stretch: first.stretch }
   scale = Scale {
     floor: thresholds.min_stiffness,
     ceiling: machine.frame_stiffness,
@@ -108,6 +111,7 @@ pub fn Driver.new(
     last: sample,
     motion: Motion(:position, first.travel, none),
     servo: Servo(),
+    clip_on: ClipOn(machine, thresholds, first),
     stiffness_fit: Slope(machine, scale, first.travel, first.force),
     fracture_watch: FractureWatch(sample),
   }
@@ -151,10 +155,15 @@ pub fn Driver.is_running(self) -> Bool { @motion.action is not none }
 // until the ram has moved far enough to tell.
 pub fn Driver.stiffness(self) -> F64? { @stiffness_fit.settled_value() }
 
+pub fn Driver.grip(self) -> Grip { @clip_on.grip }
+
 pub fn Driver.tick(edit self, reading: Reading) -> Output {
   claim if @break_report is not none { result.mode == :position }
 
-  now = Sample { time: @last.time + @machine.period, force: reading.force, travel: reading.travel }
+  // Nothing below this sees the raw stretch.
+  time = @last.time + @machine.period
+  stretch = @clip_on.screen(@machine, @thresholds, time, reading)
+  now = Sample { time, force: reading.force, travel: reading.travel, stretch }
   @last = now
   @watch_for_break(now)
   sampled_stiffness = @stiffness_fit.observe(now.travel, now.force)
@@ -163,7 +172,7 @@ pub fn Driver.tick(edit self, reading: Reading) -> Output {
   measured = now.value(@motion.mode)
   if @motion.advance(@machine, measured) { @cycle_count += 1 }
   @servo.steer(@machine, @demand(measured))
-  Output { valve: @servo.valve, mode: @servo.mode }
+  Output { valve: @servo.valve, mode: @servo.mode, sample: now }
 }
 
 fn Driver.watch_for_break(edit self, now: Sample) {

@@ -1,4 +1,4 @@
-import ./units { Fraction, Positive }
+import ./units { Fraction, Positive, Quantity }
 
 // The settings that depend on the specimen. The defaults suit a beam that carries some tens of kN.
 pub data Thresholds {
@@ -10,4 +10,15 @@ pub data Thresholds {
   // well above the force sensor's noise.
   break_share: Fraction = 0.2,
   min_break_drop: Positive = 200.0,
-}
+
+  // Under this force, the ram may not be touching the specimen.
+  contact_force: Positive = 100.0,
+
+  // The bounds on the clip-on's stretch for each mm that the specimen deflects, and how far its
+  // reading may drift without having slipped.
+  min_stretch_ratio: Positive = 0.01,
+  max_stretch_ratio: Positive = 0.2,
+  stretch_drift: Positive = 0.0005,
+} where min_stretch_ratio <= max_stretch_ratio
+
+pub fn Thresholds.is_loaded(self, force: Quantity) -> Bool { force.abs() >= @contact_force }

@@ -16,8 +16,9 @@ pub data Reading { force: Quantity, travel: Quantity, stretch: Quantity? = none 
 // Which sensor the valve is made to follow.
 pub type Mode = position | force
 
-// A reading as the driver took it, with the time since the test began.
-pub data Sample { time: Duration, force: Quantity, travel: Quantity }
+// A reading as the driver took it, with the time since the test began. It has a stretch only if the
+// clip-on was still trusted.
+pub data Sample { time: Duration, force: Quantity, travel: Quantity, stretch: Quantity? }
 
 pub fn Sample.value(self, mode: Mode) -> Quantity {
   match mode {

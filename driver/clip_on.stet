@@ -1,0 +1,82 @@
+// Screens the clip-on stretch sensor, and lets its readings through only until it slips.
+//
+// While it grips, the stretch follows the specimen's deflection, at a ratio that's within known
+// bounds. So each move of the ram gives a range in which the stretch must now be, and each reading
+// narrows that range. A sensor that skids, creeps or sticks sooner or later falls outside it.
+
+import ./machine { Machine }
+import ./thresholds { Thresholds }
+import ./units { Quantity, Reading }
+
+// A sensor is absent if the test's first reading had no stretch. One that goes missing has slipped.
+pub type Grip = absent | gripping | slipped(Duration)
+
+pub type ClipOn { pub readonly grip: Grip, low: F64, high: F64, deflection: F64, was_loaded: Bool }
+
+pub fn ClipOn.new(machine: Machine, thresholds: Thresholds, first: Reading) -> ClipOn {
+  claim (result.grip is :gripping) == (first.stretch is not none)
+
+  stretch = first.stretch else 0.0
+  margin = tolerance(machine, thresholds)
+  ClipOn {
+    grip: if first.stretch is none { :absent } else { :gripping },
+    low: stretch - margin,
+    high: stretch + margin,
+    deflection: deflection_of(machine, first),
+    was_loaded: thresholds.is_loaded(first.force),
+  }
+}
+
+// Returns the stretch if it can be trusted. The reading that shows a slip is already held back.
+pub fn ClipOn.screen(
+  edit self,
+  machine: Machine,
+  thresholds: Thresholds,
+  time: Duration,
+  reading: Reading,
+) -> Quantity? {
+  claim (result is not none) == (@grip is :gripping)
+  claim if old @grip is not :gripping { identical(self, old self) }
+
+  if @grip is not :gripping { return none }
+  @follow_ram(machine, thresholds, reading)
+  if reading.stretch is some(stretch) {
+    margin = tolerance(machine, thresholds)
+    (@low, @high) = (max(@low, stretch - margin), min(@high, stretch + margin))
+    if @low <= @high { return stretch }
+  }
+
+  @grip = :slipped(time)
+  none
+}
+
+fn ClipOn.follow_ram(edit self, machine: Machine, thresholds: Thresholds, reading: Reading) {
+  // The deflection is followed with some play, or noise would widen the range on every tick.
+  measured = deflection_of(machine, reading)
+  play = deflection_noise(machine)
+  deflection = @deflection.clamp(measured - play, measured + play)
+  moved = deflection - @deflection
+
+  // With no load, the ram may be moving through the air, and the specimen not at all.
+  is_loaded = thresholds.is_loaded(reading.force)
+  least = if is_loaded and @was_loaded { thresholds.min_stretch_ratio * moved } else { 0.0 }
+  most = thresholds.max_stretch_ratio * moved
+  @low += min(least, most)
+  @high += max(least, most)
+  (@deflection, @was_loaded) = (deflection, is_loaded)
+}
+
+// The frame's own spring takes some of the travel, and gives it to the specimen when that cracks.
+fn deflection_of(machine: Machine, reading: Reading) -> F64 {
+  reading.travel - reading.force / machine.frame_stiffness
+}
+
+fn deflection_noise(machine: Machine) -> F64 {
+  machine.travel_noise + machine.force_noise / machine.frame_stiffness
+}
+
+fn tolerance(machine: Machine, thresholds: Thresholds) -> F64 {
+  machine.stretch_noise
+    + thresholds.stretch_drift
+    + 2.0 * deflection_noise(machine) * thresholds.max_stretch_ratio
+}

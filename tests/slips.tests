@@ -1,0 +1,58 @@
+import beamrig { Driver, Machine, Reading, cycles, hold, ramp }
+import beamrig/rig { Beam }
+import ./bench { Bench }
+
+test "a clip-on that grips is trusted through slack, yield, cracks and reversals" (seed: u64) {
+  var bench = Bench(Beam { slack: 0.5, stretch_ratio: each(0.011, 0.19) }, seed)
+  _ = bench.run(cycles(:position, low: -3.0, high: 3.0, rate: 30.0, count: 1))
+  bench.rig.crack(0.15)
+  ticks = bench.run(hold(:position, 500ms)) + bench.run(ramp(:force, to: -1000.0, rate: 30_000.0))
+  expect bench.driver.grip() == :gripping and bench.driver.halt is none
+  expect ticks.all(tick => tick.output.sample.stretch is not none)
+}
+
+test "a skid is caught on its tick, the test goes on, and the sensor is never trusted again" (
+  seed: u64,
+) {
+  var bench = Bench(Beam {}, seed)
+  bench.driver.start(ramp(:force, to: 10_000.0, rate: 10_000.0))
+  _ = bench.wait(500)
+  skid = each(0.003, -0.003)
+  bench.rig.slip_clip(skid)
+  expect bench.tick().output.sample.stretch is none
+  expect bench.driver.grip() == :slipped(501ms) and bench.driver.is_running()
+
+  bench.rig.slip_clip(-skid)
+  expect bench.wait(1000).all(tick => tick.output.sample.stretch is none)
+  expect bench.driver.grip() == :slipped(501ms) and bench.rig.force.is_near(10_000.0, 20.0)
+}
+
+test "a clip-on that has come loose is caught within 0.2 mm" (seed: u64) {
+  var bench = Bench(Beam {}, seed)
+  _ = bench.run(ramp(:position, to: 0.7, rate: 5.0))
+  bench.rig.loosen_clip()
+  _ = bench.run(ramp(:position, to: each(0.9, 0.5), rate: each(0.2, 5.0)))
+  expect bench.driver.grip() is :slipped(_)
+}
+
+test "a clip-on that creeps during a hold is caught" (seed: u64) {
+  var bench = Bench(Beam {}, seed)
+  _ = bench.run(ramp(:force, to: 5000.0, rate: 20_000.0))
+  for _ in 0..3000 {
+    bench.rig.slip_clip(1e-6)
+    _ = bench.tick()
+  }
+
+  expect bench.driver.grip() is :slipped(_)
+}
+
+test "a sensor that's missing at first is absent for good, and one that goes missing has slipped" {
+  bare = Reading { force: 0.0, travel: 0.0 }
+  fitted = Reading { ..bare, stretch: 0.0 }
+  var without = Driver(Machine {}, bare)
+  expect without.tick(fitted).sample.stretch is none and without.grip() == :absent
+
+  var unplugged = Driver(Machine {}, fitted)
+  _ = unplugged.tick(bare)
+  expect unplugged.tick(fitted).sample.stretch is none and unplugged.grip() == :slipped(1ms)
+}
