@@ -57,12 +57,18 @@ pub data Output { valve: Valve, mode: Mode, sample: Sample }
 // Why the driver dropped its segment, and is holding the ram where it was.
 pub type Halt =
   | broke
-  | gave_way  // The specimen stopped resisting, so force control would have run away.
+  | gave_way      // The specimen stopped resisting, so the ram would have run away.
+  | lost_stretch  // The clip-on slipped while it was being followed.
   | over_force
   | over_travel
 
 // Why a segment wasn't started.
-pub type Refusal = halted(Halt) | specimen_is_broken | limits_out_of_order | out_of_range
+pub type Refusal =
+  | halted(Halt)
+  | specimen_is_broken
+  | no_stretch
+  | limits_out_of_order
+  | out_of_range
 
 pub data BreakReport {
   mode: Mode,      // The mode that the break ended.
@@ -82,6 +88,7 @@ pub type Driver {
   servo: Servo,
   clip_on: ClipOn,
   stiffness_fit: Slope,
+  stretch_fit: Slope,
   fracture_watch: FractureWatch,
   pub readonly cycle_count: Int = 0,  // The cycles completed, over all of the test's segments.
   pub readonly halt: Halt? = none,
@@ -99,10 +106,16 @@ pub fn Driver.new(
   thresholds: Thresholds = Thresholds {},
 ) -> Driver {
   sample = Sample { time: 0s, force: first.force, travel: first.travel, stretch: first.stretch }
-  scale = Scale {
+  force_scale = Scale {
     floor: thresholds.min_stiffness,
     ceiling: machine.frame_stiffness,
     noise: machine.force_noise,
+  }
+
+  stretch_scale = Scale {
+    floor: thresholds.min_stretch_ratio,
+    ceiling: thresholds.max_stretch_ratio,
+    noise: machine.stretch_noise,
   }
 
   Driver {
@@ -112,7 +125,8 @@ pub fn Driver.new(
     motion: Motion(:position, first.travel, none),
     servo: Servo(),
     clip_on: ClipOn(machine, thresholds, first),
-    stiffness_fit: Slope(machine, scale, first.travel, first.force),
+    stiffness_fit: Slope(machine, force_scale, first.travel, first.force),
+    stretch_fit: Slope(machine, stretch_scale, first.travel, first.stretch else 0.0),
     fracture_watch: FractureWatch(sample),
   }
 }
@@ -122,11 +136,12 @@ pub fn Driver.start(edit self, segment: Segment) fails Refusal {
   claim if fails { identical(self, old self) }
 
   if @refusal(segment) is some(refusal) { fail refusal }
+  measured = @last.value(segment.mode) else fail :no_stretch
 
   // A setpoint that's interrupted may be far ahead of the ram. One that's at rest is exact.
   is_at_rest = segment.mode == @motion.mode and not @is_running()
-  from = if is_at_rest { @motion.setpoint } else { @last.value(segment.mode) }
-  @motion = Motion(segment.mode, from, segment.action)
+  @motion =
+    Motion(segment.mode, if is_at_rest { @motion.setpoint } else { measured }, segment.action)
 }
 
 fn Driver.refusal(self, segment: Segment) -> Refusal? {
@@ -167,9 +182,14 @@ pub fn Driver.tick(edit self, reading: Reading) -> Output {
   @last = now
   @watch_for_break(now)
   sampled_stiffness = @stiffness_fit.observe(now.travel, now.force)
+  if stretch is some(trusted) { _ = @stretch_fit.observe(now.travel, trusted) }
   if @danger(now, sampled_stiffness) is some(reason) { @stop(reason) }
 
-  measured = now.value(@motion.mode)
+  measured = now.value(@motion.mode) else {
+    @stop(:lost_stretch)
+    now.travel
+  }
+
   if @motion.advance(@machine, measured) { @cycle_count += 1 }
   @servo.steer(@machine, @demand(measured))
   Output { valve: @servo.valve, mode: @servo.mode, sample: now }
@@ -198,11 +218,14 @@ fn Driver.danger(self, now: Sample, sampled_stiffness: F64?) -> Halt? {
   }
 
   // The newest sample has to agree with the estimate, which is stale when a yielded beam unloads.
-  if @motion.mode == :force and sampled_stiffness is some(newest) and @stiffness() is some(fitted) {
-    if max(newest, fitted) < @thresholds.min_stiffness / 4.0 { return :gave_way }
-  }
+  if max(try sampled_stiffness, try @stiffness()) >= @thresholds.min_stiffness / 4.0 { return none }
 
-  none
+  // A beam that yields flat goes on stretching, so stretch control only runs away in the air.
+  match @motion.mode {
+    :position => none
+    :stretch if @thresholds.is_loaded(now.force) => none
+    :force | :stretch => :gave_way
+  }
 }
 
 fn Driver.stop(edit self, reason: Halt) {
@@ -214,6 +237,7 @@ fn Driver.demand(self, measured: F64) -> Demand {
   slope = match @motion.mode {
     :position => 1.0
     :force => @stiffness_fit.for_tuning()
+    :stretch => @stretch_fit.for_tuning()
   }
 
   Demand {

@@ -30,6 +30,7 @@ pub fn Machine.noise(self, mode: Mode) -> Positive {
   match mode {
     :position => @travel_noise
     :force => @force_noise
+    :stretch => @stretch_noise
   }
 }
 
@@ -37,5 +38,6 @@ pub fn Machine.allows(self, mode: Mode, target: Quantity) -> Bool {
   match mode {
     :position => target.abs() < @max_travel
     :force => target.abs() < @max_force
+    :stretch => true
   }
 }

@@ -14,15 +14,16 @@ pub type Valve = Int where -valve_full <= it <= valve_full
 pub data Reading { force: Quantity, travel: Quantity, stretch: Quantity? = none }
 
 // Which sensor the valve is made to follow.
-pub type Mode = position | force
+pub type Mode = position | force | stretch
 
 // A reading as the driver took it, with the time since the test began. It has a stretch only if the
 // clip-on was still trusted.
 pub data Sample { time: Duration, force: Quantity, travel: Quantity, stretch: Quantity? }
 
-pub fn Sample.value(self, mode: Mode) -> Quantity {
+pub fn Sample.value(self, mode: Mode) -> Quantity? {
   match mode {
     :position => @travel
     :force => @force
+    :stretch => @stretch
   }
 }
