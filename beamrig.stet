@@ -12,6 +12,7 @@ import ./driver/motion { Motion }
 import ./driver/servo { Demand, Servo }
 import ./driver/slope { Scale, Slope }
 import ./driver/thresholds
+import ./driver/turning { TurnFinder }
 import ./driver/units
 
 pub type Action = motion.Action
@@ -28,6 +29,8 @@ pub type Reading = units.Reading
 pub type Sample = units.Sample
 pub type Segment = motion.Segment
 pub type Thresholds = thresholds.Thresholds
+pub type Turn = turning.Turn
+pub type TurningPoint = turning.TurningPoint
 pub type Valve = units.Valve
 pub type ValveStep = machine.ValveStep
 
@@ -52,7 +55,13 @@ pub fn cycles(
   Segment { mode, action: :cycles(Cycles { low, high, rate, count }) }
 }
 
-pub data Output { valve: Valve, mode: Mode, sample: Sample }
+pub data Output {
+  valve: Valve,
+  mode: Mode,
+  sample: Sample,
+  // An earlier peak or valley of the force, which this tick confirms.
+  turning_point: TurningPoint?,
+}
 
 // Why the driver dropped its segment, and is holding the ram where it was.
 pub type Halt =
@@ -90,6 +99,7 @@ pub type Driver {
   stiffness_fit: Slope,
   stretch_fit: Slope,
   fracture_watch: FractureWatch,
+  turn_finder: TurnFinder,
   pub readonly cycle_count: Int = 0,  // The cycles completed, over all of the test's segments.
   pub readonly halt: Halt? = none,
   pub readonly break_report: BreakReport? = none,
@@ -128,6 +138,7 @@ pub fn Driver.new(
     stiffness_fit: Slope(machine, force_scale, first.travel, first.force),
     stretch_fit: Slope(machine, stretch_scale, first.travel, first.stretch else 0.0),
     fracture_watch: FractureWatch(sample),
+    turn_finder: TurnFinder(sample),
   }
 }
 
@@ -192,7 +203,8 @@ pub fn Driver.tick(edit self, reading: Reading) -> Output {
 
   if @motion.advance(@machine, measured) { @cycle_count += 1 }
   @servo.steer(@machine, @demand(measured))
-  Output { valve: @servo.valve, mode: @servo.mode, sample: now }
+  turning_point = @turn_finder.observe(@thresholds.turning_gate, now)
+  Output { valve: @servo.valve, mode: @servo.mode, sample: now, turning_point }
 }
 
 fn Driver.watch_for_break(edit self, now: Sample) {

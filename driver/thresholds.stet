@@ -11,6 +11,9 @@ pub data Thresholds {
   break_share: Fraction = 0.2,
   min_break_drop: Positive = 200.0,
 
+  // How far the force has to come back from a peak or a valley for that to count as one.
+  turning_gate: Positive = 100.0,
+
   // Under this force, the ram may not be touching the specimen.
   contact_force: Positive = 100.0,
 

@@ -88,3 +88,20 @@ test "limits that are equal or out of order are refused" {
     cycles(:force, low: each(5.0, 6.0), high: 5.0, rate: 1.0, count: 1)
   ) fails :limits_out_of_order
 }
+
+test "each cycle gives a peak and a valley, which are at its limits" (seed: u64) {
+  var bench = Bench(Beam {}, seed)
+  ticks = bench.run(cycles(:force, low: 1000.0, high: 8000.0, rate: 50_000.0, count: 3))
+    + bench.run(ramp(:force, to: 2000.0, rate: 50_000.0))
+
+  points = ticks.filter_map(tick => tick.output.turning_point)
+  expect points.size == 6
+  for at, point in points {
+    expect point.sample == ticks[point.sample.time.ms() - 1].output.sample
+    expect if at % 2 == 0 {
+      point.turn == :peak and 8000.0 <= point.sample.force < 8080.0
+    } else {
+      point.turn == :valley and 920.0 < point.sample.force <= 1000.0
+    }
+  }
+}
