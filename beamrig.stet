@@ -5,6 +5,7 @@ pub module
 
 must only panic explicitly
 
+import cost
 import ./driver/clip_on { ClipOn }
 import ./driver/fracture { FractureWatch }
 import ./driver/machine
@@ -90,11 +91,11 @@ pub data BreakReport {
 
 // The state of one test.
 pub type Driver {
-  machine: Machine,
+  pub readonly machine: Machine,
   thresholds: Thresholds,
   last: Sample,
-  motion: Motion,
-  servo: Servo,
+  internal readonly motion: Motion,
+  internal readonly servo: Servo,
   clip_on: ClipOn,
   stiffness_fit: Slope,
   stretch_fit: Slope,
@@ -108,6 +109,15 @@ pub type Driver {
 
   // Once the specimen has broken, only position is ever controlled.
   claim if @break_report is not none { @motion.mode == :position }
+
+  // Only a tick moves the valve, counts a cycle or judges the specimen and the clip-on.
+  claim every pub method except [tick] {
+    identical(@servo, old @servo)
+      and identical(@last, old @last)
+      and @cycle_count == old @cycle_count
+      and identical(@break_report, old @break_report)
+      and @grip() == (old self).grip()
+  }
 
 // The driver begins by holding the ram where the first reading has it.
 pub fn Driver.new(
@@ -144,7 +154,11 @@ pub fn Driver.new(
 
 // Begins a segment on the next tick, in place of any that's running.
 pub fn Driver.start(edit self, segment: Segment) fails Refusal {
-  claim if fails { identical(self, old self) }
+  claim if succeeds {
+    @motion.mode == segment.mode and identical(@motion.action, some(segment.action))
+  } else {
+    identical(self, old self)
+  }
 
   if @refusal(segment) is some(refusal) { fail refusal }
   measured = @last.value(segment.mode) else fail :no_stretch
@@ -183,8 +197,39 @@ pub fn Driver.stiffness(self) -> F64? { @stiffness_fit.settled_value() }
 
 pub fn Driver.grip(self) -> Grip { @clip_on.grip }
 
+// Call this once in each period, whether or not a segment is running.
 pub fn Driver.tick(edit self, reading: Reading) -> Output {
+  // A change of mode repeats the last command, and no tick makes up for that with a jump.
+  claim result.valve == @servo.valve and result.mode == @servo.mode
+  claim if result.mode != old @servo.mode { result.valve == old @servo.valve }
+  claim (result.valve - old @servo.valve).abs() <= @machine.max_valve_step
+  claim identical(@machine, old @machine)
+
+  // The mode is the segment's, unless the driver says why not.
+  claim if @halt is none { result.mode == old @motion.mode } else { result.mode == :position }
+
+  // A break halts the test and ends force control on its own tick, and is never forgotten.
   claim if @break_report is not none { result.mode == :position }
+  claim if old @break_report is not none {
+    identical(@break_report, old @break_report)
+  } else if @break_report is some(report) {
+    @halt == :broke
+      and report.detected.time == result.sample.time
+      and @cycle_count == old @cycle_count
+  }
+
+  // A slip is never forgotten either, and from its own tick on, no stretch is followed or put out.
+  claim if (old self).grip() != :gripping { @grip() == (old self).grip() }
+  claim if @grip() == :gripping {
+    identical(result.sample.stretch, reading.stretch)
+  } else {
+    result.sample.stretch is none and result.mode != :stretch
+  }
+
+  // It has no loop, and doesn't touch the heap.
+  claim cost.steps() == 0
+  claim never allocates
+  claim never frees
 
   // Nothing below this sees the raw stretch.
   time = @last.time + @machine.period
