@@ -1,0 +1,116 @@
+// The rules that compare two runs, or span many ticks. Each is a function that makes the real
+// calls. This file is only here for its proofs, and the package's users can't import it.
+
+import ./beamrig { Cycles, Driver, Mode, Quantity, Reading, Segment }
+
+// Once the clip-on has slipped, what it reads changes nothing, now or later.
+pub fn stretch_is_ignored(driver: Driver, reading: Reading, other: Quantity?) -> ProofOnly<Bool> {
+  claim if driver.grip() != :gripping { result }
+
+  var one = driver, two = driver
+  first = one.tick(reading)
+  second = two.tick(Reading { ..reading, stretch: other })
+  proof_only(identical(first, second) and identical(one, two))
+}
+
+// Nor does the size of the skid move the valve, on the tick that catches it.
+pub fn skid_is_ignored(driver: Driver, reading: Reading, other: Quantity?) -> ProofOnly<Bool> {
+  claim result
+
+  var one = driver, two = driver
+  first = one.tick(reading)
+  second = two.tick(Reading { ..reading, stretch: other })
+  proof_only(one.grip() == :gripping or two.grip() == :gripping or identical(first, second))
+}
+
+spec fn is_halted_broken(driver: Driver) -> Bool {
+  driver.halt is not none and driver.break_report is not none
+}
+
+spec fn steer_alike(one: Driver, two: Driver) -> Bool {
+  identical((one.machine, one.motion, one.servo), (two.machine, two.motion, two.servo))
+}
+
+pub data Fork { reading: Reading, other_force: Quantity }
+
+// While it's halted by a break, no force that's read has any say in the valve command, on any tick.
+pub fn force_is_not_chased(driver: Driver, forks: [Fork]) -> Bool {
+  claim if is_halted_broken(driver) { result }
+
+  var one = driver, two = driver
+  for fork in forks {
+    invariant if is_halted_broken(driver) {
+      is_halted_broken(one) and is_halted_broken(two) and steer_alike(one, two)
+    }
+
+    first = one.tick(fork.reading)
+    second = two.tick(Reading { ..fork.reading, force: fork.other_force })
+    if first.valve != second.valve { return false }
+  }
+
+  true
+}
+
+// A missing stretch is NaN, which reaches no limit.
+spec fn value(reading: Reading, mode: Mode) -> F64 {
+  match mode {
+    :position => reading.travel
+    :force => reading.force
+    :stretch => reading.stretch else F64.nan()
+  }
+}
+
+// Says whether the last limit that the readings reached was the high one.
+spec fn is_up(readings: [Reading], mode: Mode, wave: Cycles) -> Bool {
+  reading = readings.last() else return false
+  latest = value(reading, mode)
+  latest >= wave.high
+    or (not (latest <= wave.low) and is_up(readings[..readings.size - 1], mode, wave))
+}
+
+// Counts the times that the readings reached the high limit and then the low one.
+spec fn full_swings(readings: [Reading], mode: Mode, wave: Cycles) -> Int {
+  reading = readings.last() else return 0
+  latest = value(reading, mode)
+  earlier = readings[..readings.size - 1]
+  full_swings(earlier, mode, wave) + Int(is_up(earlier, mode, wave) and latest <= wave.low)
+}
+
+// A cycle counts only when both its limits were reached, and unless the driver halts, all those do.
+pub fn count_cycles(edit driver: Driver, mode: Mode, wave: Cycles, readings: [Reading]) {
+  spec due = min(full_swings(readings, mode, wave), wave.count)
+
+  claim if succeeds { driver.cycle_count - old driver.cycle_count <= due }
+  claim if succeeds and driver.halt is none { driver.cycle_count - old driver.cycle_count == due }
+
+  driver.start(Segment { mode, action: :cycles(wave) })
+  spec before = driver.cycle_count
+  for at, reading in readings {
+    invariant counts_right(driver, mode, wave, readings[..at], driver.cycle_count - before)
+
+    _ = driver.tick(reading)
+  }
+}
+
+spec fn counts_right(
+  driver: Driver,
+  mode: Mode,
+  wave: Cycles,
+  seen: [Reading],
+  counted: Int,
+) -> Bool {
+  swings = full_swings(seen, mode, wave)
+  match driver.motion.action {
+    some(:cycles(left)) => {
+      driver.motion.mode == mode
+        and left.low == wave.low
+        and left.high == wave.high
+        and counted == swings
+        and left.count == wave.count - counted
+        and driver.motion.has_reached_high == is_up(seen, mode, wave)
+    }
+    some(_) => false
+    none =>
+      counted <= min(swings, wave.count) and (counted == wave.count or driver.halt is not none)
+  }
+}
