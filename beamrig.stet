@@ -254,16 +254,20 @@ pub fn Driver.tick(edit self, reading: Reading) -> Output {
 
 fn Driver.watch_for_break(edit self, now: Sample) {
   if @break_report is not none { return }
-  if not @fracture_watch.observe(@machine, @thresholds, now, @stiffness_fit) { return }
-
-  @stop(:broke)
-  @break_report = BreakReport {
-    mode: @servo.mode,
-    before: @fracture_watch.sound,
-    detected: now,
-    stiffness: @fracture_watch.sound_stiffness,
-    greatest_force: @fracture_watch.greatest_force,
-    cycle_count: @cycle_count,
+  match @fracture_watch.observe(@machine, @thresholds, @motion.mode, now, @stiffness_fit) {
+    :holding => {}
+    :tearing => @stop(:gave_way)
+    :broken => {
+      @stop(:broke)
+      @break_report = BreakReport {
+        mode: @servo.mode,
+        before: @fracture_watch.sound,
+        detected: now,
+        stiffness: @fracture_watch.sound_stiffness,
+        greatest_force: @fracture_watch.greatest_force,
+        cycle_count: @cycle_count,
+      }
+    }
   }
 }
 

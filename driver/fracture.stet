@@ -3,10 +3,12 @@
 import ./machine { Machine }
 import ./slope { Slope }
 import ./thresholds { Thresholds }
-import ./units { Sample }
+import ./units { Mode, Sample }
 
 // A specimen may spring back this much more steeply than it was ever seen to take up load.
 const springback_margin = 2.0
+
+pub type Verdict = holding | tearing | broken
 
 pub type FractureWatch {
   // The last sample at which the specimen carried all that it should, and its stiffness then.
@@ -16,6 +18,9 @@ pub type FractureWatch {
 
   // The furthest that the ram has pushed since that sample, which is where a retreat starts.
   furthest: F64,
+
+  // Where force control began to make up the load that's been lost since that sample.
+  chase_start: F64,
 
   // A beam that has yielded springs back as stiff as it was when new, which the running estimate
   // has forgotten. So the watch keeps the steepest chord along which the load ever grew.
@@ -28,18 +33,20 @@ pub fn FractureWatch.new(first: Sample) -> FractureWatch {
     sound: first,
     greatest_force: first.force,
     furthest: first.travel,
+    chase_start: first.travel,
     chord_start: first,
   }
 }
 
-// Returns true if the specimen has broken. It works the same way in tension and in compression.
+// This works the same way in tension and in compression.
 pub fn FractureWatch.observe(
   edit self,
   machine: Machine,
   thresholds: Thresholds,
+  mode: Mode,
   now: Sample,
   stiffness: Slope,
-) -> Bool {
+) -> Verdict {
   if now.force.abs() > @greatest_force.abs() { @greatest_force = now.force }
   @measure_chord(machine, thresholds, now)
 
@@ -50,11 +57,22 @@ pub fn FractureWatch.observe(
   springback = springback_margin * max(@steepest, stiffness.value) * retreat
   loss = held - springback - direction * now.force
   if loss <= 0.0 or held < thresholds.min_break_drop {
-    (@sound, @sound_stiffness, @furthest) = (now, stiffness.settled_value(), now.travel)
-    return false
+    (@sound, @sound_stiffness) = (now, stiffness.settled_value())
+    (@furthest, @chase_start) = (now.travel, now.travel)
+    return :holding
   }
 
-  loss >= max(thresholds.break_share * held, thresholds.min_break_drop)
+  if mode != :force { @chase_start = now.travel }
+  if loss < thresholds.min_break_drop { return :holding }
+  if loss >= thresholds.break_share * held { return :broken }
+
+  // Force control hides a slow tear by lunging after it, so add the load that the ram has made up.
+  made_up = (@sound_stiffness else 0.0) * direction * (now.travel - @chase_start)
+  if made_up > 0.0 and loss + made_up >= thresholds.break_share * held {
+    :tearing
+  } else {
+    :holding
+  }
 }
 
 // Chords are half of the smallest break, so a load that could break has had a whole one in contact.

@@ -47,7 +47,8 @@ pub fn Slope.settled_value(self) -> F64? {
   if @samples == settling_samples { @value } else { none }
 }
 
-// Returns the slope of the new sample by itself, if the ram has moved far enough to give one.
+// Returns the slope of the new sample by itself, if the ram has moved far enough to give one. A
+// sample that spans a crack says nothing by itself about the slope beyond it.
 pub fn Slope.observe(edit self, travel: F64, reading: F64) -> F64? {
   run = (travel - @travel).abs()
   if run < @stride { return none }
@@ -61,5 +62,5 @@ pub fn Slope.observe(edit self, travel: F64, reading: F64) -> F64? {
   @covariance /= forgetting + @covariance * x * x
   @value += @covariance * x * (y - @value * x)
   @samples = min(@samples + 1, settling_samples)
-  rise / run
+  if change < rise { none } else { rise / run }
 }

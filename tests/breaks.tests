@@ -29,6 +29,24 @@ test "a beam that tears slowly is caught once it has lost a fifth of its load" (
   expect 7000.0 < report.detected.force <= 0.8 * report.before.force
 }
 
+test "force control doesn't chase a tear, which would hide it" (seed: u64) {
+  var bench = Bench(Beam { break_deflection: 1.2, collapse_time: each(5ms, 30ms, 100ms) }, seed)
+  ticks = bench.run(ramp(:force, to: 14_000.0, rate: 10_000.0)) + bench.wait(300)
+  expect bench.driver.halt == :broke
+
+  // The tear starts at 1.26 mm. Chased until the load was a fifth down, the slowest got to 2.5 mm.
+  expect ticks.all(tick => tick.travel < 1.76)
+}
+
+test "a beam that cracked in position control can then be loaded or unloaded by force" (seed: u64) {
+  var bench = Bench(Beam { hardening: 0.0 }, seed)
+  _ = bench.run(ramp(:position, to: 3.0, rate: 5.0))
+  bench.rig.crack(0.15)
+  _ = bench.run(hold(:position, 100ms))
+  _ = bench.run(ramp(:force, to: each(0.0, 14_000.0), rate: 20_000.0))
+  expect bench.driver.halt is none
+}
+
 test "a break is caught in a hold, and while the ram is backing off" (seed: u64) {
   var bench = Bench(Beam {}, seed)
   _ = bench.run(ramp(:force, to: 10_000.0, rate: 20_000.0))
