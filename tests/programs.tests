@@ -1,0 +1,130 @@
+// Whole tests that are made up at random.
+
+import beamrig { Driver, Machine, Mode, Reading, Segment, Thresholds, cycles, hold, ramp }
+import beamrig/rig { Beam, Hydraulics, Rig }
+import ./bench { Bench }
+
+type Tenths = Int where -10 <= it <= 10
+type Pace = Int where 1 <= it <= 8
+type Step = ramp(Mode, Tenths, Pace) | hold(Mode) | cycle(Mode, Pace) | interrupt(Mode, Tenths, u8)
+type Steps = List<Step> where it.size <= 8
+type Kind = soft | usual | stiff | yielding | wearing
+
+table beam_of(kind: Kind) -> Beam {
+  :soft     => Beam { stiffness: 1500.0, break_deflection: 100.0 }
+  :usual    => Beam {}
+  :stiff    => Beam { stiffness: 60_000.0, yield_force: 1e6 }
+  :yielding => Beam { yield_force: 6000.0, hardening: 3000.0 }
+  :wearing  => Beam { wear: 0.02 }
+}
+
+// The mode's value when the beam, still elastic, is deflected by 1 mm.
+fn full_scale(beam: Beam, mode: Mode) -> F64 {
+  match mode {
+    :position => 1.0
+    :force => beam.stiffness
+    :stretch => beam.stretch_ratio
+  }
+}
+
+fn segment_of(beam: Beam, step: Step) -> Segment {
+  match step {
+    :ramp(mode, to, pace) => {
+      scale = full_scale(beam, mode)
+      ramp(mode, to: scale * F64(to) / 10.0, rate: scale * F64(pace))
+    }
+    :hold(mode) => hold(mode, 200ms)
+    :cycle(mode, pace) => {
+      scale = full_scale(beam, mode)
+      cycles(mode, low: -0.3 * scale, high: 0.8 * scale, rate: scale * F64(pace), count: 1)
+    }
+    :interrupt(mode, to, _) => segment_of(beam, :ramp(mode, to, 5))
+  }
+}
+
+test "a sound beam raises no alarm, and its break is then caught" (
+  kind: Kind,
+  steps: Steps,
+  seed: u64,
+) {
+  beam = beam_of(kind)
+  var bench = Bench(beam, seed), ticks = bench.wait(1)
+  for step in steps + [Step.ramp(:force, 7, 4)] {
+    if step is :interrupt(_, _, after) {
+      bench.driver.start(segment_of(beam, step))
+      ticks += bench.wait(after)
+    } else {
+      ticks += bench.run(segment_of(beam, step))
+    }
+  }
+
+  expect bench.driver.halt is none and bench.driver.grip() == :gripping
+  expect bench.driver.cycle_count == steps.count(step => step is :cycle(_, _))
+
+  bench.rig.snap()
+  broke_at = bench.rig.travel
+  ticks += bench.wait(200)
+  expect bench.driver.halt == :broke
+  expect ticks.last_items(200).all(tick => tick.travel.is_near(broke_at, 0.03))
+  for at in 1..ticks.size {
+    (before, after) = (ticks[at - 1].output, ticks[at].output)
+    expect (after.valve - before.valve).abs() <= if after.mode == before.mode { 1600 } else { 0 }
+  }
+}
+
+test "another frame, at another tick rate, needs only its own description" (seed: u64) {
+  machine = Machine {
+    period: each(250us, 4ms),
+    top_speed: 200.0,
+    frame_stiffness: 40_000.0,
+    bandwidth: 25.0,
+    max_valve_step: 4000,
+    force_noise: 0.5,
+    travel_noise: 0.002,
+  }
+
+  var rig = Rig(
+    machine,
+    Beam { stiffness: 200.0, break_deflection: 5.0 },
+    Hydraulics { valve_lag: 6ms },
+    seed,
+  )
+  var driver = Driver(machine, rig.read(), Thresholds {
+    min_stiffness: 20.0,
+    min_break_drop: 10.0,
+    contact_force: 5.0,
+  })
+
+  for segment in [
+    cycles(:force, low: 100.0, high: 800.0, rate: 2000.0, count: 2),
+    ramp(:force, to: 2000.0, rate: 1000.0),
+  ] {
+    driver.start(segment)
+    while driver.is_running() { rig.drive(driver.tick(rig.read()).valve) }
+  }
+
+  expect driver.grip() == :gripping
+  expect driver.break_report is some(report)
+    and report.cycle_count == 2
+    and report.before.force.is_near(1000.0, 6.0)
+}
+
+type Call = start(Segment) | clear_halt | tick(Reading)
+
+test "wild settings and readings leave the stiffness finite" (
+  machine: Machine,
+  thresholds: Thresholds,
+  first: Reading,
+  calls: List<Call>,
+) {
+  var driver = Driver(machine, first, thresholds)
+  for call in calls {
+    match call {
+      :start(segment) => driver.start(segment) catch _ {}
+      :clear_halt => driver.clear_halt()
+      :tick(reading) => _ = driver.tick(reading)
+    }
+
+    expect (driver.stiffness() else 0.0).is_finite()
+  }
+}
