@@ -49,7 +49,9 @@ test "a sound beam raises no alarm, and its break is then caught" (
 ) {
   beam = beam_of(kind)
   var bench = Bench(beam, seed), ticks = bench.wait(1)
-  for step in steps + [Step.ramp(:force, 7, 4)] {
+
+  // A very short ramp can end while the ram is still coasting, so the last hold brings it to rest.
+  for step in steps + [Step.ramp(:force, 7, 4), Step.hold(:force)] {
     if step is :interrupt(_, _, after) {
       bench.driver.start(segment_of(beam, step))
       ticks += bench.wait(after)
