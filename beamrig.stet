@@ -195,6 +195,7 @@ pub fn Driver.is_running(self) -> Bool { @motion.action is not none }
 // until the ram has moved far enough to tell.
 pub fn Driver.stiffness(self) -> F64? { @stiffness_fit.settled_value() }
 
+// Says whether the clip-on is still trusted, or when it slipped.
 pub fn Driver.grip(self) -> Grip { @clip_on.grip }
 
 // Call this once in each period, whether or not a segment is running.
@@ -225,6 +226,9 @@ pub fn Driver.tick(edit self, reading: Reading) -> Output {
   } else {
     result.sample.stretch is none and result.mode != :stretch
   }
+
+  // Ramps and holds count no cycles. proved.stet has the rule for those that are counted.
+  claim if old @motion.action is not some(:cycles(_)) { @cycle_count == old @cycle_count }
 
   // It has no loop, and doesn't touch the heap.
   claim cost.steps() == 0
