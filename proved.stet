@@ -13,14 +13,15 @@ pub fn stretch_is_ignored(driver: Driver, reading: Reading, other: Quantity?) ->
   proof_only(identical(first, second) and identical(one, two))
 }
 
-// Nor does the size of the skid move the valve, on the tick that catches it.
+// Nor does the reading that shows the slip leave any trace, other than the slip itself.
 pub fn skid_is_ignored(driver: Driver, reading: Reading, other: Quantity?) -> ProofOnly<Bool> {
   claim result
 
   var one = driver, two = driver
   first = one.tick(reading)
   second = two.tick(Reading { ..reading, stretch: other })
-  proof_only(one.grip() == :gripping or two.grip() == :gripping or identical(first, second))
+  is_trusted = one.grip() == :gripping or two.grip() == :gripping
+  proof_only(is_trusted or (identical(first, second) and identical(one, two)))
 }
 
 spec fn is_halted_broken(driver: Driver) -> Bool {

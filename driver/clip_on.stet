@@ -42,8 +42,11 @@ pub fn ClipOn.screen(
   @follow_ram(machine, thresholds, reading)
   if reading.stretch is some(stretch) {
     margin = tolerance(machine, thresholds)
-    (@low, @high) = (max(@low, stretch - margin), min(@high, stretch + margin))
-    if @low <= @high { return stretch }
+    (low, high) = (max(@low, stretch - margin), min(@high, stretch + margin))
+    if low <= high {
+      (@low, @high) = (low, high)
+      return stretch
+    }
   }
 
   @grip = :slipped(time)
