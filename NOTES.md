@@ -5,6 +5,7 @@
 - **What is the stretch sensor for?** The spec names only force and position control. Here the stretch is reported, and is also a third thing that can be controlled.
 - **How near is "reached"?** There's no tolerance. A reading has to be at a cycle's limit or beyond it.
 - **What counts as a break, or as a slip?** The spec doesn't say, and it depends on the specimen, so the thresholds are settings.
+- **Where does softening end and breaking begin?** A specimen that still carries its load is taken to be softening, and force control follows it as fast as the valve allows. It halts once the load falls, or the stiffness is all but gone.
 
 ## Rules that must always hold
 1. Changing control mode never steps the valve command.
@@ -12,3 +13,16 @@
 3. A slipped stretch sensor is never used again in the test.
 4. A cycle counts only when both its limits were reached.
 5. A tick takes a fixed amount of arithmetic, however long the test has run.
+
+## Other rules
+- After a change of mode, the valve fades to the new mode's command over 1 / `bandwidth` seconds. A caller who changes mode on every tick therefore keeps the valve where it is.
+- A segment starts from the last setpoint if the one before ended in the same mode, and otherwise from the last reading.
+- A ramp slows as it nears its target, and ends when the reading is within the sensor's noise of it. A hold lasts a whole number of ticks, and at least one.
+- When a segment ends, the driver keeps its last value in its mode, and goes on watching for breaks and slips.
+- Cycles are triangular, go to the high limit first, and end at the low one. If the machine can't reach a limit, the segment waits there until another is started.
+- A target or a cycle's limit that's at or beyond the machine's range is refused. Once a reading is beyond it, only a position hold, or a position ramp that backs off, will run.
+- Only a test's first break is reported, in whatever mode it happens, and it replaces any earlier reason for a halt. A load under `min_break_drop` can't break.
+- A clip-on that's missing from the first reading isn't used in that test. One that goes missing later has slipped.
+- A turning point or a break report may hold a stretch that was read before the slip was caught. A loose clip-on is only caught once the ram has moved under load, by about 0.2 mm with the default thresholds.
+- Turning points are those of the force, in every mode. Each comes out once the force has come back from it by `turning_gate`, so a test's first and last values aren't among them.
+- The stiffness is that of the specimen and the frame in series, over about the last 0.1 mm of travel with the default settings.
