@@ -74,11 +74,12 @@ These hold for any settings and readings. The claims are on `Driver` and `Driver
 - The tick that reports a break halts the test and is in position control, and so is every later tick. From the next tick until the halt is cleared, the force readings have no effect on the valve.
 - The reading that shows a slip has no other effect, later stretch readings have none at all, and stretch is never controlled again.
 - A segment counts no more cycles than its readings made, by reaching the high limit and then the low one. Unless the driver halts, it counts all of those, up to the number asked for. Ramps, holds and the tick of a break count none.
-- A tick has no loop, and doesn't use the heap. The driver can't panic, short of counting 2^63 cycles.
+- A tick always ends, and doesn't use the heap. The driver can't panic, short of counting 2^63 cycles.
 
 ## What's only tested
 - **Noticing** a break, a slip or a specimen that gives way, and not raising false alarms. A break is caught on its tick if it's sudden. A specimen that loses its strength over more than about 0.1 s looks like one that's softening, so force control follows it for a while, by millimeters.
 - How well the loops track, how far the ram coasts after a halt, and the range limits. These are tested on the simulated frame only, and **the driver has never run a real machine**.
 - The stiffness estimate, against least squares worked out afresh, and the turning points, against their definition.
+- That a tick's work is fixed. Its code has no loop or recursion, and it has been timed, but no claim says so.
 
 The ranges of the settings and readings are checked at run time, where you build them. A NaN or a setting that's out of range panics there, so pass an unchecked number through `Quantity.of` first.

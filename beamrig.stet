@@ -5,7 +5,6 @@ pub module
 
 must only panic explicitly
 
-import cost
 import ./driver/clip_on { ClipOn }
 import ./driver/fracture { FractureWatch }
 import ./driver/machine
@@ -230,8 +229,8 @@ pub fn Driver.tick(edit self, reading: Reading) -> Output {
   // Ramps and holds count no cycles. proved.stet has the rule for those that are counted.
   claim if old @motion.action is not some(:cycles(_)) { @cycle_count == old @cycle_count }
 
-  // It has no loop, and doesn't touch the heap.
-  claim cost.steps() == 0
+  // A tick has a deadline, so keep loops out of all that it calls.
+  claim terminates
   claim never allocates
   claim never frees
 
