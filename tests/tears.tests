@@ -1,0 +1,51 @@
+// Beams that shed their load over many ticks.
+
+import beamrig { Segment, cycles, ramp }
+import beamrig/rig { Beam }
+import ./bench { Bench }
+
+const overload = ramp(:force, to: 30_000.0, rate: 2000.0)
+
+// Runs a segment, and goes on ticking for two seconds after it.
+fn run_out(beam: Beam, segment: Segment) -> Bench {
+  var bench = Bench(beam)
+  _ = bench.run(segment)
+  _ = bench.wait(2000)
+  bench
+}
+
+test "a tear in a force ramp is reported from the top of its fall" {
+  collapse_time = each(150ms, 200ms, 300ms, 500ms, 1s)
+  report = run_out(Beam { break_deflection: 1.0, collapse_time }, overload).report()
+  expect report.before.force.is_near(report.greatest_force, 0.06 * report.greatest_force)
+}
+
+test "a tear after a yield is reported from the top of its fall, in tension or compression" {
+  (to, load) = each((30_000.0, 19_166.0), (-30_000.0, -19_168.0))
+  report = run_out(Beam { collapse_time: 300ms }, ramp(:force, to, rate: 2000.0)).report()
+  expect report.before.force.is_near(load, 0.03 * load.abs())
+}
+
+test "a quick tear in a force ramp is reported from its very start" {
+  collapse_time = each(0ms, 10ms, 20ms, 50ms, 100ms, 150ms, 300ms)
+  report = run_out(Beam { break_deflection: 1.0, collapse_time }, overload).report()
+  expect report.before.force.is_near(10_000.0, 50.0) and report.before.travel.is_near(1.05, 0.01)
+  expect report.stiffness is some(stiffness) and stiffness.is_near(9524.0, 300.0)
+}
+
+test "a tear in force cycles is reported from the top of its fall" {
+  beam = Beam { break_deflection: 1.0, wear: 0.03, collapse_time: 200ms }
+  wave = cycles(:force, low: 1000.0, high: 9000.0, rate: 16_000.0, count: 50)
+  report = run_out(beam, wave).report()
+  expect 8400.0 < report.before.force < 9100.0 and report.cycle_count == 2
+}
+
+test "a tear under a steady force is reported at that force" {
+  var bench = Bench(Beam { collapse_time: 150ms })
+  _ = bench.run(ramp(:force, to: 10_000.0, rate: 20_000.0))
+  _ = bench.wait(500)
+  bench.rig.snap()
+  _ = bench.wait(2000)
+  report = bench.report()
+  expect report.before.force.is_near(10_000.0, 300.0)
+}
