@@ -1,6 +1,6 @@
 // Beams that shed their load over many ticks.
 
-import beamrig { Segment, cycles, ramp }
+import beamrig { Segment, cycles, hold, ramp }
 import beamrig/rig { Beam }
 import ./bench { Bench }
 
@@ -48,4 +48,39 @@ test "a tear under a steady force is reported at that force" {
   _ = bench.wait(2000)
   report = bench.report()
   expect report.before.force.is_near(10_000.0, 300.0)
+}
+
+test "a beam that gave way, and is snapped later, gets the report of the snap" {
+  var bench = Bench(Beam { hardening: 0.0 })
+  _ = bench.run(overload)
+  expect bench.driver.halt == :gave_way
+
+  _ = bench.wait(1000)
+  bench.driver.clear_halt()
+  _ = bench.run(ramp(:force, to: 5000.0, rate: 5000.0))
+  _ = bench.run(hold(:position, 1s))
+  bench.rig.snap()
+  _ = bench.wait(2000)
+  report = bench.report()
+  expect report.mode == :position and report.before.force.is_near(5000.0, 50.0)
+  expect report.greatest_force.is_near(15_000.0, 50.0)
+}
+
+test "a snap is reported from its own moment, however soon it follows a crack or a halt" {
+  var bench = Bench()
+  bench.driver.start(ramp(:force, to: 14_000.0, rate: 10_000.0))
+  _ = bench.wait(1000)
+  bench.rig.crack(each(0.05, 0.19))
+  _ = bench.wait(200)
+  load = bench.rig.force
+  bench.rig.snap()
+  _ = bench.wait(2)
+  expect bench.report().before.force.is_near(load, 30.0)
+}
+
+test "the ram follows a tear only so far" {
+  // It starts at 1.05 mm.
+  (collapse_time, limit) = each((50ms, 1.2), (100ms, 1.32), (200ms, 1.34), (300ms, 2.1), (1s, 1.8))
+  var bench = Bench(Beam { break_deflection: 1.0, collapse_time })
+  expect (bench.run(overload) + bench.wait(2000)).all(tick => tick.travel < limit)
 }

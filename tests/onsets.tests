@@ -1,0 +1,101 @@
+// Tears that are made up at random. The simulated frame knows when each began, so the report is
+// compared with that, whatever the driver did on the way down.
+
+import beamrig { Mode, Sample, hold, ramp }
+import beamrig/rig { Beam }
+import ./bench { Bench }
+
+type Kind = soft | usual | stiff | yielding | wearing
+type Sense = tension | compression
+type Tenths = Int where 0 <= it <= 10
+type Moment = Int where 0 <= it <= 1000
+
+table beam_of(kind: Kind) -> Beam {
+  :soft     => Beam { stiffness: 3000.0 }
+  :usual    => Beam {}
+  :stiff    => Beam { stiffness: 30_000.0 }
+  :yielding => Beam { yield_force: 7000.0, hardening: 3000.0 }
+  :wearing  => Beam { wear: 0.03 }
+}
+
+// The beam only breaks when it's told to.
+fn bench_of(beam: Beam, collapse_time: Duration, seed: u64) -> Bench {
+  Bench(Beam { ..beam, break_deflection: 100.0, collapse_time }, seed)
+}
+
+// The mode's value when the beam, new and elastic, carries 10,000 N.
+fn full_scale(kind: Kind, mode: Mode, sense: Sense) -> F64 {
+  beam = beam_of(kind)
+  force = if sense == :tension { 10_000.0 } else { -10_000.0 }
+  match mode {
+    :position => force / beam.stiffness + force / 200_000.0
+    :force => force
+    :stretch => beam.stretch_ratio * force / beam.stiffness
+  }
+}
+
+// A sample, with the stiffness that the driver had found by then.
+data Seen { sample: Sample, stiffness: F64? }
+
+fn watch(edit bench: Bench, ticks: Size) -> List<Seen> {
+  List.filled_by(ticks, _ => {
+    stiffness = bench.driver.stiffness()
+    Seen { sample: bench.tick().output.sample, stiffness }
+  })
+}
+
+// Tears the beam. The report has to be of one moment, which is neither well before the tear nor
+// partway down it. Force control may raise the load a little after the tear has begun.
+fn expect_true_report(edit bench: Bench) {
+  before = watch(edit bench, 100)
+  expect bench.driver.break_report is none
+
+  bench.rig.snap()
+  after = watch(edit bench, 1500)
+  expect bench.driver.halt == :broke
+
+  report = bench.report()
+  top = after.map(seen => seen.sample.force.abs()).max() else panic("no ticks")
+  expect report.before.force.abs().is_near(top, 0.02 * top + 250.0)
+  expect (before + after).has(Seen { sample: report.before, stiffness: report.stiffness })
+}
+
+test "a tear in a rising ramp or a hold is reported from where its fall began" (
+  kind: Kind,
+  mode: Mode,
+  sense: Sense,
+  is_held: Bool,
+  collapse: Tenths,
+  moment: Moment,
+  seed: u64,
+) {
+  scale = full_scale(kind, mode, sense)
+  var bench = bench_of(beam_of(kind), collapse * 100ms, seed)
+  _ = bench.run(ramp(mode, to: 0.5 * scale, rate: 2.0 * scale.abs()))
+  bench.driver.start(ramp(mode, to: 3.0 * scale, rate: 0.4 * scale.abs()))
+  _ = bench.wait(moment)
+  if is_held { _ = bench.run(hold(mode, 100ms)) }
+  expect_true_report(edit bench)
+}
+
+test "a beam that gave way, and breaks later, is reported from that later break" (
+  is_cracked: Bool,
+  reloaded_in: Mode?,
+  collapse: Tenths,
+  moment: Moment,
+  seed: u64,
+) {
+  var bench = bench_of(Beam { hardening: 0.0 }, collapse * 100ms, seed)
+  _ = bench.run(ramp(:force, to: if is_cracked { 10_000.0 } else { 30_000.0 }, rate: 10_000.0))
+  if is_cracked { bench.rig.crack(0.19) }
+  _ = bench.wait(600 + moment)
+  expect bench.driver.halt == :gave_way
+
+  if reloaded_in is some(mode) {
+    bench.driver.clear_halt()
+    _ = bench.run(ramp(:force, to: 5000.0, rate: 10_000.0))
+    _ = bench.run(hold(mode, 600ms))
+  }
+
+  expect_true_report(edit bench)
+}
