@@ -13,6 +13,7 @@
 3. A slipped stretch sensor is never used again in the test.
 4. A cycle counts only when both its limits were reached.
 5. A tick takes a fixed amount of arithmetic, however long the test has run.
+6. A break report gives the load at which the beam began to fail, whether or not the driver halted on the way down.
 
 ## Other rules
 - After a change of mode, the valve fades to the new mode's command over 1 / `bandwidth` seconds. A caller who changes mode on every tick therefore keeps the valve where it is.
@@ -22,6 +23,7 @@
 - Cycles are triangular, go to the high limit first, and end at the low one. If the machine can't reach a limit, the segment waits there until another is started.
 - A target or a cycle's limit that's at or beyond the machine's range is refused. Once a reading is beyond it, only a position hold, or a position ramp that backs off, will run.
 - Only a test's first break is reported, in whatever mode it happens, and it replaces any earlier reason for a halt. A load under `min_break_drop` can't break.
+- A halt that follows another keeps the ram where the first one put it.
 - A clip-on that's missing from the first reading isn't used in that test. One that goes missing later has slipped.
 - A turning point or a break report may hold a stretch that was read before the slip was caught. A loose clip-on is only caught once the ram has moved under load, by about 0.2 mm with the default thresholds.
 - Turning points are those of the force, in every mode. Each comes out once the force has come back from it by `turning_gate`, so a test's first and last values aren't among them.

@@ -54,7 +54,7 @@ Units are newtons, millimeters and seconds. Force, travel and stretch must all r
 | `tick(reading)` | Returns the valve command (±32,767), the mode, the screened sample and any turning point. |
 | `is_running()` | Turns false when the segment ends or the driver halts. |
 | `halt`, `clear_halt()` | Why the driver dropped its segment to hold the ram still. Nothing starts until you clear it. |
-| `break_report` | When the specimen broke, its load, travel and stiffness then, the greatest force, and the cycles that it lasted. |
+| `break_report` | The time, load, travel and stiffness at which the specimen began to fail, the sample that showed the break, the greatest force, and the cycles counted by then. |
 | `stiffness()`, `cycle_count`, `grip()` | The running estimate, the completed cycles, and whether the clip-on is still trusted. |
 
 [`Machine`](driver/machine.stet) describes the frame, and [`Thresholds`](driver/thresholds.stet) says what counts as a break, a slip or a turning point. Set the sensors' noise and the thresholds for your own frame and specimen. [`Rig`](rig.stet) is the simulated frame, whose beam can wear, yield, crack and break, and whose clip-on can skid or come loose.
@@ -67,6 +67,14 @@ Units are newtons, millimeters and seconds. Force, travel and stretch must all r
 | `:over_force`, `:over_travel` | A reading is beyond the machine's range. |
 
 A tick takes about 40 ns on one core, over the 8.5 million ticks of timing/main.stet.
+
+## Tears
+Timber and concrete tear over some tenths of a second. The driver may halt with `:gave_way` on the way down, and change that to `:broke` later, so go on ticking before you read the report.
+
+**The report is of where the last fall in the load began.** A fall begins when 200 N (`min_break_drop`) is lost that the ram's retreat doesn't explain, or when the driver halts. It's over once the specimen has carried a load for 0.5 s (`tear_pause`) and lost no more, or has been loaded to 200 N above where the fall began. Whatever was lost before the last fall counts as softening. A drop that's a whole break in one tick is a fall of its own, and a crack whose loss hasn't been made up or unloaded is still part of the fall.
+
+That rule has limits. The figures are for the default frame, thresholds and beam.
+- **In ramps and holds,** force control makes up the load that a slow tear loses. If it gets 200 N higher, the report is of that later peak, with more travel and less stiffness. At 2,000 N/s that happens to tears of more than about 0.4 s, and one of 1 s reads 6% high. Where the ram is still, a tear that loses under about 400 N/s is reported from partway down, or not at all.
 
 ## What's proved
 These hold for any settings and readings. The claims are on `Driver` and `Driver.tick` in beamrig.stet, and in proved.stet.

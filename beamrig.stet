@@ -257,16 +257,19 @@ pub fn Driver.tick(edit self, reading: Reading) -> Output {
 
 fn Driver.watch_for_break(edit self, now: Sample) {
   if @break_report is not none { return }
-  match @fracture_watch.observe(@machine, @thresholds, @motion.mode, now, @stiffness_fit) {
+  is_halted = @halt is not none
+  match @fracture_watch.observe(
+    @machine, @thresholds, @motion.mode, is_halted, now, @stiffness_fit,
+  ) {
     :holding => {}
     :tearing => @stop(:gave_way)
-    :broken => {
+    :broken(onset) => {
       @stop(:broke)
       @break_report = BreakReport {
         mode: @servo.mode,
-        before: @fracture_watch.sound,
+        before: onset.sample,
         detected: now,
-        stiffness: @fracture_watch.sound_stiffness,
+        stiffness: onset.stiffness,
         greatest_force: @fracture_watch.greatest_force,
         cycle_count: @cycle_count,
       }
@@ -292,8 +295,11 @@ fn Driver.danger(self, now: Sample, sampled_stiffness: F64?) -> Halt? {
   }
 }
 
+// A second halt keeps the first one's position, and not the one that the ram has coasted to.
 fn Driver.stop(edit self, reason: Halt) {
-  (@halt, @motion) = (reason, Motion(:position, @last.travel, none))
+  if @halt is none { @motion = Motion(:position, @last.travel, none) }
+  @halt = reason
+  @fracture_watch.note_halt(@thresholds, @last)
 }
 
 // Dividing by the slope is what retunes the loop: a softer specimen needs more travel for a newton.

@@ -1,5 +1,6 @@
 // Catches a break: a fall in the load that the ram's own retreat doesn't explain.
 
+import ./fall { FallWatch, Onset }
 import ./machine { Machine }
 import ./slope { Slope }
 import ./thresholds { Thresholds }
@@ -8,12 +9,12 @@ import ./units { Mode, Sample }
 // A specimen may spring back this much more steeply than it was ever seen to take up load.
 const springback_margin = 2.0
 
-pub type Verdict = holding | tearing | broken
+pub type Verdict = holding | tearing | broken(Onset)
 
 pub type FractureWatch {
   // The last sample at which the specimen carried all that it should, and its stiffness then.
-  pub readonly sound: Sample,
-  pub readonly sound_stiffness: F64? = none,
+  sound: Sample,
+  sound_stiffness: F64? = none,
   pub readonly greatest_force: F64,
 
   // The furthest that the ram has pushed since that sample, which is where a retreat starts.
@@ -26,6 +27,10 @@ pub type FractureWatch {
   // has forgotten. So the watch keeps the steepest chord along which the load ever grew.
   steepest: F64 = 0.0,
   chord_start: Sample,
+
+  // Any retreat that explains a loss moves `sound` on, even in mid-tear. These keep hold of a tear.
+  fall_watch: FallWatch,
+  halted_at: Duration = 0s,
 }
 
 pub fn FractureWatch.new(first: Sample) -> FractureWatch {
@@ -35,6 +40,7 @@ pub fn FractureWatch.new(first: Sample) -> FractureWatch {
     furthest: first.travel,
     chase_start: first.travel,
     chord_start: first,
+    fall_watch: FallWatch(first),
   }
 }
 
@@ -44,17 +50,42 @@ pub fn FractureWatch.observe(
   machine: Machine,
   thresholds: Thresholds,
   mode: Mode,
+  is_halted: Bool,
   now: Sample,
   stiffness: Slope,
 ) -> Verdict {
   if now.force.abs() > @greatest_force.abs() { @greatest_force = now.force }
   @measure_chord(machine, thresholds, now)
+  rough = max(@steepest, stiffness.value)
+  verdict = @judge(thresholds, mode, now, stiffness, rough)
+  if verdict is :broken(_) { return verdict }
 
+  here = Onset { sample: now, stiffness: stiffness.settled_value() }
+  torn = @fall_watch.observe(machine, thresholds, here, is_halted, rough)
+  if torn is some(onset) { :broken(onset) } else { verdict }
+}
+
+// The driver may have halted on a tear that it was hiding, in which case the load is about to fall.
+pub fn FractureWatch.note_halt(edit self, thresholds: Thresholds, now: Sample) {
+  @halted_at = now.time
+  @fall_watch.suspect(thresholds, now)
+}
+
+// Compares the load with the last sound one. The slope is rough and its margin is wide, so this
+// only catches what's quick, or happens while the ram isn't backing off.
+fn FractureWatch.judge(
+  edit self,
+  thresholds: Thresholds,
+  mode: Mode,
+  now: Sample,
+  stiffness: Slope,
+  slope: F64,
+) -> Verdict {
   held = @sound.force.abs()
   direction = @sound.force.sign()
   if direction * (now.travel - @furthest) > 0.0 { @furthest = now.travel }
   retreat = (@furthest - now.travel).abs()
-  springback = springback_margin * max(@steepest, stiffness.value) * retreat
+  springback = springback_margin * slope * retreat
   loss = held - springback - direction * now.force
   if loss <= 0.0 or held < thresholds.min_break_drop {
     (@sound, @sound_stiffness) = (now, stiffness.settled_value())
@@ -64,7 +95,7 @@ pub fn FractureWatch.observe(
 
   if mode != :force { @chase_start = now.travel }
   if loss < thresholds.min_break_drop { return :holding }
-  if loss >= thresholds.break_share * held { return :broken }
+  if loss >= thresholds.break_share * held { return :broken(@onset(thresholds, now)) }
 
   // Force control hides a slow tear by lunging after it, so add the load that the ram has made up.
   made_up = (@sound_stiffness else 0.0) * direction * (now.travel - @chase_start)
@@ -73,6 +104,16 @@ pub fn FractureWatch.observe(
   } else {
     :holding
   }
+}
+
+// A break dates from the last sound sample, unless that's partway down a fall, or is from before a
+// halt that the specimen went on to survive.
+fn FractureWatch.onset(self, thresholds: Thresholds, now: Sample) -> Onset {
+  earlier = @fall_watch.onset(thresholds, now)
+  onset = earlier else @fall_watch.last
+  is_partway = earlier is not none and onset.sample.time < @sound.time
+  if is_partway or @sound.time < @halted_at { return onset }
+  Onset { sample: @sound, stiffness: @sound_stiffness }
 }
 
 // Chords are half of the smallest break, so a load that could break has had a whole one in contact.

@@ -11,6 +11,9 @@ pub data Thresholds {
   break_share: Fraction = 0.2,
   min_break_drop: Positive = 200.0,
 
+  // A specimen that has carried its load for this long, and lost no more, has stopped tearing.
+  tear_pause: Duration = 500ms,
+
   // How far the force has to come back from a peak or a valley for that to count as one.
   turning_gate: Positive = 100.0,
 
@@ -23,5 +26,9 @@ pub data Thresholds {
   max_stretch_ratio: Positive = 0.2,
   stretch_drift: Positive = 0.0005,
 } where min_stretch_ratio <= max_stretch_ratio
+
+pub fn Thresholds.is_break(self, load: F64, loss: F64) -> Bool {
+  loss >= @min_break_drop and loss >= @break_share * load
+}
 
 pub fn Thresholds.is_loaded(self, force: Quantity) -> Bool { force.abs() >= @contact_force }

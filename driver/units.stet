@@ -20,6 +20,9 @@ pub type Mode = position | force | stretch
 // clip-on was still trusted.
 pub data Sample { time: Duration, force: Quantity, travel: Quantity, stretch: Quantity? }
 
+// The size of the force, in tension or in compression.
+pub fn Sample.load(self) -> F64 { @force.abs() }
+
 pub fn Sample.value(self, mode: Mode) -> Quantity? {
   match mode {
     :position => @travel

@@ -84,3 +84,24 @@ test "the ram follows a tear only so far" {
   var bench = Bench(Beam { break_deflection: 1.0, collapse_time })
   expect (bench.run(overload) + bench.wait(2000)).all(tick => tick.travel < limit)
 }
+
+test "a stiff beam's tear is reported, though the halted ram's return takes off most of its load" {
+  var bench = Bench(Beam { stiffness: 30_000.0, collapse_time: 900ms }, 256)
+  _ = bench.run(ramp(:force, to: -5000.0, rate: 20_000.0))
+  bench.driver.start(ramp(:force, to: -30_000.0, rate: 4000.0))
+  _ = bench.wait(100)
+  bench.rig.snap()
+  _ = bench.wait(1500)
+  report = bench.report()
+  expect report.before.force.is_near(report.greatest_force, 250.0)
+}
+
+test "noise in the travel doesn't excuse the start of a stiff beam's tear" (seed: u64) {
+  var bench = Bench(Beam { stiffness: 30_000.0, collapse_time: 900ms }, seed)
+  _ = bench.run(ramp(:position, to: 0.2, rate: 1.0))
+  _ = bench.wait(300)
+  load = bench.rig.force
+  bench.rig.snap()
+  _ = bench.wait(1000)
+  expect bench.report().before.force.is_near(load, 150.0)
+}

@@ -1,0 +1,126 @@
+// Follows a fall in the load from where it began. A tear takes long enough for the ram to chase it,
+// halt or turn back, so it shows as a run of small losses, between which the specimen looks sound.
+
+import ./machine { Machine }
+import ./thresholds { Thresholds }
+import ./units { Sample }
+
+// How many times steeper than the springback a loss has to be.
+const suspect_margin = 1.15  // To be worth following.
+const step_margin = 2.0      // To count by itself, as a small loss.
+
+// A place where a fall may have begun.
+pub data Onset { sample: Sample, stiffness: F64? }
+
+// A force from which losses are measured.
+data Mark {
+  force: F64,
+  furthest: F64,  // How far the ram has pushed since, which is where a retreat starts.
+  onset: Onset,   // The last place where nothing had been lost.
+}
+
+fn Mark.new(here: Onset) -> Mark {
+  Mark { force: here.sample.force, furthest: here.sample.travel, onset: here }
+}
+
+fn Mark.load(self) -> F64 { @force.abs() }
+
+fn Mark.follow_ram(edit self, now: Sample) {
+  if @force * (now.travel - @furthest) > 0.0 { @furthest = now.travel }
+}
+
+fn Mark.retreat(self, now: Sample) -> F64 { (@furthest - now.travel).abs() }
+
+// The load that's gone since the mark, less what the ram's retreat explains at this slope.
+fn Mark.loss(self, now: Sample, slope: F64) -> F64 {
+  @load() - slope * @retreat(now) - @force.sign() * now.force
+}
+
+data Fall {
+  start: Mark,
+  last_seen: Sample,
+  left: F64,  // The share of the load that its small losses have left, or that's been regained.
+}
+
+pub type FallWatch {
+  pub readonly last: Onset,
+  mark: Mark,  // Where the next small loss is measured from.
+  fall: Fall? = none,
+}
+
+pub fn FallWatch.new(first: Sample) -> FallWatch {
+  last = Onset { sample: first, stiffness: none }
+  FallWatch { last, mark: Mark(last) }
+}
+
+// Where the fall that's under way began, if this next sample is part of it. A drop that's a whole
+// break by itself is not.
+pub fn FallWatch.onset(self, thresholds: Thresholds, now: Sample) -> Onset? {
+  fall = try @fall
+  is_sudden = thresholds.is_break(fall.start.load(), (now.force - @last.sample.force).abs())
+  if is_sudden { none } else { fall.start.onset }
+}
+
+// Begins a fall, or keeps up the one that's under way.
+pub fn FallWatch.suspect(edit self, thresholds: Thresholds, now: Sample, loss: F64 = 0.0) {
+  if @mark.load() < thresholds.min_break_drop { return }
+  fall = @fall else Fall { start: @mark, last_seen: now, left: 1.0 }
+  @fall = Fall { ..fall, last_seen: now, left: fall.left * (1.0 - max(loss, 0.0) / @mark.load()) }
+}
+
+// Returns where the fall began, once it amounts to a break.
+pub fn FallWatch.observe(
+  edit self,
+  machine: Machine,
+  thresholds: Thresholds,
+  here: Onset,
+  is_halted: Bool,
+  springback: F64,
+) -> Onset? {
+  @last = here
+  @watch_for_loss(machine, thresholds, here, springback)
+  edit fall = @fall else return none
+  (now, drop) = (here.sample, thresholds.min_break_drop)
+  fall.start.follow_ram(now)
+
+  // Taking the fall in steps keeps a long retreat from excusing what's lost before and after it.
+  held = fall.start.load()
+  fall.left = max(fall.left, min(now.load() / held, 1.0))
+  loss = (1.0 - fall.left) * held
+  if thresholds.is_break(held, loss) { return fall.start.onset }
+
+  // A retreat hides further losses, so the fall lasts while the load is short and still dropping.
+  is_short = fall.start.loss(now, suspect_margin * springback) >= drop
+  if is_short and now.load() <= fall.last_seen.load() - drop { fall.last_seen = now }
+
+  // Only carrying a load shows that the specimen is sound. A halted ram may add some as it coasts.
+  has_held = now.load() >= drop and now.time - fall.last_seen.time > thresholds.tear_pause
+  has_recovered = now.load() >= held + drop and not is_halted
+  if has_held or has_recovered { @fall = none }
+  none
+}
+
+fn FallWatch.watch_for_loss(
+  edit self,
+  machine: Machine,
+  thresholds: Thresholds,
+  here: Onset,
+  springback: F64,
+) {
+  (now, slope) = (here.sample, suspect_margin * springback)
+  @mark.follow_ram(now)
+  loss = @mark.loss(now, slope)
+  is_lost = loss >= thresholds.min_break_drop
+  if is_lost {
+    @suspect(thresholds, now, @mark.loss(now, step_margin * springback))
+  }
+
+  // A retreat that may be noise mustn't move the mark, or it would excuse a slow tear bit by bit.
+  (force_play, travel_play) = (2.0 * machine.force_noise, 2.0 * machine.travel_noise)
+  is_sound = now.load() >= @mark.load() or (loss <= 0.0 and @mark.retreat(now) > 2.0 * travel_play)
+  if is_lost or is_sound or now.time - @mark.onset.sample.time > thresholds.tear_pause {
+    @mark = Mark(here)
+  } else if loss <= 0.0 or now.load() >= @mark.load() - force_play {
+    @mark.onset = here
+  }
+}
