@@ -18,12 +18,13 @@ test "a tear in a force ramp is reported from the top of its fall" {
   collapse_time = each(150ms, 200ms, 300ms, 500ms, 1s)
   report = run_out(Beam { break_deflection: 1.0, collapse_time }, overload).report()
   expect report.before.force.is_near(report.greatest_force, 0.06 * report.greatest_force)
+  expect report.mode == :force
 }
 
 test "a tear after a yield is reported from the top of its fall, in tension or compression" {
   (to, load) = each((30_000.0, 19_166.0), (-30_000.0, -19_168.0))
   report = run_out(Beam { collapse_time: 300ms }, ramp(:force, to, rate: 2000.0)).report()
-  expect report.before.force.is_near(load, 0.03 * load.abs())
+  expect report.before.force.is_near(load, 0.03 * load.abs()) and report.mode == :force
 }
 
 test "a quick tear in a force ramp is reported from its very start" {
@@ -31,6 +32,7 @@ test "a quick tear in a force ramp is reported from its very start" {
   report = run_out(Beam { break_deflection: 1.0, collapse_time }, overload).report()
   expect report.before.force.is_near(10_000.0, 50.0) and report.before.travel.is_near(1.05, 0.01)
   expect report.stiffness is some(stiffness) and stiffness.is_near(9524.0, 300.0)
+  expect report.mode == :force
 }
 
 test "a tear in force cycles is reported from the top of its fall" {
@@ -38,6 +40,7 @@ test "a tear in force cycles is reported from the top of its fall" {
   wave = cycles(:force, low: 1000.0, high: 9000.0, rate: 16_000.0, count: 50)
   report = run_out(beam, wave).report()
   expect 8400.0 < report.before.force < 9100.0 and report.cycle_count == 2
+  expect report.mode == :force
 }
 
 test "a tear under a steady force is reported at that force" {
@@ -47,7 +50,7 @@ test "a tear under a steady force is reported at that force" {
   bench.rig.snap()
   _ = bench.wait(2000)
   report = bench.report()
-  expect report.before.force.is_near(10_000.0, 300.0)
+  expect report.before.force.is_near(10_000.0, 300.0) and report.mode == :force
 }
 
 test "a beam that gave way, and is snapped later, gets the report of the snap" {
