@@ -1,7 +1,7 @@
 // Tears that are made up at random. The simulated frame knows when each began, so the report is
 // compared with that, whatever the driver did on the way down.
 
-import beamrig { Mode, Sample, hold, ramp }
+import beamrig { Mode, Sample, Segment, hold, ramp }
 import beamrig/rig { Beam }
 import ./bench { Bench }
 
@@ -34,22 +34,25 @@ fn full_scale(kind: Kind, mode: Mode, sense: Sense) -> F64 {
   }
 }
 
-// A sample, with the stiffness that the driver had found by then.
-data Seen { sample: Sample, stiffness: F64? }
+// A sample, with the stiffness that the driver had found by then, and the mode that it went on in.
+data Seen { sample: Sample, stiffness: F64?, mode: Mode }
 
 fn watch(edit bench: Bench, ticks: Size) -> List<Seen> {
   List.filled_by(ticks, _ => {
     stiffness = bench.driver.stiffness()
-    Seen { sample: bench.tick().output.sample, stiffness }
+    output = bench.tick().output
+    Seen { sample: output.sample, stiffness, mode: output.mode }
   })
 }
 
 // Tears the beam. The report has to be of one moment, which is neither well before the tear nor
-// partway down it. Force control may raise the load a little after the tear has begun.
-fn expect_true_report(edit bench: Bench) {
+// partway down it. Force control may raise the load a little after the tear has begun. A `next`
+// segment starts on the tear's first tick.
+fn expect_true_report(edit bench: Bench, next: Segment? = none) {
   before = watch(edit bench, 100)
   expect bench.driver.break_report is none
 
+  if next is some(segment) { bench.driver.start(segment) }
   bench.rig.snap()
   after = watch(edit bench, 1500)
   expect bench.driver.halt == :broke
@@ -57,7 +60,10 @@ fn expect_true_report(edit bench: Bench) {
   report = bench.report()
   top = after.map(seen => seen.sample.force.abs()).max() else panic("no ticks")
   expect report.before.force.abs().is_near(top, 0.02 * top + 250.0)
-  expect (before + after).has(Seen { sample: report.before, stiffness: report.stiffness })
+  expect (before + after).any(
+    seen => seen.sample == report.before and seen.stiffness == report.stiffness
+  )
+  expect report.mode == after[0].mode
 }
 
 test "a tear in a rising ramp or a hold is reported from where its fall began" (
@@ -76,6 +82,19 @@ test "a tear in a rising ramp or a hold is reported from where its fall began" (
   _ = bench.wait(moment)
   if is_held { _ = bench.run(hold(mode, 100ms)) }
   expect_true_report(edit bench)
+}
+
+test "a tear that starts with a change of mode is reported in the new one" (
+  kind: Kind,
+  from: Mode,
+  to: Mode,
+  collapse: Tenths,
+  seed: u64,
+) {
+  scale = full_scale(kind, from, :tension)
+  var bench = bench_of(beam_of(kind), collapse * 30ms, seed)
+  _ = bench.run(ramp(from, to: 0.6 * scale, rate: 2.0 * scale))
+  expect_true_report(edit bench, hold(to, 1s))
 }
 
 test "a beam that gave way, and breaks later, is reported from that later break" (
