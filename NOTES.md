@@ -13,7 +13,7 @@
 3. A slipped stretch sensor is never used again in the test.
 4. A cycle counts only when both its limits were reached.
 5. A tick takes a fixed amount of arithmetic, however long the test has run.
-6. A break report gives the load at which the beam began to fail, whether or not the driver halted on the way down.
+6. A break report gives the load and the mode at which the beam began to fail, whether or not the driver halted on the way down.
 
 ## Other rules
 - After a change of mode, the valve fades to the new mode's command over 1 / `bandwidth` seconds. A caller who changes mode on every tick therefore keeps the valve where it is.

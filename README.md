@@ -54,7 +54,7 @@ Units are newtons, millimeters and seconds. Force, travel and stretch must all r
 | `tick(reading)` | Returns the valve command (±32,767), the mode, the screened sample and any turning point. |
 | `is_running()` | Turns false when the segment ends or the driver halts. |
 | `halt`, `clear_halt()` | Why the driver dropped its segment to hold the ram still. Nothing starts until you clear it. |
-| `break_report` | The time, load, travel and stiffness at which the specimen began to fail, the sample that showed the break, the greatest force, and the cycles counted by then. |
+| `break_report` | The time, load, travel, stiffness and mode at which the specimen began to fail, the sample that showed the break, the greatest force, and the cycles counted by then. |
 | `stiffness()`, `cycle_count`, `grip()` | The running estimate, the completed cycles, and whether the clip-on is still trusted. |
 
 [`Machine`](driver/machine.stet) describes the frame, and [`Thresholds`](driver/thresholds.stet) says what counts as a break, a slip or a turning point. Set the sensors' noise and the thresholds for your own frame and specimen. [`Rig`](rig.stet) is the simulated frame, whose beam can wear, yield, crack and break, and whose clip-on can skid or come loose.

@@ -80,7 +80,7 @@ pub type Refusal =
   | out_of_range
 
 pub data BreakReport {
-  mode: Mode,      // The mode that the break ended.
+  mode: Mode,      // The mode that was loading the specimen when it began to fail.
   before: Sample,  // Where the fall in the load began.
   detected: Sample,
   stiffness: F64?,      // Where the fall began.
@@ -266,7 +266,7 @@ fn Driver.watch_for_break(edit self, now: Sample) {
     :broken(onset) => {
       @stop(:broke)
       @break_report = BreakReport {
-        mode: @servo.mode,
+        mode: onset.mode,
         before: onset.sample,
         detected: now,
         stiffness: onset.stiffness,

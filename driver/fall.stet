@@ -3,14 +3,14 @@
 
 import ./machine { Machine }
 import ./thresholds { Thresholds }
-import ./units { Sample }
+import ./units { Mode, Sample }
 
 // How many times steeper than the springback a loss has to be.
 const suspect_margin = 1.15  // To be worth following.
 const step_margin = 2.0      // To count by itself, as a small loss.
 
-// A place where a fall may have begun.
-pub data Onset { sample: Sample, stiffness: F64? }
+// A place where a fall may have begun, with the mode that was loading the specimen.
+pub data Onset { sample: Sample, stiffness: F64?, mode: Mode }
 
 // A force from which losses are measured.
 data Mark {
@@ -49,7 +49,7 @@ pub type FallWatch {
 }
 
 pub fn FallWatch.new(first: Sample) -> FallWatch {
-  last = Onset { sample: first, stiffness: none }
+  last = Onset { sample: first, stiffness: none, mode: :position }
   FallWatch { last, mark: Mark(last) }
 }
 
@@ -122,5 +122,7 @@ fn FallWatch.watch_for_loss(
     @mark = Mark(here)
   } else if loss <= 0.0 or now.load() >= @mark.load() - force_play {
     @mark.onset = here
+  } else if loss <= force_play + slope * travel_play {
+    @mark.onset.mode = here.mode  // Noise mustn't date a tear from before a change of mode.
   }
 }

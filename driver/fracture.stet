@@ -60,7 +60,7 @@ pub fn FractureWatch.observe(
   verdict = @judge(thresholds, mode, now, stiffness, rough)
   if verdict is :broken(_) { return verdict }
 
-  here = Onset { sample: now, stiffness: stiffness.settled_value() }
+  here = Onset { sample: now, stiffness: stiffness.settled_value(), mode }
   torn = @fall_watch.observe(machine, thresholds, here, is_halted, rough)
   if torn is some(onset) { :broken(onset) } else { verdict }
 }
@@ -113,7 +113,7 @@ fn FractureWatch.onset(self, thresholds: Thresholds, now: Sample) -> Onset {
   onset = earlier else @fall_watch.last
   is_partway = earlier is not none and onset.sample.time < @sound.time
   if is_partway or @sound.time < @halted_at { return onset }
-  Onset { sample: @sound, stiffness: @sound_stiffness }
+  Onset { sample: @sound, stiffness: @sound_stiffness, mode: onset.mode }
 }
 
 // Chords are half of the smallest break, so a load that could break has had a whole one in contact.
