@@ -108,3 +108,27 @@ test "noise in the travel doesn't excuse the start of a stiff beam's tear" (seed
   _ = bench.wait(1000)
   expect bench.report().before.force.is_near(load, 150.0)
 }
+
+const position_cycles = cycles(:position, low: 0.3, high: 1.0, rate: 1.4, count: 50)
+
+test "a tear that spans the turn of a position cycle halts the test, and counts no cycle" {
+  beam = Beam { break_deflection: 0.94, collapse_time: each(200ms, 300ms) }
+  bench = run_out(beam, position_cycles)
+  expect bench.driver.halt == :broke and bench.driver.cycle_count == 0
+
+  report = bench.report()
+  expect report.mode == :position and 9000.0 < report.before.force < 9500.0
+  expect report.cycle_count == 0
+}
+
+test "a slower tear in position cycles is caught when the ram comes back" {
+  beam = Beam { break_deflection: 0.94, collapse_time: each(500ms, 700ms, 1s) }
+  report = run_out(beam, position_cycles).report()
+  expect 9000.0 < report.before.force < 9500.0 and report.cycle_count == 1
+}
+
+test "a beam that only wears lasts all of those cycles" {
+  bench = run_out(Beam { wear: 0.03 }, position_cycles)
+  expect bench.driver.cycle_count == 50
+  expect bench.driver.halt is none and bench.driver.break_report is none
+}
