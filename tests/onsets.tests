@@ -1,7 +1,7 @@
 // Tears that are made up at random. The simulated frame knows when each began, so the report is
 // compared with that, whatever the driver did on the way down.
 
-import beamrig { Mode, Sample, Segment, hold, ramp }
+import beamrig { Mode, Sample, Segment, cycles, hold, ramp }
 import beamrig/rig { Beam }
 import ./bench { Bench }
 
@@ -81,6 +81,40 @@ test "a tear in a rising ramp or a hold is reported from where its fall began" (
   bench.driver.start(ramp(mode, to: 3.0 * scale, rate: 0.4 * scale.abs()))
   _ = bench.wait(moment)
   if is_held { _ = bench.run(hold(mode, 100ms)) }
+  expect_true_report(edit bench)
+}
+
+test "a tear at any point of a cycle is reported from where its fall began" (
+  kind: Kind,
+  mode: Mode,
+  sense: Sense,
+  collapse: Tenths,
+  cycles_before: Tenths,
+  moment: Moment,
+  seed: u64,
+) {
+  scale = full_scale(kind, mode, sense)
+  (low, high) = (min(0.55 * scale, scale), max(0.55 * scale, scale))
+  var bench = bench_of(beam_of(kind), collapse * 30ms, seed)
+  _ = bench.run(ramp(mode, to: 0.55 * scale, rate: 2.0 * scale.abs()))
+  bench.driver.start(cycles(mode, low, high, rate: scale.abs(), count: 100))
+  _ = bench.wait(1000 * cycles_before + moment)
+  expect_true_report(edit bench)
+}
+
+test "a tear in a falling ramp is reported from where its fall began" (
+  kind: Kind,
+  mode: Mode,
+  sense: Sense,
+  collapse: Tenths,
+  moment: Moment,
+  seed: u64,
+) {
+  scale = full_scale(kind, mode, sense)
+  var bench = bench_of(beam_of(kind), collapse * 30ms, seed)
+  _ = bench.run(ramp(mode, to: scale, rate: 2.0 * scale.abs()))
+  bench.driver.start(ramp(mode, to: 0.0, rate: 0.4 * scale.abs()))
+  _ = bench.wait(moment)
   expect_true_report(edit bench)
 }
 

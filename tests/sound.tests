@@ -1,0 +1,76 @@
+// Beams that lose load without breaking.
+
+import beamrig { Driver, Machine, Reading, cycles, ramp }
+import beamrig/rig { Beam }
+import ./bench { Bench }
+
+type Tenths = Int where -10 <= it <= 10
+type Level = Int where 0 <= it <= 2
+
+// It goes to one travel, and may then cycle from there through a span.
+data Move { to: Tenths, span: Level, speed: Level }
+type Moves = List<Move> where it.size <= 5
+
+data Material {
+  stiffness: Level,
+  yield_force: Level,
+  hardening: Level,
+  wear: Level,
+  has_slack: Bool,
+}
+
+fn beam_of(material: Material) -> Beam {
+  Beam {
+    stiffness: [3000.0, 10_000.0, 60_000.0][material.stiffness],
+    yield_force: [6000.0, 15_000.0, 50_000.0][material.yield_force],
+    hardening: [0.0, 500.0, 2000.0][material.hardening],
+    wear: [0.0, 0.03, 0.1][material.wear],
+    slack: if material.has_slack { 0.3 } else { 0.0 },
+    break_deflection: 100.0,
+  }
+}
+
+test "a beam that yields, wears, unloads or reverses isn't reported as broken" (
+  material: Material,
+  preload: Tenths,
+  moves: Moves,
+  seed: u64,
+) {
+  var bench = Bench(beam_of(material), seed)
+  _ = bench.run(ramp(:position, to: 0.2 * F64(preload), rate: 10.0))
+  bench.driver = Driver(Machine {}, bench.rig.read())
+
+  for move in moves {
+    (to, rate) = (0.3 * F64(move.to), [2.0, 10.0, 40.0][move.speed])
+    _ = bench.run(ramp(:position, to, rate))
+    if move.span > 0 {
+      span = if move.span == 1 { 0.1 } else { 1.5 }
+      _ = bench.run(cycles(:position, low: to - span, high: to, rate, count: 3))
+    }
+  }
+
+  expect bench.driver.break_report is none
+}
+
+test "a beam may spring back nearly twice as steeply as it took up its load" {
+  var driver = Driver(Machine {}, Reading { force: 0.0, travel: 0.0 })
+  for at in 0..=1000 {
+    _ = driver.tick(Reading { force: 10.0 * F64(at), travel: F64(at) / 1000.0 })
+  }
+
+  for at in 0..1000 {
+    force = max(10_000.0 - 19.0 * F64(at), 0.0)
+    _ = driver.tick(Reading { force, travel: 1.0 - F64(at) / 1000.0 })
+  }
+
+  expect driver.break_report is none
+}
+
+test "a crack and the wear of later cycles don't add up to a break" (seed: u64) {
+  var bench = Bench(Beam { wear: 0.03 }, seed)
+  bench.driver.start(cycles(:position, low: 0.3, high: 1.0, rate: 5.0, count: 20))
+  _ = bench.wait(each(200, 300, 400, 500))
+  bench.rig.crack(0.1)
+  while bench.driver.is_running() { _ = bench.tick() }
+  expect bench.driver.halt is none and bench.driver.cycle_count == 20
+}
