@@ -14,6 +14,8 @@
 4. A cycle counts only when both its limits were reached.
 5. A tick takes a fixed amount of arithmetic, however long the test has run.
 6. A break report gives the load and the mode at which the beam began to fail, whether or not the driver halted on the way down.
+7. A beam that sheds its load, well beyond what the ram's retreat explains, is reported as broken, whichever way the ram is moving.
+8. A sound beam that yields, wears, unloads or reverses is never reported as broken.
 
 ## Other rules
 - After a change of mode, the valve fades to the new mode's command over 1 / `bandwidth` seconds. A caller who changes mode on every tick therefore keeps the valve where it is.

@@ -75,6 +75,8 @@ Timber and concrete tear over some tenths of a second. The driver may halt with 
 
 That rule has limits. The figures are for the default frame, thresholds and beam.
 - **In ramps and holds,** force control makes up the load that a slow tear loses. If it gets 200 N higher, the report is of that later peak, with more travel and less stiffness. At 2,000 N/s that happens to tears of more than about 0.4 s, and one of 1 s reads 6% high. Where the ram is still, a tear that loses under about 400 N/s is reported from partway down, or not at all.
+- **While the ram backs off,** a tear is a break if the load is gone in under half of the retreat that would unload a sound beam. A slower one is only caught when the ram stops or comes back. A halted ram backs off a little too, so a beam that tears under about 1,500 N may be left as `:gave_way`.
+- **In cycles,** a tear that's over within half a cycle is reported from where it began, though the cycle that was under way may still be counted. A slower one may be reported from a later and lower peak, and one that lasts two cycles or more may pass for wear, with no report and its cycles counted. The same goes for a tear that begins just before the load passes through zero. `greatest_force` is right either way.
 
 ## What's proved
 These hold for any settings and readings. The claims are on `Driver` and `Driver.tick` in beamrig.stet, and in proved.stet.

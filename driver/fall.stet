@@ -7,6 +7,7 @@ import ./units { Mode, Sample }
 
 // How many times steeper than the springback a loss has to be.
 const suspect_margin = 1.15  // To be worth following.
+const whole_margin = 1.6     // To count toward a break, when it's measured over a whole fall.
 const step_margin = 2.0      // To count by itself, as a small loss.
 
 // A place where a fall may have begun, with the mode that was loading the specimen.
@@ -83,10 +84,11 @@ pub fn FallWatch.observe(
   (now, drop) = (here.sample, thresholds.min_break_drop)
   fall.start.follow_ram(now)
 
-  // Taking the fall in steps keeps a long retreat from excusing what's lost before and after it.
+  // Taken whole, the fall shows what a retreat hid once the ram comes back. Taken in steps, it
+  // doesn't let a long retreat excuse what's lost before and after it.
   held = fall.start.load()
   fall.left = max(fall.left, min(now.load() / held, 1.0))
-  loss = (1.0 - fall.left) * held
+  loss = max(fall.start.loss(now, whole_margin * springback), (1.0 - fall.left) * held)
   if thresholds.is_break(held, loss) { return fall.start.onset }
 
   // A retreat hides further losses, so the fall lasts while the load is short and still dropping.

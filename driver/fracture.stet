@@ -3,6 +3,7 @@
 import ./fall { FallWatch, Onset }
 import ./machine { Machine }
 import ./slope { Slope }
+import ./springback { Springback }
 import ./thresholds { Thresholds }
 import ./units { Mode, Sample }
 
@@ -30,6 +31,7 @@ pub type FractureWatch {
 
   // Any retreat that explains a loss moves `sound` on, even in mid-tear. These keep hold of a tear.
   fall_watch: FallWatch,
+  springback: Springback,
   halted_at: Duration = 0s,
 }
 
@@ -41,6 +43,7 @@ pub fn FractureWatch.new(first: Sample) -> FractureWatch {
     chase_start: first.travel,
     chord_start: first,
     fall_watch: FallWatch(first),
+    springback: Springback(first),
   }
 }
 
@@ -56,12 +59,12 @@ pub fn FractureWatch.observe(
 ) -> Verdict {
   if now.force.abs() > @greatest_force.abs() { @greatest_force = now.force }
   @measure_chord(machine, thresholds, now)
-  rough = max(@steepest, stiffness.value)
-  verdict = @judge(thresholds, mode, now, stiffness, rough)
+  verdict = @judge(thresholds, mode, now, stiffness)
   if verdict is :broken(_) { return verdict }
 
+  @springback.observe(machine, thresholds, now)
   here = Onset { sample: now, stiffness: stiffness.settled_value(), mode }
-  torn = @fall_watch.observe(machine, thresholds, here, is_halted, rough)
+  torn = @fall_watch.observe(machine, thresholds, here, is_halted, @springback.most(machine))
   if torn is some(onset) { :broken(onset) } else { verdict }
 }
 
@@ -79,13 +82,12 @@ fn FractureWatch.judge(
   mode: Mode,
   now: Sample,
   stiffness: Slope,
-  slope: F64,
 ) -> Verdict {
   held = @sound.force.abs()
   direction = @sound.force.sign()
   if direction * (now.travel - @furthest) > 0.0 { @furthest = now.travel }
   retreat = (@furthest - now.travel).abs()
-  springback = springback_margin * slope * retreat
+  springback = springback_margin * max(@steepest, stiffness.value) * retreat
   loss = held - springback - direction * now.force
   if loss <= 0.0 or held < thresholds.min_break_drop {
     (@sound, @sound_stiffness) = (now, stiffness.settled_value())

@@ -1,0 +1,88 @@
+// Puts a close bound on how fast a sound specimen gives up its load when the ram backs off.
+//
+// The running estimate of the stiffness can't, since a beam that tears during a retreat looks
+// stiffer, and that would excuse the tear. So this keeps the steepest chord along which the load
+// grew, and once that's known, a load that's falling can only make it shallower.
+
+import ./machine { Machine }
+import ./thresholds { Thresholds }
+import ./units { Sample }
+
+// A chord spans this share of the load, so that noise matters little once there's much to lose.
+const chord_share = 0.05
+
+// The bounds that the sensors' noise leaves on a slope.
+data Chord { least: F64, most: F64 }
+
+// A short chord's upper bound is loose, so one that's about as steep may tighten it.
+fn steeper(best: Chord, next: Chord) -> Chord {
+  if next.least > best.least { return next }
+  is_as_steep = next.least >= 0.9 * best.least and next.most >= best.least
+  if is_as_steep { Chord { ..best, most: min(best.most, next.most) } } else { best }
+}
+
+pub type Springback {
+  steepest: Chord = Chord { least: 0.0, most: 0.0 },
+  chord_start: Sample,
+  peak: Sample?,  // The end of the latest loading, until the chord down from it has been measured.
+
+  // The specimen may have yielded unseen, under a preload or within the first chord. So nothing is
+  // known until it has sprung back, or the load at that chord's end is too small to matter.
+  unseen_load: F64? = none,
+  is_known: Bool = false,
+}
+
+pub fn Springback.new(first: Sample) -> Springback {
+  Springback { chord_start: first, peak: first }
+}
+
+// In N/mm.
+pub fn Springback.most(self, machine: Machine) -> F64 {
+  if @is_known { @steepest.most } else { machine.frame_stiffness }
+}
+
+pub fn Springback.observe(edit self, machine: Machine, thresholds: Thresholds, now: Sample) {
+  @follow_unloading(machine, thresholds, now)
+  chord = chord_between(machine, thresholds, @chord_start, now) else return
+  if now.load() > @chord_start.load() {
+    @steepest = steeper(@steepest, chord)
+    @peak = @peak else now
+
+    // A specimen springs back through twice the load at which it yields.
+    unseen_load = @unseen_load else now.load()
+    @unseen_load = unseen_load
+    if 2.0 * unseen_load <= thresholds.break_share * now.load() { @is_known = true }
+  }
+
+  @chord_start = now
+}
+
+// The start of an unloading is elastic, so it shows how much stiffness wear has left.
+fn Springback.follow_unloading(edit self, machine: Machine, thresholds: Thresholds, now: Sample) {
+  peak = @peak else return
+  retreat = peak.force.sign() * (peak.travel - now.travel)
+  if now.load() >= peak.load() or retreat < 0.0 {
+    @peak = now
+  } else if peak.force.sign() * now.force < thresholds.min_break_drop / 4.0 {
+    @peak = none  // The ram may have left the specimen.
+  } else if retreat > 2.0 * machine.travel_noise {
+    chord = chord_between(machine, thresholds, peak, now) else return
+    @peak = none
+    if chord.least > machine.frame_stiffness { return }  // No specimen is that stiff. It's a crack.
+    if chord.most < @steepest.most or not @is_known { (@steepest, @is_known) = (chord, true) }
+  }
+}
+
+// Returns none if the forces are too close to make a chord.
+fn chord_between(machine: Machine, thresholds: Thresholds, from: Sample, to: Sample) -> Chord? {
+  rise = (to.force - from.force).abs()
+  if rise < max(thresholds.min_break_drop / 2.0, chord_share * from.load()) { return none }
+
+  run = (to.travel - from.travel).abs()
+  (rise_noise, run_noise) = (2.0 * machine.force_noise, 2.0 * machine.travel_noise)
+  most_rise = rise + rise_noise
+  Chord {
+    least: (rise - rise_noise) / (run + run_noise),
+    most: most_rise / max(run - run_noise, most_rise / machine.frame_stiffness),
+  }
+}
