@@ -66,6 +66,13 @@ test "a beam may spring back nearly twice as steeply as it took up its load" {
   expect driver.break_report is none
 }
 
+test "touching a stiff beam with barely the load of the smallest break isn't one" {
+  var bench = Bench(Beam { stiffness: 100_000.0, slack: 0.3 }, 0)
+  _ = bench.run(ramp(:position, to: 0.30225, rate: 0.5))
+  _ = bench.run(ramp(:position, to: 0.0, rate: 0.5))
+  expect bench.driver.break_report is none
+}
+
 test "a crack and the wear of later cycles don't add up to a break" (seed: u64) {
   var bench = Bench(Beam { wear: 0.03 }, seed)
   bench.driver.start(cycles(:position, low: 0.3, high: 1.0, rate: 5.0, count: 20))
