@@ -87,7 +87,10 @@ fn FractureWatch.judge(
   direction = @sound.force.sign()
   if direction * (now.travel - @furthest) > 0.0 { @furthest = now.travel }
   retreat = (@furthest - now.travel).abs()
-  springback = springback_margin * max(@steepest, stiffness.value) * retreat
+
+  // If the chords missed the elastic range, the start of an unloading is the first to show it.
+  slope = max(max(@steepest, stiffness.value), @springback.least())
+  springback = springback_margin * slope * retreat
   loss = held - springback - direction * now.force
   if loss <= 0.0 or held < thresholds.min_break_drop {
     (@sound, @sound_stiffness) = (now, stiffness.settled_value())
@@ -118,7 +121,7 @@ fn FractureWatch.onset(self, thresholds: Thresholds, now: Sample) -> Onset {
   Onset { sample: @sound, stiffness: @sound_stiffness, mode: onset.mode }
 }
 
-// Chords are half of the smallest break, so a load that could break has had a whole one in contact.
+// Chords are half of the smallest break, so that even a light load has had one.
 fn FractureWatch.measure_chord(edit self, machine: Machine, thresholds: Thresholds, now: Sample) {
   rise = (now.force - @chord_start.force).abs()
   if rise < thresholds.min_break_drop / 2.0 { return }

@@ -36,7 +36,9 @@ pub fn Springback.new(first: Sample) -> Springback {
   Springback { chord_start: first, peak: first }
 }
 
-// In N/mm.
+// The bounds on the springback, in N/mm.
+pub fn Springback.least(self) -> F64 { @steepest.least }
+
 pub fn Springback.most(self, machine: Machine) -> F64 {
   if @is_known { @steepest.most } else { machine.frame_stiffness }
 }
