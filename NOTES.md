@@ -6,6 +6,8 @@
 - **How near is "reached"?** There's no tolerance. A reading has to be at a cycle's limit or beyond it.
 - **What counts as a break, or as a slip?** The spec doesn't say, and it depends on the specimen, so the thresholds are settings.
 - **Where does softening end and breaking begin?** A specimen that still carries its load is taken to be softening, and force control follows it as fast as the valve allows. It halts once the load falls, or the stiffness is all but gone.
+- **Should a report's cycle count be that of where the tear began?** Here it's the count when the break was noticed, so it may include the cycle in which a slow tear began.
+- **Is a beam that fails with almost no load on it broken?** Here it isn't, since no load is seen to fall. Position cycles then go on being counted.
 
 ## Rules that must always hold
 1. Changing control mode never steps the valve command.

@@ -66,7 +66,7 @@ Units are newtons, millimeters and seconds. Force, travel and stretch must all r
 | `:lost_stretch` | The clip-on slips in stretch control. In the other modes the test goes on without it. |
 | `:over_force`, `:over_travel` | A reading is beyond the machine's range. |
 
-A tick takes about 40 ns on one core, over the 8.5 million ticks of timing/main.stet.
+A tick takes at most about 100 ns on one core, over the 8.5 million ticks of timing/main.stet.
 
 ## Tears
 Timber and concrete tear over some tenths of a second. The driver may halt with `:gave_way` on the way down, and change that to `:broke` later, so go on ticking before you read the report.
@@ -76,7 +76,7 @@ Timber and concrete tear over some tenths of a second. The driver may halt with 
 That rule has limits. The figures are for the default frame, thresholds and beam.
 - **In ramps and holds,** force control makes up the load that a slow tear loses. If it gets 200 N higher, the report is of that later peak, with more travel and less stiffness. At 2,000 N/s that happens to tears of more than about 0.4 s, and one of 1 s reads 6% high. Where the ram is still, a tear that loses under about 400 N/s is reported from partway down, or not at all.
 - **While the ram backs off,** a tear is a break if the load is gone in under half of the retreat that would unload a sound beam. A slower one is only caught when the ram stops or comes back. A halted ram backs off a little too, so a beam that tears under about 1,500 N may be left as `:gave_way`.
-- **In cycles,** a tear that's over within half a cycle is reported from where it began, though the cycle that was under way may still be counted. A slower one may be reported from a later and lower peak, and one that lasts two cycles or more may pass for wear, with no report and its cycles counted. The same goes for a tear that begins just before the load passes through zero. `greatest_force` is right either way.
+- **In cycles,** a tear that's over within about half a cycle is reported from where it began, though the cycle that was under way may still be counted. A slower one may be reported from a later and lower peak, or may pass for wear, with no report and its cycles counted. So may a tear that's still under way as the load passes through zero. A report's `greatest_force` is right either way.
 
 ## What's proved
 These hold for any settings and readings. The claims are on `Driver` and `Driver.tick` in beamrig.stet, and in proved.stet.
@@ -88,6 +88,8 @@ These hold for any settings and readings. The claims are on `Driver` and `Driver
 
 ## What's only tested
 - **Noticing** a break, a slip or a specimen that gives way, and not raising false alarms. A break is caught on its tick if it's sudden. A specimen that loses its strength over more than about 0.1 s looks like one that's softening, so force control follows it for a while, by millimeters.
+- **Where a report says that the fall began,** against the simulated frame's own record of random tears, within the limits under Tears.
+- That a sound beam isn't reported as broken, on random beams that yield, wear and reverse. One can be if its elastic range is too short to measure, as when a stiff beam that yields at 2,000 N is struck at speed, or if it wears so fast that it loses a fifth of its load as a tear would.
 - How well the loops track, how far the ram coasts after a halt, and the range limits. These are tested on the simulated frame only, and **the driver has never run a real machine**.
 - The stiffness estimate, against least squares worked out afresh, and the turning points, against their definition.
 - That a tick's work is fixed. Its code has no loop or recursion, and it has been timed, but no claim says so.
