@@ -14,6 +14,7 @@ pub data Segment { mode: Mode, action: Action }
 
 pub type Motion {
   pub readonly mode: Mode,
+  pub readonly origin: F64,  // Where the setpoint began.
   pub readonly setpoint: F64,
   pub readonly rate: F64 = 0.0,  // How fast the setpoint moved in the last tick.
   pub readonly action: Action?,  // What's left to do. With none, the setpoint stays where it is.
@@ -21,7 +22,7 @@ pub type Motion {
 }
 
 pub fn Motion.new(mode: Mode, setpoint: F64, action: Action?) -> Motion {
-  Motion { mode, setpoint, action }
+  Motion { mode, origin: setpoint, setpoint, action }
 }
 
 // Says whether this may take a force or a travel that has this sign further from zero. Only a
@@ -29,7 +30,8 @@ pub fn Motion.new(mode: Mode, setpoint: F64, action: Action?) -> Motion {
 pub fn Motion.may_worsen(self, value: Quantity) -> Bool {
   if @mode != :position { return true }
   match @action else return false {
-    :ramp(ramp) => (ramp.to - @setpoint) * value > 0.0
+    // The setpoint can't say which way a ramp goes, since it may get there long before the ram.
+    :ramp(ramp) => if value > 0.0 { ramp.to > @origin } else { ramp.to < @origin }
     :hold(_) => false
     :cycles(_) => true
   }

@@ -36,6 +36,28 @@ test "an overload halts the ram, which can then only back off" (seed: u64) {
   expect bench.driver.halt is none and bench.rig.force.abs() < 100.0
 }
 
+test "a ramp that the ram can't keep up with still halts on an overload" {
+  sign = each(1.0, -1.0)
+  var bench = Bench(Beam { stiffness: 3000.0, yield_force: 1e6, break_deflection: 100.0 })
+
+  // The setpoint gets to 39 mm, which would take 115 kN, long before the ram gets to the limit.
+  ticks = bench.run(ramp(:position, to: sign * 39.0, rate: each(50.0, 1000.0))) + bench.wait(200)
+  expect bench.driver.halt == :over_force
+  expect ticks.all(tick => tick.force.abs() < 101_500.0)
+}
+
+test "a ramp that backs off may end with the force still beyond the range" (seed: u64) {
+  sign = each(1.0, -1.0)
+  var bench = Bench(Beam { stiffness: 100_000.0, yield_force: 1e6 }, seed)
+  while bench.rig.force.abs() < 104_000.0 {
+    bench.rig.drive(if sign > 0.0 { 3000 } else { -3000 })
+  }
+
+  bench.driver = Driver(Machine {}, bench.rig.read())
+  _ = bench.run(ramp(:position, to: sign * 1.52, rate: each(0.1, 1000.0)))
+  expect bench.driver.halt is none and bench.rig.force.abs() > 100_000.0
+}
+
 test "force control works on the softest beam, and halts at the end of the travel" (seed: u64) {
   var bench = Bench(Beam { stiffness: 500.0, yield_force: 1e6, break_deflection: 100.0 }, seed)
   _ = bench.run(ramp(:force, to: 40_000.0, rate: 5000.0))
