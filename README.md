@@ -79,11 +79,12 @@ That rule has limits. The figures are for the default frame, thresholds and beam
 - **In cycles,** a tear that's over within about half a cycle is reported from where it began, though the cycle that was under way may still be counted. A slower one may be reported from a later and lower peak, or may pass for wear, with no report and its cycles counted. So may a tear that's still under way as the load passes through zero. A report's `greatest_force` is right either way.
 
 ## What's proved
-These hold for any settings and readings. The claims are on `Driver` and `Driver.tick` in beamrig.stet, and in proved.stet.
+These hold for any settings and readings. The claims are on `Driver` and its methods in beamrig.stet, and in proved.stet.
 - On a tick that changes the mode, the valve command is exactly the last one. No tick moves it by more than `max_valve_step`.
 - The tick that reports a break halts the test and is in position control, and so is every later tick. From the next tick until the halt is cleared, the force readings have no effect on the valve.
 - The reading that shows a slip has no other effect, later stretch readings have none at all, and stretch is never controlled again.
 - A segment counts no more cycles than its readings made, by reaching the high limit and then the low one. Unless the driver halts, it counts all of those, up to the number asked for. Ramps, holds and the tick of a break count none.
+- `start` refuses a segment if the driver is halted, if the specimen has broken and the mode isn't position, if it's in stretch control with no trusted clip-on, if its limits are out of order, or if it aims at or beyond the machine's range. It accepts every other. The reason that it gives is a true one, and a refusal changes nothing.
 - A tick always ends, and doesn't use the heap. The driver can't panic, short of counting 2^63 cycles.
 
 ## What's only tested

@@ -109,6 +109,8 @@ pub type Driver {
   // Once the specimen has broken, only position is ever controlled.
   claim if @break_report is not none { @motion.mode == :position }
 
+  claim (@last.stretch is not none) == (@clip_on.grip is :gripping)
+
   // Only a tick moves the valve, counts a cycle or judges the specimen and the clip-on.
   claim every pub method except [tick] {
     identical(@servo, old @servo)
@@ -159,6 +161,19 @@ pub fn Driver.start(edit self, segment: Segment) fails Refusal {
     identical(self, old self)
   }
 
+  // A segment is refused exactly when there's a reason to, and the reason that's given is true.
+  spec halt = old @halt
+  spec is_broken = old @break_report is not none and segment.mode != :position
+  spec lacks_stretch = (old self).grip() != :gripping and segment.mode == :stretch
+  spec is_disordered = segment.action is :cycles(wave) and wave.low >= wave.high
+  spec is_too_far = aims_out_of_range(old @machine, segment)
+  claim fails == (halt is not none or is_broken or lacks_stretch or is_disordered or is_too_far)
+  claim if halt is some(reason) { fails :halted(reason) } else { never fails :halted(_) }
+  claim if fails :specimen_is_broken { is_broken }
+  claim if fails :no_stretch { lacks_stretch }
+  claim if fails :limits_out_of_order { is_disordered }
+  claim if fails :out_of_range { is_too_far }
+
   if @refusal(segment) is some(refusal) { fail refusal }
   measured = @last.value(segment.mode) else fail :no_stretch
 
@@ -166,6 +181,20 @@ pub fn Driver.start(edit self, segment: Segment) fails Refusal {
   is_at_rest = segment.mode == @motion.mode and not @is_running()
   @motion =
     Motion(segment.mode, if is_at_rest { @motion.setpoint } else { measured }, segment.action)
+}
+
+spec fn aims_out_of_range(machine: Machine, segment: Segment) -> Bool {
+  limit = match segment.mode {
+    :position => machine.max_travel
+    :force => machine.max_force
+    :stretch => return false
+  }
+
+  match segment.action {
+    :ramp(ramp) => not (-limit < ramp.to < limit)
+    :hold(_) => false
+    :cycles(wave) => not (-limit < wave.low < limit and -limit < wave.high < limit)
+  }
 }
 
 fn Driver.refusal(self, segment: Segment) -> Refusal? {
