@@ -85,13 +85,15 @@ These hold for any settings and readings. The claims are on `Driver` and its met
 - The reading that shows a slip has no other effect, later stretch readings have none at all, and stretch is never controlled again.
 - A segment counts no more cycles than its readings made, by reaching the high limit and then the low one. Unless the driver halts, it counts all of those, up to the number asked for. Ramps, holds and the tick of a break count none.
 - `start` refuses a segment if the driver is halted, if the specimen has broken and the mode isn't position, if it's in stretch control with no trusted clip-on, if its limits are out of order, or if it aims at or beyond the machine's range. It accepts every other. The reason that it gives is a true one, and a refusal changes nothing.
+- A force or a travel that's read beyond the machine's range halts the driver on that tick, unless it's holding a position or ramping the position the other way. `:over_force`, `:over_travel` and `:lost_stretch` are only given when they're true, and position control never halts with `:gave_way`.
+- A halt aims the ram at the travel that was read on its tick, and keeps that aim until it's cleared.
 - A tick always ends, and doesn't use the heap. The driver can't panic, short of counting 2^63 cycles.
 
 ## What's only tested
 - **Noticing** a break, a slip or a specimen that gives way, and not raising false alarms. A break is caught on its tick if it's sudden. A specimen that loses its strength over more than about 0.1 s looks like one that's softening, so force control follows it for a while, by millimeters.
 - **Where a report says that the fall began,** against the simulated frame's own record of random tears, within the limits under Tears.
 - That a sound beam isn't reported as broken, on random beams that yield, wear and reverse. One can be if its elastic range is too short to measure, as when a stiff beam that yields at 2,000 N is struck at speed, or if it wears so fast that it loses a fifth of its load as a tear would.
-- How well the loops track, how far the ram coasts after a halt, and the range limits. These are tested on the simulated frame only, and **the driver has never run a real machine**.
+- How well the loops track, and how far the ram coasts after a halt, which may take it beyond the range. These are tested on the simulated frame only, and **the driver has never run a real machine**.
 - The stiffness estimate, against least squares worked out afresh, and the turning points, against their definition.
 - That a tick's work is fixed. Its code has no loop or recursion, and it has been timed, but no claim says so.
 

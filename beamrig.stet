@@ -92,7 +92,7 @@ pub data BreakReport {
 pub type Driver {
   pub readonly machine: Machine,
   thresholds: Thresholds,
-  last: Sample,
+  internal readonly last: Sample,
   internal readonly motion: Motion,
   internal readonly servo: Servo,
   clip_on: ClipOn,
@@ -109,7 +109,9 @@ pub type Driver {
   // Once the specimen has broken, only position is ever controlled.
   claim if @break_report is not none { @motion.mode == :position }
 
+  // A stretch is only kept while the clip-on is trusted, and never controlled without one.
   claim (@last.stretch is not none) == (@clip_on.grip is :gripping)
+  claim if @motion.mode == :stretch { @clip_on.grip is not :absent }
 
   // Only a tick moves the valve, counts a cycle or judges the specimen and the clip-on.
   claim every pub method except [tick] {
@@ -118,6 +120,13 @@ pub type Driver {
       and @cycle_count == old @cycle_count
       and identical(@break_report, old @break_report)
       and @grip() == (old self).grip()
+  }
+
+  // A halt lasts, and keeps its place, until it's cleared.
+  claim every pub method except [clear_halt] {
+    if old @halt is not none {
+      @halt is not none and identical(@motion.setpoint, old @motion.setpoint)
+    }
   }
 
 // The driver begins by holding the ram where the first reading has it.
@@ -159,6 +168,14 @@ pub fn Driver.start(edit self, segment: Segment) fails Refusal {
     @motion.mode == segment.mode and identical(@motion.action, some(segment.action))
   } else {
     identical(self, old self)
+  }
+
+  // It starts from where the one before ended in the same mode, or else from the last reading.
+  spec has_ended_here = old @motion.mode == segment.mode and old @motion.action is none
+  claim if succeeds { identical(@motion.origin, @motion.setpoint) }
+  claim if succeeds and has_ended_here { identical(@motion.setpoint, old @motion.setpoint) }
+  claim if succeeds and not has_ended_here {
+    @last.value(segment.mode) is some(value) and @motion.setpoint == value
   }
 
   // A segment is refused exactly when there's a reason to, and the reason that's given is true.
@@ -214,7 +231,11 @@ fn Driver.refusal(self, segment: Segment) -> Refusal? {
 
 // Allows segments again after a halt. This is a call of its own so that a loop over segments can't
 // carry on past a break.
-pub fn Driver.clear_halt(edit self) { @halt = none }
+pub fn Driver.clear_halt(edit self) {
+  claim identical(self, Driver { ..old self, halt: none })
+
+  @halt = none
+}
 
 // When a segment has ended, the driver keeps its last value until the next one starts.
 pub fn Driver.is_running(self) -> Bool { @motion.action is not none }

@@ -1,7 +1,8 @@
-// The rules that compare two runs, or span many ticks. Each is a function that makes the real
-// calls. This file is only here for its proofs, and the package's users can't import it.
+// The rules that compare two runs, span many ticks, or would crowd `Driver.tick`. Each is a
+// function that makes the real calls. This file is only here for its proofs, and the package's
+// users can't import it.
 
-import ./beamrig { Cycles, Driver, Mode, Quantity, Reading, Segment }
+import ./beamrig { Cycles, Driver, Mode, Quantity, Ramp, Reading, Segment }
 
 // Once the clip-on has slipped, what it reads changes nothing, now or later.
 pub fn stretch_is_ignored(driver: Driver, reading: Reading, other: Quantity?) -> ProofOnly<Bool> {
@@ -114,4 +115,66 @@ spec fn counts_right(
     none =>
       counted <= min(swings, wave.count) and (counted == wave.count or driver.halt is not none)
   }
+}
+
+// Once a value is beyond its limit, all that may run is a position hold or a ramp that backs off.
+spec fn is_pushed_past(driver: Driver, value: Quantity, limit: F64) -> Bool {
+  motion = driver.motion
+  (may_rise, may_fall) = match (motion.mode, motion.action) {
+    (:position, none) | (:position, some(:hold(_))) => (false, false)
+    (:position, some(:ramp(ramp))) => (ramp.to > motion.origin, ramp.to < motion.origin)
+    else => (true, true)
+  }
+
+  (may_rise and value > limit) or (may_fall and value < -limit)
+}
+
+// A reading beyond the range halts the driver on its own tick, and no halt gives a false reason.
+pub fn halt_for_cause(edit driver: Driver, reading: Reading) {
+  spec before = old driver
+  spec is_over_force = is_pushed_past(before, reading.force, before.machine.max_force)
+  spec is_over_travel = is_pushed_past(before, reading.travel, before.machine.max_travel)
+
+  claim if is_over_force or is_over_travel { driver.halt is not none }
+  claim if driver.halt != before.halt {
+    match driver.halt {
+      some(:over_force) => is_over_force
+      some(:over_travel) => is_over_travel
+      some(:lost_stretch) => before.motion.mode == :stretch and driver.grip() is :slipped(_)
+      some(:gave_way) => before.motion.mode != :position
+      some(:broke) => before.break_report is none and driver.break_report is not none
+      none => false
+    }
+  }
+
+  // The ram is to stay where this reading has it.
+  claim if before.halt is none and driver.halt is not none {
+    driver.motion.setpoint == reading.travel
+  }
+
+  _ = driver.tick(reading)
+}
+
+// However far its setpoint gets ahead of the ram, a ramp never pushes on into an overload.
+pub fn ramp_stops_at_range(edit driver: Driver, ramp: Ramp, readings: [Reading]) -> Bool {
+  claim if succeeds { result }
+
+  segment = Segment { mode: :position, action: :ramp(ramp) }
+  driver.start(segment)
+  (from, machine) = (driver.motion.setpoint, driver.machine)
+  for reading in readings {
+    invariant identical(driver.machine, machine)
+    invariant if driver.motion.action is some(action) {
+      identical((driver.motion.origin, action), (from, segment.action))
+    }
+
+    is_too_high = reading.force > machine.max_force or reading.travel > machine.max_travel
+    is_too_low = reading.force < -machine.max_force or reading.travel < -machine.max_travel
+    is_pushing = (is_too_high and ramp.to > from) or (is_too_low and ramp.to < from)
+    was_running = driver.is_running()
+    _ = driver.tick(reading)
+    if was_running and is_pushing and driver.halt is none { return false }
+  }
+
+  true
 }

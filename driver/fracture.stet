@@ -83,6 +83,8 @@ fn FractureWatch.judge(
   now: Sample,
   stiffness: Slope,
 ) -> Verdict {
+  claim if result is :tearing { mode == :force }
+
   held = @sound.force.abs()
   direction = @sound.force.sign()
   if direction * (now.travel - @furthest) > 0.0 { @furthest = now.travel }
