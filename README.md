@@ -82,6 +82,7 @@ That rule has limits. The figures are for the default frame, thresholds and beam
 These hold for any settings and readings. The claims are on `Driver` and its methods in beamrig.stet, and in proved.stet.
 - On a tick that changes the mode, the valve command is exactly the last one. No tick moves it by more than `max_valve_step`.
 - The tick that reports a break halts the test and is in position control, and so is every later tick. From the next tick until the halt is cleared, the force readings have no effect on the valve.
+- A break report never changes. Its `detected` is the sample of the tick that made it, and its cycle count is the driver's on that tick. Its `before` is a sample from earlier in the test, with the stiffness that had been found by then, and its time is no later than `detected`'s. Its greatest force is the reading that was furthest from zero, from the first up to `detected`. Which earlier sample it picks, and which mode it names, are only tested.
 - The reading that shows a slip has no other effect, later stretch readings have none at all, and stretch is never controlled again.
 - A segment counts no more cycles than its readings made, by reaching the high limit and then the low one. Unless the driver halts, it counts all of those, up to the number asked for. Ramps, holds and the tick of a break count none.
 - `start` refuses a segment if the driver is halted, if the specimen has broken and the mode isn't position, if it's in stretch control with no trusted clip-on, if its limits are out of order, or if it aims at or beyond the machine's range. It accepts every other. The reason that it gives is a true one, and a refusal changes nothing.

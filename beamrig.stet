@@ -84,7 +84,7 @@ pub data BreakReport {
   before: Sample,  // Where the fall in the load began.
   detected: Sample,
   stiffness: F64?,      // Where the fall began.
-  greatest_force: F64,  // The furthest from zero in the whole test, with its sign.
+  greatest_force: F64,  // The furthest from zero up to the break, with its sign.
   cycle_count: Int,
 }
 
@@ -98,7 +98,7 @@ pub type Driver {
   clip_on: ClipOn,
   stiffness_fit: Slope,
   stretch_fit: Slope,
-  fracture_watch: FractureWatch,
+  internal readonly fracture_watch: FractureWatch,
   turn_finder: TurnFinder,
   pub readonly cycle_count: Int = 0,  // The cycles completed, over all of the test's segments.
   pub readonly halt: Halt? = none,
@@ -255,6 +255,10 @@ pub fn Driver.tick(edit self, reading: Reading) -> Output {
   claim (result.valve - old @servo.valve).abs() <= @machine.max_valve_step
   claim identical(@machine, old @machine)
 
+  // The sample is this reading, a period after the last.
+  claim result.sample.force == reading.force and result.sample.travel == reading.travel
+  claim result.sample.time == old @last.time + @machine.period and identical(result.sample, @last)
+
   // The mode is the segment's, unless the driver says why not.
   claim if @halt is none { result.mode == old @motion.mode } else { result.mode == :position }
 
@@ -264,7 +268,8 @@ pub fn Driver.tick(edit self, reading: Reading) -> Output {
     identical(@break_report, old @break_report)
   } else if @break_report is some(report) {
     @halt == :broke
-      and report.detected.time == result.sample.time
+      and identical(report.detected, result.sample)
+      and report.cycle_count == @cycle_count
       and @cycle_count == old @cycle_count
   }
 

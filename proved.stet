@@ -2,7 +2,10 @@
 // function that makes the real calls. This file is only here for its proofs, and the package's
 // users can't import it.
 
-import ./beamrig { Cycles, Driver, Mode, Quantity, Ramp, Reading, Segment }
+import ./beamrig {
+  BreakReport, Cycles, Driver, Machine, Mode, Quantity, Ramp, Reading, Sample, Segment, Thresholds,
+}
+import ./driver/fall { Place, has_place }
 
 // Once the clip-on has slipped, what it reads changes nothing, now or later.
 pub fn stretch_is_ignored(driver: Driver, reading: Reading, other: Quantity?) -> ProofOnly<Bool> {
@@ -177,4 +180,57 @@ pub fn ramp_stops_at_range(edit driver: Driver, ramp: Ramp, readings: [Reading])
   }
 
   true
+}
+
+pub type Call = start(Segment) | clear_halt | tick(Reading)
+
+// A report, and all that was read before the tick of the break.
+pub data Broken { report: BreakReport, earlier: List<Place> }
+
+spec fn is_greatest(force: F64, places: [Place]) -> Bool {
+  (every place in places { place.sample.force.abs() <= force.abs() })
+    and (any place in places { place.sample.force == force })
+}
+
+// Runs any test as far as its break. The report makes nothing up, and doesn't mix two moments.
+pub fn run_to_break(
+  machine: Machine,
+  thresholds: Thresholds,
+  first: Reading,
+  calls: [Call],
+) -> Broken? {
+  claim if result is some(Broken { report, earlier }) {
+    has_place(earlier, report.before, report.stiffness)
+      and report.before.time <= report.detected.time
+  }
+
+  claim if result is some(Broken { report, earlier }) {
+    is_greatest(
+      report.greatest_force,
+      earlier + [Place { sample: report.detected, stiffness: none }],
+    )
+  }
+
+  start = Sample { time: 0s, force: first.force, travel: first.travel, stretch: first.stretch }
+  var driver = Driver(machine, first, thresholds)
+  var earlier: List<Place> = [Place { sample: start, stiffness: none }]
+  for call in calls {
+    invariant driver.break_report is none
+    invariant driver.fracture_watch.is_among(earlier)
+    invariant is_greatest(driver.fracture_watch.greatest_force, earlier)
+    invariant every place in earlier { place.sample.time <= driver.last.time }
+
+    match call {
+      :start(segment) => driver.start(segment) catch _ {}
+      :clear_halt => driver.clear_halt()
+      :tick(reading) => {
+        stiffness = driver.stiffness()
+        sample = driver.tick(reading).sample
+        if driver.break_report is some(report) { return Broken { report, earlier } }
+        earlier.push(Place { sample, stiffness })
+      }
+    }
+  }
+
+  none
 }

@@ -54,6 +54,21 @@ pub fn FallWatch.new(first: Sample) -> FallWatch {
   FallWatch { last, mark: Mark(last) }
 }
 
+// For proofs: a sample, with the stiffness that had been found by then.
+pub data Place { sample: Sample, stiffness: F64? }
+
+pub spec fn has_place(places: [Place], sample: Sample, stiffness: F64?) -> Bool {
+  any place in places { identical(place, Place { sample, stiffness }) }
+}
+
+// Says whether each place that it might give as the start of a fall is one of these.
+pub spec fn FallWatch.is_among(self, places: [Place]) -> Bool {
+  oldest = if @fall is some(fall) { fall.start.onset } else { @last }
+  has_place(places, @last.sample, @last.stiffness)
+    and has_place(places, @mark.onset.sample, @mark.onset.stiffness)
+    and has_place(places, oldest.sample, oldest.stiffness)
+}
+
 // Where the fall that's under way began, if this next sample is part of it. A drop that's a whole
 // break by itself is not.
 pub fn FallWatch.onset(self, thresholds: Thresholds, now: Sample) -> Onset? {

@@ -1,6 +1,6 @@
 // Catches a break: a fall in the load that the ram's own retreat doesn't explain.
 
-import ./fall { FallWatch, Onset }
+import ./fall { FallWatch, Onset, Place, has_place }
 import ./machine { Machine }
 import ./slope { Slope }
 import ./springback { Springback }
@@ -45,6 +45,11 @@ pub fn FractureWatch.new(first: Sample) -> FractureWatch {
     fall_watch: FallWatch(first),
     springback: Springback(first),
   }
+}
+
+// Says whether each place that it might give as the start of a break is one of these.
+pub spec fn FractureWatch.is_among(self, places: [Place]) -> Bool {
+  @fall_watch.is_among(places) and has_place(places, @sound, @sound_stiffness)
 }
 
 // This works the same way in tension and in compression.
