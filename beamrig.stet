@@ -284,7 +284,7 @@ pub fn Driver.tick(edit self, reading: Reading) -> Output {
   // Ramps and holds count no cycles. proved.stet has the rule for those that are counted.
   claim if old @motion.action is not some(:cycles(_)) { @cycle_count == old @cycle_count }
 
-  // A tick has a deadline, so keep loops out of all that it calls.
+  // A tick has a deadline, so keep loops out of all that it calls. test/fixed_work.py checks that.
   claim terminates
   claim never allocates
   claim never frees
