@@ -1,0 +1,126 @@
+// A frame that's some powers of two stronger, longer or slower has to get exactly the same valve
+// commands, since those factors add no rounding. So a default that's written into the code in place
+// of a setting shows here, wherever it's used.
+
+import beamrig { Driver, Machine, Mode, Reading, Segment, Thresholds, cycles, hold, ramp }
+import beamrig/rig { Beam, Rig }
+
+data Factors { force: F64, travel: F64, stretch: F64, time: Int }
+
+const unscaled = Factors { force: 1.0, travel: 1.0, stretch: 1.0, time: 1 }
+const scaled = Factors { force: 1.0 / 64.0, travel: 8.0, stretch: 32.0, time: 4 }
+
+fn Factors.of(self, mode: Mode) -> F64 {
+  match mode {
+    :position => @travel
+    :force => @force
+    :stretch => @stretch
+  }
+}
+
+fn Factors.machine(self) -> Machine {
+  usual = Machine {}
+  Machine {
+    ..usual,
+    period: usual.period * @time,
+    top_speed: usual.top_speed * @travel / F64(@time),
+    frame_stiffness: usual.frame_stiffness * @force / @travel,
+    max_force: usual.max_force * @force,
+    max_travel: usual.max_travel * @travel,
+    bandwidth: usual.bandwidth / F64(@time),
+    force_noise: usual.force_noise * @force,
+    travel_noise: usual.travel_noise * @travel,
+    stretch_noise: usual.stretch_noise * @stretch,
+  }
+}
+
+fn Factors.thresholds(self) -> Thresholds {
+  usual = Thresholds {}
+  Thresholds {
+    ..usual,
+    min_stiffness: usual.min_stiffness * @force / @travel,
+    min_break_drop: usual.min_break_drop * @force,
+    tear_pause: usual.tear_pause * @time,
+    turning_gate: usual.turning_gate * @force,
+    contact_force: usual.contact_force * @force,
+    min_stretch_ratio: usual.min_stretch_ratio * @stretch / @travel,
+    max_stretch_ratio: usual.max_stretch_ratio * @stretch / @travel,
+    stretch_drift: usual.stretch_drift * @stretch,
+  }
+}
+
+fn Factors.reading(self, reading: Reading) -> Reading {
+  Reading {
+    force: reading.force * @force,
+    travel: reading.travel * @travel,
+    stretch: if reading.stretch is some(stretch) { stretch * @stretch } else { none },
+  }
+}
+
+type Tenths = Int where -10 <= it <= 10
+type Level = Int where 1 <= it <= 8
+type Shape = ramp(Tenths) | hold | cycles
+type Mishap = crack(Level) | snap | skid | loosen
+data Step { mode: Mode, shape: Shape, pace: Level, length: Level, mishap: Mishap? }
+type Steps = List<Step> where it.size <= 4
+
+table full_scale(mode: Mode) -> F64 {
+  :position => 2.0
+  :force    => 16_000.0
+  :stretch  => 0.06
+}
+
+fn Factors.segment(self, step: Step) -> Segment {
+  full = @of(step.mode) * full_scale(step.mode)
+  rate = 0.5 * full * F64(step.pace) / F64(@time)
+  match step.shape {
+    :ramp(to) => ramp(step.mode, to: 0.1 * F64(to) * full, rate)
+    :hold => hold(step.mode, 200ms * @time)
+    :cycles => cycles(step.mode, low: -0.1 * full, high: 0.5 * full, rate, count: 2)
+  }
+}
+
+test "other units give the same commands, halts, turning points and report" (
+  first: Step,
+  steps: Steps,
+  collapse: Level,
+  has_slack: Bool,
+  seed: u64,
+) {
+  slack = if has_slack { 0.1 } else { 0.0 }
+  collapse_time = (collapse - 1) * (collapse - 1) * 30ms
+  var rig = Rig(Machine {}, Beam { wear: 0.02, slack, collapse_time }, seed: seed)
+  start = rig.read()
+  var one = Driver(Machine {}, start)
+  var two = Driver(scaled.machine(), scaled.reading(start), scaled.thresholds())
+
+  for step in [first] + steps + [Step { ..first, length: 8, mishap: :snap }] {
+    one.clear_halt()
+    two.clear_halt()
+    one.start(unscaled.segment(step)) catch _ {}
+    two.start(scaled.segment(step)) catch _ {}
+    for tick in 0..150 * step.length {
+      if tick == 100 and step.mishap is some(mishap) {
+        match mishap {
+          :crack(loss) => rig.crack(0.025 * F64(loss))
+          :snap => rig.snap()
+          :skid => rig.slip_clip(0.002)
+          :loosen => rig.loosen_clip()
+        }
+      }
+
+      reading = rig.read()
+      (usual, other) = (one.tick(reading), two.tick(scaled.reading(reading)))
+      expect other.valve == usual.valve and other.mode == usual.mode
+      expect other.turning_point?.sample.time
+        == usual.turning_point.map(point => point.sample.time * scaled.time)
+      expect (other.sample.stretch is none) == (usual.sample.stretch is none)
+      expect two.halt == one.halt and two.is_running() == one.is_running()
+      rig.drive(usual.valve)
+    }
+  }
+
+  expect two.cycle_count == one.cycle_count
+  expect two.break_report.map(report => (report.before.time, report.mode))
+    == one.break_report.map(report => (report.before.time * scaled.time, report.mode))
+}
