@@ -71,7 +71,7 @@ A tick takes at most about 100 ns on one core, over the 8.5 million ticks of tim
 ## Tears
 Timber and concrete tear over some tenths of a second. The driver may halt with `:gave_way` on the way down, and change that to `:broke` later, so go on ticking before you read the report.
 
-**The report is of where the last fall in the load began.** A fall begins when 200 N (`min_break_drop`) is lost that the ram's retreat doesn't explain, or when the driver halts. It's over once the specimen has carried a load for 0.5 s (`tear_pause`) and lost no more, or has been loaded to 200 N above where the fall began. Whatever was lost before the last fall counts as softening. A drop that's a whole break in one tick is a fall of its own, and a crack whose loss hasn't been made up or unloaded is still part of the fall.
+**The report is of where the last fall in the load began.** A fall begins when 200 N (`min_break_drop`) is lost that the ram's retreat doesn't explain, or when the driver halts. It's over once the specimen has carried a load for 0.5 s (`tear_pause`) and lost no more, or has been loaded to 200 N above where the fall began. Whatever was lost before the last fall counts as softening. A drop that's a whole break in one tick is a fall of its own, unless 200 N went in the tick before too. A crack whose loss hasn't been made up or unloaded is still part of the fall.
 
 That rule has limits. The figures are for the default frame, thresholds and beam.
 - **In ramps and holds,** force control makes up the load that a slow tear loses. If it gets 200 N higher, the report is of that later peak, with more travel and less stiffness. At 2,000 N/s that happens to tears of more than about 0.4 s, and one of 1 s reads 6% high. Where the ram is still, a tear that loses under about 400 N/s is reported from partway down, or not at all.

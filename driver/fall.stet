@@ -45,7 +45,8 @@ data Fall {
 
 pub type FallWatch {
   pub readonly last: Onset,
-  mark: Mark,  // Where the next small loss is measured from.
+  last_drop: F64 = 0.0,  // The load that went in the last tick.
+  mark: Mark,            // Where the next small loss is measured from.
   fall: Fall? = none,
 }
 
@@ -70,11 +71,11 @@ pub spec fn FallWatch.is_among(self, places: [Place]) -> Bool {
 }
 
 // Where the fall that's under way began, if this next sample is part of it. A drop that's a whole
-// break by itself is not.
+// break by itself is not, unless the load was already plunging.
 pub fn FallWatch.onset(self, thresholds: Thresholds, now: Sample) -> Onset? {
   fall = try @fall
   is_sudden = thresholds.is_break(fall.start.load(), (now.force - @last.sample.force).abs())
-  if is_sudden { none } else { fall.start.onset }
+  if is_sudden and @last_drop < thresholds.min_break_drop { none } else { fall.start.onset }
 }
 
 // Begins a fall, or keeps up the one that's under way.
@@ -93,6 +94,7 @@ pub fn FallWatch.observe(
   is_halted: Bool,
   springback: F64,
 ) -> Onset? {
+  @last_drop = @last.sample.load() - here.sample.load()
   @last = here
   @watch_for_loss(machine, thresholds, here, springback)
   edit fall = @fall else return none

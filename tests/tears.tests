@@ -1,6 +1,6 @@
 // Beams that shed their load over many ticks.
 
-import beamrig { Segment, cycles, hold, ramp }
+import beamrig { Driver, Machine, Reading, Segment, cycles, hold, ramp }
 import beamrig/rig { Beam }
 import ./bench { Bench }
 
@@ -79,6 +79,22 @@ test "a snap is reported from its own moment, however soon it follows a crack or
   bench.rig.snap()
   _ = bench.wait(2)
   expect bench.report().before.force.is_near(load, 30.0)
+}
+
+test "a break over two ticks is reported from its start, though the first halts the driver" {
+  sign = each(1.0, -1.0)
+  var driver = Driver(Machine {}, Reading { force: 0.0, travel: 0.0 })
+  driver.start(ramp(:force, to: sign * 30_000.0, rate: 10_000.0))
+  for at in 1..=1000 {
+    _ = driver.tick(Reading { force: sign * 10.0 * F64(at), travel: sign * F64(at) / 1000.0 })
+  }
+
+  _ = driver.tick(Reading { force: sign * 8005.0, travel: sign * 1.001 })
+  expect driver.halt == :gave_way
+  _ = driver.tick(Reading { force: sign * each(0.0, 6000.0), travel: sign * 1.002 })
+  expect driver.break_report is some(report)
+    and report.before.force == sign * 10_000.0
+    and report.mode == :force
 }
 
 test "the ram follows a tear only so far" {
