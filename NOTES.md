@@ -6,6 +6,7 @@
 - **How near is "reached"?** There's no tolerance. A reading has to be at a cycle's limit or beyond it.
 - **What counts as a break, or as a slip?** The spec doesn't say, and it depends on the specimen, so the thresholds are settings.
 - **Where does softening end and breaking begin?** A specimen that still carries its load is taken to be softening, and force control follows it as fast as the valve allows. It halts once the load falls, or the stiffness is all but gone.
+- **Are the limits on rules 6 to 8 acceptable?** They come from letting a sound beam spring back up to twice as steeply as it took up its load, on noisy readings. Catching slower or lighter tears would report more sound beams as broken. Here a doubtful case isn't a break, so a beam that tears in deep position cycles can go on having its cycles counted.
 - **Should a report's cycle count be that of where the tear began?** Here it's the count when the break was noticed, so it may include the cycle in which a slow tear began.
 - **Is a beam that fails with almost no load on it broken?** Here it isn't, since no load is seen to fall. Position cycles then go on being counted.
 
@@ -15,9 +16,21 @@
 3. A slipped stretch sensor is never used again in the test.
 4. A cycle counts only when both its limits were reached.
 5. A tick takes a fixed amount of arithmetic, however long the test has run.
-6. A break report gives the load and the mode at which the beam began to fail, whether or not the driver halted on the way down.
-7. A beam that sheds its load, well beyond what the ram's retreat explains, is reported as broken, whichever way the ram is moving.
-8. A sound beam that yields, wears, unloads or reverses is never reported as broken.
+
+The next three hold wherever the readings can tell a tear from softening or unloading. The figures are for the default frame, thresholds and beam, and README.md has the rest under Tears.
+
+6. A break report gives the load and the mode at which the beam began to fail, whether or not the driver halted on the way down. The limits:
+   - If force control raises the load by 200 N after a tear has begun, the report is of that later peak.
+   - A tear that's beyond rule 7's limits may be reported from partway down.
+7. A beam that sheds its load, well beyond what the ram's retreat explains, is reported as broken, whichever way the ram is moving. The limits:
+   - It carries at least 2,500 N, or 4,000 N in force control.
+   - In a hold, it loses at least 500 N/s.
+   - In a falling ramp, the load is gone within 30% of the retreat that would unload a sound beam.
+   - In cycles that keep half of their load, it's gone within half a cycle and within 2 s. In deeper ones, it's gone within 0.3 s and within that 30%.
+8. A sound beam that yields, wears, unloads or reverses is never reported as broken. The limits:
+   - Its elastic range is long enough to measure. That of a stiff beam that yields at 2,000 N and is struck at speed is not.
+   - It doesn't wear so fast that it loses a fifth of its load as a tear would.
+   - It springs back less than twice as steeply as it took up its load.
 
 ## Other rules
 - After a change of mode, the valve fades to the new mode's command over 1 / `bandwidth` seconds. A caller who changes mode on every tick therefore keeps the valve where it is.
@@ -25,7 +38,7 @@
 - A ramp slows as it nears its target, and ends when the reading is within the sensor's noise of it. A hold lasts a whole number of ticks, and at least one.
 - When a segment ends, the driver keeps its last value in its mode, and goes on watching for breaks and slips.
 - Cycles are triangular, go to the high limit first, and end at the low one. If the machine can't reach a limit, the segment waits there until another is started.
-- A target or a cycle's limit that's at or beyond the machine's range is refused. Once a reading is beyond it, only a position hold, or a position ramp that backs off, will run.
+- A target or a cycle's limit that's at or beyond the machine's range is refused. Once a reading is beyond it, only a position hold, or a position ramp that backs off from where it began, will run.
 - Only a test's first break is reported, in whatever mode it happens, and it replaces any earlier reason for a halt. A load under `min_break_drop` can't break.
 - A halt that follows another keeps the ram where the first one put it.
 - A clip-on that's missing from the first reading isn't used in that test. One that goes missing later has slipped.

@@ -73,10 +73,13 @@ Timber and concrete tear over some tenths of a second. The driver may halt with 
 
 **The report is of where the last fall in the load began.** A fall begins when 200 N (`min_break_drop`) is lost that the ram's retreat doesn't explain, or when the driver halts. It's over once the specimen has carried a load for 0.5 s (`tear_pause`) and lost no more, or has been loaded to 200 N above where the fall began. Whatever was lost before the last fall counts as softening. A drop that's a whole break in one tick is a fall of its own, unless 200 N went in the tick before too. A crack whose loss hasn't been made up or unloaded is still part of the fall.
 
-That rule has limits. The figures are for the default frame, thresholds and beam.
-- **In ramps and holds,** force control makes up the load that a slow tear loses. If it gets 200 N higher, the report is of that later peak, with more travel and less stiffness. At 2,000 N/s that happens to tears of more than about 0.4 s, and one of 1 s reads 6% high. Where the ram is still, a tear that loses under about 400 N/s is reported from partway down, or not at all.
-- **While the ram backs off,** a tear is a break if the load is gone in under half of the retreat that would unload a sound beam. A slower one is only caught when the ram stops or comes back. A halted ram backs off a little too, so a beam that tears under about 1,500 N may be left as `:gave_way`.
-- **In cycles,** a tear that's over within about half a cycle is reported from where it began, though the cycle that was under way may still be counted. A slower one may be reported from a later and lower peak, or may pass for wear, with no report and its cycles counted. So may a tear that's still under way as the load passes through zero. A report's `greatest_force` is right either way.
+That rule has limits. The figures are for the default frame, thresholds and beam, at 1,000 to 50,000 N/s or the same speeds in the other modes. tests/limits.tests draws tears out to each of them.
+- **A light load.** The rest is for a tear that begins at 2,500 N or more, and in force control at 4,000 N or more. There a ram that's halted in mid-chase coasts and comes back by about 0.2 mm, which could have unloaded a sound beam, so a lighter tear may be left as `:gave_way`.
+- **In ramps and holds,** force control makes up the load that a slow tear loses. If it gets 200 N higher, the report is of that later peak, with more travel and less stiffness. At 2,000 N/s that happens to tears of more than about 0.35 s, and one of 1 s reads 6% high. In a rising ramp, tears of over 1 s aren't tested. In a hold, a tear that loses under 500 N/s may be reported from partway down, in the wrong mode, or not at all.
+- **While the ram backs off,** a tear is a break if the load is gone within 30% of the retreat that would unload a sound beam. From there to 50% it depends on the load and the noise. A slower one passes for unloading. Position control usually catches it if the ram comes back, but stretch control halts with `:gave_way` and no report, and a ramp down to zero ends with no halt at all.
+- **In cycles that keep at least half of their load,** a tear that's over within half a cycle, and within 2 s, is reported from where it began. **In deeper cycles,** it has to be over within 0.3 s and within that 30%. Either way, the cycle that was under way may still be counted. A slower tear may be reported from a later and lower peak, or be left as `:gave_way`, or pass for wear, with no report and its cycles counted. So may one that's still under way as the load passes through zero.
+
+A report's `greatest_force` is right whatever the tear.
 
 ## What's proved
 These hold for any settings and readings. The claims are on `Driver` and its methods in beamrig.stet, and in proved.stet.

@@ -5,10 +5,11 @@ import beamrig { Mode, Sample, Segment, cycles, hold, ramp }
 import beamrig/rig { Beam }
 import ./bench { Bench }
 
-type Kind = soft | usual | stiff | yielding | wearing
-type Sense = tension | compression
-type Tenths = Int where 0 <= it <= 10
+pub type Kind = soft | usual | stiff | yielding | wearing
+pub type Sense = tension | compression
+pub type Tenths = Int where 0 <= it <= 10
 type Moment = Int where 0 <= it <= 1000
+type Slowness = Int where 1 <= it <= 16
 
 table beam_of(kind: Kind) -> Beam {
   :soft     => Beam { stiffness: 3000.0 }
@@ -19,12 +20,12 @@ table beam_of(kind: Kind) -> Beam {
 }
 
 // The beam only breaks when it's told to.
-fn bench_of(beam: Beam, collapse_time: Duration, seed: u64) -> Bench {
+pub fn bench_of(beam: Beam, collapse_time: Duration, seed: u64) -> Bench {
   Bench(Beam { ..beam, break_deflection: 100.0, collapse_time }, seed)
 }
 
 // The mode's value when the beam, new and elastic, carries 10,000 N.
-fn full_scale(kind: Kind, mode: Mode, sense: Sense) -> F64 {
+pub fn full_scale(kind: Kind, mode: Mode, sense: Sense) -> F64 {
   beam = beam_of(kind)
   force = if sense == :tension { 10_000.0 } else { -10_000.0 }
   match mode {
@@ -35,9 +36,9 @@ fn full_scale(kind: Kind, mode: Mode, sense: Sense) -> F64 {
 }
 
 // A sample, with the stiffness that the driver had found by then, and the mode that it went on in.
-data Seen { sample: Sample, stiffness: F64?, mode: Mode }
+pub data Seen { sample: Sample, stiffness: F64?, mode: Mode }
 
-fn watch(edit bench: Bench, ticks: Size) -> List<Seen> {
+pub fn watch(edit bench: Bench, ticks: Size) -> List<Seen> {
   List.filled_by(ticks, _ => {
     stiffness = bench.driver.stiffness()
     output = bench.tick().output
@@ -45,16 +46,20 @@ fn watch(edit bench: Bench, ticks: Size) -> List<Seen> {
   })
 }
 
-// Tears the beam. The report has to be of one moment, which is neither well before the tear nor
-// partway down it. Force control may raise the load a little after the tear has begun. A `next`
-// segment starts on the tear's first tick.
+// Tears the beam in 100 ticks' time. A `next` segment starts on the tear's first tick.
 fn expect_true_report(edit bench: Bench, next: Segment? = none) {
   before = watch(edit bench, 100)
+  if next is some(segment) { bench.driver.start(segment) }
+  expect_tear_reported(edit bench, before, 1500)
+}
+
+// Tears the beam now. The report has to be of one moment, which is neither well before the tear nor
+// partway down it. Force control may raise the load a little after the tear has begun.
+pub fn expect_tear_reported(edit bench: Bench, before: [Seen], ticks: Size) {
   expect bench.driver.break_report is none
 
-  if next is some(segment) { bench.driver.start(segment) }
   bench.rig.snap()
-  after = watch(edit bench, 1500)
+  after = watch(edit bench, ticks)
   expect bench.driver.halt == :broke
 
   report = bench.report()
@@ -108,14 +113,15 @@ test "a tear in a falling ramp is reported from where its fall began" (
   sense: Sense,
   collapse: Tenths,
   moment: Moment,
+  slowness: Slowness,
   seed: u64,
 ) {
   scale = full_scale(kind, mode, sense)
-  var bench = bench_of(beam_of(kind), collapse * 30ms, seed)
+  var bench = bench_of(beam_of(kind), collapse * slowness * 7500us, seed)
   _ = bench.run(ramp(mode, to: scale, rate: 2.0 * scale.abs()))
-  bench.driver.start(ramp(mode, to: 0.0, rate: 0.4 * scale.abs()))
-  _ = bench.wait(moment)
-  expect_true_report(edit bench)
+  bench.driver.start(ramp(mode, to: 0.0, rate: 1.6 * scale.abs() / F64(slowness)))
+  before = watch(edit bench, (moment + 100) * slowness / 4)
+  expect_tear_reported(edit bench, before.last_items(100), 1500)
 }
 
 test "a tear that starts with a change of mode is reported in the new one" (
