@@ -88,9 +88,9 @@ These hold for any settings and readings. The claims are on `Driver` and its met
 - A break report never changes. Its `detected` is the sample of the tick that made it, and its cycle count is the driver's on that tick. Its `before` is a sample from earlier in the test, with the stiffness that had been found by then, and its time is no later than `detected`'s. Its greatest force is the reading that was furthest from zero, from the first up to `detected`. Which earlier sample it picks, and which mode it names, are only tested.
 - The reading that shows a slip has no other effect, later stretch readings have none at all, and stretch is never controlled again.
 - A segment counts no more cycles than its readings made, by reaching the high limit and then the low one. Unless the driver halts, it counts all of those, up to the number asked for. Ramps, holds and the tick of a break count none.
-- `start` refuses a segment if the driver is halted, if the specimen has broken and the mode isn't position, if it's in stretch control with no trusted clip-on, if its limits are out of order, or if it aims at or beyond the machine's range. It accepts every other. The reason that it gives is a true one, and a refusal changes nothing.
+- `start` refuses a segment if the driver is halted, if the specimen has broken and the mode isn't position, if it's in stretch control with no trusted clip-on, if its limits are equal or out of order, or if it aims at or beyond the machine's range. It accepts every other. The reason that it gives is a true one, and a refusal changes nothing.
 - A force or a travel that's read beyond the machine's range halts the driver on that tick, unless it's holding a position or ramping the position the other way. `:over_force`, `:over_travel` and `:lost_stretch` are only given when they're true, and position control never halts with `:gave_way`.
-- A halt aims the ram at the travel that was read on its tick, and keeps that aim until it's cleared.
+- A halt puts the position setpoint at the travel that was read on its tick, and it stays there until the halt is cleared.
 - A tick always ends, and doesn't use the heap. The driver can't panic, short of counting 2^63 cycles.
 
 ## What's only tested
@@ -99,7 +99,7 @@ These hold for any settings and readings. The claims are on `Driver` and its met
 - That a sound beam isn't reported as broken, on random beams that yield, wear and reverse. One can be if its elastic range is too short to measure, as when a stiff beam that yields at 2,000 N is struck at speed, or if it wears so fast that it loses a fifth of its load as a tear would.
 - How well the loops track, and how far the ram coasts after a halt, which may take it beyond the range. These are tested on the simulated frame only, and **the driver has never run a real machine**.
 - The stiffness estimate, against least squares worked out afresh, and the turning points, against their definition.
-- That each setting has its effect, on both sides of the edge that it sets, and that a frame described in other units gets exactly the same commands.
+- That each setting has its effect, on both sides of the edge that it sets, and that a frame described in other units gets exactly the same commands. Ramps and holds in compression get the mirror image of those in tension.
 - That a tick's work is fixed. test/fixed_work.py reads the compiled code of a tick, and of all that it calls, and fails on any loop or recursion. That covers every input, but only the build for the processor that it runs on, and no claim says so.
 
 The ranges of the settings and readings are checked at run time, where you build them. A NaN or a setting that's out of range panics there, so pass an unchecked number through `Quantity.of` first.

@@ -10,12 +10,13 @@ test "the valve opens no faster than its step, and no further than full" (error:
 }
 
 test "a demand that the valve can't meet doesn't wind up the trim" {
+  sign = each(1, -1)
   var servo = Servo.new()
   for _ in 0..1000 {
-    servo.steer(frame, Demand { mode: :position, error: 100.0, speed: 0.0 })
+    servo.steer(frame, Demand { mode: :position, error: 100.0 * F64(sign), speed: 0.0 })
   }
 
-  expect servo.valve == valve_full
+  expect servo.valve == sign * valve_full
   for _ in 0..21 {
     servo.steer(frame, Demand { mode: :position, error: 0.0, speed: 0.0 })
   }

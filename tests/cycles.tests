@@ -82,6 +82,15 @@ test counted {
   [3.0, 0.0, 3.0, 0.0, 3.0, 0.0] => 2
 }
 
+test "cycles that end with the setpoint at speed leave the valve closed" {
+  var driver = Driver(Machine {}, Reading { force: 0.0, travel: 0.0 })
+  driver.start(cycles(:position, low: 1.0, high: 2.0, rate: 10.0, count: 1))
+  for travel in [2.0, 1.0] { _ = driver.tick(Reading { force: 0.0, travel }) }
+  expect not driver.is_running()
+  valves = List.filled_by(100, _ => driver.tick(Reading { force: 0.0, travel: 1.0 }).valve)
+  expect valves[99] == 0
+}
+
 test "limits that are equal or out of order are refused" {
   var bench = Bench()
   expect bench.driver.start(

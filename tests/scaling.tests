@@ -1,14 +1,16 @@
 // A frame that's some powers of two stronger, longer or slower has to get exactly the same valve
 // commands, since those factors add no rounding. So a default that's written into the code in place
-// of a setting shows here, wherever it's used.
+// of a setting shows here, wherever it's used. A frame that's the other way up has to get the
+// opposite commands, which shows a rule that only works in tension.
 
 import beamrig { Driver, Machine, Mode, Reading, Segment, Thresholds, cycles, hold, ramp }
 import beamrig/rig { Beam, Rig }
 
-data Factors { force: F64, travel: F64, stretch: F64, time: Int }
+data Factors { force: F64, travel: F64, stretch: F64, time: Int, sign: F64 = 1.0 }
 
 const unscaled = Factors { force: 1.0, travel: 1.0, stretch: 1.0, time: 1 }
-const scaled = Factors { force: 1.0 / 64.0, travel: 8.0, stretch: 32.0, time: 4 }
+const rescaled = Factors { force: 1.0 / 64.0, travel: 8.0, stretch: 32.0, time: 4 }
+const mirrored = Factors { ..unscaled, sign: -1.0 }
 
 fn Factors.of(self, mode: Mode) -> F64 {
   match mode {
@@ -51,9 +53,9 @@ fn Factors.thresholds(self) -> Thresholds {
 
 fn Factors.reading(self, reading: Reading) -> Reading {
   Reading {
-    force: reading.force * @force,
-    travel: reading.travel * @travel,
-    stretch: if reading.stretch is some(stretch) { stretch * @stretch } else { none },
+    force: @sign * reading.force * @force,
+    travel: @sign * reading.travel * @travel,
+    stretch: if reading.stretch is some(stretch) { @sign * stretch * @stretch } else { none },
   }
 }
 
@@ -74,19 +76,14 @@ fn Factors.segment(self, step: Step) -> Segment {
   full = @of(step.mode) * full_scale(step.mode)
   rate = 0.5 * full * F64(step.pace) / F64(@time)
   match step.shape {
-    :ramp(to) => ramp(step.mode, to: 0.1 * F64(to) * full, rate)
+    :ramp(to) => ramp(step.mode, to: @sign * 0.1 * F64(to) * full, rate)
     :hold => hold(step.mode, 200ms * @time)
     :cycles => cycles(step.mode, low: -0.1 * full, high: 0.5 * full, rate, count: 2)
   }
 }
 
-test "other units give the same commands, halts, turning points and report" (
-  first: Step,
-  steps: Steps,
-  collapse: Level,
-  has_slack: Bool,
-  seed: u64,
-) {
+// Runs a driver on the simulated frame, and gives a second one the same test in other terms.
+fn expect_same_test(scaled: Factors, steps: [Step], collapse: Level, has_slack: Bool, seed: u64) {
   slack = if has_slack { 0.1 } else { 0.0 }
   collapse_time = (collapse - 1) * (collapse - 1) * 30ms
   var rig = Rig(Machine {}, Beam { wear: 0.02, slack, collapse_time }, seed: seed)
@@ -94,7 +91,7 @@ test "other units give the same commands, halts, turning points and report" (
   var one = Driver(Machine {}, start)
   var two = Driver(scaled.machine(), scaled.reading(start), scaled.thresholds())
 
-  for step in [first] + steps + [Step { ..first, length: 8, mishap: :snap }] {
+  for step in steps {
     one.clear_halt()
     two.clear_halt()
     one.start(unscaled.segment(step)) catch _ {}
@@ -111,7 +108,7 @@ test "other units give the same commands, halts, turning points and report" (
 
       reading = rig.read()
       (usual, other) = (one.tick(reading), two.tick(scaled.reading(reading)))
-      expect other.valve == usual.valve and other.mode == usual.mode
+      expect F64(other.valve) == scaled.sign * F64(usual.valve) and other.mode == usual.mode
       expect other.turning_point?.sample.time
         == usual.turning_point.map(point => point.sample.time * scaled.time)
       expect (other.sample.stretch is none) == (usual.sample.stretch is none)
@@ -123,4 +120,24 @@ test "other units give the same commands, halts, turning points and report" (
   expect two.cycle_count == one.cycle_count
   expect two.break_report.map(report => (report.before.time, report.mode))
     == one.break_report.map(report => (report.before.time * scaled.time, report.mode))
+}
+
+data Program { first: Step, more: Steps, collapse: Level, has_slack: Bool }
+
+fn Program.steps(self) -> List<Step> {
+  [@first] + @more + [Step { ..@first, length: 8, mishap: :snap }]
+}
+
+test "other units give the same commands, halts, turning points and report" (
+  program: Program,
+  seed: u64,
+) {
+  expect_same_test(rescaled, program.steps(), program.collapse, program.has_slack, seed)
+}
+
+test "compression is the mirror image of tension" (program: Program, seed: u64) {
+  // Cycles go to their high limit first, so they have no mirror image.
+  steps = program.steps()
+    .map(step => if step.shape is :cycles { Step { ..step, shape: :ramp(5) } } else { step })
+  expect_same_test(mirrored, steps, program.collapse, program.has_slack, seed)
 }

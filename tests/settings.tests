@@ -110,9 +110,19 @@ test "force control halts under a quarter of `min_stiffness`" (level: Level) {
   }
 }
 
+test "the stiffness takes ten strides, which go by the noise and `min_stiffness`" {
+  (travel_noise, min_stiffness, stride) = each((0.01, 500.0, 0.2), (0.0005, 50.0, 0.1))
+  var driver = Driver(Machine { travel_noise }, at(0.0, 0.0), Thresholds { min_stiffness })
+  glide(edit driver, at(0.0, 0.0), at(0.0, 9.9 * stride), 9900)
+  expect driver.stiffness() is none
+  glide(edit driver, at(0.0, 9.9 * stride), at(0.0, 10.1 * stride), 200)
+  expect driver.stiffness() is not none
+}
+
 test "a stretch that stands still has only slipped under a load of `contact_force`" (level: Level) {
   contact_force = 30.0 * F64(level)
-  for (force, is_touching) in [(contact_force - 1.0, false), (contact_force, true)] {
+  for (load, is_touching) in [(contact_force - 1.0, false), (contact_force, true)] {
+    force = each(load, -load)
     var driver = Driver(Machine {}, at(force, 0.0, 0.0), Thresholds { contact_force })
     glide(edit driver, at(force, 0.0, 0.0), at(force, 1.0, 0.0), 100)
     expect (driver.grip() is :slipped(_)) == is_touching
@@ -121,7 +131,8 @@ test "a stretch that stands still has only slipped under a load of `contact_forc
 
 test "stretch control is only pushing at air under `contact_force`" (level: Level) {
   contact_force = 30.0 * F64(level)
-  for (force, is_touching) in [(contact_force - 1.0, false), (contact_force, true)] {
+  for (load, is_touching) in [(contact_force - 1.0, false), (contact_force, true)] {
+    force = each(load, -load)
     var driver = Driver(Machine {}, at(force, 0.0, 0.0), Thresholds { contact_force })
     driver.start(ramp(:stretch, to: 1.0, rate: 0.1))
     glide(edit driver, at(force, 0.0, 0.0), at(force, 2.0, 0.06), 200)

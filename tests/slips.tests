@@ -46,6 +46,17 @@ test "a clip-on that creeps during a hold is caught" (seed: u64) {
   expect bench.driver.grip() is :slipped(_)
 }
 
+test "a tick in which the ram meets or leaves the beam needs no stretch to match its travel" {
+  (air, contact) = (
+    Reading { force: 0.0, travel: 0.0, stretch: 0.0 },
+    Reading { force: 150.0, travel: 1.0, stretch: 0.0 },
+  )
+  (from, to) = each((air, contact), (contact, air))
+  var driver = Driver(Machine {}, from)
+  _ = driver.tick(to)
+  expect driver.grip() == :gripping
+}
+
 test "a sensor that's missing at first is absent for good, and one that goes missing has slipped" {
   bare = Reading { force: 0.0, travel: 0.0 }
   fitted = Reading { ..bare, stretch: 0.0 }

@@ -81,8 +81,8 @@ test "a snap is reported from its own moment, however soon it follows a crack or
   expect bench.report().before.force.is_near(load, 30.0)
 }
 
-test "a break over two ticks is reported from its start, though the first halts the driver" {
-  sign = each(1.0, -1.0)
+// A force ramp gets to 10,000 N, and then loses just under a break's worth in a tick.
+fn halted_by_crack(sign: F64) -> Driver {
   var driver = Driver(Machine {}, Reading { force: 0.0, travel: 0.0 })
   driver.start(ramp(:force, to: sign * 30_000.0, rate: 10_000.0))
   for at in 1..=1000 {
@@ -91,6 +91,23 @@ test "a break over two ticks is reported from its start, though the first halts 
 
   _ = driver.tick(Reading { force: sign * 8005.0, travel: sign * 1.001 })
   expect driver.halt == :gave_way
+  driver
+}
+
+test "a crack that the beam survives isn't part of a later snap, even if the ram never moves" {
+  sign = each(1.0, -1.0)
+  var driver = halted_by_crack(sign)
+  for _ in 0..each(1, 1000) {
+    _ = driver.tick(Reading { force: sign * 8005.0, travel: sign * 1.001 })
+  }
+
+  _ = driver.tick(Reading { force: 0.0, travel: sign * 1.001 })
+  expect driver.break_report is some(report) and report.before.force == sign * 8005.0
+}
+
+test "a break over two ticks is reported from its start, though the first halts the driver" {
+  sign = each(1.0, -1.0)
+  var driver = halted_by_crack(sign)
   _ = driver.tick(Reading { force: sign * each(0.0, 6000.0), travel: sign * 1.002 })
   expect driver.break_report is some(report)
     and report.before.force == sign * 10_000.0
