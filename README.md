@@ -98,7 +98,7 @@ These hold for any settings and readings. The claims are on `Driver` and its met
 - **Where a report says that the fall began,** against the simulated frame's own record of random tears, within the limits under Tears.
 - That a sound beam isn't reported as broken, on random beams that yield, wear and reverse. One can be if its elastic range is too short to measure, as when a stiff beam that yields at 2,000 N is struck at speed, or if it wears so fast that it loses a fifth of its load as a tear would.
 - How well the loops track, and how far the ram coasts after a halt, which may take it beyond the range. These are tested on the simulated frame only, and **the driver has never run a real machine**.
-- The stiffness estimate, against least squares worked out afresh, and the turning points, against their definition.
+- The stiffness estimate, against least squares worked out afresh, the turning points, against their definition, and the bounds on a beam's springback, against its true stiffness. The margins around those bounds are only tested by their outcomes, so a small change to one may pass.
 - That each setting has its effect, on both sides of the edge that it sets, and that a frame described in other units gets exactly the same commands. Ramps and holds in compression get the mirror image of those in tension.
 - That a tick's work is fixed. test/fixed_work.py reads the compiled code of a tick, and of all that it calls, and fails on any loop or recursion. That covers every input, but only the build for the processor that it runs on, and no claim says so.
 
