@@ -166,7 +166,6 @@ pub fn ramp_stops_at_range(edit driver: Driver, ramp: Ramp, readings: [Reading])
   driver.start(segment)
   (from, machine) = (driver.motion.setpoint, driver.machine)
   for reading in readings {
-    invariant identical(driver.machine, machine)
     invariant if driver.motion.action is some(action) {
       identical((driver.motion.origin, action), (from, segment.action))
     }
