@@ -96,10 +96,10 @@ These hold for any settings and readings. The claims are on `Driver` and its met
 ## What's only tested
 - **Noticing** a break, a slip or a specimen that gives way, and not raising false alarms. A break is caught on its tick if it's sudden. A specimen that loses its strength over more than about 0.1 s looks like one that's softening, so force control follows it for a while, by millimeters.
 - **Where a report says that the fall began,** against the simulated frame's own record of random tears, within the limits under Tears.
-- That a sound beam isn't reported as broken, on random beams that yield, wear and reverse. One can be if its elastic range is too short to measure, as when a stiff beam that yields at 2,000 N is struck at speed, or if it wears so fast that it loses a fifth of its load as a tear would.
+- That a sound beam isn't reported as broken, on random beams that yield, wear and reverse. One can be if its elastic range is too short to measure, as when a stiff beam that yields at 2,000 N is struck at speed, if it wears so fast that it loses a fifth of its load as a tear would, or if it springs back about twice as steeply as it took up its load.
 - How well the loops track, and how far the ram coasts after a halt, which may take it beyond the range. These are tested on the simulated frame only, and **the driver has never run a real machine**.
 - The stiffness estimate, against least squares worked out afresh, the turning points, against their definition, and the bounds on a beam's springback, against its true stiffness. The margins around those bounds are only tested by their outcomes, so a small change to one may pass.
-- That each setting has its effect, on both sides of the edge that it sets, and that a frame described in other units gets exactly the same commands. Ramps and holds in compression get the mirror image of those in tension.
+- That each setting that isn't in the proofs above has its effect, and that a frame described in other units gets exactly the same commands. Ramps and holds in compression get the mirror image of those in tension.
 - That a tick's work is fixed. test/fixed_work.py reads the compiled code of a tick, and of all that it calls, and fails on any loop or recursion. That covers every input, but only the build for the processor that it runs on, and no claim says so.
 
 The ranges of the settings and readings are checked at run time, where you build them. A NaN or a setting that's out of range panics there, so pass an unchecked number through `Quantity.of` first.

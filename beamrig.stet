@@ -122,6 +122,9 @@ pub type Driver {
       and @grip() == (old self).grip()
   }
 
+  // The limits in the other claims are those that the driver was given.
+  claim every pub method { identical(@machine, old @machine) }
+
   // A halt lasts, and keeps its place, until it's cleared.
   claim every pub method except [clear_halt] {
     if old @halt is not none {
@@ -135,6 +138,9 @@ pub fn Driver.new(
   first: Reading,
   thresholds: Thresholds = Thresholds {},
 ) -> Driver {
+  claim identical(result.machine, machine)
+  claim result.cycle_count == 0 and result.halt is none and result.break_report is none
+
   sample = Sample { time: 0s, force: first.force, travel: first.travel, stretch: first.stretch }
   force_scale = Scale {
     floor: thresholds.min_stiffness,
@@ -253,7 +259,6 @@ pub fn Driver.tick(edit self, reading: Reading) -> Output {
   claim result.valve == @servo.valve and result.mode == @servo.mode
   claim if result.mode != old @servo.mode { result.valve == old @servo.valve }
   claim (result.valve - old @servo.valve).abs() <= @machine.max_valve_step
-  claim identical(@machine, old @machine)
 
   // The sample is this reading, a period after the last.
   claim result.sample.force == reading.force and result.sample.travel == reading.travel
