@@ -67,3 +67,21 @@ test "a sensor that's missing at first is absent for good, and one that goes mis
   _ = unplugged.tick(bare)
   expect unplugged.tick(fitted).sample.stretch is none and unplugged.grip() == :slipped(1ms)
 }
+
+test "a clip-on that comes loose in a stretch hold doesn't let the load wander off" {
+  var bench = Bench(Beam { stretch_ratio: 0.15 }, 1)
+  _ = bench.run(ramp(:stretch, to: 0.075, rate: 0.15))
+  _ = bench.wait(2000)
+  bench.rig.loosen_clip()
+  ticks = bench.run(hold(:stretch, 1m))
+  expect bench.driver.halt == :lost_stretch
+  expect ticks.all(tick => tick.force.is_near(5000.0, 2500.0))
+}
+
+test "a clip-on that comes loose in a slow force ramp is caught" {
+  var bench = Bench(Beam { stiffness: 1000.0 })
+  _ = bench.run(ramp(:position, to: 0.5, rate: 1.0))
+  bench.rig.loosen_clip()
+  _ = bench.run(ramp(:force, to: 800.0, rate: 10.0))
+  expect bench.driver.grip() is :slipped(_)
+}
