@@ -1,4 +1,5 @@
 import beamrig { Driver, Machine, Reading, cycles, hold, ramp }
+import random
 import beamrig/rig { Beam }
 import ./bench { Bench }
 
@@ -84,4 +85,43 @@ test "a clip-on that comes loose in a slow force ramp is caught" {
   bench.rig.loosen_clip()
   _ = bench.run(ramp(:force, to: 800.0, rate: 10.0))
   expect bench.driver.grip() is :slipped(_)
+}
+
+// The ram creeps one way while it shakes to and fro, by up to 0.05 mm.
+type Shake = Int where 0 <= it <= 50
+type Creep = Int where 1 <= it <= 20
+data Wander { shake: Shake, creep: Creep, is_back: Bool, seed: u64 }
+
+// The readings along 0.6 mm of creep under load, with a stretch that follows at this ratio.
+fn Wander.readings(self, ratio: F64) -> List<Reading> {
+  (machine, sign) = (Machine {}, if @is_back { -1.0 } else { 1.0 })
+  var rng = random.new(@seed)
+  List.filled_by(3000 / @creep, at => {
+    travel = sign * 0.0002 * F64(@creep * at) + 0.001 * F64(@shake) * rng.float()
+    Reading {
+      force: 5000.0 + machine.force_noise * (2.0 * rng.float() - 1.0),
+      travel: travel + machine.travel_noise * (2.0 * rng.float() - 1.0),
+      stretch: ratio * travel + machine.stretch_noise * (2.0 * rng.float() - 1.0),
+    }
+  })
+}
+
+test "a stretch that stands still is never put out over 0.23 mm of travel, by any path" (
+  wander: Wander,
+) {
+  readings = wander.readings(ratio: 0.0)
+  var driver = Driver(Machine {}, readings[0]), low = F64.infinity(), high = -F64.infinity()
+  for reading in readings[1..] {
+    if driver.tick(reading).sample.stretch is none { break }
+    (low, high) = (min(low, reading.travel), max(high, reading.travel))
+  }
+
+  expect high - low < 0.23
+}
+
+test "a stretch that follows the ram is trusted, by any path" (wander: Wander) {
+  readings = wander.readings(ratio: each(0.01, 0.2))
+  var driver = Driver(Machine {}, readings[0])
+  for reading in readings[1..] { _ = driver.tick(reading) }
+  expect driver.grip() == :gripping
 }
