@@ -42,6 +42,6 @@ The next three hold wherever the readings can tell a tear from softening or unlo
 - Only a test's first break is reported, in whatever mode it happens, and it replaces any earlier reason for a halt. A load under `min_break_drop` can't break.
 - A halt that follows another keeps the ram where the first one put it.
 - A clip-on that's missing from the first reading isn't used in that test. One that goes missing later has slipped.
-- A turning point or a break report may hold a stretch that was read before the slip was caught. A loose clip-on is only caught once the ram has moved under load, by about 0.2 mm with the default thresholds.
+- A turning point or a break report may hold a stretch that was read before the slip was caught. A loose clip-on is only caught once the ram has moved under load, by about 0.25 mm with the default thresholds, however slowly.
 - Turning points are those of the force, in every mode. Each comes out once the force has come back from it by `turning_gate`, so a test's first and last values aren't among them.
 - The stiffness is that of the specimen and the frame in series, over about the last 0.1 mm of travel with the default settings.

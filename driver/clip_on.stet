@@ -3,15 +3,26 @@
 // While it grips, the stretch follows the specimen's deflection, at a ratio that's within known
 // bounds. So each move of the ram gives a range in which the stretch must now be, and each reading
 // narrows that range. A sensor that skids, creeps or sticks sooner or later falls outside it.
+//
+// But each turn of the ram widens the range, and noise in force or stretch control turns it all the
+// time. So a stretch that stands still is also compared with the whole deflection in that time.
 
 import ./machine { Machine }
+import ./standstill { Standstill }
 import ./thresholds { Thresholds }
 import ./units { Quantity, Reading }
 
 // A sensor is absent if the test's first reading had no stretch. One that goes missing has slipped.
 pub type Grip = absent | gripping | slipped(Duration)
 
-pub type ClipOn { pub readonly grip: Grip, low: F64, high: F64, deflection: F64, was_loaded: Bool }
+pub type ClipOn {
+  pub readonly grip: Grip,
+  low: F64,
+  high: F64,
+  deflection: F64,
+  was_loaded: Bool,
+  standstill: Standstill,
+}
 
 pub fn ClipOn.new(machine: Machine, thresholds: Thresholds, first: Reading) -> ClipOn {
   claim (result.grip is :gripping) == (first.stretch is not none)
@@ -24,6 +35,7 @@ pub fn ClipOn.new(machine: Machine, thresholds: Thresholds, first: Reading) -> C
     high: stretch + margin,
     deflection: deflection_of(machine, first),
     was_loaded: thresholds.is_loaded(first.force),
+    standstill: Standstill(stretch, deflection_of(machine, first)),
   }
 }
 
@@ -39,12 +51,21 @@ pub fn ClipOn.screen(
   claim if old @grip is not :gripping { identical(self, old self) }
 
   if @grip is not :gripping { return none }
-  @follow_ram(machine, thresholds, reading)
+
+  // With no load, the ram may be moving through the air, and the specimen not at all.
+  is_touching = @was_loaded and thresholds.is_loaded(reading.force)
+  @follow_ram(machine, thresholds, reading, is_touching)
   if reading.stretch is some(stretch) {
     margin = tolerance(machine, thresholds)
     (low, high) = (max(@low, stretch - margin), min(@high, stretch + margin))
-    if low <= high {
-      (@low, @high) = (low, high)
+    standstill = if is_touching {
+      @standstill.next(machine, stretch, @deflection)
+    } else {
+      Standstill(stretch, @deflection)
+    }
+
+    if low <= high and standstill.shortfall(thresholds.min_stretch_ratio) <= 2.0 * margin {
+      (@low, @high, @standstill) = (low, high, standstill)
       return stretch
     }
   }
@@ -53,20 +74,24 @@ pub fn ClipOn.screen(
   none
 }
 
-fn ClipOn.follow_ram(edit self, machine: Machine, thresholds: Thresholds, reading: Reading) {
+fn ClipOn.follow_ram(
+  edit self,
+  machine: Machine,
+  thresholds: Thresholds,
+  reading: Reading,
+  is_touching: Bool,
+) {
   // The deflection is followed with some play, or noise would widen the range on every tick.
   measured = deflection_of(machine, reading)
   play = deflection_noise(machine)
   deflection = @deflection.clamp(measured - play, measured + play)
   moved = deflection - @deflection
 
-  // With no load, the ram may be moving through the air, and the specimen not at all.
-  is_loaded = thresholds.is_loaded(reading.force)
-  least = if is_loaded and @was_loaded { thresholds.min_stretch_ratio * moved } else { 0.0 }
+  least = if is_touching { thresholds.min_stretch_ratio * moved } else { 0.0 }
   most = thresholds.max_stretch_ratio * moved
   @low += min(least, most)
   @high += max(least, most)
-  (@deflection, @was_loaded) = (deflection, is_loaded)
+  (@deflection, @was_loaded) = (deflection, thresholds.is_loaded(reading.force))
 }
 
 // The frame's own spring takes some of the travel, and gives it to the specimen when that cracks.
