@@ -68,3 +68,19 @@ test "changing mode in mid-ramp repeats the valve command, and the ramp goes smo
     last = ticks[199]
   }
 }
+
+test "a force hold on a stiff beam that has just been seated keeps its force" {
+  var bench = Bench(Beam { stiffness: 100_000.0, slack: 0.5 })
+  _ = bench.run(ramp(:position, to: 0.5045, rate: 0.5))
+  _ = bench.wait(200)
+  expect bench.run(hold(:force, 2s)).all(tick => tick.force.is_near(300.0, 50.0))
+}
+
+test "a stiff beam that has yielded flat can be unloaded slowly by force" {
+  var bench = Bench(Beam { stiffness: 100_000.0, hardening: 0.0 })
+  _ = bench.run(ramp(:position, to: 2.5, rate: 2.0))
+  _ = bench.wait(200)
+  ticks = bench.run(ramp(:force, to: 14_000.0, rate: 1000.0))
+  expect bench.driver.halt is none
+  expect ticks.all(tick => tick.force > 13_950.0 and tick.travel < 2.51)
+}
