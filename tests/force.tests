@@ -84,3 +84,38 @@ test "a stiff beam that has yielded flat can be unloaded slowly by force" {
   expect bench.driver.halt is none
   expect ticks.all(tick => tick.force > 13_950.0 and tick.travel < 2.51)
 }
+
+type Stiffness = Int where 1 <= it <= 100  // In kN/mm.
+type Microns = Int where 0 <= it <= 100
+type Past = air | flat_yield | hardening_yield
+
+// Leaves a beam at rest under load. The travel that led there says little of its stiffness.
+fn bench_after(past: Past, stiffness: F64, sign: F64, beyond: F64, seed: u64) -> Bench {
+  beam = Beam { stiffness, yield_force: 2000.0, break_deflection: 100.0 }
+  compliance = 1.0 / stiffness + 1.0 / 200_000.0
+  (specimen, travel) = match past {
+    :air => (Beam { ..beam, slack: 0.5 + beyond }, 0.5 + 400.0 * compliance)
+    :flat_yield => (Beam { ..beam, hardening: 0.0 }, 0.7 + 2000.0 * compliance)
+    :hardening_yield => (Beam { ..beam, hardening: 300.0 }, 0.7 + 2000.0 * compliance)
+  }
+
+  var bench = Bench(specimen, seed)
+  _ = bench.run(ramp(:position, to: sign * (travel + beyond), rate: 1.0))
+  _ = bench.wait(1000)
+  bench
+}
+
+test "force control takes over smoothly on any beam, whatever the ram went through before" (
+  past: Past,
+  stiffness: Stiffness,
+  beyond: Microns,
+  seed: u64,
+) {
+  sign = each(1.0, -1.0)
+  var bench = bench_after(past, 1000.0 * F64(stiffness), sign, 0.001 * F64(beyond), seed)
+  start = sign * bench.rig.force
+  ticks = bench.run(ramp(:force, to: sign * (start - 200.0), rate: 1000.0))
+  expect ticks.all(tick => start - 300.0 < sign * tick.force < start + 100.0)
+  expect bench.wait(500).all(tick => (sign * tick.force).is_near(start - 200.0, 50.0))
+  expect bench.driver.halt is none
+}
