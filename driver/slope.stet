@@ -4,6 +4,7 @@
 // noise of a hold would drag the slope to zero, and forgetting during one would wind up the
 // covariance. So its memory is a distance: about ten strides.
 
+import ./chords { Chords }
 import ./machine { Machine }
 
 const forgetting = 0.9
@@ -26,6 +27,7 @@ pub type Slope {
   samples: SampleCount = 0,
   scale: Scale,
   stride: F64,
+  chords: Chords,
 
   // Where the last sample ended.
   travel: F64,
@@ -36,11 +38,12 @@ pub type Slope {
 pub fn Slope.new(machine: Machine, scale: Scale, travel: F64, reading: F64) -> Slope {
   // The second bound keeps the scatter of the estimate to about an eighth of the floor.
   stride = max(stride_in_noise * machine.travel_noise, 0.5 * scale.noise / scale.floor)
-  Slope { value: scale.ceiling, scale, stride, travel, reading }
+  chords = Chords(machine, scale.ceiling, scale.noise, travel, reading)
+  Slope { value: scale.ceiling, scale, stride, chords, travel, reading }
 }
 
 // The slope to divide a gain by.
-pub fn Slope.for_tuning(self) -> F64 { max(@value, @scale.floor) }
+pub fn Slope.for_tuning(self) -> F64 { max(max(@value, @chords.least), @scale.floor) }
 
 // Returns none while there are too few samples to rely on.
 pub fn Slope.settled_value(self) -> F64? {
@@ -50,8 +53,10 @@ pub fn Slope.settled_value(self) -> F64? {
 // Returns the slope of the new sample by itself, if the ram has moved far enough to give one. A
 // sample that spans a crack says nothing by itself about the slope beyond it.
 pub fn Slope.observe(edit self, travel: F64, reading: F64) -> F64? {
+  @chords.observe(travel, reading)
   run = (travel - @travel).abs()
   if run < @stride { return none }
+  @chords.fade()
 
   // A crack drops the force at a stroke. Fitted as it is, it would swamp every other sample.
   change = if travel > @travel { reading - @reading } else { @reading - reading }

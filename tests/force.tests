@@ -119,3 +119,14 @@ test "force control takes over smoothly on any beam, whatever the ram went throu
   expect bench.wait(500).all(tick => (sign * tick.force).is_near(start - 200.0, 50.0))
   expect bench.driver.halt is none
 }
+
+test "a crack in a position hold doesn't leave force control sluggish" (seed: u64) {
+  var bench = Bench(Beam {}, seed)
+  _ = bench.run(ramp(:position, to: 0.5, rate: 2.0))
+  _ = bench.wait(1000)
+  bench.rig.crack(0.1)
+  _ = bench.wait(100)
+  start = bench.rig.force
+  ticks = bench.run(ramp(:force, to: start + 1000.0, rate: 1000.0))
+  for at in 0..900 { expect ticks[at].force.is_near(start + F64(at), 60.0) }
+}
