@@ -130,3 +130,9 @@ test "a crack in a position hold doesn't leave force control sluggish" (seed: u6
   ticks = bench.run(ramp(:force, to: start + 1000.0, rate: 1000.0))
   for at in 0..900 { expect ticks[at].force.is_near(start + F64(at), 60.0) }
 }
+
+test "a soft beam that has yielded doesn't give way as it's unloaded by force" {
+  var bench = bench_after(:hardening_yield, 1000.0, sign: -1.0, beyond: 0.001, seed: 128)
+  _ = bench.run(ramp(:force, to: bench.rig.force + 200.0, rate: 1000.0))
+  expect bench.driver.halt is none
+}
