@@ -344,13 +344,18 @@ fn Driver.danger(self, now: Sample, sampled_stiffness: F64?) -> Halt? {
     return :over_travel
   }
 
-  // The newest sample has to agree with the estimate, which is stale when a yielded beam unloads.
+  // The newest sample has to agree with the estimate, which is stale when the ram meets the beam.
   if max(try sampled_stiffness, try @stiffness()) >= @thresholds.min_stiffness / 4.0 { return none }
 
-  // A beam that yields flat goes on stretching, so stretch control only runs away in the air.
+  is_loaded = @thresholds.is_loaded(now.force)
   match @motion.mode {
     :position => none
-    :stretch if @thresholds.is_loaded(now.force) => none
+
+    // A beam that yields flat goes on stretching, so stretch control only runs away in the air.
+    :stretch if is_loaded => none
+
+    // It also springs back, so its yield says nothing once the ram has turned.
+    :force if is_loaded and not @stiffness_fit.is_settled_this_way() => none
     :force | :stretch => :gave_way
   }
 }

@@ -25,6 +25,8 @@ pub type Slope {
   pub readonly value: F64,
   covariance: F64 = first_covariance,
   samples: SampleCount = 0,
+  samples_this_way: SampleCount = 0,
+  is_advancing: Bool = true,
   scale: Scale,
   stride: F64,
   chords: Chords,
@@ -50,6 +52,9 @@ pub fn Slope.settled_value(self) -> F64? {
   if @samples == settling_samples { @value } else { none }
 }
 
+// Says whether there have been enough samples to rely on since the ram last turned.
+pub fn Slope.is_settled_this_way(self) -> Bool { @samples_this_way == settling_samples }
+
 // Returns the slope of the new sample by itself, if the ram has moved far enough to give one. A
 // sample that spans a crack says nothing by itself about the slope beyond it.
 pub fn Slope.observe(edit self, travel: F64, reading: F64) -> F64? {
@@ -57,11 +62,17 @@ pub fn Slope.observe(edit self, travel: F64, reading: F64) -> F64? {
   run = (travel - @travel).abs()
   if run < @stride { return none }
   @chords.fade()
+  is_advancing = travel > @travel
+  @samples_this_way = if is_advancing == @is_advancing {
+    min(@samples_this_way + 1, settling_samples)
+  } else {
+    1
+  }
 
   // A crack drops the force at a stroke. Fitted as it is, it would swamp every other sample.
-  change = if travel > @travel { reading - @reading } else { @reading - reading }
+  change = if is_advancing { reading - @reading } else { @reading - reading }
   rise = change.clamp(-2.0 * @scale.noise, @scale.ceiling * run)
-  (@travel, @reading) = (travel, reading)
+  (@travel, @reading, @is_advancing) = (travel, reading, is_advancing)
 
   (x, y) = (run / @stride, rise / @stride)
   @covariance /= forgetting + @covariance * x * x

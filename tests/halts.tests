@@ -78,3 +78,19 @@ test "a target beyond the machine's range is refused, and the running segment ca
   expect driver.start(segment) fails :out_of_range
   expect driver.is_running()
 }
+
+test "force control halts if the force stands still for ten samples after the ram has turned" {
+  var driver = Driver(Machine {}, Reading { force: 5000.0, travel: 0.0 })
+  sign = each(1.0, -1.0)
+  for at in 1..=100 {
+    _ = driver.tick(Reading { force: 5000.0, travel: sign * 0.011 * F64(at) })
+  }
+
+  driver.start(ramp(:force, to: 0.0, rate: 1000.0))
+  for at in 1..=10 {
+    expect driver.halt is none
+    _ = driver.tick(Reading { force: 5000.0, travel: sign * 0.011 * F64(100 - at) })
+  }
+
+  expect driver.halt == :gave_way
+}
