@@ -42,3 +42,14 @@ test "a hold that interrupts a ramp stays where the ram was" {
   _ = bench.run(hold(:position, 1s))
   expect bench.rig.travel.is_near(reached, 0.005)
 }
+
+test "a hold that's started afresh on every tick keeps the ram still" {
+  var bench = Bench(Beam { stiffness: 100_000.0, yield_force: 1e6 })
+  for _ in 0..60_000 {
+    bench.driver.start(hold(:position, 1s))
+    _ = bench.tick()
+  }
+
+  expect bench.driver.halt is none
+  expect bench.rig.force.abs() < 100.0
+}
