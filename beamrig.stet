@@ -176,11 +176,11 @@ pub fn Driver.start(edit self, segment: Segment) fails Refusal {
     identical(self, old self)
   }
 
-  // It starts from where the one before ended in the same mode, or else from the last reading.
-  spec has_ended_here = old @motion.mode == segment.mode and old @motion.action is none
+  // It starts from the value that's being kept in the same mode, or else from the last reading.
+  spec is_kept = old @motion.mode == segment.mode and old @motion.action is none | some(:hold(_))
   claim if succeeds { identical(@motion.origin, @motion.setpoint) }
-  claim if succeeds and has_ended_here { identical(@motion.setpoint, old @motion.setpoint) }
-  claim if succeeds and not has_ended_here {
+  claim if succeeds and is_kept { identical(@motion.setpoint, old @motion.setpoint) }
+  claim if succeeds and not is_kept {
     @last.value(segment.mode) is some(value) and @motion.setpoint == value
   }
 

@@ -181,6 +181,30 @@ pub fn ramp_stops_at_range(edit driver: Driver, ramp: Ramp, readings: [Reading])
   true
 }
 
+// However often a hold is asked for, and whatever is read, what it holds doesn't wander.
+pub fn hold_stays_put(
+  edit driver: Driver,
+  mode: Mode,
+  time: Duration,
+  readings: [Reading],
+) -> Bool {
+  claim if succeeds { result }
+
+  segment = Segment { mode, action: :hold(time) }
+  driver.start(segment)
+  held = driver.motion.setpoint
+  for reading in readings {
+    invariant driver.motion.mode == mode and driver.motion.action is some(:hold(_))
+    invariant identical(driver.motion.setpoint, held)
+
+    _ = driver.tick(reading)
+    driver.start(segment)
+    if driver.motion.setpoint.bits() != held.bits() { return false }
+  }
+
+  true
+}
+
 pub type Call = start(Segment) | clear_halt | tick(Reading)
 
 // A report, and all that was read before the tick of the break.
