@@ -34,7 +34,7 @@ The next three hold wherever the readings can tell a tear from softening or unlo
 
 ## Other rules
 - After a change of mode, the valve fades to the new mode's command over 1 / `bandwidth` seconds. A caller who changes mode on every tick therefore keeps the valve where it is.
-- A segment starts from the last setpoint if the one before ended in the same mode, and otherwise from the last reading.
+- A segment starts from the last setpoint if the one before was in the same mode, and has ended or is a hold. Otherwise it starts from the last reading.
 - A ramp slows as it nears its target, and ends when the reading is within the sensor's noise of it. A hold lasts a whole number of ticks, and at least one.
 - When a segment ends, the driver keeps its last value in its mode, and goes on watching for breaks and slips.
 - Cycles are triangular, go to the high limit first, and end at the low one. If the machine can't reach a limit, the segment waits there until another is started.

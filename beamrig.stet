@@ -200,8 +200,8 @@ pub fn Driver.start(edit self, segment: Segment) fails Refusal {
   if @refusal(segment) is some(refusal) { fail refusal }
   measured = @last.value(segment.mode) else fail :no_stretch
 
-  // A setpoint that's interrupted may be far ahead of the ram. One that's at rest is exact.
-  is_at_rest = segment.mode == @motion.mode and not @is_running()
+  // A setpoint that's moving may be far ahead of the ram. One that's at rest is exact.
+  is_at_rest = segment.mode == @motion.mode and @motion.is_at_rest()
   @motion =
     Motion(segment.mode, if is_at_rest { @motion.setpoint } else { measured }, segment.action)
 }

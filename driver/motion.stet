@@ -25,6 +25,8 @@ pub fn Motion.new(mode: Mode, setpoint: F64, action: Action?) -> Motion {
   Motion { mode, origin: setpoint, setpoint, action }
 }
 
+pub fn Motion.is_at_rest(self) -> Bool { @action is none | some(:hold(_)) }
+
 // Says whether this may take a force or a travel that has this sign further from zero. Only a
 // position that's held, or ramped the other way, is sure not to.
 pub fn Motion.may_worsen(self, value: Quantity) -> Bool {
