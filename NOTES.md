@@ -30,6 +30,7 @@ The next three hold wherever the readings can tell a tear from softening or unlo
 8. A sound beam that yields, wears, unloads or reverses is never reported as broken. The limits:
    - Its elastic range is long enough to measure. That of a stiff beam that yields at 2,000 N and is struck at speed is not.
    - It doesn't wear so fast that it loses a fifth of its load as a tear would.
+   - `min_break_drop` is above what the sensors' noise can hide. On a noisy travel sensor, a touch of barely that load can still pass for a break.
    - It springs back less than twice as steeply as it took up its load.
 
 ## Other rules

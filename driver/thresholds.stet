@@ -7,7 +7,8 @@ pub data Thresholds {
   min_stiffness: Positive = 500.0,
 
   // A break is the loss of this share of the load, and of at least this many newtons. Keep that
-  // well above the force sensor's noise.
+  // well above the force sensor's noise, and above what the travel's noise can hide, which is
+  // 2 * `travel_noise` * the stiffness + 2 * `force_noise`. Or a sound specimen may seem to break.
   break_share: Fraction = 0.2,
   min_break_drop: Positive = 200.0,
 

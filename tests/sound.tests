@@ -1,7 +1,7 @@
 // Beams that lose load without breaking.
 
-import beamrig { Driver, Machine, Reading, cycles, ramp }
-import beamrig/rig { Beam }
+import beamrig { Driver, Machine, Reading, Thresholds, cycles, ramp }
+import beamrig/rig { Beam, Rig }
 import ./bench { Bench }
 
 type Tenths = Int where -10 <= it <= 10
@@ -39,7 +39,26 @@ test "a beam that yields, wears, unloads or reverses isn't reported as broken" (
   var bench = Bench(beam_of(material), seed)
   _ = bench.run(ramp(:position, to: 0.2 * F64(preload), rate: 10.0))
   bench.driver = Driver(Machine {}, bench.rig.read())
+  expect_no_break(edit bench, moves)
+}
 
+// Noise makes a light touch and fast wear likelier to pass for a break. NOTES.md has those limits.
+test "a noisy travel sensor makes no break, if `min_break_drop` is above what it can hide" (
+  material: Material,
+  noise: Level,
+  moves: Moves,
+  seed: u64,
+) {
+  machine = Machine { travel_noise: [0.002, 0.005, 0.01][noise] }
+  beam = Beam { ..beam_of(material), slack: 0.0, wear: 0.0 }
+  hidden = 2.0 * machine.travel_noise * beam.stiffness + 2.0 * machine.force_noise
+  var rig = Rig(machine, beam, seed: seed)
+  driver = Driver(machine, rig.read(), Thresholds { min_break_drop: max(hidden, 200.0) })
+  var bench = Bench { rig, driver }
+  expect_no_break(edit bench, moves)
+}
+
+fn expect_no_break(edit bench: Bench, moves: [Move]) {
   for move in moves {
     (to, rate) = (0.3 * F64(move.to), [2.0, 10.0, 40.0][move.speed])
     _ = bench.run(ramp(:position, to, rate))
