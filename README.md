@@ -57,6 +57,10 @@ Units are newtons, millimeters and seconds. Force, travel and stretch must all r
 | `break_report` | The time, load, travel, stiffness and mode at which the specimen began to fail, the sample that showed the break, the greatest force, and the cycles counted by then. |
 | `stiffness()`, `cycle_count`, `grip()` | The running estimate, the completed cycles, and whether the clip-on is still trusted. |
 
+**Seat the specimen in position control before you control force or stretch.** A gap looks like a very soft specimen, so the ram speeds up across it and strikes. Across 0.09 mm, a ramp to 1,000 N at 10,000 N/s puts 1,900 N on the default beam, and 13,000 N on one that's ten times as stiff. The same goes for cycles that reverse through slack.
+
+**Start each ramp once, and don't change mode on every tick.** A ramp that's restarted all the time follows the valve's leak, and a mode that keeps changing leaves the valve open.
+
 [`Machine`](driver/machine.stet) describes the frame, and [`Thresholds`](driver/thresholds.stet) says what counts as a break, a slip or a turning point. Set the sensors' noise and the thresholds for your own frame and specimen. Above all, keep `min_break_drop` above 2 × `travel_noise` × the specimen's stiffness + 2 × `force_noise`, or a sound specimen may be reported as broken. [`Rig`](rig.stet) is the simulated frame, whose beam can wear, yield, crack and break, and whose clip-on can skid or come loose.
 
 | The driver halts with | When |
@@ -90,14 +94,15 @@ These hold for any settings and readings. The claims are on `Driver` and its met
 - A segment counts no more cycles than its readings made, by reaching the high limit and then the low one. Unless the driver halts, it counts all of those, up to the number asked for. Ramps, holds and the tick of a break count none.
 - `start` refuses a segment if the driver is halted, if the specimen has broken and the mode isn't position, if it's in stretch control with no trusted clip-on, if its limits are equal or out of order, or if it aims at or beyond the machine's range. It accepts every other. The reason that it gives is a true one, and a refusal changes nothing.
 - A force or a travel that's read beyond the machine's range halts the driver on that tick, unless it's holding a position or ramping the position the other way. `:over_force`, `:over_travel` and `:lost_stretch` are only given when they're true, and position control never halts with `:gave_way`.
-- A halt puts the position setpoint at the travel that was read on its tick, and it stays there until the halt is cleared.
+- A halt puts the position setpoint at the travel that was read on its tick, and it stays there until the halt is cleared, even if another halt follows.
+- A hold keeps the same setpoint, however often it's started again.
 - A tick always ends, and doesn't use the heap. The driver can't panic, short of counting 2^63 cycles.
 
 ## What's only tested
-- **Noticing** a break, a slip or a specimen that gives way, and not raising false alarms. A break is caught on its tick if it's sudden. A specimen that loses its strength over more than about 0.1 s looks like one that's softening, so force control follows it for a while, by millimeters.
+- **Noticing** a break, a slip or a specimen that gives way, and not raising false alarms. A break is caught on its tick if it's sudden, and the load was more than the ram's retreat or the travel's noise could explain. A clip-on that creeps is only caught while the ram is at rest. A specimen that loses its strength over more than about 0.1 s looks like one that's softening, so force control follows it for a while, by millimeters.
 - **Where a report says that the fall began,** against the simulated frame's own record of random tears, within the limits under Tears.
 - That a sound beam isn't reported as broken, on random beams that yield, wear and reverse. One can be if its elastic range is too short to measure, as when a stiff beam that yields at 2,000 N is struck at speed, if it wears so fast that it loses a fifth of its load as a tear would, or if it springs back about twice as steeply as it took up its load.
-- How well the loops track, and how far the ram coasts after a halt, which may take it beyond the range. These are tested on the simulated frame only, and **the driver has never run a real machine**.
+- How well the loops track, that force control takes over smoothly on a beam that's just been seated or has yielded, and how far the ram coasts after a halt, which may take it beyond the range. These are tested on the simulated frame only, and **the driver has never run a real machine**.
 - The stiffness estimate, against least squares worked out afresh, the turning points, against their definition, and the bounds on a beam's springback, against its true stiffness. The margins around those bounds are only tested by their outcomes, so a small change to one may pass.
 - That each setting that isn't in the proofs above has its effect, and that a frame described in other units gets exactly the same commands. Ramps and holds in compression get the mirror image of those in tension.
 - That a tick's work is fixed. test/fixed_work.py reads the compiled code of a tick, and of all that it calls, and fails on any loop or recursion. That covers every input, but only the build for the processor that it runs on, and no claim says so.
