@@ -91,7 +91,7 @@ pub data BreakReport {
 // The state of one test.
 pub type Driver {
   pub readonly machine: Machine,
-  thresholds: Thresholds,
+  internal readonly thresholds: Thresholds,
   internal readonly last: Sample,
   internal readonly motion: Motion,
   internal readonly servo: Servo,
@@ -123,7 +123,9 @@ pub type Driver {
   }
 
   // The limits in the other claims are those that the driver was given.
-  claim every pub method { identical(@machine, old @machine) }
+  claim every pub method {
+    identical((@machine, @thresholds), old (@machine, @thresholds))
+  }
 
   // A halt lasts, and keeps its place, until it's cleared.
   claim every pub method except [clear_halt] {
@@ -138,7 +140,7 @@ pub fn Driver.new(
   first: Reading,
   thresholds: Thresholds = Thresholds {},
 ) -> Driver {
-  claim identical(result.machine, machine)
+  claim identical((result.machine, result.thresholds), (machine, thresholds))
   claim result.cycle_count == 0 and result.halt is none and result.break_report is none
 
   sample = Sample { time: 0s, force: first.force, travel: first.travel, stretch: first.stretch }

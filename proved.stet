@@ -120,6 +120,27 @@ spec fn counts_right(
   }
 }
 
+// Once position cycles have loaded the specimen, none of the later ones is counted without a load.
+pub fn counted_cycles_carry_load(edit driver: Driver, wave: Cycles, readings: [Reading]) -> Bool {
+  claim if succeeds { result }
+
+  driver.start(Segment { mode: :position, action: :cycles(wave) })
+  thresholds = driver.thresholds
+  var has_loaded = false, needs_load = false
+  for reading in readings {
+    counted = driver.cycle_count
+    _ = driver.tick(reading)
+    if reading.force.abs() >= thresholds.min_break_drop { has_loaded = true }
+    if reading.force.abs() >= thresholds.contact_force { needs_load = false }
+    if driver.cycle_count != counted {
+      if needs_load { return false }
+      needs_load = has_loaded
+    }
+  }
+
+  true
+}
+
 // Once a value is beyond its limit, all that may run is a position hold or a ramp that backs off.
 spec fn is_pushed_past(driver: Driver, value: Quantity, limit: F64) -> Bool {
   motion = driver.motion
