@@ -6,9 +6,9 @@
 - **How near is "reached"?** There's no tolerance. A reading has to be at a cycle's limit or beyond it.
 - **What counts as a break, or as a slip?** The spec doesn't say, and it depends on the specimen, so the thresholds are settings.
 - **Where does softening end and breaking begin?** A specimen that still carries its load is taken to be softening, and force control follows it as fast as the valve allows. It halts once the load falls, or the stiffness is all but gone.
-- **Are the limits on rules 6 to 8 acceptable?** They come from letting a sound beam spring back up to twice as steeply as it took up its load, on noisy readings. Catching slower or lighter tears would report more sound beams as broken. Here a doubtful case isn't a break, so a beam that tears in deep position cycles can go on having its cycles counted.
+- **Are the limits on rules 6 to 8 acceptable?** They come from letting a sound beam spring back up to twice as steeply as it took up its load, on noisy readings. Catching slower or lighter tears would report more sound beams as broken. Here a doubtful case isn't a break.
 - **Should a report's cycle count be that of where the tear began?** Here it's the count when the break was noticed, so it may include the cycle in which a slow tear began.
-- **Is a beam that fails with almost no load on it broken?** Here it isn't, since no load is seen to fall. Position cycles then go on being counted.
+- **Is a beam that fails with almost no load on it broken?** Here it isn't, since no load is seen to fall.
 - **Should force control be slowed until it touches the specimen?** Here it isn't, since a gap can't be told from a soft specimen, whose ramps would then lag. So it strikes a stiff beam across a gap with many times the force that was asked for. README.md has the figures, and says to seat the beam first.
 - **Should a caller be stopped from restarting too often?** Here it isn't. Changing mode on every tick leaves the valve open, by rule 1, which can break the beam. A ramp of 0.01 mm/s that's restarted on every tick of a new test follows the valve's leak, and can go 1.3 mm the wrong way.
 - **Should the driver slow down near its force limit?** Here it only halts at the limit. At full speed on a stiff beam, the ram then coasts to 114 kN on the 100 kN frame.
@@ -22,7 +22,7 @@
 4. A cycle counts only when both its limits were reached.
 5. A tick takes a fixed amount of arithmetic, however long the test has run.
 
-The next three hold wherever the readings can tell a tear from softening or unloading. The figures are for the default frame, thresholds and beam, and README.md has the rest under Tears.
+Rules 6 to 8 hold wherever the readings can tell a tear from softening or unloading. The figures are for the default frame, thresholds and beam, and README.md has the rest under Tears.
 
 6. A break report gives the load and the mode at which the beam began to fail, whether or not the driver halted on the way down. The limits:
    - If force control raises the load by 200 N after a tear has begun, the report is of that later peak.
@@ -38,12 +38,17 @@ The next three hold wherever the readings can tell a tear from softening or unlo
    - `min_break_drop` is above what the sensors' noise can hide. On a noisy travel sensor, a touch of barely that load can still pass for a break.
    - It springs back less than twice as steeply as it took up its load.
 
+These hold too.
+
+9. Once a segment of position cycles has loaded the beam, none of its later cycles is counted without a load.
+
 ## Other rules
 - After a change of mode, the valve fades to the new mode's command over 1 / `bandwidth` seconds. A caller who changes mode on every tick therefore keeps the valve where it is.
 - A segment starts from the last setpoint if the one before was in the same mode, and has ended or is a hold. Otherwise it starts from the last reading.
 - A ramp slows as it nears its target, and ends when the reading is within the sensor's noise of it. A hold lasts a whole number of ticks, and at least one.
 - When a segment ends, the driver keeps its last value in its mode, and goes on watching for breaks and slips.
 - Cycles are triangular, go to the high limit first, and end at the low one. If the machine can't reach a limit, the segment waits there until another is started.
+- The reading that completes a cycle belongs to that cycle, and not to the next. Only position cycles halt with `:load_gone`.
 - A target or a cycle's limit that's at or beyond the machine's range is refused. Once a reading is beyond it, only a position hold, or a position ramp that backs off from where it began, will run.
 - Only a test's first break is reported, in whatever mode it happens, and it replaces any earlier reason for a halt. A load under `min_break_drop` can't break.
 - A halt that follows another keeps the ram where the first one put it.

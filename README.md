@@ -69,6 +69,9 @@ Units are newtons, millimeters and seconds. Force, travel and stretch must all r
 | `:gave_way` | Force control meets no resistance or is chasing a tear, or stretch control is pushing at air. |
 | `:lost_stretch` | The clip-on slips in stretch control. In the other modes the test goes on without it. |
 | `:over_force`, `:over_travel` | A reading is beyond the machine's range. |
+| `:load_gone` | A position cycle carried nothing, though an earlier one did. |
+
+**Position cycles halt once the load is gone.** Once a segment of them has read a force of `min_break_drop` or more, either way, a later cycle of that segment in which no reading reaches `contact_force` halts the test with `:load_gone`. It halts on the tick that would have completed that cycle, even the last one, and that cycle isn't counted. Any other reason on that tick wins. There's no break report, since the readings can't say whether the specimen tore or wore out. **The count still includes the cycles in which the load was fading.** A segment that never meets a load counts all of its cycles.
 
 A tick takes at most about 100 ns on one core, over the 8.5 million ticks of timing/main.stet.
 
@@ -81,7 +84,7 @@ That rule has limits. The figures are for the default frame, thresholds and beam
 - **A light load.** The rest is for a tear that begins at 2,500 N or more, and in force control at 4,000 N or more. There a ram that's halted in mid-chase coasts and comes back by about 0.2 mm, which could have unloaded a sound beam, so a lighter tear may be left as `:gave_way`.
 - **In ramps and holds,** force control makes up the load that a slow tear loses. If it gets 200 N higher, the report is of that later peak, with more travel and less stiffness. At 2,000 N/s that happens to tears of more than about 0.35 s, and one of 1 s reads 6% high. In a rising ramp, tears of over 1 s aren't tested. In a hold, a tear that loses under 500 N/s may be reported from partway down, in the wrong mode, or not at all.
 - **While the ram backs off,** a tear is a break if the load is gone within 30% of the retreat that would unload a sound beam. From there to 50% it depends on the load and the noise. A slower one passes for unloading. Position control usually catches it if the ram comes back, but stretch control halts with `:gave_way` and no report, and a ramp down to zero ends with no halt at all.
-- **In cycles that keep at least half of their load,** a tear that's over within half a cycle, and within 2 s, is reported from where it began. **In deeper cycles,** it has to be over within 0.3 s and within that 30%. Either way, the cycle that was under way may still be counted. A slower tear may be reported from a later and lower peak, or be left as `:gave_way`, or pass for wear, with no report and its cycles counted. So may one that's still under way as the load passes through zero.
+- **In cycles that keep at least half of their load,** a tear that's over within half a cycle, and within 2 s, is reported from where it began. **In deeper cycles,** it has to be over within 0.3 s and within that 30%. Either way, the cycle that was under way may still be counted. A slower tear may be reported from a later and lower peak, or be left as `:gave_way`, or pass for wear, with no report and its cycles counted, which in position control goes on until `:load_gone`. So may one that's still under way as the load passes through zero.
 
 A report's `greatest_force` is right whatever the tear.
 
@@ -92,6 +95,7 @@ These hold for any settings and readings. The claims are on `Driver` and its met
 - A break report never changes. Its `detected` is the sample of the tick that made it, and its cycle count is the driver's on that tick. Its `before` is a sample from earlier in the test, with the stiffness that had been found by then, and its time is no later than `detected`'s. Its greatest force is the reading that was furthest from zero, from the first up to `detected`. Which earlier sample it picks, and which mode it names, are only tested.
 - The reading that shows a slip has no other effect, later stretch readings have none at all, and stretch is never controlled again.
 - A segment counts no more cycles than its readings made, by reaching the high limit and then the low one. Unless the driver halts, it counts all of those, up to the number asked for. Ramps, holds and the tick of a break count none.
+- Once a segment of position cycles has read `min_break_drop`, none of its later cycles is counted unless a reading in it reached `contact_force`. `:load_gone` is only given for such a cycle that had none, on the tick that would have completed it.
 - `start` refuses a segment if the driver is halted, if the specimen has broken and the mode isn't position, if it's in stretch control with no trusted clip-on, if its limits are equal or out of order, or if it aims at or beyond the machine's range. It accepts every other. The reason that it gives is a true one, and a refusal changes nothing.
 - A force or a travel that's read beyond the machine's range halts the driver on that tick, unless it's holding a position or ramping the position the other way. `:over_force`, `:over_travel` and `:lost_stretch` are only given when they're true, and position control never halts with `:gave_way`.
 - A halt puts the position setpoint at the travel that was read on its tick, and it stays there until the halt is cleared, even if another halt follows.

@@ -6,6 +6,7 @@ pub module
 must only panic explicitly
 
 import ./driver/clip_on { ClipOn }
+import ./driver/cycle_load { CycleLoad }
 import ./driver/fracture { FractureWatch }
 import ./driver/machine
 import ./driver/motion { Motion }
@@ -70,6 +71,7 @@ pub type Halt =
   | lost_stretch  // The clip-on slipped while it was being followed.
   | over_force
   | over_travel
+  | load_gone  // A position cycle carried nothing, though an earlier one of its segment did.
 
 // Why a segment wasn't started.
 pub type Refusal =
@@ -99,6 +101,7 @@ pub type Driver {
   stiffness_fit: Slope,
   stretch_fit: Slope,
   internal readonly fracture_watch: FractureWatch,
+  internal readonly cycle_load: CycleLoad,
   turn_finder: TurnFinder,
   pub readonly cycle_count: Int = 0,  // The cycles completed, over all of the test's segments.
   pub readonly halt: Halt? = none,
@@ -166,6 +169,7 @@ pub fn Driver.new(
     stiffness_fit: Slope(machine, force_scale, first.travel, first.force),
     stretch_fit: Slope(machine, stretch_scale, first.travel, first.stretch else 0.0),
     fracture_watch: FractureWatch(sample),
+    cycle_load: CycleLoad(),
     turn_finder: TurnFinder(sample),
   }
 }
@@ -206,6 +210,7 @@ pub fn Driver.start(edit self, segment: Segment) fails Refusal {
   is_at_rest = segment.mode == @motion.mode and @motion.is_at_rest()
   @motion =
     Motion(segment.mode, if is_at_rest { @motion.setpoint } else { measured }, segment.action)
+  @cycle_load = CycleLoad()
 }
 
 spec fn aims_out_of_range(machine: Machine, segment: Segment) -> Bool {
@@ -311,7 +316,8 @@ pub fn Driver.tick(edit self, reading: Reading) -> Output {
     now.travel
   }
 
-  if @motion.advance(@machine, measured) { @cycle_count += 1 }
+  @cycle_load.observe(@thresholds, now)
+  if @motion.advance(@machine, measured) { @end_cycle() }
   @servo.steer(@machine, @demand(measured))
   turning_point = @turn_finder.observe(@thresholds.turning_gate, now)
   Output { valve: @servo.valve, mode: @servo.mode, sample: now, turning_point }
@@ -359,6 +365,16 @@ fn Driver.danger(self, now: Sample, sampled_stiffness: F64?) -> Halt? {
     // It also springs back, so its yield says nothing once the ram has turned.
     :force if is_loaded and not @stiffness_fit.is_settled_this_way() => none
     :force | :stretch => :gave_way
+  }
+}
+
+// The travel reaches its limits with or without a specimen, so a position cycle needs a load too.
+fn Driver.end_cycle(edit self) {
+  if @motion.mode == :position and @cycle_load.is_missing {
+    @stop(:load_gone)
+  } else {
+    @cycle_count += 1
+    @cycle_load.begin_cycle()
   }
 }
 

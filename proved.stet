@@ -121,6 +121,7 @@ spec fn counts_right(
 }
 
 // Once position cycles have loaded the specimen, none of the later ones is counted without a load.
+// And only a cycle that has had none can halt the driver for that reason.
 pub fn counted_cycles_carry_load(edit driver: Driver, wave: Cycles, readings: [Reading]) -> Bool {
   claim if succeeds { result }
 
@@ -128,10 +129,15 @@ pub fn counted_cycles_carry_load(edit driver: Driver, wave: Cycles, readings: [R
   thresholds = driver.thresholds
   var has_loaded = false, needs_load = false
   for reading in readings {
-    counted = driver.cycle_count
+    invariant identical(driver.thresholds, thresholds) and driver.motion.mode == :position
+    invariant driver.cycle_load.has_loaded == has_loaded
+    invariant driver.cycle_load.is_missing == needs_load
+
+    (counted, halt) = (driver.cycle_count, driver.halt)
     _ = driver.tick(reading)
     if reading.force.abs() >= thresholds.min_break_drop { has_loaded = true }
     if reading.force.abs() >= thresholds.contact_force { needs_load = false }
+    if driver.halt == :load_gone and halt != :load_gone and not needs_load { return false }
     if driver.cycle_count != counted {
       if needs_load { return false }
       needs_load = has_loaded
@@ -153,6 +159,14 @@ spec fn is_pushed_past(driver: Driver, value: Quantity, limit: F64) -> Bool {
   (may_rise and value > limit) or (may_fall and value < -limit)
 }
 
+spec fn ends_position_cycle(driver: Driver, reading: Reading) -> Bool {
+  motion = driver.motion
+  motion.mode == :position
+    and motion.action is some(:cycles(wave))
+    and motion.has_reached_high
+    and reading.travel <= wave.low
+}
+
 // A reading beyond the range halts the driver on its own tick, and no halt gives a false reason.
 pub fn halt_for_cause(edit driver: Driver, reading: Reading) {
   spec before = old driver
@@ -167,6 +181,8 @@ pub fn halt_for_cause(edit driver: Driver, reading: Reading) {
       some(:lost_stretch) => before.motion.mode == :stretch and driver.grip() is :slipped(_)
       some(:gave_way) => before.motion.mode != :position
       some(:broke) => before.break_report is none and driver.break_report is not none
+      some(:load_gone) =>
+        ends_position_cycle(before, reading) and not is_over_force and not is_over_travel
       none => false
     }
   }
