@@ -1,7 +1,7 @@
 // Force control across a gap between the ram and the beam.
 
 import beamrig { cycles, ramp }
-import beamrig/rig { Beam }
+import beamrig/rig { Beam, Hydraulics }
 import ./bench { Bench, Tick }
 
 fn greatest_load(ticks: [Tick]) -> F64 {
@@ -24,4 +24,96 @@ test "force cycles that reverse through a small gap run to their end, in good ti
     + bench.run(cycles(:force, low: -5000.0, high: 5000.0, rate: 20_000.0, count: 5))
   expect bench.driver.cycle_count == 5 and ticks.size <= longest
   expect greatest_load(ticks) <= 5500.0
+}
+
+type Tenths = Int where 0 <= it <= 10
+type Percent = Int where 1 <= it <= 100
+
+// Each tenth multiplies it by the same factor.
+fn between(low: F64, high: F64, tenths: Tenths) -> F64 {
+  low * (high / low).pow(F64(tenths) / 10.0)
+}
+
+fn beam_of(stiffness: Tenths, slack: F64) -> Beam {
+  Beam { stiffness: between(500.0, 100_000.0, stiffness), slack, break_deflection: 100.0 }
+}
+
+// What the ram did before a force ramp, which is all that the driver knows of the stiffness.
+type Past = nothing | moved_in_gap(Tenths) | loaded_other_way(Tenths)
+
+data Crossing { stiffness: Tenths, past: Past, load: Tenths, pace: Tenths, is_tension: Bool }
+
+// Runs a force ramp across the gap, and returns the bench and how far the force passed the target.
+fn Crossing.run(self, slack: F64, seed: u64) -> (Bench, F64) {
+  (beam, sign) = (beam_of(@stiffness, slack), if @is_tension { 1.0 } else { -1.0 })
+  var bench = Bench(beam, seed)
+  travels: List<F64> = match @past {
+    :nothing => []
+    :moved_in_gap(place) => [slack, -slack, slack * (0.18 * F64(place) - 1.0)]
+    :loaded_other_way(load) => [
+      -slack - between(50.0, 10_000.0, load) * (1.0 / beam.stiffness + 1.0 / 200_000.0),
+    ]
+  }
+
+  for travel in travels {
+    _ = bench.run(ramp(:position, to: sign * travel, rate: 2.0))
+    _ = bench.wait(300)
+  }
+
+  load = between(20.0, 14_000.0, @load)
+  ticks = bench.run(ramp(:force, to: sign * load, rate: between(1000.0, 10_000.0, @pace)))
+    + bench.wait(500)
+  furthest = ticks.map(tick => sign * tick.output.sample.force).max() else panic("no ticks")
+  (bench, furthest - load)
+}
+
+test "no gap takes a force ramp 500 N past its target, whether or not it halts" (
+  crossing: Crossing,
+  slack: Percent,
+  seed: u64,
+) {
+  expect crossing.run(0.006 * F64(slack), seed).1 <= 500.0
+}
+
+test "a force ramp crosses a gap of up to 0.08 mm, and ends" (
+  crossing: Crossing,
+  gap: Percent,
+  seed: u64,
+) {
+  // A new test begins in the middle, and only crosses half of the play.
+  slack = 0.0008 * F64(gap) * if crossing.past is :nothing { 1.0 } else { 0.5 }
+  expect crossing.run(slack, seed).0.driver.halt is none
+}
+
+test "force cycles of any size reverse through a gap of up to 0.08 mm, and don't strike" (
+  stiffness: Tenths,
+  gap: Percent,
+  pull: Tenths,
+  push: Tenths,
+  pace: Tenths,
+  seed: u64,
+) {
+  (low, high) = (-between(20.0, 5000.0, push), between(20.0, 5000.0, pull))
+  var bench = Bench(beam_of(stiffness, 0.0004 * F64(gap)), seed)
+  _ = bench.wait(1000)
+  ticks = bench.run(cycles(:force, low, high, rate: between(1000.0, 10_000.0, pace), count: 3))
+  expect bench.driver.cycle_count == 3
+  expect ticks.all(tick => low - 500.0 <= tick.output.sample.force <= high + 500.0)
+}
+
+// The ram coasts after a halt, so the worst gap is one that's barely too wide.
+test "a ram that's halted just short of the stiffest beam doesn't strike it" {
+  var bench = Bench(Beam { stiffness: 100_000.0, slack: 0.001 * F64(each(80..250)) })
+  ticks = bench.run(ramp(:force, to: each(20.0, -20.0), rate: 10_000.0)) + bench.wait(300)
+  expect greatest_load(ticks) <= 520.0
+}
+
+// Under load, so great a leak overshoots by itself until the trim has found it.
+test "the greatest leak neither stalls the ram in a gap nor makes it strike" (seed: u64) {
+  hydraulics = Hydraulics { null_offset: each(0.02, -0.02) }
+  var seated = Bench(Beam { stiffness: 100_000.0 }, seed, hydraulics)
+  var apart = Bench(Beam { stiffness: 100_000.0, slack: 0.05 }, seed, hydraulics)
+  segment = ramp(:force, to: 1000.0, rate: 10_000.0)
+  expect greatest_load(apart.run(segment)) <= max(greatest_load(seated.run(segment)), 1500.0)
+  expect apart.driver.halt is none
 }
