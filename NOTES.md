@@ -9,7 +9,6 @@
 - **Are the limits on rules 6 to 8 acceptable?** They come from letting a sound beam spring back up to twice as steeply as it took up its load, on noisy readings. Catching slower or lighter tears would report more sound beams as broken. Here a doubtful case isn't a break.
 - **Should a report's cycle count be that of where the tear began?** Here it's the count when the break was noticed, so it may include the cycle in which a slow tear began.
 - **Is a beam that fails with almost no load on it broken?** Here it isn't, since no load is seen to fall.
-- **Should force control be slowed until it touches the specimen?** Here it isn't, since a gap can't be told from a soft specimen, whose ramps would then lag. So it strikes a stiff beam across a gap with many times the force that was asked for. README.md has the figures, and says to seat the beam first.
 - **Should a caller be stopped from restarting too often?** Here it isn't. Changing mode on every tick leaves the valve open, by rule 1, which can break the beam. A ramp of 0.01 mm/s that's restarted on every tick of a new test follows the valve's leak, and can go 1.3 mm the wrong way.
 - **Should the driver slow down near its force limit?** Here it only halts at the limit. At full speed on a stiff beam, the ram then coasts to 114 kN on the 100 kN frame.
 - **Should `min_break_drop` follow the sensors' noise by itself?** Here the user sets it. What the travel's noise can hide depends on the specimen, and allowing for the stiffest one misses real breaks of light loads.
@@ -41,6 +40,7 @@ Rules 6 to 8 hold wherever the readings can tell a tear from softening or unload
 These hold too.
 
 9. Once a segment of position cycles has loaded the beam, none of its later cycles is counted without a load.
+10. Within README.md's limits, a gap never makes force control overload the beam. Rule 1 comes first when force control takes over from a ram that's at speed.
 
 ## Other rules
 - After a change of mode, the valve fades to the new mode's command over 1 / `bandwidth` seconds. A caller who changes mode on every tick therefore keeps the valve where it is.
@@ -56,4 +56,4 @@ These hold too.
 - A turning point or a break report may hold a stretch that was read before the slip was caught. A loose clip-on is only caught once the ram has moved under load, by about 0.25 mm with the default thresholds, however slowly.
 - Turning points are those of the force, in every mode. Each comes out once the force has come back from it by `turning_gate`, so a test's first and last values aren't among them.
 - The stiffness is that of the specimen and the frame in series, over about the last 0.1 mm of travel with the default settings. Just after the ram has met the specimen, or has turned back from a yield, it's therefore far too low, and may be under zero. The gain doesn't wait for it, and falls as soon as the force rises steeply.
-- A loaded specimen only gives way once the ram has gone about 0.1 mm in one direction.
+- A loaded specimen only gives way once the ram has gone about 0.1 mm in one direction. Under `contact_force`, force control only gives way once the ram has crept about 0.15 mm, and as far again as would unload a specimen of `min_stiffness`, which is up to 0.2 mm.

@@ -57,7 +57,7 @@ Units are newtons, millimeters and seconds. Force, travel and stretch must all r
 | `break_report` | The time, load, travel, stiffness and mode at which the specimen began to fail, the sample that showed the break, the greatest force, and the cycles counted by then. |
 | `stiffness()`, `cycle_count`, `grip()` | The running estimate, the completed cycles, and whether the clip-on is still trusted. |
 
-**Seat the specimen in position control before you control force or stretch.** A gap looks like a very soft specimen, so the ram speeds up across it and strikes. Across 0.09 mm, a ramp to 1,000 N at 10,000 N/s puts 1,900 N on the default beam, and 13,000 N on one that's ten times as stiff. The same goes for cycles that reverse through slack.
+**Force control creeps until it touches the specimen,** so a ramp lags at first. Gaps, below, has the limits. Stretch control doesn't creep, so seat the specimen in position control before you use it.
 
 **Start each ramp once, and don't change mode on every tick.** A ramp that's restarted all the time follows the valve's leak, and a mode that keeps changing leaves the valve open.
 
@@ -74,6 +74,15 @@ Units are newtons, millimeters and seconds. Force, travel and stretch must all r
 **Position cycles halt once the load is gone.** Once a segment of them has read a force of `min_break_drop` or more, either way, a later cycle of that segment in which no reading reaches `contact_force` halts the test with `:load_gone`. It halts on the tick that would have completed that cycle, even the last one, and that cycle isn't counted. Any other reason on that tick wins. There's no break report, since the readings can't say whether the specimen tore or wore out. **The count still includes the cycles in which the load was fading.** A segment that never meets a load counts all of its cycles.
 
 A tick takes at most about 100 ns on one core, over the 8.5 million ticks of timing/main.stet.
+
+## Gaps
+A gap looks like a very soft specimen. So while the load is under `contact_force`, force control moves the ram no faster than 20 × `bandwidth` × `contact_force` / `frame_stiffness`, which is 0.5 mm/s by default. A ramp or a cycle lags there, even on a soft beam. Once it's under load it makes that up, in about 0.1 s if the valve allows, and is faster than you asked for while it does. There's no cap on the speed under load.
+
+These limits are for the default frame and thresholds, and tests/gaps.tests draws cases out to them.
+- **On beams of up to 100,000 N/mm, at up to 10,000 N/s, no gap takes a force ramp more than 500 N past its target,** in either direction. A higher `contact_force` makes for a harder strike.
+- **A gap of over 0.08 mm may halt with `:gave_way`.** Ramps and cycles cross a smaller one, on beams down to `min_stiffness`. A reversal crosses the simulated beam's `slack` twice.
+- **The ram mustn't be nearing the beam at over 0.5 mm/s when force control takes over,** since a change of mode can't step the valve. At 2 mm/s it can strike the stiffest beam with 1,100 N.
+- A new driver takes about a second to find the valve's leak. Gap or no gap, that can put 700 N on the stiffest beam in a ramp to less, so tick for a second first.
 
 ## Tears
 Timber and concrete tear over some tenths of a second. The driver may halt with `:gave_way` on the way down, and change that to `:broke` later, so go on ticking before you read the report.
@@ -106,6 +115,7 @@ These hold for any settings and readings. The claims are on `Driver` and its met
 - **Noticing** a break, a slip or a specimen that gives way, and not raising false alarms. A break is caught on its tick if it's sudden, and the load was more than the ram's retreat or the travel's noise could explain. A clip-on that creeps slowly may go unseen unless the ram is at rest. A specimen that loses its strength over more than about 0.1 s looks like one that's softening, so force control follows it for a while, by millimeters.
 - **Where a report says that the fall began,** against the simulated frame's own record of random tears, within the limits under Tears.
 - That a sound beam isn't reported as broken, on random beams that yield, wear and reverse. One can be if its elastic range is too short to measure, as when a stiff beam that yields at 2,000 N is struck at speed, if it wears so fast that it loses a fifth of its load as a tear would, or if it springs back about twice as steeply as it took up its load.
+- That force control doesn't strike across a gap, within the limits under Gaps.
 - How well the loops track, that force control takes over smoothly on a beam that's just been seated or has yielded, and how far the ram coasts after a halt, which may take it beyond the range. These are tested on the simulated frame only, and **the driver has never run a real machine**.
 - The stiffness estimate, against least squares worked out afresh, the turning points, against their definition, and the bounds on a beam's springback, against its true stiffness. The margins around those bounds are only tested by their outcomes, so a small change to one may pass.
 - That each setting that isn't in the proofs above has its effect, and that a frame described in other units gets exactly the same commands. Ramps and holds in compression get the mirror image of those in tension.

@@ -6,6 +6,7 @@ pub module
 must only panic explicitly
 
 import ./driver/clip_on { ClipOn }
+import ./driver/creep { Creep }
 import ./driver/cycle_load { CycleLoad }
 import ./driver/fracture { FractureWatch }
 import ./driver/machine
@@ -97,6 +98,7 @@ pub type Driver {
   internal readonly last: Sample,
   internal readonly motion: Motion,
   internal readonly servo: Servo,
+  creep: Creep,
   clip_on: ClipOn,
   stiffness_fit: Slope,
   stretch_fit: Slope,
@@ -165,6 +167,7 @@ pub fn Driver.new(
     last: sample,
     motion: Motion(:position, first.travel, none),
     servo: Servo(),
+    creep: Creep(),
     clip_on: ClipOn(machine, thresholds, first),
     stiffness_fit: Slope(machine, force_scale, first.travel, first.force),
     stretch_fit: Slope(machine, stretch_scale, first.travel, first.stretch else 0.0),
@@ -318,7 +321,8 @@ pub fn Driver.tick(edit self, reading: Reading) -> Output {
 
   @cycle_load.observe(@thresholds, now)
   if @motion.advance(@machine, measured) { @end_cycle() }
-  @servo.steer(@machine, @demand(measured))
+  demand = @demand(measured)
+  @servo.steer(@machine, demand)
   turning_point = @turn_finder.observe(@thresholds.turning_gate, now)
   Output { valve: @servo.valve, mode: @servo.mode, sample: now, turning_point }
 }
@@ -364,6 +368,10 @@ fn Driver.danger(self, now: Sample, sampled_stiffness: F64?) -> Halt? {
 
     // It also springs back, so its yield says nothing once the ram has turned.
     :force if is_loaded and not @stiffness_fit.is_settled_this_way() => none
+
+    // Light cycles through a small gap are nearly all air, though the ram is going nowhere.
+    :force if not is_loaded and not @creep.has_searched(@thresholds, now, @stiffness_fit.stride) =>
+      none
     :force | :stretch => :gave_way
   }
 }
@@ -386,16 +394,18 @@ fn Driver.stop(edit self, reason: Halt) {
 }
 
 // Dividing by the slope is what retunes the loop: a softer specimen needs more travel for a newton.
-fn Driver.demand(self, measured: F64) -> Demand {
+fn Driver.demand(edit self, measured: F64) -> Demand {
   slope = match @motion.mode {
     :position => 1.0
     :force => @stiffness_fit.for_tuning()
     :stretch => @stretch_fit.for_tuning()
   }
 
-  Demand {
+  demand = Demand {
     mode: @motion.mode,
     error: (@motion.setpoint - measured) / slope,
     speed: @motion.rate / slope,
   }
+
+  @creep.restrain(@machine, @thresholds, @last, demand, slope)
 }

@@ -26,6 +26,9 @@ pub data Machine {
 // The share of an error that's corrected in one tick.
 pub fn Machine.pace(self) -> F64 { @bandwidth * @period.float_seconds() }
 
+// How far the valve's leak can keep the ram from its setpoint, in mm, until the trim has found it.
+pub fn Machine.leak_error(self) -> F64 { @max_null_offset * @top_speed / @bandwidth }
+
 pub fn Machine.noise(self, mode: Mode) -> Positive {
   match mode {
     :position => @travel_noise

@@ -28,7 +28,7 @@ pub type Slope {
   samples_this_way: SampleCount = 0,
   is_advancing: Bool = true,
   scale: Scale,
-  stride: F64,
+  pub readonly stride: F64,
   chords: Chords,
 
   // Where the last sample ended.

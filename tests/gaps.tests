@@ -1,6 +1,6 @@
 // Force control across a gap between the ram and the beam.
 
-import beamrig { cycles, ramp }
+import beamrig { Driver, Machine, Thresholds, cycles, ramp }
 import beamrig/rig { Beam, Hydraulics }
 import ./bench { Bench, Tick }
 
@@ -116,4 +116,25 @@ test "the greatest leak neither stalls the ram in a gap nor makes it strike" (se
   segment = ramp(:force, to: 1000.0, rate: 10_000.0)
   expect greatest_load(apart.run(segment)) <= max(greatest_load(seated.run(segment)), 1500.0)
   expect apart.driver.halt is none
+}
+
+test "force control can take over from a ram that's nearing the beam at 0.5 mm/s" (
+  distance: Tenths,
+  seed: u64,
+) {
+  var bench = Bench(Beam { stiffness: 100_000.0, slack: 0.5 }, seed)
+  bench.driver.start(ramp(:position, to: 1.0, rate: 0.5))
+  while bench.rig.travel < 0.499 - 0.002 * F64(distance) { _ = bench.tick() }
+  ticks = bench.run(ramp(:force, to: 20.0, rate: 10_000.0)) + bench.wait(300)
+  expect bench.driver.halt is none and greatest_load(ticks) <= 520.0
+}
+
+test "the ram creeps at 0.5 mm/s, which goes by `contact_force`, and halts in an empty frame" {
+  (contact_force, speed) = each((100.0, 0.5), (40.0, 0.2))
+  var bench = Bench(Beam { slack: 100.0 })
+  bench.driver = Driver(Machine {}, bench.rig.read(), Thresholds { contact_force })
+  _ = bench.wait(1000)
+  ticks = bench.run(ramp(:force, to: 5000.0, rate: 10_000.0))
+  expect (ticks[300].travel - ticks[100].travel).is_near(0.2 * speed, 0.002)
+  expect bench.driver.halt == :gave_way and 0.15 <= bench.rig.travel <= 0.2
 }
