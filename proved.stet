@@ -242,6 +242,39 @@ pub fn hold_stays_put(
   true
 }
 
+pub data Jog { is_asked_again: Bool, reading: Reading }
+
+// Asking again for the ramp that's running, on any ticks, changes nothing that's put out.
+pub fn ramp_ignores_repeats(
+  driver: Driver,
+  mode: Mode,
+  ramp: Ramp,
+  jogs: [Jog],
+) -> ProofOnly<Bool> {
+  claim if succeeds { result }
+
+  segment = Segment { mode, action: :ramp(ramp) }
+  var once = driver
+  once.start(segment)
+  var often = copy once
+  for jog in jogs {
+    invariant identical(often, once)
+    invariant if once.motion.action is some(action) {
+      identical(Segment { mode: once.motion.mode, action }, segment)
+    }
+
+    if jog.is_asked_again and often.is_running() {
+      often.start(segment) catch _ {}
+    }
+
+    first = once.tick(jog.reading)
+    second = often.tick(jog.reading)
+    if first.valve != second.valve { return proof_only(false) }
+  }
+
+  proof_only(identical(often, once))
+}
+
 pub type Call = start(Segment) | clear_halt | tick(Reading)
 
 // A report, and all that was read before the tick of the break.

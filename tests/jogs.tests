@@ -1,7 +1,7 @@
 // Ramps that replace one another, as a jog button's do.
 
-import beamrig { Segment, ramp }
-import beamrig/rig { Beam }
+import beamrig { Mode, Segment, ramp }
+import beamrig/rig { Beam, Hydraulics }
 import ./bench { Bench, Tick }
 
 // Starts the segments in turn, one before every few ticks.
@@ -34,4 +34,64 @@ test "a slow ramp doesn't make up the distance that the ram fell behind a fast o
   bench.driver.start(ramp(:position, to: sign * 40.0, rate: 1.0))
   _ = bench.wait(1000)
   expect 2.7 <= sign * bench.rig.travel <= 3.0
+}
+
+type Tenths = Int where 0 <= it <= 10
+type Interval = Int where 1 <= it <= 20
+
+// The mode's value for each mm of the ram's travel, on the default beam.
+table scale(mode: Mode) -> F64 {
+  :position => 1.0
+  :force    => 9524.0
+  :stretch  => 0.02857
+}
+
+test "ramps that go one way keep the rates that were asked for, in any mode, with any leak" (
+  mode: Mode,
+  is_tension: Bool,
+  pace: Tenths,
+  other_pace: Tenths,
+  leak: Tenths,
+  interval: Interval,
+  seed: u64,
+) {
+  sign = if is_tension { 1.0 } else { -1.0 }
+  hydraulics = Hydraulics { null_offset: 0.004 * F64(leak - 5) }
+  var bench = Bench(Beam { yield_force: 1e6, break_deflection: 100.0 }, seed, hydraulics)
+  _ = bench.run(ramp(:position, to: sign * 0.3, rate: 10.0))
+
+  // From 0.003 to 3 mm/s, for about a second each.
+  speeds = [pace, other_pace].map(tenths => 0.003 * (2.0).powi(tenths))
+  ramps = [
+    ramp(mode, to: sign * 8.0 * scale(mode), rate: speeds[0] * scale(mode)),
+    ramp(mode, to: sign * 9.0 * scale(mode), rate: speeds[1] * scale(mode)),
+  ]
+
+  ticks = 2 * interval * (1000 / interval)
+  _ = jog(edit bench, ramps, interval, ticks)
+  expected = 0.3 + speeds.sum() * F64(ticks) / 2000.0
+  expect bench.driver.halt is none
+  expect (sign * bench.rig.travel).is_near(expected, 0.02 + 0.005 * expected)
+}
+
+test "fast position ramps that take turns keep their rate" (pace: Tenths, interval: Interval) {
+  rate = 5.0 + 4.0 * F64(pace)
+  var bench = Bench(Beam { slack: 100.0 })
+  ticks = jog(edit bench, [48.0, 49.0].map(to => ramp(:position, to, rate)), interval, 1000)
+  expect ticks[999].travel.is_near(rate, 0.01)
+}
+
+test "a ramp that follows one the ram couldn't keep up with starts from the ram, in any mode" (
+  mode: Mode,
+  moment: Tenths,
+  seed: u64,
+) {
+  to = each(9.0, -9.0)
+  var bench = Bench(Beam { yield_force: 1e6, break_deflection: 100.0 }, seed)
+  _ = bench.run(ramp(:position, to: 0.03 * to, rate: 10.0))
+  bench.driver.start(ramp(mode, to: to * scale(mode), rate: 1000.0 * scale(mode)))
+  reached = bench.wait(1 + 5 * moment)[5 * moment].travel
+  bench.driver.start(ramp(mode, to: to * scale(mode), rate: 0.1 * scale(mode)))
+  _ = bench.wait(1000)
+  expect bench.rig.travel.is_near(reached + 0.1 * to.sign(), 0.03)
 }
