@@ -42,13 +42,18 @@ pub fn Creep.restrain(
     self = Creep()
     demand
   } else if thresholds.is_loaded(now.force) {
-    @path = none
+    // The leak may hold the ram at the edge of contact. A new path each time that it came off would
+    // hide that from the trim.
+    if @path is some(path) and not now.travel.is_near(path.aim, machine.leak_error()) {
+      @path = none
+    }
+
     @catch_up(machine, demand, slope)
   } else {
     limit =
       creep_in_contacts * machine.bandwidth * thresholds.contact_force / machine.frame_stiffness
     wanted = demand.speed + machine.bandwidth * demand.error
-    @lag = if wanted.abs() > limit { demand.error * slope } else { 0.0 }
+    @lag = demand.error * slope
     @move_at(machine, now, wanted.clamp(-limit, limit))
   }
 }

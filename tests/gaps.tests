@@ -138,3 +138,8 @@ test "the ram creeps at 0.5 mm/s, which goes by `contact_force`, and halts in an
   expect (ticks[300].travel - ticks[100].travel).is_near(0.2 * speed, 0.002)
   expect bench.driver.halt == :gave_way and 0.15 <= bench.rig.travel <= 0.2
 }
+
+test "the leak doesn't keep a new test's light ramp at the edge of contact" (seed: u64) {
+  var bench = Bench(Beam { stiffness: 100_000.0, slack: each(0.0, 0.002) }, seed)
+  expect bench.run(ramp(:force, to: each(-150.0, -400.0), rate: 10_000.0)).size <= 2000
+}
