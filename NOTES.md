@@ -9,7 +9,7 @@
 - **Are the limits on rules 6 to 8 acceptable?** They come from letting a sound beam spring back up to twice as steeply as it took up its load, on noisy readings. Catching slower or lighter tears would report more sound beams as broken. Here a doubtful case isn't a break.
 - **Should a report's cycle count be that of where the tear began?** Here it's the count when the break was noticed, so it may include the cycle in which a slow tear began.
 - **Is a beam that fails with almost no load on it broken?** Here it isn't, since no load is seen to fall.
-- **Should a caller be stopped from restarting too often?** Here it isn't. Changing mode on every tick leaves the valve open, by rule 1, which can break the beam. A ramp of 0.01 mm/s that's restarted on every tick of a new test follows the valve's leak, and can go 1.3 mm the wrong way.
+- **Should a caller be stopped from restarting too often?** Here it isn't. Changing mode on every tick leaves the valve open, by rule 1, which can break the beam.
 - **Should the driver slow down near its force limit?** Here it only halts at the limit. At full speed on a stiff beam, the ram then coasts to 114 kN on the 100 kN frame.
 - **Should `min_break_drop` follow the sensors' noise by itself?** Here the user sets it. What the travel's noise can hide depends on the specimen, and allowing for the stiffest one misses real breaks of light loads.
 - **Are these slips allowed to go unseen?** Catching them would drop clip-ons that grip. One is a clip-on that's loose while the specimen deflects by under about 0.2 mm, which is 14 kN on a beam of 100 kN/mm. The other creeps while the ram moves, even if it only shakes, as in a force hold on a soft beam. Their wrong stretches are put out, and can be in a break report.
@@ -41,10 +41,12 @@ These hold too.
 
 9. Once a segment of position cycles has loaded the beam, none of its later cycles is counted without a load.
 10. Within README.md's limits, a gap never makes force control overload the beam. Rule 1 comes first when force control takes over from a ram that's at speed.
+11. Asking again for the ramp that's running doesn't change where the ram goes, even if it's far behind.
 
 ## Other rules
 - After a change of mode, the valve fades to the new mode's command over 1 / `bandwidth` seconds. A caller who changes mode on every tick therefore keeps the valve where it is.
-- A segment starts from the last setpoint if the one before was in the same mode, and has ended or is a hold. Otherwise it starts from the last reading.
+- A segment starts from the last setpoint if the one before was in the same mode, and has ended or is a hold. So does a ramp whose target lies further along the running one's way, unless the ram is far behind. Otherwise it starts from the last reading.
+- The ram is far behind if it lags by more than it might have on the new ramp. At rest on the default frame, that's about 0.02 mm, and 20 ms of the new rate.
 - A ramp slows as it nears its target, and ends when the reading is within the sensor's noise of it. A hold lasts a whole number of ticks, and at least one.
 - When a segment ends, the driver keeps its last value in its mode, and goes on watching for breaks and slips.
 - Cycles are triangular, go to the high limit first, and end at the low one. If the machine can't reach a limit, the segment waits there until another is started.

@@ -59,7 +59,9 @@ Units are newtons, millimeters and seconds. Force, travel and stretch must all r
 
 **Force control creeps until it touches the specimen,** so a ramp lags at first. Gaps, below, has the limits. Stretch control doesn't creep, so seat the specimen in position control before you use it.
 
-**Start each ramp once, and don't change mode on every tick.** A ramp that's restarted all the time follows the valve's leak, and a mode that keeps changing leaves the valve open.
+**You can ask for a ramp as often as you like,** as a jog button does. Asking again for the one that's running changes nothing. Another in the same mode and direction carries on at its own rate, and if the ram had fallen far behind, it doesn't make that up.
+
+**Don't restart cycles, reverse a ramp, swap it for a hold or change mode on every tick.** The first three start from the last reading each time, so the ram follows the valve's leak. A mode that keeps changing leaves the valve open.
 
 [`Machine`](driver/machine.stet) describes the frame, and [`Thresholds`](driver/thresholds.stet) says what counts as a break, a slip or a turning point. Set the sensors' noise and the thresholds for your own frame and specimen. Above all, keep `min_break_drop` above 2 × `travel_noise` × the specimen's stiffness + 2 × `force_noise`, or a sound specimen may be reported as broken. [`Rig`](rig.stet) is the simulated frame, whose beam can wear, yield, crack and break, and whose clip-on can skid or come loose.
 
@@ -108,13 +110,14 @@ These hold for any settings and readings. The claims are on `Driver` and its met
 - `start` refuses a segment if the driver is halted, if the specimen has broken and the mode isn't position, if it's in stretch control with no trusted clip-on, if its limits are equal or out of order, or if it aims at or beyond the machine's range. It accepts every other. The reason that it gives is a true one, and a refusal changes nothing.
 - A force or a travel that's read beyond the machine's range halts the driver on that tick, unless it's holding a position or ramping the position the other way. `:over_force`, `:over_travel` and `:lost_stretch` are only given when they're true, and position control never halts with `:gave_way`.
 - A halt puts the position setpoint at the travel that was read on its tick, and it stays there until the halt is cleared, even if another halt follows.
-- A hold keeps the same setpoint, however often it's started again.
+- A hold keeps the same setpoint, however often it's started again. Asking again for the ramp that's running, on any ticks, changes no valve command and nothing else in the driver.
 - A tick always ends, and doesn't use the heap. The driver can't panic, short of counting 2^63 cycles.
 
 ## What's only tested
 - **Noticing** a break, a slip or a specimen that gives way, and not raising false alarms. A break is caught on its tick if it's sudden, and the load was more than the ram's retreat or the travel's noise could explain. A clip-on that creeps slowly may go unseen unless the ram is at rest. A specimen that loses its strength over more than about 0.1 s looks like one that's softening, so force control follows it for a while, by millimeters.
 - **Where a report says that the fall began,** against the simulated frame's own record of random tears, within the limits under Tears.
 - That a sound beam isn't reported as broken, on random beams that yield, wear and reverse. One can be if its elastic range is too short to measure, as when a stiff beam that yields at 2,000 N is struck at speed, if it wears so fast that it loses a fifth of its load as a tear would, or if it springs back about twice as steeply as it took up its load.
+- That different ramps in one direction keep their rates as they replace each other, and don't make up a fast one's lag.
 - That force control doesn't strike across a gap, within the limits under Gaps.
 - How well the loops track, that force control takes over smoothly on a beam that's just been seated or has yielded, and how far the ram coasts after a halt, which may take it beyond the range. These are tested on the simulated frame only, and **the driver has never run a real machine**.
 - The stiffness estimate, against least squares worked out afresh, the turning points, against their definition, and the bounds on a beam's springback, against its true stiffness. The margins around those bounds are only tested by their outcomes, so a small change to one may pass.

@@ -177,20 +177,28 @@ pub fn Driver.new(
   }
 }
 
-// Begins a segment on the next tick, in place of any that's running.
+// Begins a segment on the next tick, in place of any that's running. Asking again for the ramp
+// that's running changes nothing.
 pub fn Driver.start(edit self, segment: Segment) fails Refusal {
-  claim if succeeds {
-    @motion.mode == segment.mode and identical(@motion.action, some(segment.action))
+  spec before = old @motion
+  spec is_same_mode = before.mode == segment.mode
+  spec is_repeat = is_same_mode and segment.action is :ramp(_) and before.action == segment.action
+  claim if succeeds and not is_repeat {
+    @motion.mode == segment.mode
+      and identical(@motion.action, some(segment.action))
+      and identical(@motion.origin, @motion.setpoint)
   } else {
     identical(self, old self)
   }
 
-  // It starts from the value that's being kept in the same mode, or else from the last reading.
-  spec is_kept = old @motion.mode == segment.mode and old @motion.action is none | some(:hold(_))
-  claim if succeeds { identical(@motion.origin, @motion.setpoint) }
-  claim if succeeds and is_kept { identical(@motion.setpoint, old @motion.setpoint) }
-  claim if succeeds and not is_kept {
-    @last.value(segment.mode) is some(value) and @motion.setpoint == value
+  // It starts from the value that's being kept in the same mode, or else from the last reading. A
+  // ramp may also carry on from the setpoint of one that's going its way.
+  spec is_kept = is_same_mode and before.action is none | some(:hold(_))
+  spec may_carry_on = is_same_mode and goes_same_way(before, segment.action)
+  claim if succeeds and is_kept { identical(@motion.setpoint, before.setpoint) }
+  claim if succeeds and not is_kept and not is_repeat {
+    (@last.value(segment.mode) is some(value) and @motion.setpoint == value)
+      or (may_carry_on and identical(@motion.setpoint, before.setpoint))
   }
 
   // A segment is refused exactly when there's a reason to, and the reason that's given is true.
@@ -208,12 +216,20 @@ pub fn Driver.start(edit self, segment: Segment) fails Refusal {
 
   if @refusal(segment) is some(refusal) { fail refusal }
   measured = @last.value(segment.mode) else fail :no_stretch
+  if @motion.is_running_ramp(segment) { return }
 
   // A setpoint that's moving may be far ahead of the ram. One that's at rest is exact.
-  is_at_rest = segment.mode == @motion.mode and @motion.is_at_rest()
+  keeps_setpoint = segment.mode == @motion.mode
+    and (@motion.is_at_rest() or @is_carried_on_by(segment.action, measured))
   @motion =
-    Motion(segment.mode, if is_at_rest { @motion.setpoint } else { measured }, segment.action)
+    Motion(segment.mode, if keeps_setpoint { @motion.setpoint } else { measured }, segment.action)
   @cycle_load = CycleLoad()
+}
+
+spec fn goes_same_way(motion: Motion, action: Action) -> Bool {
+  (some(:ramp(running)), :ramp(next)) = (motion.action, action) else return false
+  (running.to >= motion.origin and next.to > motion.setpoint)
+    or (running.to <= motion.origin and next.to < motion.setpoint)
 }
 
 spec fn aims_out_of_range(machine: Machine, segment: Segment) -> Bool {
@@ -243,6 +259,27 @@ fn Driver.refusal(self, segment: Segment) -> Refusal? {
 
   is_in_range = @machine.allows(segment.mode, low) and @machine.allows(segment.mode, high)
   if is_in_range { none } else { :out_of_range }
+}
+
+// Says whether this is a ramp that takes over the running one's setpoint. If each began from the
+// reading, the valve's leak would never be corrected.
+fn Driver.is_carried_on_by(self, action: Action, measured: Quantity) -> Bool {
+  (some(:ramp(running)), :ramp(next)) = (@motion.action, action) else return false
+  @motion.lag_toward(next.to, measured) is some(lag) and lag <= @usual_lag(running, next)
+}
+
+// How far behind the reading might be if the next ramp had been running all along. Any more than
+// that was lost on a faster one, and isn't to be made up.
+fn Driver.usual_lag(self, running: Ramp, next: Ramp) -> F64 {
+  // A creep corrects the leak by itself, and its slope may be no more than the first guess.
+  valve_lag = if @motion.mode == :force and not @thresholds.is_loaded(@last.force) {
+    @thresholds.contact_force
+  } else {
+    (@machine.leak_error() + @machine.coast(@servo.valve)) * @slope()
+  }
+
+  creep_lag = @creep.lag.abs() * min(next.rate / running.rate, 1.0)
+  valve_lag + creep_lag + next.rate / @machine.bandwidth + 2.0 * @machine.noise(@motion.mode)
 }
 
 // Allows segments again after a halt. This is a call of its own so that a loop over segments can't
@@ -393,14 +430,18 @@ fn Driver.stop(edit self, reason: Halt) {
   @fracture_watch.note_halt(@thresholds, @last)
 }
 
-// Dividing by the slope is what retunes the loop: a softer specimen needs more travel for a newton.
-fn Driver.demand(edit self, measured: F64) -> Demand {
-  slope = match @motion.mode {
+// How much the reading that's being controlled rises for each mm of travel.
+fn Driver.slope(self) -> F64 {
+  match @motion.mode {
     :position => 1.0
     :force => @stiffness_fit.for_tuning()
     :stretch => @stretch_fit.for_tuning()
   }
+}
 
+// Dividing by the slope is what retunes the loop: a softer specimen needs more travel for a newton.
+fn Driver.demand(edit self, measured: F64) -> Demand {
+  slope = @slope()
   demand = Demand {
     mode: @motion.mode,
     error: (@motion.setpoint - measured) / slope,

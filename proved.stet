@@ -201,10 +201,10 @@ pub fn ramp_stops_at_range(edit driver: Driver, ramp: Ramp, readings: [Reading])
 
   segment = Segment { mode: :position, action: :ramp(ramp) }
   driver.start(segment)
-  (from, machine) = (driver.motion.setpoint, driver.machine)
+  (from, machine) = (driver.motion.origin, driver.machine)
   for reading in readings {
     invariant if driver.motion.action is some(action) {
-      identical((driver.motion.origin, action), (from, segment.action))
+      identical(driver.motion.origin, from) and action == segment.action
     }
 
     is_too_high = reading.force > machine.max_force or reading.travel > machine.max_travel
@@ -260,7 +260,7 @@ pub fn ramp_ignores_repeats(
   for jog in jogs {
     invariant identical(often, once)
     invariant if once.motion.action is some(action) {
-      identical(Segment { mode: once.motion.mode, action }, segment)
+      once.motion.mode == mode and action == segment.action
     }
 
     if jog.is_asked_again and often.is_running() {

@@ -24,7 +24,7 @@ data Path { start: Sample, aim: F64 }
 
 pub type Creep {
   path: Path? = none,
-  lag: F64 = 0.0,  // The part of the force's error that's due to creeping, in N.
+  pub readonly lag: F64 = 0.0,  // The part of the force's error that's due to creeping, in N.
 }
 
 pub fn Creep.new() -> Creep { Creep {} }

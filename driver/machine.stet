@@ -1,4 +1,4 @@
-import ./units { Fraction, Mode, Positive, Quantity, valve_full }
+import ./units { Fraction, Mode, Positive, Quantity, Valve, valve_full }
 
 pub type ValveStep = Int where 1 <= it <= valve_full
 
@@ -28,6 +28,11 @@ pub fn Machine.pace(self) -> F64 { @bandwidth * @period.float_seconds() }
 
 // How far the valve's leak can keep the ram from its setpoint, in mm, until the trim has found it.
 pub fn Machine.leak_error(self) -> F64 { @max_null_offset * @top_speed / @bandwidth }
+
+// How far the ram goes at this command, in mm, while the slowest valve that's allowed responds.
+pub fn Machine.coast(self, valve: Valve) -> F64 {
+  F64(valve.abs()) / F64(valve_full) * @top_speed / (4.0 * @bandwidth)
+}
 
 pub fn Machine.noise(self, mode: Mode) -> Positive {
   match mode {

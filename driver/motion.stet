@@ -27,6 +27,18 @@ pub fn Motion.new(mode: Mode, setpoint: F64, action: Action?) -> Motion {
 
 pub fn Motion.is_at_rest(self) -> Bool { @action is none | some(:hold(_)) }
 
+pub fn Motion.is_running_ramp(self, segment: Segment) -> Bool {
+  segment.mode == @mode and segment.action is :ramp(_) and @action == segment.action
+}
+
+// How far the reading is behind the setpoint, if this target lies the way that a ramp is going.
+pub fn Motion.lag_toward(self, target: Quantity, measured: Quantity) -> F64? {
+  some(:ramp(running)) = @action else return none
+  if running.to >= @origin and target > @setpoint { return @setpoint - measured }
+  if running.to <= @origin and target < @setpoint { return measured - @setpoint }
+  none
+}
+
 // Says whether this may take a force or a travel that has this sign further from zero. Only a
 // position that's held, or ramped the other way, is sure not to.
 pub fn Motion.may_worsen(self, value: Quantity) -> Bool {

@@ -95,3 +95,28 @@ test "a ramp that follows one the ram couldn't keep up with starts from the ram,
   _ = bench.wait(1000)
   expect bench.rig.travel.is_near(reached + 0.1 * to.sign(), 0.03)
 }
+
+test "a slow force ramp doesn't make up what a new test lost on a fast one while it crept" {
+  var bench = Bench()
+  bench.driver.start(ramp(:force, to: 14_000.0, rate: each(50_000.0, 1e6)))
+  _ = bench.wait(each(5, 20))
+  bench.driver.start(ramp(:force, to: 14_000.0, rate: 100.0))
+  _ = bench.wait(1000)
+  expect 50.0 <= bench.rig.force <= 200.0  // It may still be creeping, and lag.
+}
+
+test "force ramps that take turns cross a gap, and don't strike" (pace: Tenths, seed: u64) {
+  rate = 1000.0 + 900.0 * F64(pace)
+  var bench = Bench(Beam { stiffness: each(1000.0, 100_000.0), slack: each(0.0, 0.05) }, seed)
+  ticks = jog(edit bench, [1000.0, 1001.0].map(to => ramp(:force, to, rate)), 1, 2000)
+  expect ticks.all(tick => tick.output.sample.force <= 1500.0)
+  expect bench.driver.halt is none and bench.rig.force.is_near(1000.0, 25.0)
+}
+
+test "a ramp that turns back starts from the ram, and not from a setpoint that's far ahead" {
+  var bench = Bench(Beam { slack: 45.0 })
+  bench.driver.start(ramp(:position, to: 40.0, rate: 1000.0))
+  reached = bench.wait(50)[49].travel
+  bench.driver.start(ramp(:position, to: 0.0, rate: 1.0))
+  expect bench.wait(1000)[999].travel.is_near(reached - 1.0, 0.01)
+}
