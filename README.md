@@ -73,6 +73,8 @@ Units are newtons, millimeters and seconds. Force, travel and stretch must all r
 | `:over_force`, `:over_travel` | A reading is beyond the machine's range. |
 | `:load_gone` | A position cycle carried nothing, though an earlier one did. |
 
+**Leave room above `max_force`.** The driver doesn't slow down as it nears that limit, and the ram coasts after the halt. At full speed on the default 100 kN frame, it gets to about 114 kN on a beam of 100,000 N/mm, 103 kN on one of 10,000 N/mm, and the pump's 120 kN on a rigid one. So set `max_force` that far under what the frame and the load cell can take.
+
 **Position cycles halt once the load is gone.** Once a segment of them has read a force of `min_break_drop` or more, either way, a later cycle of that segment in which no reading reaches `contact_force` halts the test with `:load_gone`. It halts on the tick that would have completed that cycle, even the last one, and that cycle isn't counted. Any other reason on that tick wins. There's no break report, since the readings can't say whether the specimen tore or wore out. **The count still includes the cycles in which the load was fading.** A segment that never meets a load counts all of its cycles.
 
 A tick takes at most about 100 ns on one core, over the 8.5 million ticks of timing/main.stet.

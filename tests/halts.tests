@@ -94,3 +94,12 @@ test "force control halts if the force stands still for ten samples after the ra
 
   expect driver.halt == :gave_way
 }
+
+// README.md gives these figures.
+test "at full speed, the ram coasts well past the force limit" {
+  (stiffness, peak) = each((10_000.0, 103_000.0), (100_000.0, 114_000.0), (1e9, 120_000.0))
+  var bench = Bench(Beam { stiffness, yield_force: 1e6, break_deflection: 100.0 })
+  ticks = bench.run(ramp(:position, to: 40.0, rate: 1000.0)) + bench.wait(200)
+  expect bench.driver.halt == :over_force
+  expect ticks.map(tick => tick.force).max() is some(force) and force.is_near(peak, 1000.0)
+}
