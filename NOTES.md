@@ -1,18 +1,9 @@
 # Notes
 
 ## Open questions about the spec
-- **A break is a change of mode too, so may it step the valve?** Here it may not. Force control ends on the tick of the break, that tick repeats the last valve command, and position control closes the valve from the next tick on.
-- **What is the stretch sensor for?** The spec names only force and position control. Here the stretch is reported, and is also a third thing that can be controlled.
-- **How near is "reached"?** There's no tolerance. A reading has to be at a cycle's limit or beyond it.
-- **What counts as a break, or as a slip?** The spec doesn't say, and it depends on the specimen, so the thresholds are settings.
-- **Where does softening end and breaking begin?** A specimen that still carries its load is taken to be softening, and force control follows it as fast as the valve allows. It halts once the load falls, or the stiffness is all but gone.
-- **Are the limits on rules 6 to 8 acceptable?** They come from letting a sound beam spring back up to twice as steeply as it took up its load, on noisy readings. Catching slower or lighter tears would report more sound beams as broken. Here a doubtful case isn't a break.
-- **Should a report's cycle count be that of where the tear began?** Here it's the count when the break was noticed, so it may include the cycle in which a slow tear began.
-- **Is a beam that fails with almost no load on it broken?** Here it isn't, since no load is seen to fall.
-- **Should a caller be stopped from restarting too often?** Here it isn't. Changing mode on every tick leaves the valve open, by rule 1, which can break the beam.
-- **Should the driver slow down near its force limit?** Here it only halts at the limit. At full speed on a stiff beam, the ram then coasts to 114 kN on the 100 kN frame.
-- **Should `min_break_drop` follow the sensors' noise by itself?** Here the user sets it. What the travel's noise can hide depends on the specimen, and allowing for the stiffest one misses real breaks of light loads.
-- **Are these slips allowed to go unseen?** Catching them would drop clip-ons that grip. One is a clip-on that's loose while the specimen deflects by under about 0.2 mm, which is 14 kN on a beam of 100 kN/mm. The other creeps while the ram moves, even if it only shakes, as in a force hold on a soft beam. Their wrong stretches are put out, and can be in a break report.
+- **Should other restarts keep the setpoint too?** Here only a hold's is kept, or a ramp's when the next goes the same way. Cycles that are restarted on every tick, or a slow ramp that alternates with a hold or with its reverse, still follow the valve's leak. That puts 9,000 to 12,000 N on the default beam in 10 s.
+- **Should stretch control creep across a gap too?** Here it doesn't. Across 0.09 mm, a ramp that's worth 5,000 N on a beam of 100,000 N/mm gets to 5,900 N, against 5,500 N with no gap.
+- **Are two rare false breaks within rule 8's limits?** Here they're taken to be, since the detector would have to change. A touch of 200 to 220 N after a long gap can pass for a break on the default sensors, as when a ram that has given way coasts into the beam: 6 runs in 100,000 with gaps of 0.15 to 0.18 mm. And a crack of a tenth can add up with the wear of later cycles: 3 seeds in 20,000 of that test in tests/sound.tests, such as 5200.
 
 ## Rules that must always hold
 1. Changing control mode never steps the valve command.
@@ -21,7 +12,7 @@
 4. A cycle counts only when both its limits were reached.
 5. A tick takes a fixed amount of arithmetic, however long the test has run.
 
-Rules 6 to 8 hold wherever the readings can tell a tear from softening or unloading. The figures are for the default frame, thresholds and beam, and README.md has the rest under Tears.
+Rules 6 to 8 hold wherever the readings can tell a tear from softening or unloading. A doubtful case isn't a break, and the owner has accepted these limits. The figures are for the default frame, thresholds and beam, and README.md has the rest under Tears.
 
 6. A break report gives the load and the mode at which the beam began to fail, whether or not the driver halted on the way down. The limits:
    - If force control raises the load by 200 N after a tear has begun, the report is of that later peak.
@@ -44,18 +35,21 @@ These hold too.
 11. Asking again for the ramp that's running doesn't change where the ram goes, even if it's far behind.
 
 ## Other rules
-- After a change of mode, the valve fades to the new mode's command over 1 / `bandwidth` seconds. A caller who changes mode on every tick therefore keeps the valve where it is.
+- A break is a change of mode too, so its tick repeats the last valve command. Position control closes the valve from the next tick on.
+- After a change of mode, the valve fades to the new mode's command over 1 / `bandwidth` seconds. A caller who changes mode on every tick therefore keeps the valve where it is, which can break the beam, and isn't stopped.
 - A segment starts from the last setpoint if the one before was in the same mode, and has ended or is a hold. So does a ramp whose target lies further along the running one's way, unless the ram is far behind. Otherwise it starts from the last reading.
 - The ram is far behind if it lags by more than it might have on the new ramp. At rest on the default frame, that's about 0.02 mm, and 20 ms of the new rate.
 - A ramp slows as it nears its target, and ends when the reading is within the sensor's noise of it. A hold lasts a whole number of ticks, and at least one.
 - When a segment ends, the driver keeps its last value in its mode, and goes on watching for breaks and slips.
-- Cycles are triangular, go to the high limit first, and end at the low one. If the machine can't reach a limit, the segment waits there until another is started.
+- Cycles are triangular, go to the high limit first, and end at the low one. A reading has to be at a limit or beyond it, with no tolerance. If the machine can't reach a limit, the segment waits there until another is started.
 - The reading that completes a cycle belongs to that cycle, and not to the next. Only position cycles halt with `:load_gone`.
 - A target or a cycle's limit that's at or beyond the machine's range is refused. Once a reading is beyond it, only a position hold, or a position ramp that backs off from where it began, will run.
-- Only a test's first break is reported, in whatever mode it happens, and it replaces any earlier reason for a halt. A load under `min_break_drop` can't break.
+- Only a test's first break is reported, in whatever mode it happens, and it replaces any earlier reason for a halt. A load under `min_break_drop` can't break, so a beam that fails with almost no load on it isn't reported.
+- A specimen that still carries its load is taken to be softening, and force control follows it as fast as the valve allows. It halts once the load falls, or the stiffness is all but gone.
 - A halt that follows another keeps the ram where the first one put it.
 - A clip-on that's missing from the first reading isn't used in that test. One that goes missing later has slipped.
 - A turning point or a break report may hold a stretch that was read before the slip was caught. A loose clip-on is only caught once the ram has moved under load, by about 0.25 mm with the default thresholds, however slowly.
+- Two slips go unseen, and their wrong stretches are put out. One is a clip-on that's loose while the specimen deflects by under about 0.2 mm. The other creeps while the ram moves, even if it only shakes.
 - Turning points are those of the force, in every mode. Each comes out once the force has come back from it by `turning_gate`, so a test's first and last values aren't among them.
 - The stiffness is that of the specimen and the frame in series, over about the last 0.1 mm of travel with the default settings. Just after the ram has met the specimen, or has turned back from a yield, it's therefore far too low, and may be under zero. The gain doesn't wait for it, and falls as soon as the force rises steeply.
 - A loaded specimen only gives way once the ram has gone about 0.1 mm in one direction. Under `contact_force`, force control only gives way once the ram has crept about 0.15 mm, and as far again as would unload a specimen of `min_stiffness`, which is up to 0.2 mm.
