@@ -100,3 +100,36 @@ test "a crack and the wear of later cycles don't add up to a break" (seed: u64) 
   while bench.driver.is_running() { _ = bench.tick() }
   expect bench.driver.halt is none and bench.driver.cycle_count == 20
 }
+
+test "force control may touch a stiff beam lightly across a gap, and back off" {
+  var bench = Bench(Beam { stiffness: 100_000.0, slack: 0.5 }, 10755470978511583067)
+  bench.driver.start(ramp(:position, to: 1.0, rate: 0.5))
+  while bench.rig.travel < 0.497 { _ = bench.tick() }
+  _ = bench.run(ramp(:force, to: 20.0, rate: 10_000.0))
+  _ = bench.wait(300)
+  expect bench.driver.break_report is none
+}
+
+type Percent = Int where 1 <= it <= 100
+
+test "no light touch is a break, however wide the gap and however fast the ram leaves" (
+  gap: Percent,
+  stiffness: Percent,
+  step: Percent,
+  extra: Percent,
+) {
+  (edge, slope) = (0.01 * F64(gap), 1000.0 * F64(stiffness))
+  var driver = Driver(Machine {}, Reading { force: 0.0, travel: 0.0 })
+  for at in 1..=1000 {
+    _ = driver.tick(Reading { force: 0.0, travel: edge * F64(at) / 1000.0 })
+  }
+
+  peak = 199 + extra
+  for load in 1..=peak / step + 1 {
+    force = F64(min(load * step, peak))
+    _ = driver.tick(Reading { force, travel: edge + force / slope })
+  }
+
+  _ = driver.tick(Reading { force: 0.0, travel: edge })
+  expect driver.break_report is none
+}
