@@ -118,7 +118,7 @@ These hold for any settings and readings. The claims are on `Driver` and its met
 ## What's only tested
 - **Noticing** a break, a slip or a specimen that gives way, and not raising false alarms. A break is caught on its tick if it's sudden, and the load was more than the ram's retreat or the travel's noise could explain. A clip-on that creeps slowly may go unseen unless the ram is at rest. A specimen that loses its strength over more than about 0.1 s looks like one that's softening, so force control follows it for a while, by millimeters.
 - **Where a report says that the fall began,** against the simulated frame's own record of random tears, within the limits under Tears.
-- That a sound beam isn't reported as broken, on random beams that yield, wear and reverse. One can be if its elastic range is too short to measure, as when a stiff beam that yields at 2,000 N is struck at speed, if it wears so fast that it loses a fifth of its load as a tear would, or if it springs back about twice as steeply as it took up its load. Very rarely, so can a touch of barely `min_break_drop`, or a crack that's followed by fast wear.
+- That a sound beam isn't reported as broken, on random beams that yield, wear and reverse. One can be if its elastic range is too short to measure, as when a stiff beam that yields at 2,000 N is struck at speed, if it wears so fast that it loses a fifth of its load as a tear would, or if it springs back about twice as steeply as it took up its load. Very rarely, so can one whose crack is followed by fast wear.
 - That different ramps in one direction keep their rates as they replace each other, and don't make up a fast one's lag.
 - That force control doesn't strike across a gap, within the limits under Gaps.
 - How well the loops track, that force control takes over smoothly on a beam that's just been seated or has yielded, and how far the ram coasts after a halt, which may take it beyond the range. These are tested on the simulated frame only, and **the driver has never run a real machine**.

@@ -130,6 +130,9 @@ fn FractureWatch.onset(self, thresholds: Thresholds, now: Sample) -> Onset {
 
 // Chords are half of the smallest break, so that even a light load has had one.
 fn FractureWatch.measure_chord(edit self, machine: Machine, thresholds: Thresholds, now: Sample) {
+  // One that began across a gap would make the specimen look far softer than it is.
+  if now.load() <= machine.force_noise { @chord_start = now }
+
   rise = (now.force - @chord_start.force).abs()
   if rise < thresholds.min_break_drop / 2.0 { return }
 
