@@ -3,7 +3,7 @@
 ## Open questions about the spec
 - **Should other restarts keep the setpoint too?** Here only a hold's is kept, or a ramp's when the next goes the same way. Cycles that are restarted on every tick, or a slow ramp that alternates with a hold or with its reverse, still follow the valve's leak. That puts 9,000 to 12,000 N on the default beam in 10 s.
 - **Should stretch control creep across a gap too?** Here it doesn't. Across 0.09 mm, a ramp that's worth 5,000 N on a beam of 100,000 N/mm gets to 5,900 N, against 5,500 N with no gap.
-- **Is it within rule 8's limits if a crack and later wear add up to a break?** Here it's taken to be, since what keeps that fall open also catches slow tears in cycles. After a crack of a tenth, with a wear of 0.03, it happens with 3 seeds in 20,000 of that test in tests/sound.tests, such as 5200.
+- **Is it within rule 8's limits if a crack and later wear add up to a break?** Here it's taken to be, since ending that fall sooner reports about 1 slow tear in 1,000 from partway down. After a crack of a tenth, with a wear of 0.03, it happens with 3 seeds in 20,000 of that test in tests/sound.tests, such as 5200.
 
 ## Rules that must always hold
 1. Changing control mode never steps the valve command.
