@@ -1,6 +1,7 @@
 # Notes
 
 ## Open questions about the spec
+The owner lets these three answers stand for now.
 - **Should other restarts keep the setpoint too?** Here only a hold's is kept, or a ramp's when the next goes the same way. Cycles that are restarted on every tick, or a slow ramp that alternates with a hold or with its reverse, still follow the valve's leak. That puts 9,000 to 12,000 N on the default beam in 10 s.
 - **Should stretch control creep across a gap too?** Here it doesn't. Across 0.09 mm, a ramp that's worth 5,000 N on a beam of 100,000 N/mm gets to 5,900 N, against 5,500 N with no gap.
 - **Is it within rule 8's limits if a crack and later wear add up to a break?** Here it's taken to be, since ending that fall sooner reports about 1 slow tear in 1,000 from partway down. After a crack of a tenth, with a wear of 0.03, it happens with 3 seeds in 20,000 of that test in tests/sound.tests, such as 5200.
@@ -32,7 +33,10 @@ These hold too.
 
 9. Once a segment of position cycles has loaded the beam, none of its later cycles is counted without a load.
 10. Within README.md's limits, a gap never makes force control overload the beam. Rule 1 comes first when force control takes over from a ram that's at speed.
-11. Asking again for the ramp that's running doesn't change where the ram goes, even if it's far behind.
+11. Asking again for the ramp that's running doesn't change where the ram goes, even if it's far behind. With another end condition or other limits, it replaces those and nothing else.
+12. No reading goes beyond a limit that's in force without halting the test on that tick. Limits are in force until another segment starts or the driver halts.
+13. A segment never runs past the reading that meets its end condition, or the cycle that meets its fatigue stop, and never gives a false reason for ending.
+14. A cycle's record is true to that cycle's readings.
 
 ## Other rules
 - A break is a change of mode too, so its tick repeats the last valve command. Position control closes the valve from the next tick on.
@@ -40,7 +44,11 @@ These hold too.
 - A segment starts from the last setpoint if the one before was in the same mode, and has ended or is a hold. So does a ramp whose target lies further along the running one's way, unless the ram is far behind. Otherwise it starts from the last reading.
 - The ram is far behind if it lags by more than it might have on the new ramp. At rest on the default frame, that's about 0.02 mm, and 20 ms of the new rate.
 - A ramp slows as it nears its target, and ends when the reading is within the sensor's noise of it. A hold lasts a whole number of ticks, and at least one.
-- When a segment ends, the driver keeps its last value in its mode, and goes on watching for breaks and slips.
+- When a segment ends, the driver keeps its last value in its mode, and goes on watching for breaks, slips and the segment's limits. After an end condition, that value is the one just read, or a hold's own.
+- Rule 9 comes before an end condition or a fatigue stop. A position cycle that carried nothing halts with `:load_gone` and isn't counted, even if its last reading meets the end condition.
+- An end condition is only in force while its segment runs, so a slip after that doesn't halt the test on its account.
+- Asking for the running ramp with no end condition or limits takes them away. If it's refused, the ramp keeps those that it had.
+- A fatigue stop whose reference cycle has no stiffness never stops its segment. Starting the same cycles again takes a new reference.
 - Cycles are triangular, go to the high limit first, and end at the low one. A reading has to be at a limit or beyond it, with no tolerance. If the machine can't reach a limit, the segment waits there until another is started.
 - The reading that completes a cycle belongs to that cycle, and not to the next. Only position cycles halt with `:load_gone`.
 - A target or a cycle's limit that's at or beyond the machine's range is refused. Once a reading is beyond it, only a position hold, or a position ramp that backs off from where it began, will run.
