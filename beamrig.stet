@@ -74,6 +74,12 @@ pub type Halt =
   | over_travel
   | load_gone  // A position cycle carried nothing, though an earlier one of its segment did.
 
+// Why a segment ended. In a tie, the first of these is given.
+pub type EndReason = halted(Halt) | finished
+
+// The sample is that of the tick on which the segment ended.
+pub data Ending { reason: EndReason, sample: Sample }
+
 // Why a segment wasn't started.
 pub type Refusal =
   | halted(Halt)
@@ -108,6 +114,7 @@ pub type Driver {
   pub readonly cycle_count: Int = 0,  // The cycles completed, over all of the test's segments.
   pub readonly halt: Halt? = none,
   pub readonly break_report: BreakReport? = none,
+  pub readonly ending: Ending? = none,  // How the last segment ended, until another starts.
 }
   claim if @halt is not none { @motion.mode == :position and @motion.action is none }
 
@@ -224,6 +231,7 @@ pub fn Driver.start(edit self, segment: Segment) fails Refusal {
   @motion =
     Motion(segment.mode, if keeps_setpoint { @motion.setpoint } else { measured }, segment.action)
   @cycle_load = CycleLoad()
+  @ending = none
 }
 
 spec fn goes_same_way(motion: Motion, action: Action) -> Bool {
@@ -341,6 +349,8 @@ pub fn Driver.tick(edit self, reading: Reading) -> Output {
   claim never allocates
   claim never frees
 
+  was_running = @is_running()
+
   // Nothing below this sees the raw stretch.
   time = @last.time + @machine.period
   stretch = @clip_on.screen(@machine, @thresholds, time, reading)
@@ -358,6 +368,7 @@ pub fn Driver.tick(edit self, reading: Reading) -> Output {
 
   @cycle_load.observe(@thresholds, now)
   if @motion.advance(@machine, measured) { @end_cycle() }
+  if was_running and @end_reason() is some(reason) { @ending = Ending { reason, sample: now } }
   demand = @demand(measured)
   @servo.steer(@machine, demand)
   turning_point = @turn_finder.observe(@thresholds.turning_gate, now)
@@ -421,6 +432,11 @@ fn Driver.end_cycle(edit self) {
     @cycle_count += 1
     @cycle_load.begin_cycle()
   }
+}
+
+fn Driver.end_reason(self) -> EndReason? {
+  if @halt is some(halt) { return :halted(halt) }
+  if @is_running() { none } else { :finished }
 }
 
 // A second halt keeps the first one's position, and not the one that the ram has coasted to.

@@ -1,6 +1,6 @@
 // A driver that's wired to a simulated frame, for the other tests to share.
 
-import beamrig { BreakReport, Driver, Machine, Output, Segment }
+import beamrig { BreakReport, Driver, Ending, Machine, Output, Segment }
 import beamrig/rig { Beam, Hydraulics, Rig }
 
 // One tick: what the driver put out, and the true state of the frame that it was looking at.
@@ -41,3 +41,5 @@ pub fn Bench.run(edit self, segment: Segment) -> List<Tick> {
 pub fn Bench.report(self) -> BreakReport {
   @driver.break_report else panic("no break was reported")
 }
+
+pub fn Bench.ending(self) -> Ending { @driver.ending else panic("no segment has ended") }
