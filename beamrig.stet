@@ -13,6 +13,7 @@ import ./driver/machine
 import ./driver/motion { Motion }
 import ./driver/servo { Demand, Servo }
 import ./driver/slope { Scale, Slope }
+import ./driver/stops { Stops }
 import ./driver/thresholds
 import ./driver/turning { TurnFinder }
 import ./driver/units
@@ -20,6 +21,7 @@ import ./driver/units
 pub type Action = motion.Action
 pub type CycleCount = motion.CycleCount
 pub type Cycles = motion.Cycles
+pub type EndCondition = stops.EndCondition
 pub type Fraction = units.Fraction
 pub type Grip = clip_on.Grip
 pub type Machine = machine.Machine
@@ -30,6 +32,7 @@ pub type Ramp = motion.Ramp
 pub type Reading = units.Reading
 pub type Sample = units.Sample
 pub type Segment = motion.Segment
+pub type Sensor = units.Sensor
 pub type Thresholds = thresholds.Thresholds
 pub type Turn = turning.Turn
 pub type TurningPoint = turning.TurningPoint
@@ -39,12 +42,14 @@ pub type ValveStep = machine.ValveStep
 pub const valve_full = units.valve_full
 
 // Moves to a value at a rate, and ends when the reading has got there.
-pub fn ramp(mode: Mode, to: Quantity, rate: Positive) -> Segment {
-  Segment { mode, action: :ramp(Ramp { to, rate }) }
+pub fn ramp(mode: Mode, to: Quantity, rate: Positive, until: EndCondition? = none) -> Segment {
+  Segment { mode, action: :ramp(Ramp { to, rate }), until }
 }
 
 // Keeps the value where it is for a time.
-pub fn hold(mode: Mode, time: Duration) -> Segment { Segment { mode, action: :hold(time) } }
+pub fn hold(mode: Mode, time: Duration, until: EndCondition? = none) -> Segment {
+  Segment { mode, action: :hold(time), until }
+}
 
 // Goes up to `high` and then down to `low`, at a steady rate, `count` times.
 pub fn cycles(
@@ -53,8 +58,9 @@ pub fn cycles(
   high: Quantity,
   rate: Positive,
   count: CycleCount,
+  until: EndCondition? = none,
 ) -> Segment {
-  Segment { mode, action: :cycles(Cycles { low, high, rate, count }) }
+  Segment { mode, action: :cycles(Cycles { low, high, rate, count }), until }
 }
 
 pub data Output {
@@ -69,13 +75,13 @@ pub data Output {
 pub type Halt =
   | broke
   | gave_way      // The specimen stopped resisting, so the ram would have run away.
-  | lost_stretch  // The clip-on slipped while it was being followed.
+  | lost_stretch  // The clip-on slipped while it was being followed or watched.
   | over_force
   | over_travel
   | load_gone  // A position cycle carried nothing, though an earlier one of its segment did.
 
 // Why a segment ended. In a tie, the first of these is given.
-pub type EndReason = halted(Halt) | finished
+pub type EndReason = halted(Halt) | met_condition | finished
 
 // The sample is that of the tick on which the segment ended.
 pub data Ending { reason: EndReason, sample: Sample }
@@ -87,6 +93,7 @@ pub type Refusal =
   | no_stretch
   | limits_out_of_order
   | out_of_range
+  | stops_at_once  // The last reading already meets its end condition.
 
 pub data BreakReport {
   mode: Mode,      // The mode that was loading the specimen when it began to fail.
@@ -103,6 +110,7 @@ pub type Driver {
   internal readonly thresholds: Thresholds,
   internal readonly last: Sample,
   internal readonly motion: Motion,
+  internal readonly stops: Stops = Stops {},
   internal readonly servo: Servo,
   creep: Creep,
   clip_on: ClipOn,
@@ -185,7 +193,7 @@ pub fn Driver.new(
 }
 
 // Begins a segment on the next tick, in place of any that's running. Asking again for the ramp
-// that's running changes nothing.
+// that's running only replaces its end condition.
 pub fn Driver.start(edit self, segment: Segment) fails Refusal {
   spec before = old @motion
   spec is_same_mode = before.mode == segment.mode
@@ -223,6 +231,11 @@ pub fn Driver.start(edit self, segment: Segment) fails Refusal {
 
   if @refusal(segment) is some(refusal) { fail refusal }
   measured = @last.value(segment.mode) else fail :no_stretch
+  wanted = Stops { until: segment.until }
+  if wanted.needs_stretch() and @last.stretch is none { fail :no_stretch }
+  if wanted.is_end(@last) { fail :stops_at_once }
+
+  @stops = wanted
   if @motion.is_running_ramp(segment) { return }
 
   // A setpoint that's moving may be far ahead of the ram. One that's at rest is exact.
@@ -349,7 +362,7 @@ pub fn Driver.tick(edit self, reading: Reading) -> Output {
   claim never allocates
   claim never frees
 
-  was_running = @is_running()
+  running = @motion.action
 
   // Nothing below this sees the raw stretch.
   time = @last.time + @machine.period
@@ -360,6 +373,7 @@ pub fn Driver.tick(edit self, reading: Reading) -> Output {
   sampled_stiffness = @stiffness_fit.observe(now.travel, now.force)
   if stretch is some(trusted) { _ = @stretch_fit.observe(now.travel, trusted) }
   if @danger(now, sampled_stiffness) is some(reason) { @stop(reason) }
+  if stretch is none and @stops.needs_stretch() { @stop(:lost_stretch) }
 
   measured = now.value(@motion.mode) else {
     @stop(:lost_stretch)
@@ -368,7 +382,7 @@ pub fn Driver.tick(edit self, reading: Reading) -> Output {
 
   @cycle_load.observe(@thresholds, now)
   if @motion.advance(@machine, measured) { @end_cycle() }
-  if was_running and @end_reason() is some(reason) { @ending = Ending { reason, sample: now } }
+  if running is some(action) { @end_if_due(action, measured) }
   demand = @demand(measured)
   @servo.steer(@machine, demand)
   turning_point = @turn_finder.observe(@thresholds.turning_gate, now)
@@ -434,15 +448,28 @@ fn Driver.end_cycle(edit self) {
   }
 }
 
-fn Driver.end_reason(self) -> EndReason? {
-  if @halt is some(halt) { return :halted(halt) }
-  if @is_running() { none } else { :finished }
+// The action is the one that this tick began with, since the motion may have dropped it by now.
+fn Driver.end_if_due(edit self, action: Action, measured: Quantity) {
+  if @halt is some(halt) {
+    @end(:halted(halt))
+  } else if @stops.is_end(@last) {
+    @motion.end_at(if action is :hold(_) { @motion.setpoint } else { measured })
+    @end(:met_condition)
+  } else if not @is_running() {
+    @end(:finished)
+  }
+}
+
+fn Driver.end(edit self, reason: EndReason) {
+  @ending = Ending { reason, sample: @last }
+  @stops.until = none
 }
 
 // A second halt keeps the first one's position, and not the one that the ram has coasted to.
 fn Driver.stop(edit self, reason: Halt) {
   if @halt is none { @motion = Motion(:position, @last.travel, none) }
   @halt = reason
+  @stops = Stops {}
   @fracture_watch.note_halt(@thresholds, @last)
 }
 

@@ -1,6 +1,7 @@
 // Turns ramps, holds and cycles into a setpoint for each tick.
 
 import ./machine { Machine }
+import ./stops { EndCondition }
 import ./units { Mode, Positive, Quantity }
 
 pub type CycleCount = Int where it >= 1
@@ -9,8 +10,8 @@ pub data Ramp { to: Quantity, rate: Positive }
 pub data Cycles { low: Quantity, high: Quantity, rate: Positive, count: CycleCount }
 pub type Action = ramp(Ramp) | hold(Duration) | cycles(Cycles)
 
-// Its numbers are in the mode's own unit, which is N for force and otherwise mm.
-pub data Segment { mode: Mode, action: Action }
+// Its action's numbers are in the mode's own unit, which is N for force and otherwise mm.
+pub data Segment { mode: Mode, action: Action, until: EndCondition? = none }
 
 pub type Motion {
   pub readonly mode: Mode,
@@ -67,13 +68,16 @@ pub fn Motion.advance(edit self, machine: Machine, measured: Quantity) -> Bool {
   false
 }
 
+// Drops what's left to do, and keeps this value from now on.
+pub fn Motion.end_at(edit self, value: F64) { (@setpoint, @rate, @action) = (value, 0.0, none) }
+
 // It's the reading that turns a cycle around. The setpoint only waits at each limit until it does.
 fn Motion.cycle(edit self, machine: Machine, cycles: Cycles, measured: Quantity) -> Bool {
   is_complete = @has_reached_high and measured <= cycles.low
   @has_reached_high = not is_complete and (@has_reached_high or measured >= cycles.high)
   if is_complete {
     if cycles.count == 1 {
-      (@setpoint, @action) = (cycles.low, none)
+      @end_at(cycles.low)
       return true
     }
 

@@ -13,6 +13,8 @@ pub type Valve = Int where -valve_full <= it <= valve_full
 // All three rise as the ram advances. The stretch is none if there's no clip-on sensor.
 pub data Reading { force: Quantity, travel: Quantity, stretch: Quantity? = none }
 
+pub type Sensor = force | travel | stretch
+
 // Which sensor the valve is made to follow.
 pub type Mode = position | force | stretch
 
@@ -27,6 +29,14 @@ pub fn Sample.value(self, mode: Mode) -> Quantity? {
   match mode {
     :position => @travel
     :force => @force
+    :stretch => @stretch
+  }
+}
+
+pub fn Sample.of(self, sensor: Sensor) -> Quantity? {
+  match sensor {
+    :force => @force
+    :travel => @travel
     :stretch => @stretch
   }
 }
