@@ -19,11 +19,13 @@ import ./driver/turning { TurnFinder }
 import ./driver/units
 
 pub type Action = motion.Action
+pub type Bounds = stops.Bounds
 pub type CycleCount = motion.CycleCount
 pub type Cycles = motion.Cycles
 pub type EndCondition = stops.EndCondition
 pub type Fraction = units.Fraction
 pub type Grip = clip_on.Grip
+pub type Limits = stops.Limits
 pub type Machine = machine.Machine
 pub type Mode = units.Mode
 pub type Positive = units.Positive
@@ -33,6 +35,7 @@ pub type Reading = units.Reading
 pub type Sample = units.Sample
 pub type Segment = motion.Segment
 pub type Sensor = units.Sensor
+pub type Side = stops.Side
 pub type Thresholds = thresholds.Thresholds
 pub type Turn = turning.Turn
 pub type TurningPoint = turning.TurningPoint
@@ -42,13 +45,24 @@ pub type ValveStep = machine.ValveStep
 pub const valve_full = units.valve_full
 
 // Moves to a value at a rate, and ends when the reading has got there.
-pub fn ramp(mode: Mode, to: Quantity, rate: Positive, until: EndCondition? = none) -> Segment {
-  Segment { mode, action: :ramp(Ramp { to, rate }), until }
+pub fn ramp(
+  mode: Mode,
+  to: Quantity,
+  rate: Positive,
+  until: EndCondition? = none,
+  limits: Limits = Limits {},
+) -> Segment {
+  Segment { mode, action: :ramp(Ramp { to, rate }), until, limits }
 }
 
 // Keeps the value where it is for a time.
-pub fn hold(mode: Mode, time: Duration, until: EndCondition? = none) -> Segment {
-  Segment { mode, action: :hold(time), until }
+pub fn hold(
+  mode: Mode,
+  time: Duration,
+  until: EndCondition? = none,
+  limits: Limits = Limits {},
+) -> Segment {
+  Segment { mode, action: :hold(time), until, limits }
 }
 
 // Goes up to `high` and then down to `low`, at a steady rate, `count` times.
@@ -59,8 +73,9 @@ pub fn cycles(
   rate: Positive,
   count: CycleCount,
   until: EndCondition? = none,
+  limits: Limits = Limits {},
 ) -> Segment {
-  Segment { mode, action: :cycles(Cycles { low, high, rate, count }), until }
+  Segment { mode, action: :cycles(Cycles { low, high, rate, count }), until, limits }
 }
 
 pub data Output {
@@ -78,6 +93,7 @@ pub type Halt =
   | lost_stretch  // The clip-on slipped while it was being followed or watched.
   | over_force
   | over_travel
+  | beyond_limit(Sensor, Side)  // One of the last segment's own limits.
   | load_gone  // A position cycle carried nothing, though an earlier one of its segment did.
 
 // Why a segment ended. In a tie, the first of these is given.
@@ -93,7 +109,7 @@ pub type Refusal =
   | no_stretch
   | limits_out_of_order
   | out_of_range
-  | stops_at_once  // The last reading already meets its end condition.
+  | stops_at_once  // The last reading already meets its end condition, or is beyond its limits.
 
 pub data BreakReport {
   mode: Mode,      // The mode that was loading the specimen when it began to fail.
@@ -193,7 +209,7 @@ pub fn Driver.new(
 }
 
 // Begins a segment on the next tick, in place of any that's running. Asking again for the ramp
-// that's running only replaces its end condition.
+// that's running only replaces its end condition and its limits.
 pub fn Driver.start(edit self, segment: Segment) fails Refusal {
   spec before = old @motion
   spec is_same_mode = before.mode == segment.mode
@@ -231,9 +247,9 @@ pub fn Driver.start(edit self, segment: Segment) fails Refusal {
 
   if @refusal(segment) is some(refusal) { fail refusal }
   measured = @last.value(segment.mode) else fail :no_stretch
-  wanted = Stops { until: segment.until }
+  wanted = Stops { until: segment.until, limits: segment.limits }
   if wanted.needs_stretch() and @last.stretch is none { fail :no_stretch }
-  if wanted.is_end(@last) { fail :stops_at_once }
+  if wanted.is_end(@last) or wanted.breach(@last) is not none { fail :stops_at_once }
 
   @stops = wanted
   if @motion.is_running_ramp(segment) { return }
@@ -270,6 +286,7 @@ spec fn aims_out_of_range(machine: Machine, segment: Segment) -> Bool {
 fn Driver.refusal(self, segment: Segment) -> Refusal? {
   if @halt is some(halt) { return :halted(halt) }
   if @break_report is not none and segment.mode != :position { return :specimen_is_broken }
+  if not segment.limits.are_in_order() { return :limits_out_of_order }
 
   (low, high) = match segment.action {
     :ramp(ramp) => (ramp.to, ramp.to)
@@ -375,9 +392,15 @@ pub fn Driver.tick(edit self, reading: Reading) -> Output {
   if @danger(now, sampled_stiffness) is some(reason) { @stop(reason) }
   if stretch is none and @stops.needs_stretch() { @stop(:lost_stretch) }
 
-  measured = now.value(@motion.mode) else {
+  var measured = now.value(@motion.mode) else {
     @stop(:lost_stretch)
     now.travel
+  }
+
+  // A halt takes the limits away, so each of the reasons above wins over them.
+  if @stops.breach(now) is some((sensor, side)) {
+    @stop(:beyond_limit(sensor, side))
+    measured = now.travel
   }
 
   @cycle_load.observe(@thresholds, now)

@@ -6,6 +6,7 @@ import ./beamrig {
   BreakReport, Cycles, Driver, Machine, Mode, Quantity, Ramp, Reading, Sample, Segment, Thresholds,
 }
 import ./driver/fall { Place, has_place }
+import ./driver/stops { is_beyond, names_stretch }
 
 // Once the clip-on has slipped, what it reads changes nothing, now or later.
 pub fn stretch_is_ignored(driver: Driver, reading: Reading, other: Quantity?) -> ProofOnly<Bool> {
@@ -172,13 +173,18 @@ pub fn halt_for_cause(edit driver: Driver, reading: Reading) {
   spec before = old driver
   spec is_over_force = is_pushed_past(before, reading.force, before.machine.max_force)
   spec is_over_travel = is_pushed_past(before, reading.travel, before.machine.max_travel)
+  spec needs_stretch =
+    before.motion.mode == :stretch or names_stretch(before.stops.until, before.stops.limits)
 
   claim if is_over_force or is_over_travel { driver.halt is not none }
   claim if driver.halt != before.halt {
     match driver.halt {
       some(:over_force) => is_over_force
       some(:over_travel) => is_over_travel
-      some(:lost_stretch) => before.motion.mode == :stretch and driver.grip() is :slipped(_)
+      some(:lost_stretch) => needs_stretch and driver.grip() is :slipped(_)
+      some(:beyond_limit(sensor, side)) => is_beyond(before.stops.limits, driver.last, sensor, side)
+        and not is_over_force
+        and not is_over_travel
       some(:gave_way) => before.motion.mode != :position
       some(:broke) => before.break_report is none and driver.break_report is not none
       some(:load_gone) =>

@@ -1,7 +1,7 @@
 // Turns ramps, holds and cycles into a setpoint for each tick.
 
 import ./machine { Machine }
-import ./stops { EndCondition }
+import ./stops { EndCondition, Limits }
 import ./units { Mode, Positive, Quantity }
 
 pub type CycleCount = Int where it >= 1
@@ -11,7 +11,12 @@ pub data Cycles { low: Quantity, high: Quantity, rate: Positive, count: CycleCou
 pub type Action = ramp(Ramp) | hold(Duration) | cycles(Cycles)
 
 // Its action's numbers are in the mode's own unit, which is N for force and otherwise mm.
-pub data Segment { mode: Mode, action: Action, until: EndCondition? = none }
+pub data Segment {
+  mode: Mode,
+  action: Action,
+  until: EndCondition? = none,
+  limits: Limits = Limits {},
+}
 
 pub type Motion {
   pub readonly mode: Mode,

@@ -5,11 +5,39 @@ import ./units { Quantity, Sample, Sensor }
 // The first reading that meets this ends its segment, with no halt.
 pub type EndCondition = at_or_above(Sensor, Quantity) | at_or_below(Sensor, Quantity)
 
-// Those that are in force.
-pub data Stops { until: EndCondition? = none }
+pub type Side = lower | upper
+
+// A reading that's exactly at a limit is still within it.
+pub data Bounds { lower: Quantity? = none, upper: Quantity? = none }
+
+fn Bounds.is_in_order(self) -> Bool {
+  (some(lower), some(upper)) = (@lower, @upper) else return true
+  lower < upper
+}
+
+fn Bounds.side_beyond(self, value: Quantity) -> Side? {
+  if @lower is some(lower) and value < lower { return :lower }
+  if @upper is some(upper) and value > upper { return :upper }
+  none
+}
+
+// A reading that's beyond one of these halts the test.
+pub data Limits {
+  force: Bounds = Bounds {},
+  travel: Bounds = Bounds {},
+  stretch: Bounds = Bounds {},
+}
+
+pub fn Limits.are_in_order(self) -> Bool {
+  @force.is_in_order() and @travel.is_in_order() and @stretch.is_in_order()
+}
+
+// Those that are in force. The condition goes when its segment ends, but the limits outlast it.
+pub data Stops { until: EndCondition? = none, limits: Limits = Limits {} }
 
 pub fn Stops.needs_stretch(self) -> Bool {
   @until is some(:at_or_above(:stretch, _)) | some(:at_or_below(:stretch, _))
+    or @limits.stretch != Bounds {}
 }
 
 pub fn Stops.is_end(self, now: Sample) -> Bool {
@@ -17,4 +45,33 @@ pub fn Stops.is_end(self, now: Sample) -> Bool {
     :at_or_above(sensor, level) => now.of(sensor) is some(value) and value >= level
     :at_or_below(sensor, level) => now.of(sensor) is some(value) and value <= level
   }
+}
+
+// Returns the first limit that this sample is beyond.
+pub fn Stops.breach(self, now: Sample) -> (Sensor, Side)? {
+  if @limits.force.side_beyond(now.force) is some(side) { return (:force, side) }
+  if @limits.travel.side_beyond(now.travel) is some(side) { return (:travel, side) }
+  (:stretch, try @limits.stretch.side_beyond(try now.stretch))
+}
+
+// The rest of this file is for claims, and shares nothing with the code above.
+
+// What's missing is NaN, of which no comparison is true.
+spec fn or_nan(value: Quantity?) -> F64 { value else F64.nan() }
+
+pub spec fn is_beyond(limits: Limits, now: Sample, sensor: Sensor, side: Side) -> Bool {
+  (value, bounds) = match sensor {
+    :force => (F64(now.force), limits.force)
+    :travel => (F64(now.travel), limits.travel)
+    :stretch => (or_nan(now.stretch), limits.stretch)
+  }
+
+  if side == :lower { value < or_nan(bounds.lower) } else { value > or_nan(bounds.upper) }
+}
+
+pub spec fn names_stretch(until: EndCondition?, limits: Limits) -> Bool {
+  until is some(:at_or_above(:stretch, _))
+    or until is some(:at_or_below(:stretch, _))
+    or limits.stretch.lower is not none
+    or limits.stretch.upper is not none
 }
