@@ -11,6 +11,7 @@ import ./driver/cycle_load { CycleLoad }
 import ./driver/fracture { FractureWatch }
 import ./driver/machine
 import ./driver/motion { Motion }
+import ./driver/recorder { Recorder }
 import ./driver/servo { Demand, Servo }
 import ./driver/slope { Scale, Slope }
 import ./driver/stops { Stops }
@@ -21,6 +22,7 @@ import ./driver/units
 pub type Action = motion.Action
 pub type Bounds = stops.Bounds
 pub type CycleCount = motion.CycleCount
+pub type CycleRecord = recorder.CycleRecord
 pub type Cycles = motion.Cycles
 pub type EndCondition = stops.EndCondition
 pub type Fraction = units.Fraction
@@ -36,6 +38,7 @@ pub type Sample = units.Sample
 pub type Segment = motion.Segment
 pub type Sensor = units.Sensor
 pub type Side = stops.Side
+pub type Span = recorder.Span
 pub type Thresholds = thresholds.Thresholds
 pub type Turn = turning.Turn
 pub type TurningPoint = turning.TurningPoint
@@ -84,6 +87,7 @@ pub data Output {
   sample: Sample,
   // An earlier peak or valley of the force, which this tick confirms.
   turning_point: TurningPoint?,
+  cycle: CycleRecord? = none,  // The cycle that this tick counts.
 }
 
 // Why the driver dropped its segment, and is holding the ram where it was.
@@ -134,6 +138,7 @@ pub type Driver {
   stretch_fit: Slope,
   internal readonly fracture_watch: FractureWatch,
   internal readonly cycle_load: CycleLoad,
+  internal readonly recorder: Recorder,
   turn_finder: TurnFinder,
   pub readonly cycle_count: Int = 0,  // The cycles completed, over all of the test's segments.
   pub readonly halt: Halt? = none,
@@ -204,6 +209,7 @@ pub fn Driver.new(
     stretch_fit: Slope(machine, stretch_scale, first.travel, first.stretch else 0.0),
     fracture_watch: FractureWatch(sample),
     cycle_load: CycleLoad(),
+    recorder: Recorder(),
     turn_finder: TurnFinder(sample),
   }
 }
@@ -260,6 +266,7 @@ pub fn Driver.start(edit self, segment: Segment) fails Refusal {
   @motion =
     Motion(segment.mode, if keeps_setpoint { @motion.setpoint } else { measured }, segment.action)
   @cycle_load = CycleLoad()
+  @recorder = Recorder()
   @ending = none
 }
 
@@ -404,12 +411,13 @@ pub fn Driver.tick(edit self, reading: Reading) -> Output {
   }
 
   @cycle_load.observe(@thresholds, now)
-  if @motion.advance(@machine, measured) { @end_cycle() }
+  @recorder.observe(now)
+  cycle = if @motion.advance(@machine, measured) { @end_cycle() } else { none }
   if running is some(action) { @end_if_due(action, measured) }
   demand = @demand(measured)
   @servo.steer(@machine, demand)
   turning_point = @turn_finder.observe(@thresholds.turning_gate, now)
-  Output { valve: @servo.valve, mode: @servo.mode, sample: now, turning_point }
+  Output { valve: @servo.valve, mode: @servo.mode, sample: now, turning_point, cycle }
 }
 
 fn Driver.watch_for_break(edit self, now: Sample) {
@@ -462,13 +470,15 @@ fn Driver.danger(self, now: Sample, sampled_stiffness: F64?) -> Halt? {
 }
 
 // The travel reaches its limits with or without a specimen, so a position cycle needs a load too.
-fn Driver.end_cycle(edit self) {
+fn Driver.end_cycle(edit self) -> CycleRecord? {
   if @motion.mode == :position and @cycle_load.is_missing {
     @stop(:load_gone)
-  } else {
-    @cycle_count += 1
-    @cycle_load.begin_cycle()
+    return none
   }
+
+  @cycle_count += 1
+  @cycle_load.begin_cycle()
+  @recorder.end_cycle(@cycle_count)
 }
 
 // The action is the one that this tick began with, since the motion may have dropped it by now.
