@@ -8,6 +8,7 @@ must only panic explicitly
 import ./driver/clip_on { ClipOn }
 import ./driver/creep { Creep }
 import ./driver/cycle_load { CycleLoad }
+import ./driver/fatigue { FatigueWatch }
 import ./driver/fracture { FractureWatch }
 import ./driver/machine
 import ./driver/motion { Motion }
@@ -77,8 +78,9 @@ pub fn cycles(
   count: CycleCount,
   until: EndCondition? = none,
   limits: Limits = Limits {},
+  fatigue_stop: Fraction? = none,
 ) -> Segment {
-  Segment { mode, action: :cycles(Cycles { low, high, rate, count }), until, limits }
+  Segment { mode, action: :cycles(Cycles { low, high, rate, count, fatigue_stop }), until, limits }
 }
 
 pub data Output {
@@ -101,7 +103,7 @@ pub type Halt =
   | load_gone  // A position cycle carried nothing, though an earlier one of its segment did.
 
 // Why a segment ended. In a tie, the first of these is given.
-pub type EndReason = halted(Halt) | met_condition | finished
+pub type EndReason = halted(Halt) | met_condition | softened | finished
 
 // The sample is that of the tick on which the segment ended.
 pub data Ending { reason: EndReason, sample: Sample }
@@ -139,6 +141,7 @@ pub type Driver {
   internal readonly fracture_watch: FractureWatch,
   internal readonly cycle_load: CycleLoad,
   internal readonly recorder: Recorder,
+  internal readonly fatigue_watch: FatigueWatch,
   turn_finder: TurnFinder,
   pub readonly cycle_count: Int = 0,  // The cycles completed, over all of the test's segments.
   pub readonly halt: Halt? = none,
@@ -210,6 +213,7 @@ pub fn Driver.new(
     fracture_watch: FractureWatch(sample),
     cycle_load: CycleLoad(),
     recorder: Recorder(),
+    fatigue_watch: FatigueWatch(),
     turn_finder: TurnFinder(sample),
   }
 }
@@ -267,6 +271,7 @@ pub fn Driver.start(edit self, segment: Segment) fails Refusal {
     Motion(segment.mode, if keeps_setpoint { @motion.setpoint } else { measured }, segment.action)
   @cycle_load = CycleLoad()
   @recorder = Recorder()
+  @fatigue_watch = FatigueWatch()
   @ending = none
 }
 
@@ -413,7 +418,7 @@ pub fn Driver.tick(edit self, reading: Reading) -> Output {
   @cycle_load.observe(@thresholds, now)
   @recorder.observe(now)
   cycle = if @motion.advance(@machine, measured) { @end_cycle() } else { none }
-  if running is some(action) { @end_if_due(action, measured) }
+  if running is some(action) { @end_if_due(action, measured, cycle) }
   demand = @demand(measured)
   @servo.steer(@machine, demand)
   turning_point = @turn_finder.observe(@thresholds.turning_gate, now)
@@ -478,16 +483,23 @@ fn Driver.end_cycle(edit self) -> CycleRecord? {
 
   @cycle_count += 1
   @cycle_load.begin_cycle()
-  @recorder.end_cycle(@cycle_count)
+  record = @recorder.end_cycle(@cycle_count)
+  @fatigue_watch.count_cycle(record.stiffness)
+  record
 }
 
 // The action is the one that this tick began with, since the motion may have dropped it by now.
-fn Driver.end_if_due(edit self, action: Action, measured: Quantity) {
+fn Driver.end_if_due(edit self, action: Action, measured: Quantity, cycle: CycleRecord?) {
   if @halt is some(halt) {
     @end(:halted(halt))
   } else if @stops.is_end(@last) {
     @motion.end_at(if action is :hold(_) { @motion.setpoint } else { measured })
     @end(:met_condition)
+  } else if action is :cycles(wave)
+      and cycle is some(record)
+      and @fatigue_watch.is_softened(wave.fatigue_stop, record.stiffness) {
+    @motion.end_at(wave.low)
+    @end(:softened)
   } else if not @is_running() {
     @end(:finished)
   }

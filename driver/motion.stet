@@ -2,12 +2,20 @@
 
 import ./machine { Machine }
 import ./stops { EndCondition, Limits }
-import ./units { Mode, Positive, Quantity }
+import ./units { Fraction, Mode, Positive, Quantity }
 
 pub type CycleCount = Int where it >= 1
 
 pub data Ramp { to: Quantity, rate: Positive }
-pub data Cycles { low: Quantity, high: Quantity, rate: Positive, count: CycleCount }
+
+pub data Cycles {
+  low: Quantity,
+  high: Quantity,
+  rate: Positive,
+  count: CycleCount,
+  fatigue_stop: Fraction? = none,  // The share of the second cycle's stiffness at which they end.
+}
+
 pub type Action = ramp(Ramp) | hold(Duration) | cycles(Cycles)
 
 // Its action's numbers are in the mode's own unit, which is N for force and otherwise mm.
