@@ -40,7 +40,7 @@ These hold too.
 
 ## Other rules
 - A break is a change of mode too, so its tick repeats the last valve command. Position control closes the valve from the next tick on.
-- After a change of mode, the valve fades to the new mode's command over 1 / `bandwidth` seconds. A caller who changes mode on every tick therefore keeps the valve where it is, which can break the beam, and isn't stopped.
+- After a change of mode, the valve fades to the new mode's command over 1 / `bandwidth` seconds. To keep rule 10, it takes a quarter of that if a limit halts force control while it's more than `contact_force` behind from creeping. A caller who changes mode on every tick therefore keeps the valve where it is, which can break the beam, and isn't stopped.
 - A segment starts from the last setpoint if the one before was in the same mode, and has ended or is a hold. So does a ramp whose target lies further along the running one's way, unless the ram is far behind. Otherwise it starts from the last reading.
 - The ram is far behind if it lags by more than it might have on the new ramp. At rest on the default frame, that's about 0.02 mm, and 20 ms of the new rate.
 - A ramp slows as it nears its target, and ends when the reading is within the sensor's noise of it. A hold lasts a whole number of ticks, and at least one.

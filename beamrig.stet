@@ -534,6 +534,9 @@ fn Driver.demand(edit self, measured: F64) -> Demand {
     mode: @motion.mode,
     error: (@motion.setpoint - measured) / slope,
     speed: @motion.rate / slope,
+
+    // A ram that's making up a creep's lag is so fast that the usual fade could overload the beam.
+    is_urgent: @halt is some(:beyond_limit(_, _)) and @creep.lag.abs() > @thresholds.contact_force,
   }
 
   @creep.restrain(@machine, @thresholds, @last, demand, slope)

@@ -6,9 +6,12 @@ import ./units { Mode, Valve, valve_full }
 // The trim only has to find the valve's leak. Any faster, and it would overshoot a ramp's end.
 const trim_slowness = 16.0
 
+// An urgent change of mode fades this much sooner, which is as fast as the slowest valve responds.
+const urgent_haste = 4.0
+
 // What's asked of the ram: a distance to make up, in mm, and a speed to keep. The units are the
 // same in every mode, so one loop and one integral term serve them all.
-pub data Demand { mode: Mode, error: F64, speed: F64 }
+pub data Demand { mode: Mode, error: F64, speed: F64, is_urgent: Bool = false }
 
 pub type Servo {
   pub readonly valve: Valve = 0,
@@ -18,6 +21,7 @@ pub type Servo {
   pub readonly mode: Mode = :position,
   inherited: F64 = 0.0,
   fade: F64 = 0.0,  // The inherited command's weight, from 1 down to 0.
+  haste: F64 = 1.0,
 }
 
 pub fn Servo.new() -> Servo { Servo {} }
@@ -29,10 +33,11 @@ pub fn Servo.steer(edit self, machine: Machine, demand: Demand) {
 
   if demand.mode != @mode {
     (@mode, @inherited, @fade) = (demand.mode, F64(@valve), 1.0)
+    @haste = if demand.is_urgent { urgent_haste } else { 1.0 }
     return
   }
 
-  @fade = max(@fade - machine.pace(), 0.0)
+  @fade = max(@fade - @haste * machine.pace(), 0.0)
   correction = machine.bandwidth * demand.error / machine.top_speed
   flow = demand.speed / machine.top_speed + correction + @trim
   own = flow.clamp(-1.0, 1.0) * F64(valve_full)

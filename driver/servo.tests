@@ -24,6 +24,20 @@ test "a demand that the valve can't meet doesn't wind up the trim" {
   expect servo.valve == 0
 }
 
+test "an urgent change of mode repeats the command too, and fades in a quarter of the time" {
+  var servo = Servo.new()
+  for _ in 0..30 {
+    servo.steer(frame, Demand { mode: :force, error: 0.0, speed: 5.0 })
+  }
+
+  commands = List.filled_by(6, at => {
+    servo.steer(frame, Demand { mode: :position, error: 0.0, speed: 0.0, is_urgent: at == 0 })
+    servo.valve
+  })
+
+  expect commands == [3277, 2622, 1966, 1311, 655, 0]
+}
+
 test "a change of mode repeats the command, and then fades to the new one" {
   var servo = Servo.new()
   for _ in 0..10 {

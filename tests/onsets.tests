@@ -11,7 +11,7 @@ pub type Tenths = Int where 0 <= it <= 10
 type Moment = Int where 0 <= it <= 1000
 type Slowness = Int where 1 <= it <= 16
 
-table beam_of(kind: Kind) -> Beam {
+pub table beam_of(kind: Kind) -> Beam {
   :soft     => Beam { stiffness: 3000.0 }
   :usual    => Beam {}
   :stiff    => Beam { stiffness: 30_000.0 }
