@@ -15,7 +15,7 @@ import ./driver/motion { Motion }
 import ./driver/recorder { Recorder }
 import ./driver/servo { Demand, Servo }
 import ./driver/slope { Scale, Slope }
-import ./driver/stops { Stops }
+import ./driver/stops { Stops, breaks_limits, has_crossed_bounds, meets, names_stretch }
 import ./driver/thresholds
 import ./driver/turning { TurnFinder }
 import ./driver/units
@@ -134,7 +134,7 @@ pub type Driver {
   internal readonly motion: Motion,
   internal readonly stops: Stops = Stops {},
   internal readonly servo: Servo,
-  creep: Creep,
+  internal readonly creep: Creep,
   clip_on: ClipOn,
   stiffness_fit: Slope,
   stretch_fit: Slope,
@@ -149,6 +149,8 @@ pub type Driver {
   pub readonly ending: Ending? = none,  // How the last segment ended, until another starts.
 }
   claim if @halt is not none { @motion.mode == :position and @motion.action is none }
+  claim if @halt is not none { identical(@stops, Stops {}) }
+  claim if @motion.action is not none { @ending is none }
 
   // Once the specimen has broken, only position is ever controlled.
   claim if @break_report is not none { @motion.mode == :position }
@@ -156,6 +158,7 @@ pub type Driver {
   // A stretch is only kept while the clip-on is trusted, and never controlled without one.
   claim (@last.stretch is not none) == (@clip_on.grip is :gripping)
   claim if @motion.mode == :stretch { @clip_on.grip is not :absent }
+  claim if names_stretch(@stops.until, @stops.limits) { @clip_on.grip is not :absent }
 
   // Only a tick moves the valve, counts a cycle or judges the specimen and the clip-on.
   claim every pub method except [tick] {
@@ -186,6 +189,7 @@ pub fn Driver.new(
 ) -> Driver {
   claim identical((result.machine, result.thresholds), (machine, thresholds))
   claim result.cycle_count == 0 and result.halt is none and result.break_report is none
+  claim result.ending is none and identical(result.stops, Stops {})
 
   sample = Sample { time: 0s, force: first.force, travel: first.travel, stretch: first.stretch }
   force_scale = Scale {
@@ -224,12 +228,16 @@ pub fn Driver.start(edit self, segment: Segment) fails Refusal {
   spec before = old @motion
   spec is_same_mode = before.mode == segment.mode
   spec is_repeat = is_same_mode and segment.action is :ramp(_) and before.action == segment.action
+  claim if fails { identical(self, old self) }
+  claim if succeeds {
+    identical((@stops.until, @stops.limits), (segment.until, segment.limits))
+  }
+
+  claim if succeeds and is_repeat { identical(self, Driver { ..old self, stops: @stops }) }
   claim if succeeds and not is_repeat {
     @motion.mode == segment.mode
       and identical(@motion.action, some(segment.action))
       and identical(@motion.origin, @motion.setpoint)
-  } else {
-    identical(self, old self)
   }
 
   // It starts from the value that's being kept in the same mode, or else from the last reading. A
@@ -245,15 +253,20 @@ pub fn Driver.start(edit self, segment: Segment) fails Refusal {
   // A segment is refused exactly when there's a reason to, and the reason that's given is true.
   spec halt = old @halt
   spec is_broken = old @break_report is not none and segment.mode != :position
-  spec lacks_stretch = (old self).grip() != :gripping and segment.mode == :stretch
-  spec is_disordered = segment.action is :cycles(wave) and wave.low >= wave.high
+  spec lacks_stretch = (old self).grip() != :gripping
+    and (segment.mode == :stretch or names_stretch(segment.until, segment.limits))
+  spec is_disordered = has_crossed_bounds(segment.limits)
+    or (segment.action is :cycles(wave) and wave.low >= wave.high)
   spec is_too_far = aims_out_of_range(old @machine, segment)
-  claim fails == (halt is not none or is_broken or lacks_stretch or is_disordered or is_too_far)
+  spec is_unfit = halt is not none or is_broken or lacks_stretch or is_disordered or is_too_far
+  spec is_over = meets(segment.until, old @last) or breaks_limits(segment.limits, old @last)
+  claim fails == (is_unfit or is_over)
   claim if halt is some(reason) { fails :halted(reason) } else { never fails :halted(_) }
   claim if fails :specimen_is_broken { is_broken }
   claim if fails :no_stretch { lacks_stretch }
   claim if fails :limits_out_of_order { is_disordered }
   claim if fails :out_of_range { is_too_far }
+  claim if fails :stops_at_once { is_over and not is_unfit }
 
   if @refusal(segment) is some(refusal) { fail refusal }
   measured = @last.value(segment.mode) else fail :no_stretch
@@ -386,23 +399,42 @@ pub fn Driver.tick(edit self, reading: Reading) -> Output {
   // Ramps and holds count no cycles. proved.stet has the rule for those that are counted.
   claim if old @motion.action is not some(:cycles(_)) { @cycle_count == old @cycle_count }
 
+  // Only the tick that counts a cycle has a record, and no halted one does.
+  claim @cycle_count == old @cycle_count + Int(result.cycle is not none)
+  claim if result.cycle is some(record) { record.number == @cycle_count and @halt is none }
+
+  // Limits last until a halt, and an end condition for as long as its segment.
+  claim if @halt is none { identical(@stops.limits, old @stops.limits) }
+  claim if @is_running() {
+    (old self).is_running() and identical(@stops.until, old @stops.until)
+  }
+
+  // A segment's ending is made on its last tick, and no later one changes it.
+  claim if not (old self).is_running() {
+    identical(@ending, old @ending)
+  } else if not @is_running() {
+    @ending is some(ending) and identical(ending.sample, result.sample) and @stops.until is none
+  }
+
   // A tick has a deadline, so keep loops out of all that it calls. test/fixed_work.py checks that.
   claim terminates
   claim never allocates
   claim never frees
 
-  running = @motion.action
-
-  // Nothing below this sees the raw stretch.
   time = @last.time + @machine.period
   stretch = @clip_on.screen(@machine, @thresholds, time, reading)
-  now = Sample { time, force: reading.force, travel: reading.travel, stretch }
-  @last = now
+  @last = Sample { time, force: reading.force, travel: reading.travel, stretch }
+  @respond()
+}
+
+// Acts on the newest sample. Nothing from here on sees the raw stretch.
+fn Driver.respond(edit self) -> Output {
+  (now, running) = (@last, @motion.action)
   @watch_for_break(now)
   sampled_stiffness = @stiffness_fit.observe(now.travel, now.force)
-  if stretch is some(trusted) { _ = @stretch_fit.observe(now.travel, trusted) }
+  if now.stretch is some(trusted) { _ = @stretch_fit.observe(now.travel, trusted) }
   if @danger(now, sampled_stiffness) is some(reason) { @stop(reason) }
-  if stretch is none and @stops.needs_stretch() { @stop(:lost_stretch) }
+  if now.stretch is none and @stops.needs_stretch() { @stop(:lost_stretch) }
 
   var measured = now.value(@motion.mode) else {
     @stop(:lost_stretch)
@@ -490,22 +522,22 @@ fn Driver.end_cycle(edit self) -> CycleRecord? {
 
 // The action is the one that this tick began with, since the motion may have dropped it by now.
 fn Driver.end_if_due(edit self, action: Action, measured: Quantity, cycle: CycleRecord?) {
-  if @halt is some(halt) {
-    @end(:halted(halt))
+  reason: EndReason = if @halt is some(halt) {
+    :halted(halt)
   } else if @stops.is_end(@last) {
     @motion.end_at(if action is :hold(_) { @motion.setpoint } else { measured })
-    @end(:met_condition)
+    :met_condition
   } else if action is :cycles(wave)
       and cycle is some(record)
       and @fatigue_watch.is_softened(wave.fatigue_stop, record.stiffness) {
     @motion.end_at(wave.low)
-    @end(:softened)
-  } else if not @is_running() {
-    @end(:finished)
+    :softened
+  } else if @is_running() {
+    return
+  } else {
+    :finished
   }
-}
 
-fn Driver.end(edit self, reason: EndReason) {
   @ending = Ending { reason, sample: @last }
   @stops.until = none
 }

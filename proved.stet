@@ -3,10 +3,15 @@
 // users can't import it.
 
 import ./beamrig {
-  BreakReport, Cycles, Driver, Machine, Mode, Quantity, Ramp, Reading, Sample, Segment, Thresholds,
+  Action, BreakReport, CycleRecord, Cycles, Driver, Limits, Machine, Mode, Output, Quantity, Ramp,
+  Reading, Sample, Segment, Span, Thresholds,
 }
 import ./driver/fall { Place, has_place }
-import ./driver/stops { is_beyond, names_stretch }
+import ./driver/stops { Stops, breaks_limits, is_beyond, is_outside, meets, names_stretch }
+
+fn segment_of(mode: Mode, action: Action, stops: Stops) -> Segment {
+  Segment { mode, action, until: stops.until, limits: stops.limits }
+}
 
 // Once the clip-on has slipped, what it reads changes nothing, now or later.
 pub fn stretch_is_ignored(driver: Driver, reading: Reading, other: Quantity?) -> ProofOnly<Bool> {
@@ -35,6 +40,7 @@ spec fn is_halted_broken(driver: Driver) -> Bool {
 
 spec fn steer_alike(one: Driver, two: Driver) -> Bool {
   identical((one.machine, one.motion, one.servo), (two.machine, two.motion, two.servo))
+    and identical((one.thresholds, one.halt, one.creep), (two.thresholds, two.halt, two.creep))
 }
 
 pub data Fork { reading: Reading, other_force: Quantity }
@@ -82,14 +88,27 @@ spec fn full_swings(readings: [Reading], mode: Mode, wave: Cycles) -> Int {
   full_swings(earlier, mode, wave) + Int(is_up(earlier, mode, wave) and latest <= wave.low)
 }
 
-// A cycle counts only when both its limits were reached, and unless the driver halts, all those do.
-pub fn count_cycles(edit driver: Driver, mode: Mode, wave: Cycles, readings: [Reading]) {
+spec fn is_cut_short(driver: Driver) -> Bool {
+  driver.halt is not none or driver.ending?.reason is some(:met_condition) | some(:softened)
+}
+
+// A cycle counts only when both its limits were reached. All those do, unless the driver halts or
+// the segment stops itself, and `end_for_cause` covers the tick on which it does.
+pub fn count_cycles(
+  edit driver: Driver,
+  mode: Mode,
+  wave: Cycles,
+  stops: Stops,
+  readings: [Reading],
+) {
   spec due = min(full_swings(readings, mode, wave), wave.count)
 
   claim if succeeds { driver.cycle_count - old driver.cycle_count <= due }
-  claim if succeeds and driver.halt is none { driver.cycle_count - old driver.cycle_count == due }
+  claim if succeeds and not is_cut_short(driver) {
+    driver.cycle_count - old driver.cycle_count == due
+  }
 
-  driver.start(Segment { mode, action: :cycles(wave) })
+  driver.start(segment_of(mode, :cycles(wave), stops))
   spec before = driver.cycle_count
   for at, reading in readings {
     invariant counts_right(driver, mode, wave, readings[..at], driver.cycle_count - before)
@@ -116,17 +135,21 @@ spec fn counts_right(
         and driver.motion.has_reached_high == is_up(seen, mode, wave)
     }
     some(_) => false
-    none =>
-      counted <= min(swings, wave.count) and (counted == wave.count or driver.halt is not none)
+    none => counted <= min(swings, wave.count) and (counted == wave.count or is_cut_short(driver))
   }
 }
 
 // Once position cycles have loaded the specimen, none of the later ones is counted without a load.
 // And only a cycle that has had none can halt the driver for that reason.
-pub fn counted_cycles_carry_load(edit driver: Driver, wave: Cycles, readings: [Reading]) -> Bool {
+pub fn counted_cycles_carry_load(
+  edit driver: Driver,
+  wave: Cycles,
+  stops: Stops,
+  readings: [Reading],
+) -> Bool {
   claim if succeeds { result }
 
-  driver.start(Segment { mode: :position, action: :cycles(wave) })
+  driver.start(segment_of(:position, :cycles(wave), stops))
   thresholds = driver.thresholds
   var has_loaded = false, needs_load = false
   for reading in readings {
@@ -175,14 +198,23 @@ pub fn halt_for_cause(edit driver: Driver, reading: Reading) {
   spec is_over_travel = is_pushed_past(before, reading.travel, before.machine.max_travel)
   spec needs_stretch =
     before.motion.mode == :stretch or names_stretch(before.stops.until, before.stops.limits)
+  spec limits = before.stops.limits
 
   claim if is_over_force or is_over_travel { driver.halt is not none }
+  claim if needs_stretch and driver.grip() != :gripping { driver.halt is not none }
+  claim if breaks_limits(limits, driver.last) {
+    driver.halt is not none and driver.halt != :load_gone
+  }
+
   claim if driver.halt != before.halt {
     match driver.halt {
       some(:over_force) => is_over_force
       some(:over_travel) => is_over_travel
       some(:lost_stretch) => needs_stretch and driver.grip() is :slipped(_)
-      some(:beyond_limit(sensor, side)) => is_beyond(before.stops.limits, driver.last, sensor, side)
+      some(:beyond_limit(sensor, side)) => is_beyond(limits, driver.last, sensor, side)
+        and (sensor == :force or not is_outside(limits, driver.last, :force))
+        and (sensor != :stretch or not is_outside(limits, driver.last, :travel))
+        and not (needs_stretch and driver.grip() != :gripping)
         and not is_over_force
         and not is_over_travel
       some(:gave_way) => before.motion.mode != :position
@@ -201,11 +233,39 @@ pub fn halt_for_cause(edit driver: Driver, reading: Reading) {
   _ = driver.tick(reading)
 }
 
+spec fn is_within(limits: Limits, reading: Reading) -> Bool {
+  now = Sample { time: 0s, force: reading.force, travel: reading.travel, stretch: reading.stretch }
+  not breaks_limits(limits, now)
+    and (reading.stretch is not none or not names_stretch(none, limits))
+}
+
+// No reading gets past a segment's limits without a halt, however long ago the segment ended.
+pub fn keep_within_limits(edit driver: Driver, segment: Segment, readings: [Reading]) {
+  claim if succeeds and driver.halt is none {
+    every reading in readings { is_within(segment.limits, reading) }
+  }
+
+  driver.start(segment)
+  for at, reading in readings {
+    invariant if driver.halt is none {
+      identical(driver.stops.limits, segment.limits)
+        and every earlier in readings[..at] { is_within(segment.limits, earlier) }
+    }
+
+    _ = driver.tick(reading)
+  }
+}
+
 // However far its setpoint gets ahead of the ram, a ramp never pushes on into an overload.
-pub fn ramp_stops_at_range(edit driver: Driver, ramp: Ramp, readings: [Reading]) -> Bool {
+pub fn ramp_stops_at_range(
+  edit driver: Driver,
+  ramp: Ramp,
+  stops: Stops,
+  readings: [Reading],
+) -> Bool {
   claim if succeeds { result }
 
-  segment = Segment { mode: :position, action: :ramp(ramp) }
+  segment = segment_of(:position, :ramp(ramp), stops)
   driver.start(segment)
   (from, machine) = (driver.motion.origin, driver.machine)
   for reading in readings {
@@ -229,11 +289,12 @@ pub fn hold_stays_put(
   edit driver: Driver,
   mode: Mode,
   time: Duration,
+  stops: Stops,
   readings: [Reading],
 ) -> Bool {
   claim if succeeds { result }
 
-  segment = Segment { mode, action: :hold(time) }
+  segment = segment_of(mode, :hold(time), stops)
   driver.start(segment)
   held = driver.motion.setpoint
   for reading in readings {
@@ -255,18 +316,19 @@ pub fn ramp_ignores_repeats(
   driver: Driver,
   mode: Mode,
   ramp: Ramp,
+  stops: Stops,
   jogs: [Jog],
 ) -> ProofOnly<Bool> {
   claim if succeeds { result }
 
-  segment = Segment { mode, action: :ramp(ramp) }
+  segment = segment_of(mode, :ramp(ramp), stops)
   var once = driver
   once.start(segment)
   var often = copy once
   for jog in jogs {
     invariant identical(often, once)
     invariant if once.motion.action is some(action) {
-      once.motion.mode == mode and action == segment.action
+      once.motion.mode == mode and action == segment.action and identical(once.stops, stops)
     }
 
     if jog.is_asked_again and often.is_running() {
@@ -332,4 +394,131 @@ pub fn run_to_break(
   }
 
   none
+}
+
+// The reading of a running segment that meets its end condition is its last, and no ending gives a
+// false reason. `stop_when_softened` says which cycles meet a fatigue stop.
+pub fn end_for_cause(edit driver: Driver, reading: Reading) -> Output {
+  spec before = old driver.motion
+  spec measured = value(reading, before.mode)
+  spec until = old driver.stops.until
+  spec is_cycle_over =
+    before.action is some(:cycles(wave)) and before.has_reached_high and measured <= wave.low
+
+  claim (result.cycle is not none) == (is_cycle_over and driver.halt is none)
+  claim if before.action is some(action) {
+    (kept, is_met) = (driver.motion.setpoint, meets(until, result.sample))
+    is_done = match action {
+      :ramp(ramp) =>
+        kept == ramp.to and measured.is_near(ramp.to, driver.machine.noise(before.mode))
+      :hold(left) => identical(kept, before.setpoint) and left <= driver.machine.period
+      :cycles(wave) => kept == wave.low and is_cycle_over and wave.count == 1
+    }
+
+    match driver.ending?.reason {
+      some(:halted(halt)) => driver.halt == halt
+      some(:met_condition) => driver.halt is none
+        and is_met
+        and identical(kept, if action is :hold(_) { before.setpoint } else { measured })
+      some(:softened) => driver.halt is none
+        and not is_met
+        and is_cycle_over
+        and action is :cycles(wave)
+        and kept == wave.low
+      some(:finished) => driver.halt is none and not is_met and is_done
+      none => driver.halt is none and not is_met and not is_done
+    }
+  }
+
+  driver.tick(reading)
+}
+
+// Cycles end as softened on just the one that meets their fatigue stop, unless that reading also
+// meets their end condition.
+pub fn stop_when_softened(
+  edit driver: Driver,
+  mode: Mode,
+  wave: Cycles,
+  stops: Stops,
+  readings: [Reading],
+) -> Bool {
+  claim if succeeds { result }
+
+  driver.start(segment_of(mode, :cycles(wave), stops))
+  var counted = 0, second: F64? = none
+  for reading in readings {
+    invariant driver.motion.action is some(:cycles(left))
+      and identical(left.fatigue_stop, wave.fatigue_stop)
+    invariant driver.fatigue_watch.counted == counted
+    invariant identical(driver.fatigue_watch.reference, second)
+
+    var is_soft = false
+    if driver.tick(reading).cycle is some(record) {
+      counted += 1
+      if counted == 2 { second = record.stiffness }
+      if (wave.fatigue_stop, second, record.stiffness) is (some(share), some(whole), some(latest)) {
+        is_soft = counted >= 3 and latest <= share * whole
+      }
+    }
+
+    if not driver.is_running() {
+      reason = driver.ending?.reason
+      return reason == :met_condition or (reason == :softened) == is_soft
+    }
+
+    if is_soft { return false }
+  }
+
+  true
+}
+
+spec fn is_span_of(span: Span, readings: [Reading], mode: Mode) -> Bool {
+  (every reading in readings { span.least <= value(reading, mode) <= span.greatest })
+    and (any reading in readings { value(reading, mode) == span.least })
+    and (any reading in readings { value(reading, mode) == span.greatest })
+}
+
+// A record, with the readings since the one before it, or since its segment began.
+pub data Recorded { record: CycleRecord, readings: List<Reading> }
+
+spec fn is_true(recorded: Recorded) -> Bool {
+  (force, travel) = (recorded.record.force, recorded.record.travel)
+  is_span_of(force, recorded.readings, :force)
+    and is_span_of(travel, recorded.readings, :position)
+    and if recorded.record.stiffness is some(stiffness) {
+      travel.least != travel.greatest
+        and identical(stiffness, (force.greatest - force.least) / (travel.greatest - travel.least))
+    } else {
+      travel.least == travel.greatest
+    }
+}
+
+// A cycle's record is true to its readings. That goes for each one, since these may end anywhere.
+pub fn last_record(
+  edit driver: Driver,
+  mode: Mode,
+  wave: Cycles,
+  stops: Stops,
+  readings: [Reading],
+) -> Recorded? {
+  claim if succeeds and result is some(recorded) { is_true(recorded) }
+
+  driver.start(segment_of(mode, :cycles(wave), stops))
+  var since = List<Reading>(), latest: Recorded? = none
+  for reading in readings {
+    invariant if latest is some(recorded) { is_true(recorded) }
+    invariant driver.recorder.has_reading == (since.size > 0)
+    invariant if since.size > 0 {
+      is_span_of(driver.recorder.force, since, :force)
+        and is_span_of(driver.recorder.travel, since, :position)
+    }
+
+    since.push(reading)
+    if driver.tick(reading).cycle is some(record) {
+      latest = Recorded { record, readings: since }
+      since = []
+    }
+  }
+
+  latest
 }

@@ -69,6 +69,34 @@ pub spec fn is_beyond(limits: Limits, now: Sample, sensor: Sensor, side: Side) -
   if side == :lower { value < or_nan(bounds.lower) } else { value > or_nan(bounds.upper) }
 }
 
+pub spec fn is_outside(limits: Limits, now: Sample, sensor: Sensor) -> Bool {
+  is_beyond(limits, now, sensor, :lower) or is_beyond(limits, now, sensor, :upper)
+}
+
+pub spec fn breaks_limits(limits: Limits, now: Sample) -> Bool {
+  is_outside(limits, now, :force)
+    or is_outside(limits, now, :travel)
+    or is_outside(limits, now, :stretch)
+}
+
+pub spec fn has_crossed_bounds(limits: Limits) -> Bool {
+  or_nan(limits.force.lower) >= or_nan(limits.force.upper)
+    or or_nan(limits.travel.lower) >= or_nan(limits.travel.upper)
+    or or_nan(limits.stretch.lower) >= or_nan(limits.stretch.upper)
+}
+
+pub spec fn meets(until: EndCondition?, now: Sample) -> Bool {
+  condition = until else return false
+  match condition {
+    :at_or_above(:force, level) => now.force >= level
+    :at_or_below(:force, level) => now.force <= level
+    :at_or_above(:travel, level) => now.travel >= level
+    :at_or_below(:travel, level) => now.travel <= level
+    :at_or_above(:stretch, level) => or_nan(now.stretch) >= level
+    :at_or_below(:stretch, level) => or_nan(now.stretch) <= level
+  }
+}
+
 pub spec fn names_stretch(until: EndCondition?, limits: Limits) -> Bool {
   until is some(:at_or_above(:stretch, _))
     or until is some(:at_or_below(:stretch, _))

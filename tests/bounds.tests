@@ -97,6 +97,24 @@ test "limits that are equal or the wrong way around are refused" {
   ) fails :limits_out_of_order
 }
 
+test "a break wins over a limit" {
+  var bench = Bench()
+  _ = bench.run(ramp(:force, to: 5000.0, rate: 20_000.0))
+  bench.driver.start(hold(:force, 1s, limits: Limits { force: Bounds { lower: 4000.0 } }))
+  bench.rig.snap()
+  _ = bench.wait(2)
+  expect bench.ending().reason == :halted(:broke) and bench.ending().sample.force < 4000.0
+}
+
+test "giving way wins over a limit" {
+  var plain = Bench(Beam { hardening: 0.0 }), limited = Bench(Beam { hardening: 0.0 })
+  ticks = plain.run(ramp(:force, to: 20_000.0, rate: 5000.0))
+  limits = travel_under(ticks[ticks.size - 2].output.sample.travel)
+  _ = limited.run(ramp(:force, to: 20_000.0, rate: 5000.0, limits: limits))
+  expect limited.ending() == plain.ending() and limited.driver.halt == :gave_way
+  expect limited.ending().sample.travel > ticks[ticks.size - 2].output.sample.travel
+}
+
 test "a limit wins over a load that's gone" {
   var driver = Driver(Machine {}, Reading { force: 0.0, travel: 1.0 })
   limits = Limits { travel: Bounds { lower: 0.9 } }
