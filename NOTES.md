@@ -44,12 +44,12 @@ These hold too.
 - A segment starts from the last setpoint if the one before was in the same mode, and has ended or is a hold. So does a ramp whose target lies further along the running one's way, unless the ram is far behind. Otherwise it starts from the last reading.
 - The ram is far behind if it lags by more than it might have on the new ramp. At rest on the default frame, that's about 0.02 mm, and 20 ms of the new rate.
 - A ramp slows as it nears its target, and ends when the reading is within the sensor's noise of it. A hold lasts a whole number of ticks, and at least one.
-- When a segment ends, the driver keeps its last value in its mode, and goes on watching for breaks, slips and the segment's limits. After an end condition, that value is the one just read, or a hold's own.
+- When a segment ends, the driver keeps its last value in its mode, and goes on watching for breaks, slips and the segment's limits.
 - Rule 9 comes before an end condition or a fatigue stop. A position cycle that carried nothing halts with `:load_gone` and isn't counted, even if its last reading meets the end condition.
 - An end condition is only in force while its segment runs, so a slip after that doesn't halt the test on its account.
 - Asking for the running ramp with no end condition or limits takes them away. If it's refused, the ramp keeps those that it had.
 - A fatigue stop whose reference cycle has no stiffness never stops its segment. Starting the same cycles again takes a new reference.
-- Cycles are triangular, go to the high limit first, and end at the low one. A reading has to be at a limit or beyond it, with no tolerance. If the machine can't reach a limit, the segment waits there until another is started.
+- Cycles are triangular, go to the high limit first, and end at the low one. A reading has to be at a limit or beyond it, with no tolerance. If the machine can't reach a limit, the segment waits there until it stops itself or another is started.
 - The reading that completes a cycle belongs to that cycle, and not to the next. Only position cycles halt with `:load_gone`.
 - A target or a cycle's limit that's at or beyond the machine's range is refused. Once a reading is beyond it, only a position hold, or a position ramp that backs off from where it began, will run.
 - Only a test's first break is reported, in whatever mode it happens, and it replaces any earlier reason for a halt. A load under `min_break_drop` can't break, so a beam that fails with almost no load on it isn't reported.

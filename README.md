@@ -1,23 +1,27 @@
 # beamrig
 
-A driver for a hydraulic test frame, as a Stet package. It runs ramps, holds and cycles in force, position or stretch control, retunes itself as the specimen softens, and catches the moment that it breaks. You give it the sensors' readings once a tick, and it returns the valve command. It does no input or output itself, and comes with a simulated frame.
+A driver for a hydraulic test frame, as a Stet package. It runs ramps, holds and cycles in force, position or stretch control, retunes itself as the specimen softens, and catches the moment that it breaks. A segment can stop itself on a reading, a limit or a loss of stiffness. You give it the sensors' readings once a tick, and it returns the valve command. It does no input or output itself, and comes with a simulated frame.
 
 Add it to your program with `stet add DIR lab/beamrig`, where DIR is this folder. Then:
 
 ```stet
-import lab/beamrig { Driver, Machine, cycles, hold, ramp }
+import lab/beamrig { Bounds, Driver, Limits, Machine, cycles, hold, ramp }
 import lab/beamrig/rig { Beam, Rig }
 
 fn main() {
   machine = Machine {}  // A 100 kN frame with a 1 ms tick. Describe your own here.
-  var frame = Rig(machine, Beam {})
+  var frame = Rig(machine, Beam { slack: 2.0, wear: 0.01 })
   var driver = Driver(machine, frame.read())
 
+  // Whatever the beam does, halt once the ram has gone this far.
+  limits = Limits { travel: Bounds { upper: 8.0 } }
+
+  // Seat the beam, cycle it until half of its stiffness is gone, and then break it.
   for segment in [
-    ramp(:position, to: 0.2, rate: 0.5),
-    cycles(:force, low: 1000.0, high: 8000.0, rate: 14_000.0, count: 3),
-    hold(:force, 2s),
-    ramp(:force, to: 30_000.0, rate: 2000.0),
+    ramp(:position, to: 5.0, rate: 0.5, until: :at_or_above(:force, 500.0)),
+    cycles(:force, 1000.0, 9000.0, rate: 16_000.0, count: 100, limits: limits, fatigue_stop: 0.5),
+    hold(:force, 2s, limits: limits),
+    ramp(:force, to: 30_000.0, rate: 2000.0, limits: limits),
   ] {
     driver.start(segment) catch refusal {
       Console.print("refused: {refusal}")
@@ -27,9 +31,13 @@ fn main() {
     while driver.is_running() {
       output = driver.tick(frame.read())
       frame.drive(output.valve)
-      if output.turning_point is some(point) {
-        Console.print("{point.turn} at {point.sample.force.to_fixed(0)} N")
+      if output.cycle is some(cycle) and cycle.stiffness is some(stiffness) {
+        Console.print("cycle {cycle.number}: {stiffness.to_fixed(0)} N/mm")
       }
+    }
+
+    if driver.ending is some(ending) {
+      Console.print("{ending.reason} at {ending.sample.travel.to_fixed(2)} mm")
     }
   }
 
@@ -42,7 +50,7 @@ fn main() {
 }
 ```
 
-For a longer session, with a clip-on that's knocked, build demo/main.stet: `stet build demo/main.stet -o tmp/demo && tmp/demo`.
+That seats the beam at 2.05 mm, ends the cycles as softened after 32, and breaks it at about 15,700 N. For a longer session, with a clip-on that's knocked, build demo/main.stet: `stet build demo/main.stet -o tmp/demo && tmp/demo`.
 
 ## Using it
 Units are newtons, millimeters and seconds. Force, travel and stretch must all rise when the valve command is positive. One `Driver` is one test.
@@ -51,15 +59,16 @@ Units are newtons, millimeters and seconds. Force, travel and stretch must all r
 |-|-|
 | `Driver(machine, first_reading, thresholds)` | Begins a test, holding the ram where it is. The thresholds are optional. |
 | `start(segment)` | Begins a `ramp`, a `hold` or `cycles` on the next tick, in place of any that's running. It fails with a `Refusal` if that isn't allowed. |
-| `tick(reading)` | Returns the valve command (±32,767), the mode, the screened sample and any turning point. |
+| `tick(reading)` | Returns the valve command (±32,767), the mode, the screened sample, any turning point, and the record of any `cycle` that it counts. |
 | `is_running()` | Turns false when the segment ends or the driver halts. |
+| `ending` | Why the last segment ended, and that tick's sample. It's none while one runs. |
 | `halt`, `clear_halt()` | Why the driver dropped its segment to hold the ram still. Nothing starts until you clear it. |
 | `break_report` | The time, load, travel, stiffness and mode at which the specimen began to fail, the sample that showed the break, the greatest force, and the cycles counted by then. |
 | `stiffness()`, `cycle_count`, `grip()` | The running estimate, the completed cycles, and whether the clip-on is still trusted. |
 
 **Force control creeps until it touches the specimen,** so a ramp lags at first. Gaps, below, has the limits. Stretch control doesn't creep, so seat the specimen in position control before you use it.
 
-**You can ask for a ramp as often as you like,** as a jog button does. Asking again for the one that's running changes nothing. Another in the same mode and direction carries on at its own rate, and if the ram had fallen far behind, it doesn't make that up.
+**You can ask for a ramp as often as you like,** as a jog button does. Asking again for the one that's running only replaces its end condition and its limits, so pass those each time. Another in the same mode and direction carries on at its own rate, and if the ram had fallen far behind, it doesn't make that up.
 
 **Don't restart cycles, reverse a ramp, swap it for a hold or change mode on every tick.** The first three start from the last reading each time, so the ram follows the valve's leak. A mode that keeps changing leaves the valve open.
 
@@ -69,8 +78,9 @@ Units are newtons, millimeters and seconds. Force, travel and stretch must all r
 |-|-|
 | `:broke` | The load falls by a fifth (`break_share`), beyond what the ram's retreat explains. |
 | `:gave_way` | Force control meets no resistance or is chasing a tear, or stretch control is pushing at air. |
-| `:lost_stretch` | The clip-on slips in stretch control. In the other modes the test goes on without it. |
+| `:lost_stretch` | The clip-on slips in stretch control, or while an end condition or a limit is on the stretch. Otherwise the test goes on without it. |
 | `:over_force`, `:over_travel` | A reading is beyond the machine's range. |
+| `:beyond_limit(sensor, side)` | A reading is beyond one of the last segment's own limits. |
 | `:load_gone` | A position cycle carried nothing, though an earlier one did. |
 
 **Leave room above `max_force`.** The driver doesn't slow down as it nears that limit, and the ram coasts after the halt. At full speed on the default 100 kN frame, it gets to about 114 kN on a beam of 100,000 N/mm, 103 kN on one of 10,000 N/mm, and the pump's 120 kN on a rigid one. So set `max_force` that far under what the frame and the load cell can take.
@@ -78,6 +88,36 @@ Units are newtons, millimeters and seconds. Force, travel and stretch must all r
 **Position cycles halt once the load is gone.** Once a segment of them has read a force of `min_break_drop` or more, either way, a later cycle of that segment in which no reading reaches `contact_force` halts the test with `:load_gone`. It halts on the tick that would have completed that cycle, even the last one, and that cycle isn't counted. Any other reason on that tick wins. There's no break report, since the readings can't say whether the specimen tore or wore out. **The count still includes the cycles in which the load was fading.** A segment that never meets a load counts all of its cycles.
 
 A tick takes about 100 to 140 ns on one core, over the 8.5 million ticks of timing/main.stet.
+
+## Stops
+`ramp`, `hold` and `cycles` take `until` and `limits`, and `cycles` takes a `fatigue_stop` too. The sensors are `:force`, `:travel` and `:stretch`.
+
+**An end condition,** such as `until: :at_or_below(:travel, 0.2)`, ends the segment on the first reading that meets it, and a cycle that this reading completes is counted. There's no halt. The driver stays in its mode, and keeps the value just read, or a hold's own. So force control goes on chasing a beam that's tearing, and **it takes a limit to stop the ram.**
+
+**Limits** give each sensor a `lower` bound, an `upper` one or both. A reading that's strictly beyond one halts the test on that tick, which counts no cycle. The halt names the force first, then the travel, then the stretch. Every other reason but `:load_gone` wins over it, and a later break replaces it. Limits outlast their segment, and go when another starts or the driver halts.
+
+**A fatigue stop** is a share between 0 and 1 of the stiffness of the segment's second cycle. A later cycle that's at or under that is counted, and ends the segment as its last cycle would. A missing stiffness stops nothing.
+
+**A cycle's record** has its `number` in the test, the `least` and `greatest` of its `force` and its `travel`, with their signs, and its `stiffness`. That's the force's range over the travel's, so it takes in the frame and any gap, and it's none if the travel didn't vary. Its readings run from the tick after the previous cycle, or the segment's first, through its own.
+
+**`ending.reason`** is `:halted(halt)`, `:met_condition`, `:softened` or `:finished`, and the first of those wins a tie. Later halts don't change it, nor does clearing them, so look at `halt` and `break_report` too.
+
+| `start` also refuses with | When |
+|-|-|
+| `:limits_out_of_order` | A lower limit isn't under its upper one. |
+| `:no_stretch` | The end condition or a limit is on the stretch, and there's no trusted clip-on. |
+| `:stops_at_once` | Nothing else is wrong, but the last reading already meets the end condition or is beyond a limit. |
+
+**The ram coasts past a stop,** since it doesn't slow down as it nears one, and then it comes back to the value that's kept. A limit in force or stretch control takes longer, because the valve fades from one mode to the other. These are the furthest that it goes on the default frame and beam. In stretch control, noise adds up to 0.015 mm. Multiply by the stiffness for the force, and leave that much room between an end condition and a limit.
+
+| The ram's speed | Past an end condition, or a limit in position control | Past a limit in the other modes |
+|-|-|-|
+| 0.5 mm/s | 0.004 mm | 0.008 mm |
+| 2 mm/s | 0.012 mm | 0.03 mm |
+| 10 mm/s | 0.06 mm | 0.13 mm |
+| Full, which is 50 mm/s | 0.65 mm | 0.7 mm |
+
+Force control may be going much faster than its rate suggests, as when it chases a tear or has just met the specimen. At 10,000 N/s, a ramp that's making up the lag from a gap can pass a stop by 2,000 N, so seat the specimen in position control.
 
 ## Gaps
 A gap looks like a very soft specimen. So while the load is under `contact_force`, force control moves the ram no faster than 20 × `bandwidth` × `contact_force` / `frame_stiffness`, which is 0.5 mm/s by default. A ramp or a cycle lags there, even on a soft beam. Once it's under load it makes that up, in about 0.1 s if the valve allows, and is faster than you asked for while it does. There's no cap on the speed under load.
@@ -107,12 +147,15 @@ These hold for any settings and readings. The claims are on `Driver` and its met
 - The tick that reports a break halts the test and is in position control, and so is every later tick. From the next tick until the halt is cleared, the force readings have no effect on the valve.
 - A break report never changes. Its `detected` is the sample of the tick that made it, and its cycle count is the driver's on that tick. Its `before` is a sample from earlier in the test, with the stiffness that had been found by then, and its time is no later than `detected`'s. Its greatest force is the reading that was furthest from zero, from the first up to `detected`. Which earlier sample it picks, and which mode it names, are only tested.
 - The reading that shows a slip has no other effect, later stretch readings have none at all, and stretch is never controlled again.
-- A segment counts no more cycles than its readings made, by reaching the high limit and then the low one. Unless the driver halts, it counts all of those, up to the number asked for. Ramps, holds and the tick of a break count none.
+- A segment counts no more cycles than its readings made, by reaching the high limit and then the low one. It counts all of those, up to the number asked for, until it stops itself or the driver halts. Ramps, holds and the tick of a halt count none.
 - Once a segment of position cycles has read `min_break_drop`, none of its later cycles is counted unless a reading in it reached `contact_force`. `:load_gone` is only given for such a cycle that had none, on the tick that would have completed it.
-- `start` refuses a segment if the driver is halted, if the specimen has broken and the mode isn't position, if it's in stretch control with no trusted clip-on, if its limits are equal or out of order, or if it aims at or beyond the machine's range. It accepts every other. The reason that it gives is a true one, and a refusal changes nothing.
+- `start` refuses a segment if the driver is halted, if the specimen has broken and the mode isn't position, if it follows or watches the stretch with no trusted clip-on, if a pair of its limits is equal or out of order, if it aims at or beyond the machine's range, or if the last reading already meets its end condition or is beyond its limits. It accepts every other. The reason that it gives is a true one, and a refusal changes nothing.
 - A force or a travel that's read beyond the machine's range halts the driver on that tick, unless it's holding a position or ramping the position the other way. `:over_force`, `:over_travel` and `:lost_stretch` are only given when they're true, and position control never halts with `:gave_way`.
+- From a segment's start until another's or a halt, a reading that's beyond its limits halts the test on that tick, and so does a slip if one is on the stretch. `:beyond_limit` names the first limit that the reading is beyond. It wins over `:load_gone`, and loses to a break, the machine's range and a lost stretch. That it loses to `:gave_way` is only tested.
+- A segment ends on the first reading that meets its end condition, and on the first cycle that meets its fatigue stop. Its ending gives a true reason, in the order under Stops, with that tick's sample, and stays until another starts. Unless it halted, the driver keeps the value that's given there.
+- Just the ticks that count a cycle put out a record. Its number, its extremes and its stiffness are exactly those of that cycle's readings.
 - A halt puts the position setpoint at the travel that was read on its tick, and it stays there until the halt is cleared, even if another halt follows.
-- A hold keeps the same setpoint, however often it's started again. Asking again for the ramp that's running, on any ticks, changes no valve command and nothing else in the driver.
+- A hold keeps the same setpoint, however often it's started again. Asking again for the ramp that's running, on any ticks, changes no valve command and nothing else in the driver. With another end condition or other limits, it changes only those.
 - A tick always ends, and doesn't use the heap. The driver can't panic, short of counting 2^63 cycles.
 
 ## What's only tested
@@ -120,8 +163,9 @@ These hold for any settings and readings. The claims are on `Driver` and its met
 - **Where a report says that the fall began,** against the simulated frame's own record of random tears, within the limits under Tears.
 - That a sound beam isn't reported as broken, on random beams that yield, wear and reverse. One can be if its elastic range is too short to measure, as when a stiff beam that yields at 2,000 N is struck at speed, if it wears so fast that it loses a fifth of its load as a tear would, or if it springs back about twice as steeply as it took up its load. Very rarely, so can one whose crack is followed by fast wear.
 - That different ramps in one direction keep their rates as they replace each other, and don't make up a fast one's lag.
-- That force control doesn't strike across a gap, within the limits under Gaps.
-- How well the loops track, that force control takes over smoothly on a beam that's just been seated or has yielded, and how far the ram coasts after a halt, which may take it beyond the range. These are tested on the simulated frame only, and **the driver has never run a real machine**.
+- That force control doesn't strike across a gap, within the limits under Gaps, even if it stops on the way.
+- That a stop doesn't hide a tear, or make a sound beam look broken.
+- How well the loops track, that force control takes over smoothly on a beam that's just been seated or has yielded, and how far the ram coasts after a halt or an end condition, which may take it beyond the range. These are tested on the simulated frame only, and **the driver has never run a real machine**.
 - The stiffness estimate, against least squares worked out afresh, the turning points, against their definition, and the bounds on a beam's springback, against its true stiffness. The margins around those bounds are only tested by their outcomes, so a small change to one may pass.
 - That each setting that isn't in the proofs above has its effect, and that a frame described in other units gets exactly the same commands. Ramps and holds in compression get the mirror image of those in tension.
 - That a tick's work is fixed. test/fixed_work.py reads the compiled code of a tick, and of all that it calls, and fails on any loop or recursion. That covers every input, but only the build for the processor that it runs on, and no claim says so.

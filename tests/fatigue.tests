@@ -1,6 +1,8 @@
 // Cycles with a fatigue stop.
 
-import beamrig { Driver, EndCondition, EndReason, Machine, Reading, cycles }
+import beamrig {
+  Bounds, Driver, EndCondition, EndReason, Limits, Machine, Reading, cycles, hold, ramp,
+}
 import beamrig/rig { Beam }
 import ./bench { Bench }
 
@@ -87,4 +89,20 @@ test "each segment takes its own reference" {
   expect stroked(edit driver, [1.0, 1.0]) is none
   expect stroked(edit driver, [2.0, 2.0, 3.0]) is none
   expect stroked(edit driver, [2.0, 2.0, 4.0]) == :softened
+}
+
+// README.md begins with this.
+test "a beam is seated, fatigued and broken" {
+  var bench = Bench(Beam { slack: 2.0, wear: 0.01 })
+  limits = Limits { travel: Bounds { upper: 8.0 } }
+  _ = bench.run(ramp(:position, to: 5.0, rate: 0.5, until: :at_or_above(:force, 500.0)))
+  expect bench.ending().reason == :met_condition and bench.rig.travel.is_near(2.05, 0.005)
+
+  _ = bench.run(cycles(:force, 1000.0, 9000.0, 16_000.0, 100, limits: limits, fatigue_stop: 0.5))
+  expect bench.ending().reason == :softened
+
+  _ = bench.run(hold(:force, 2s, limits: limits))
+  _ = bench.run(ramp(:force, to: 30_000.0, rate: 2000.0, limits: limits))
+  expect bench.ending().reason == :halted(:broke) and bench.report().cycle_count == 32
+  expect bench.report().before.force.is_near(15_700.0, 50.0)
 }

@@ -131,3 +131,37 @@ test "a limit that halts the ram as it makes up a creep's lag doesn't overload t
   stop = Stop { sensor: :force, is_limit: true }
   expect peak_across(beam, to: 3000.0, rate: 10_000.0, stop, value: 700.0, seed: 5) <= 3000.0
 }
+
+// README.md gives the figures in the rest of this file.
+test "the ram coasts past a stop, further if that changes the mode, and comes back" (
+  mode: Mode,
+  is_limit: Bool,
+  place: Tenths,
+  seed: u64,
+) {
+  (speed, same_mode, new_mode) =
+    each((0.5, 0.004, 0.008), (2.0, 0.012, 0.03), (10.0, 0.06, 0.13), (1000.0, 0.65, 0.7))
+  scale = full_scale(:usual, mode, :tension) / full_scale(:usual, :position, :tension)
+  (stop, travel) = (Stop { sensor: :travel, is_limit }, 2.0 + 0.0137 * F64(place))
+  var bench = bench_of(Beam { yield_force: 1e6 }, 0s, seed)
+  _ = bench.run(stop.on(ramp(mode, to: 9.0 * scale, rate: speed * scale), travel, is_upper: true))
+
+  coast = if is_limit and mode != :position { new_mode } else { same_mode }
+  noise = if mode == :stretch { 0.015 } else { 0.0 }
+  expect bench.wait(1000).all(tick => tick.travel <= travel + coast + noise)
+
+  // The force's noise is worth 0.001 mm, both in the value that's kept and in following it.
+  expect bench.rig.travel.is_near(bench.ending().sample.travel, 0.003 + noise)
+}
+
+test "a force ramp that's making up a creep's lag passes a stop by up to 2,000 N" (
+  is_limit: Bool,
+  stiffness: Tenths,
+  gap: Tenths,
+  level: Tenths,
+  seed: u64,
+) {
+  beam = Beam { stiffness: 1000.0 + 9900.0 * F64(stiffness), slack: 0.017 * F64(gap) }
+  (stop, force) = (Stop { sensor: :force, is_limit }, 100.0 + 100.0 * F64(level))
+  expect peak_across(beam, to: 50_000.0, rate: 10_000.0, stop, force, seed) <= force + 2000.0
+}
