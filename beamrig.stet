@@ -416,6 +416,11 @@ pub fn Driver.tick(edit self, reading: Reading) -> Output {
     @ending is some(ending) and identical(ending.sample, result.sample) and @stops.until is none
   }
 
+  // Between segments, the driver keeps its last value unless it halts.
+  claim if not (old self).is_running() and @halt is none {
+    identical(@motion.setpoint, old @motion.setpoint)
+  }
+
   // A tick has a deadline, so keep loops out of all that it calls. test/fixed_work.py checks that.
   claim terminates
   claim never allocates
