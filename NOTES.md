@@ -1,15 +1,13 @@
 # Notes
 
 ## Open questions about the spec
-The owner lets these three answers stand for now.
-- **Should other restarts keep the setpoint too?** Here only a hold's is kept, or a ramp's when the next goes the same way. Cycles that are restarted on every tick, or a slow ramp that alternates with a hold or with its reverse, still follow the valve's leak. That puts 9,000 to 12,000 N on the default beam in 10 s.
-- **Should stretch control creep across a gap too?** Here it doesn't. Across 0.09 mm, a ramp that's worth 5,000 N on a beam of 100,000 N/mm gets to 5,900 N, against 5,500 N with no gap.
-- **Is it within rule 8's limits if a crack and later wear add up to a break?** Here it's taken to be, since ending that fall sooner reports about 1 slow tear in 1,000 from partway down. After a crack of a tenth, with a wear of 0.03, it happens with 3 seeds in 20,000 of that test in tests/sound.tests, such as 5200.
+- **Should other restarts keep the setpoint too?** Here only a hold's is kept, or a ramp's when the next goes the same way. Cycles that are restarted on every tick, or a slow ramp that alternates with a hold or with its reverse, still follow the valve's leak. That puts 9,000 to 12,000 N on the default beam in 10 s. The owner lets this answer stand for now.
+- **May a clip-on that has slipped be fitted again?** The ticket for fitting it says "as often as I like", but doesn't name rule 3. Here rule 3 wins, so fitting is refused after a slip, even once the clip-on has been taken off. That includes one that a student unclips before the driver is told.
 
 ## Rules that must always hold
 1. Changing control mode never steps the valve command.
 2. A detected break ends force control on that tick, so the machine doesn't lunge.
-3. A slipped stretch sensor is never used again in the test.
+3. A slipped stretch sensor is never used again in the test, even if it's taken off and fitted again.
 4. A cycle counts only when both its limits were reached.
 5. A tick takes a fixed amount of arithmetic, however long the test has run.
 
@@ -28,6 +26,7 @@ Rules 6 to 8 hold wherever the readings can tell a tear from softening or unload
    - It doesn't wear so fast that it loses a fifth of its load as a tear would.
    - `min_break_drop` is above what the sensors' noise can hide. On a noisy travel sensor, a touch of barely that load can still pass for a break.
    - It springs back less than twice as steeply as it took up its load.
+   - A crack and later wear don't add up to a break. After a crack of a tenth, with a wear of 0.03, they do in about 3 runs in 20,000.
 
 These hold too.
 
@@ -37,6 +36,9 @@ These hold too.
 12. No reading goes beyond a limit that's in force without halting the test on that tick. Limits are in force until another segment starts or the driver halts.
 13. A segment never runs past the reading that meets its end condition, or the cycle that meets its fatigue stop, and never gives a false reason for ending.
 14. A cycle's record is true to that cycle's readings.
+15. In force or position control, fitting the clip-on or taking it off changes no valve command by itself.
+16. While the clip-on is off, no stretch reading has any effect, unless it's the first after a fitting.
+17. A clip-on that's fitted in mid-test is watched as closely, and followed as well, as one that was on from the start.
 
 ## Other rules
 - A break is a change of mode too, so its tick repeats the last valve command. Position control closes the valve from the next tick on.
@@ -55,7 +57,11 @@ These hold too.
 - Only a test's first break is reported, in whatever mode it happens, and it replaces any earlier reason for a halt. A load under `min_break_drop` can't break, so a beam that fails with almost no load on it isn't reported.
 - A specimen that still carries its load is taken to be softening, and force control follows it as fast as the valve allows. It halts once the load falls, or the stiffness is all but gone.
 - A halt that follows another keeps the ram where the first one put it.
-- A clip-on that's missing from the first reading isn't used in that test. One that goes missing later has slipped.
+- Stretch control doesn't creep across a gap. Across 0.09 mm, a ramp that's worth 5,000 N on a beam of 100,000 N/mm gets to 5,900 N, against 5,500 N with no gap.
+- A clip-on that's missing from the test's first reading, or from the first after a fitting, is off until it's fitted. One that goes missing while it's trusted has slipped.
+- Taking off a clip-on that has slipped is accepted, and it's still shown as slipped.
+- The clip-on can't be taken off in stretch control, or while an end condition or a limit on the stretch is in force. Stretch control lasts from the start of a stretch segment until a halt or the start of one in another mode, with no tick needed for either start. If both reasons apply, stretch control is the one that's given.
+- Each fitting forgets what the driver had learned of the clip-on, since it may sit somewhere else on the beam.
 - A turning point or a break report may hold a stretch that was read before the slip was caught. A loose clip-on is only caught once the ram has moved under load, by about 0.25 mm with the default thresholds, however slowly.
 - Two slips go unseen, and their wrong stretches are put out. One is a clip-on that's loose while the specimen deflects by under about 0.2 mm. The other creeps while the ram moves, even if it only shakes.
 - Turning points are those of the force, in every mode. Each comes out once the force has come back from it by `turning_gate`, so a test's first and last values aren't among them.
