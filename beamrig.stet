@@ -117,6 +117,11 @@ pub type Refusal =
   | out_of_range
   | stops_at_once  // The last reading already meets its end condition, or is beyond its limits.
 
+// Why the clip-on wasn't taken off.
+pub type ClipOnRefusal =
+  | in_stretch_control
+  | stretch_is_watched  // An end condition or a limit on the stretch is in force.
+
 pub data BreakReport {
   mode: Mode,      // The mode that was loading the specimen when it began to fail.
   before: Sample,  // Where the fall in the load began.
@@ -160,13 +165,20 @@ pub type Driver {
   claim if @motion.mode == :stretch { @clip_on.grip is not :absent }
   claim if names_stretch(@stops.until, @stops.limits) { @clip_on.grip is not :absent }
 
-  // Only a tick moves the valve, counts a cycle or judges the specimen and the clip-on.
+  // Only a tick moves the valve, counts a cycle or judges the specimen.
   claim every pub method except [tick] {
     identical(@servo, old @servo)
-      and identical(@last, old @last)
       and @cycle_count == old @cycle_count
       and identical(@break_report, old @break_report)
-      and @grip() == (old self).grip()
+  }
+
+  // Only a tick judges the clip-on, though it can also be taken off. Nothing undoes a slip.
+  claim every pub method except [tick, take_off_clip_on] {
+    identical(@last, old @last) and @grip() == (old self).grip()
+  }
+
+  claim every pub method {
+    if (old self).grip() is :slipped(_) { @grip() == (old self).grip() }
   }
 
   // The limits in the other claims are those that the driver was given.
@@ -353,6 +365,27 @@ pub fn Driver.clear_halt(edit self) {
   @halt = none
 }
 
+// Ignores the stretch from now on. Call this before the clip-on is touched, or that's a slip.
+pub fn Driver.take_off_clip_on(edit self) fails ClipOnRefusal {
+  spec is_followed = old @motion.mode == :stretch
+  spec is_watched = names_stretch(old @stops.until, old @stops.limits)
+  claim fails == (is_followed or is_watched)
+  claim if is_followed { fails :in_stretch_control } else { never fails :in_stretch_control }
+  claim if fails { identical(self, old self) }
+  claim if succeeds {
+    @grip() != :gripping and identical(self, Driver {
+      ..old self,
+      clip_on: @clip_on,
+      last: Sample { ..old @last, stretch: none },
+    })
+  }
+
+  if @motion.mode == :stretch { fail :in_stretch_control }
+  if @stops.needs_stretch() { fail :stretch_is_watched }
+  @clip_on.take_off()
+  @last.stretch = none
+}
+
 // When a segment has ended, the driver keeps its last value until the next one starts.
 pub fn Driver.is_running(self) -> Bool { @motion.action is not none }
 
@@ -360,7 +393,7 @@ pub fn Driver.is_running(self) -> Bool { @motion.action is not none }
 // until the ram has moved far enough to tell.
 pub fn Driver.stiffness(self) -> F64? { @stiffness_fit.settled_value() }
 
-// Says whether the clip-on is still trusted, or when it slipped.
+// Says whether the clip-on is off or trusted, or when it slipped.
 pub fn Driver.grip(self) -> Grip { @clip_on.grip }
 
 // Call this once in each period, whether or not a segment is running.

@@ -12,7 +12,8 @@ import ./standstill { Standstill }
 import ./thresholds { Thresholds }
 import ./units { Quantity, Reading }
 
-// A sensor is absent if the test's first reading had no stretch. One that goes missing has slipped.
+// A sensor is absent if its first reading had no stretch, or it has been taken off. One that goes
+// missing while it grips has slipped.
 pub type Grip = absent | gripping | slipped(Duration)
 
 pub type ClipOn {
@@ -37,6 +38,11 @@ pub fn ClipOn.new(machine: Machine, thresholds: Thresholds, first: Reading) -> C
     was_loaded: thresholds.is_loaded(first.force),
     standstill: Standstill(stretch, deflection_of(machine, first)),
   }
+}
+
+// A slip is kept, or taking the sensor off would clear its name.
+pub fn ClipOn.take_off(edit self) {
+  if @grip is :gripping { @grip = :absent }
 }
 
 // Returns the stretch if it can be trusted. The reading that shows a slip is already held back.

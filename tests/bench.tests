@@ -1,12 +1,16 @@
 // A driver that's wired to a simulated frame, for the other tests to share.
 
-import beamrig { BreakReport, Driver, Ending, Machine, Output, Segment }
+import beamrig { BreakReport, Driver, Ending, Machine, Output, Reading, Segment }
 import beamrig/rig { Beam, Hydraulics, Rig }
 
 // One tick: what the driver put out, and the true state of the frame that it was looking at.
 pub data Tick { output: Output, force: F64, travel: F64 }
 
-pub data Bench { rig: Rig, driver: Driver }
+pub data Bench {
+  rig: Rig,
+  driver: Driver,
+  has_stretch: Bool = true,  // Whether the readings do, whatever the driver has been told.
+}
 
 pub fn Bench.new(
   beam: Beam = Beam {},
@@ -18,8 +22,15 @@ pub fn Bench.new(
   Bench { rig, driver }
 }
 
-pub fn Bench.tick(edit self) -> Tick {
-  tick = Tick { output: @driver.tick(@rig.read()), force: @rig.force, travel: @rig.travel }
+pub fn Bench.read(edit self) -> Reading {
+  reading = @rig.read()
+  if @has_stretch { reading } else { Reading { ..reading, stretch: none } }
+}
+
+pub fn Bench.tick(edit self) -> Tick { @tick_with(@read()) }
+
+pub fn Bench.tick_with(edit self, reading: Reading) -> Tick {
+  tick = Tick { output: @driver.tick(reading), force: @rig.force, travel: @rig.travel }
   @rig.drive(tick.output.valve)
   tick
 }
