@@ -117,10 +117,11 @@ pub type Refusal =
   | out_of_range
   | stops_at_once  // The last reading already meets its end condition, or is beyond its limits.
 
-// Why the clip-on wasn't taken off.
+// Why the clip-on wasn't taken off, or wasn't fitted.
 pub type ClipOnRefusal =
   | in_stretch_control
   | stretch_is_watched  // An end condition or a limit on the stretch is in force.
+  | has_slipped         // It's never used again in the test.
 
 pub data BreakReport {
   mode: Mode,      // The mode that was loading the specimen when it began to fail.
@@ -140,7 +141,7 @@ pub type Driver {
   internal readonly stops: Stops = Stops {},
   internal readonly servo: Servo,
   internal readonly creep: Creep,
-  clip_on: ClipOn,
+  internal readonly clip_on: ClipOn,
   stiffness_fit: Slope,
   stretch_fit: Slope,
   internal readonly fracture_watch: FractureWatch,
@@ -210,12 +211,6 @@ pub fn Driver.new(
     noise: machine.force_noise,
   }
 
-  stretch_scale = Scale {
-    floor: thresholds.min_stretch_ratio,
-    ceiling: thresholds.max_stretch_ratio,
-    noise: machine.stretch_noise,
-  }
-
   Driver {
     machine,
     thresholds,
@@ -225,13 +220,23 @@ pub fn Driver.new(
     creep: Creep(),
     clip_on: ClipOn(machine, thresholds, first),
     stiffness_fit: Slope(machine, force_scale, first.travel, first.force),
-    stretch_fit: Slope(machine, stretch_scale, first.travel, first.stretch else 0.0),
+    stretch_fit: new_stretch_fit(machine, thresholds, first),
     fracture_watch: FractureWatch(sample),
     cycle_load: CycleLoad(),
     recorder: Recorder(),
     fatigue_watch: FatigueWatch(),
     turn_finder: TurnFinder(sample),
   }
+}
+
+fn new_stretch_fit(machine: Machine, thresholds: Thresholds, first: Reading) -> Slope {
+  scale = Scale {
+    floor: thresholds.min_stretch_ratio,
+    ceiling: thresholds.max_stretch_ratio,
+    noise: machine.stretch_noise,
+  }
+
+  Slope(machine, scale, first.travel, first.stretch else 0.0)
 }
 
 // Begins a segment on the next tick, in place of any that's running. Asking again for the ramp
@@ -365,15 +370,37 @@ pub fn Driver.clear_halt(edit self) {
   @halt = none
 }
 
-// Ignores the stretch from now on. Call this before the clip-on is touched, or that's a slip.
+// Trusts the clip-on from the next tick on, if that reading has a stretch. Call this once it's in
+// place and nobody is touching it. Fitting one that's already trusted changes nothing.
+pub fn Driver.fit_clip_on(edit self) fails ClipOnRefusal {
+  spec grip = (old self).grip()
+  claim if grip is :slipped(_) { fails :has_slipped } else { succeeds }
+  claim if grip == :absent {
+    @clip_on.is_being_fitted and identical(self, Driver { ..old self, clip_on: @clip_on })
+  } else {
+    identical(self, old self)
+  }
+
+  if @grip() is :slipped(_) { fail :has_slipped }
+  @clip_on.fit()
+}
+
+// Ignores the stretch until the clip-on is fitted again. Call this before anyone touches it, or
+// that's a slip.
 pub fn Driver.take_off_clip_on(edit self) fails ClipOnRefusal {
   spec is_followed = old @motion.mode == :stretch
   spec is_watched = names_stretch(old @stops.until, old @stops.limits)
   claim fails == (is_followed or is_watched)
-  claim if is_followed { fails :in_stretch_control } else { never fails :in_stretch_control }
+  claim if is_followed {
+    fails :in_stretch_control
+  } else if is_watched {
+    fails :stretch_is_watched
+  }
+
   claim if fails { identical(self, old self) }
+  claim if succeeds { @grip() != :gripping and not @clip_on.is_being_fitted }
   claim if succeeds {
-    @grip() != :gripping and identical(self, Driver {
+    identical(self, Driver {
       ..old self,
       clip_on: @clip_on,
       last: Sample { ..old @last, stretch: none },
@@ -421,8 +448,15 @@ pub fn Driver.tick(edit self, reading: Reading) -> Output {
       and @cycle_count == old @cycle_count
   }
 
-  // A slip is never forgotten either, and from its own tick on, no stretch is followed or put out.
-  claim if (old self).grip() != :gripping { @grip() == (old self).grip() }
+  // A fitting has just one reading. Otherwise a clip-on that's off, or has slipped, stays that way.
+  claim not @clip_on.is_being_fitted
+  claim if old @clip_on.is_being_fitted {
+    @grip() == if reading.stretch is none { :absent } else { :gripping }
+  } else if (old self).grip() != :gripping {
+    @grip() == (old self).grip()
+  }
+
+  // From the tick of a slip on, and while it's off, no stretch is followed or put out.
   claim if @grip() == :gripping {
     identical(result.sample.stretch, reading.stretch)
   } else {
@@ -460,7 +494,15 @@ pub fn Driver.tick(edit self, reading: Reading) -> Output {
   claim never frees
 
   time = @last.time + @machine.period
-  stretch = @clip_on.screen(@machine, @thresholds, time, reading)
+  stretch = if @clip_on.is_being_fitted {
+    // It never goes back on in the same place, so all that's known of it starts afresh.
+    @clip_on = ClipOn(@machine, @thresholds, reading)
+    @stretch_fit = new_stretch_fit(@machine, @thresholds, reading)
+    reading.stretch
+  } else {
+    @clip_on.screen(@machine, @thresholds, time, reading)
+  }
+
   @last = Sample { time, force: reading.force, travel: reading.travel, stretch }
   @respond()
 }

@@ -13,9 +13,11 @@ fn segment_of(mode: Mode, action: Action, stops: Stops) -> Segment {
   Segment { mode, action, until: stops.until, limits: stops.limits }
 }
 
-// Once the clip-on has slipped, what it reads changes nothing, now or later.
+// While the clip-on is off or has slipped, what it reads changes nothing, now or later. The one
+// exception is its first reading after a fitting.
 pub fn stretch_is_ignored(driver: Driver, reading: Reading, other: Quantity?) -> ProofOnly<Bool> {
-  claim if driver.grip() != :gripping { result }
+  claim if driver.grip() is :slipped(_) { result }
+  claim if driver.grip() == :absent and not driver.clip_on.is_being_fitted { result }
 
   var one = driver, two = driver
   first = one.tick(reading)

@@ -18,12 +18,14 @@ pub type Grip = absent | gripping | slipped(Duration)
 
 pub type ClipOn {
   pub readonly grip: Grip,
+  pub readonly is_being_fitted: Bool = false,  // The next reading is to begin a new `ClipOn`.
   low: F64,
   high: F64,
   deflection: F64,
   was_loaded: Bool,
   standstill: Standstill,
 }
+  claim if @is_being_fitted { @grip is :absent }
 
 pub fn ClipOn.new(machine: Machine, thresholds: Thresholds, first: Reading) -> ClipOn {
   claim (result.grip is :gripping) == (first.stretch is not none)
@@ -40,9 +42,14 @@ pub fn ClipOn.new(machine: Machine, thresholds: Thresholds, first: Reading) -> C
   }
 }
 
+pub fn ClipOn.fit(edit self) {
+  if @grip is :absent { @is_being_fitted = true }
+}
+
 // A slip is kept, or taking the sensor off would clear its name.
 pub fn ClipOn.take_off(edit self) {
   if @grip is :gripping { @grip = :absent }
+  @is_being_fitted = false
 }
 
 // Returns the stretch if it can be trusted. The reading that shows a slip is already held back.

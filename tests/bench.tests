@@ -16,18 +16,19 @@ pub fn Bench.new(
   beam: Beam = Beam {},
   seed: u64 = 1,
   hydraulics: Hydraulics = Hydraulics {},
+  has_stretch: Bool = true,
 ) -> Bench {
   var rig = Rig(Machine {}, beam, hydraulics, seed)
-  driver = Driver(Machine {}, rig.read())
-  Bench { rig, driver }
+  driver = Driver(Machine {}, read_rig(edit rig, has_stretch))
+  Bench { rig, driver, has_stretch }
 }
 
-pub fn Bench.read(edit self) -> Reading {
-  reading = @rig.read()
-  if @has_stretch { reading } else { Reading { ..reading, stretch: none } }
+fn read_rig(edit rig: Rig, has_stretch: Bool) -> Reading {
+  reading = rig.read()
+  if has_stretch { reading } else { Reading { ..reading, stretch: none } }
 }
 
-pub fn Bench.tick(edit self) -> Tick { @tick_with(@read()) }
+pub fn Bench.tick(edit self) -> Tick { @tick_with(read_rig(edit @rig, @has_stretch)) }
 
 pub fn Bench.tick_with(edit self, reading: Reading) -> Tick {
   tick = Tick { output: @driver.tick(reading), force: @rig.force, travel: @rig.travel }

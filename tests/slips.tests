@@ -58,7 +58,7 @@ test "a tick in which the ram meets or leaves the beam needs no stretch to match
   expect driver.grip() == :gripping
 }
 
-test "a sensor that's missing at first is absent for good, and one that goes missing has slipped" {
+test "a sensor that's missing at first stays absent, and one that goes missing has slipped" {
   bare = Reading { force: 0.0, travel: 0.0 }
   fitted = Reading { ..bare, stretch: 0.0 }
   var without = Driver(Machine {}, bare)
