@@ -111,7 +111,7 @@ test "another frame, at another tick rate, needs only its own description" (seed
     and report.before.force.is_near(1000.0, 6.0)
 }
 
-type Call = start(Segment) | clear_halt | tick(Reading)
+type Call = start(Segment) | clear_halt | fit_clip_on | take_off_clip_on | tick(Reading)
 
 test "wild settings and readings leave the stiffness finite" (
   machine: Machine,
@@ -124,6 +124,8 @@ test "wild settings and readings leave the stiffness finite" (
     match call {
       :start(segment) => driver.start(segment) catch _ {}
       :clear_halt => driver.clear_halt()
+      :fit_clip_on => driver.fit_clip_on() catch _ {}
+      :take_off_clip_on => driver.take_off_clip_on() catch _ {}
       :tick(reading) => _ = driver.tick(reading)
     }
 

@@ -62,7 +62,7 @@ fn Factors.reading(self, reading: Reading) -> Reading {
 type Tenths = Int where -10 <= it <= 10
 type Level = Int where 1 <= it <= 8
 type Shape = ramp(Tenths) | hold | cycles
-type Mishap = crack(Level) | snap | skid | loosen
+type Mishap = crack(Level) | snap | skid | loosen | refit
 data Step { mode: Mode, shape: Shape, pace: Level, length: Level, mishap: Mishap? }
 type Steps = List<Step> where it.size <= 4
 
@@ -80,6 +80,11 @@ fn Factors.segment(self, step: Step) -> Segment {
     :hold => hold(step.mode, 200ms * @time)
     :cycles => cycles(step.mode, low: -0.1 * full, high: 0.5 * full, rate, count: 2)
   }
+}
+
+fn refit(edit driver: Driver) {
+  driver.take_off_clip_on() catch _ {}
+  driver.fit_clip_on() catch _ {}
 }
 
 // Runs a driver on the simulated frame, and gives a second one the same test in other terms.
@@ -103,6 +108,10 @@ fn expect_same_test(scaled: Factors, steps: [Step], collapse: Level, has_slack: 
           :snap => rig.snap()
           :skid => rig.slip_clip(0.002)
           :loosen => rig.loosen_clip()
+          :refit => {
+            refit(edit one)
+            refit(edit two)
+          }
         }
       }
 
