@@ -142,8 +142,8 @@ pub type Driver {
   internal readonly servo: Servo,
   internal readonly creep: Creep,
   internal readonly clip_on: ClipOn,
-  stiffness_fit: Slope,
-  stretch_fit: Slope,
+  internal readonly stiffness_fit: Slope,
+  internal readonly stretch_fit: Slope,
   internal readonly fracture_watch: FractureWatch,
   internal readonly cycle_load: CycleLoad,
   internal readonly recorder: Recorder,

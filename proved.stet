@@ -2,11 +2,15 @@
 // function that makes the real calls. This file is only here for its proofs, and the package's
 // users can't import it.
 
+part proofs/stretch
+
 import ./beamrig {
   Action, BreakReport, CycleRecord, Cycles, Driver, Limits, Machine, Mode, Output, Quantity, Ramp,
   Reading, Sample, Segment, Span, Thresholds,
 }
 import ./driver/fall { Place, has_place }
+import ./driver/fracture { FractureWatch, Verdict }
+import ./driver/slope { Slope }
 import ./driver/stops { Stops, breaks_limits, is_beyond, is_outside, meets, names_stretch }
 
 fn segment_of(mode: Mode, action: Action, stops: Stops) -> Segment {
@@ -42,7 +46,8 @@ spec fn is_halted_broken(driver: Driver) -> Bool {
 
 spec fn steer_alike(one: Driver, two: Driver) -> Bool {
   identical((one.machine, one.motion, one.servo), (two.machine, two.motion, two.servo))
-    and identical((one.thresholds, one.halt, one.creep), (two.thresholds, two.halt, two.creep))
+    and identical((one.thresholds, one.halt), (two.thresholds, two.halt))
+    and identical(one.creep.without_stretch(), two.creep.without_stretch())
 }
 
 pub data Fork { reading: Reading, other_force: Quantity }
@@ -345,7 +350,44 @@ pub fn ramp_ignores_repeats(
   proof_only(identical(often, once))
 }
 
-pub type Call = start(Segment) | clear_halt | tick(Reading)
+pub type Call = start(Segment) | clear_halt | fit_clip_on | take_off_clip_on | tick(Reading)
+
+spec fn needs_no_stretch(driver: Driver) -> Bool {
+  driver.motion.mode != :stretch and not names_stretch(driver.stops.until, driver.stops.limits)
+}
+
+// Until a segment follows or watches the stretch, a driver whose clip-on goes on and comes off
+// gives the same valve commands as one that's told nothing, whatever stretch that one reads.
+pub fn clip_on_moves_no_valve(driver: Driver, calls: [(Call, Quantity?)]) -> Bool {
+  claim if needs_no_stretch(driver) { result }
+
+  var told = driver, untold = driver
+  for (call, other_stretch) in calls {
+    invariant if needs_no_stretch(driver) {
+      needs_no_stretch(told) and differ_only_in_stretch(told, untold)
+    }
+
+    match call {
+      :start(segment) => {
+        stops = Stops { until: segment.until, limits: segment.limits }
+        if segment.mode == :stretch or stops.needs_stretch() { break }
+        told.start(segment) catch _ {}
+        untold.start(segment) catch _ {}
+      }
+      :clear_halt => {
+        told.clear_halt()
+        untold.clear_halt()
+      }
+      :fit_clip_on => told.fit_clip_on() catch _ {}
+      :take_off_clip_on => told.take_off_clip_on() catch _ {}
+      :tick(reading) => if not tick_both(edit told, edit untold, reading, other_stretch) {
+        return false
+      }
+    }
+  }
+
+  true
+}
 
 // A report, and all that was read before the tick of the break.
 pub data Broken { report: BreakReport, earlier: List<Place> }
@@ -386,6 +428,8 @@ pub fn run_to_break(
     match call {
       :start(segment) => driver.start(segment) catch _ {}
       :clear_halt => driver.clear_halt()
+      :fit_clip_on => driver.fit_clip_on() catch _ {}
+      :take_off_clip_on => driver.take_off_clip_on() catch _ {}
       :tick(reading) => {
         stiffness = driver.stiffness()
         sample = driver.tick(reading).sample

@@ -29,6 +29,11 @@ pub type Creep {
 
 pub fn Creep.new() -> Creep { Creep {} }
 
+pub spec fn Creep.without_stretch(self) -> Creep {
+  path = @path else return self
+  Creep { ..self, path: Path { ..path, start: path.start.without_stretch() } }
+}
+
 // Returns what the servo is to follow in place of this demand, which was tuned by this slope.
 pub fn Creep.restrain(
   edit self,

@@ -70,6 +70,23 @@ pub spec fn FallWatch.is_among(self, places: [Place]) -> Bool {
     and has_place(places, oldest.sample, oldest.stiffness)
 }
 
+spec fn Onset.without_stretch(self) -> Onset { Onset { ..self, sample: @sample.without_stretch() } }
+
+spec fn Mark.without_stretch(self) -> Mark { Mark { ..self, onset: @onset.without_stretch() } }
+
+spec fn Fall.without_stretch(self) -> Fall {
+  Fall { ..self, start: @start.without_stretch(), last_seen: @last_seen.without_stretch() }
+}
+
+pub spec fn FallWatch.without_stretch(self) -> FallWatch {
+  FallWatch {
+    ..self,
+    last: @last.without_stretch(),
+    mark: @mark.without_stretch(),
+    fall: if @fall is some(fall) { fall.without_stretch() } else { none },
+  }
+}
+
 // Where the fall that's under way began, if this next sample is part of it. A drop that's a whole
 // break by itself is not, unless the load was already plunging.
 pub fn FallWatch.onset(self, thresholds: Thresholds, now: Sample) -> Onset? {

@@ -52,6 +52,16 @@ pub spec fn FractureWatch.is_among(self, places: [Place]) -> Bool {
   @fall_watch.is_among(places) and has_place(places, @sound, @sound_stiffness)
 }
 
+pub spec fn FractureWatch.without_stretch(self) -> FractureWatch {
+  FractureWatch {
+    ..self,
+    sound: @sound.without_stretch(),
+    chord_start: @chord_start.without_stretch(),
+    fall_watch: @fall_watch.without_stretch(),
+    springback: @springback.without_stretch(),
+  }
+}
+
 // This works the same way in tension and in compression.
 pub fn FractureWatch.observe(
   edit self,

@@ -36,6 +36,14 @@ pub fn Springback.new(first: Sample) -> Springback {
   Springback { chord_start: first, peak: first }
 }
 
+pub spec fn Springback.without_stretch(self) -> Springback {
+  Springback {
+    ..self,
+    chord_start: @chord_start.without_stretch(),
+    peak: if @peak is some(peak) { peak.without_stretch() } else { none },
+  }
+}
+
 // The bounds on the springback, in N/mm.
 pub fn Springback.least(self) -> F64 { @steepest.least }
 

@@ -25,6 +25,8 @@ pub data Sample { time: Duration, force: Quantity, travel: Quantity, stretch: Qu
 // The size of the force, in tension or in compression.
 pub fn Sample.load(self) -> F64 { @force.abs() }
 
+pub spec fn Sample.without_stretch(self) -> Sample { Sample { ..self, stretch: none } }
+
 pub fn Sample.value(self, mode: Mode) -> Quantity? {
   match mode {
     :position => @travel
