@@ -500,7 +500,9 @@ pub fn Driver.tick(edit self, reading: Reading) -> Output {
     @stretch_fit = new_stretch_fit(@machine, @thresholds, reading)
     reading.stretch
   } else {
-    @clip_on.screen(@machine, @thresholds, time, reading)
+    screened = @clip_on.screen(@machine, @thresholds, time, reading)
+    if screened is some(trusted) { _ = @stretch_fit.observe(reading.travel, trusted) }
+    screened
   }
 
   @last = Sample { time, force: reading.force, travel: reading.travel, stretch }
@@ -512,7 +514,6 @@ fn Driver.respond(edit self) -> Output {
   (now, running) = (@last, @motion.action)
   @watch_for_break(now)
   sampled_stiffness = @stiffness_fit.observe(now.travel, now.force)
-  if now.stretch is some(trusted) { _ = @stretch_fit.observe(now.travel, trusted) }
   if @danger(now, sampled_stiffness) is some(reason) { @stop(reason) }
   if now.stretch is none and @stops.needs_stretch() { @stop(:lost_stretch) }
 

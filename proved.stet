@@ -389,6 +389,40 @@ pub fn clip_on_moves_no_valve(driver: Driver, calls: [(Call, Quantity?)]) -> Boo
   true
 }
 
+// A clip-on that's fitted in mid-test is treated like that of a test that began with the same
+// reading. It's trusted for just as long, and stretch control is tuned by the very same slope.
+pub fn fitting_starts_afresh(
+  driver: Driver,
+  first: Reading,
+  readings: [Reading],
+) -> ProofOnly<Bool> {
+  claim if driver.grip() == :absent { succeeds and result }
+
+  var fitted = driver, fresh = Driver(driver.machine, first, driver.thresholds)
+  fitted.fit_clip_on()
+  _ = fitted.tick(first)
+  for reading in readings {
+    invariant identical((fitted.machine, fitted.thresholds), (fresh.machine, fresh.thresholds))
+    invariant if driver.grip() == :absent {
+      see_same_stretch(fitted, fresh)
+        and not fitted.clip_on.is_being_fitted
+        and not fresh.clip_on.is_being_fitted
+        and if fresh.grip() == :gripping { identical(fitted.clip_on, fresh.clip_on) }
+    }
+
+    _ = fitted.tick(reading)
+    _ = fresh.tick(reading)
+  }
+
+  proof_only(see_same_stretch(fitted, fresh))
+}
+
+spec fn see_same_stretch(one: Driver, two: Driver) -> Bool {
+  identical(one.last.stretch, two.last.stretch)
+    and (one.grip() is :slipped(_)) == (two.grip() is :slipped(_))
+    and identical(one.stretch_fit, two.stretch_fit)
+}
+
 // A report, and all that was read before the tick of the break.
 pub data Broken { report: BreakReport, earlier: List<Place> }
 

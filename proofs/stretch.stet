@@ -1,5 +1,4 @@
-// Why the stretch has no say in force or position control, though the samples that are kept hold
-// it.
+// Why the stretch has no say in force or position control, though it's kept in the samples.
 
 part of proved
 
