@@ -63,8 +63,9 @@ Units are newtons, millimeters and seconds. Force, travel and stretch must all r
 | `is_running()` | Turns false when the segment ends or the driver halts. |
 | `ending` | Why the last segment ended, and that tick's sample. It's none while one runs. |
 | `halt`, `clear_halt()` | Why the driver dropped its segment to hold the ram still. Nothing starts until you clear it. |
+| `fit_clip_on()`, `take_off_clip_on()` | Tell the driver that the clip-on has gone on, or is about to come off. Each fails with a `ClipOnRefusal` if that isn't allowed. |
 | `break_report` | The time, load, travel, stiffness and mode at which the specimen began to fail, the sample that showed the break, the greatest force, and the cycles counted by then. |
-| `stiffness()`, `cycle_count`, `grip()` | The running estimate, the completed cycles, and whether the clip-on is still trusted. |
+| `stiffness()`, `cycle_count`, `grip()` | The running estimate, the completed cycles, and whether the clip-on is off (`:absent`), trusted (`:gripping`) or has slipped. |
 
 **Force control creeps until it touches the specimen,** so a ramp lags at first. Gaps, below, has the limits. Stretch control doesn't creep, so seat the specimen in position control before you use it.
 
@@ -88,6 +89,54 @@ Units are newtons, millimeters and seconds. Force, travel and stretch must all r
 **Position cycles halt once the load is gone.** Once a segment of them has read a force of `min_break_drop` or more, either way, a later cycle of that segment in which no reading reaches `contact_force` halts the test with `:load_gone`. It halts on the tick that would have completed that cycle, even the last one, and that cycle isn't counted. Any other reason on that tick wins. There's no break report, since the readings can't say whether the specimen tore or wore out. **The count still includes the cycles in which the load was fading.** A segment that never meets a load counts all of its cycles.
 
 A tick takes about 100 to 140 ns on one core, over the 8.5 million ticks of timing/main.stet.
+
+## The clip-on
+You can fit it and take it off as often as you like, even under load, in mid-segment or while halted. Neither starts or ends a segment, or clears a halt.
+
+```stet
+import lab/beamrig { Driver, Machine, Segment, hold, ramp }
+import lab/beamrig/rig { Beam, Rig }
+
+fn main() {
+  var frame = Rig(Machine {}, Beam { slack: 2.0 })
+  var driver = Driver(Machine {}, frame.read())
+  driver.take_off_clip_on()  // It reads something, but it isn't on the beam yet.
+  seat = ramp(:position, to: 5.0, rate: 0.5, until: :at_or_above(:force, 500.0))
+  run(seat, edit driver, edit frame)
+
+  // Clip it on, and then tell the driver. It's trusted from the next tick.
+  driver.fit_clip_on()
+  output = driver.tick(frame.read())
+  frame.drive(output.valve)
+  if output.sample.stretch is some(first) {
+    run(ramp(:stretch, to: first + 0.02, rate: 0.02), edit driver, edit frame)
+  }
+
+  // Leave stretch control, tell the driver, and then unclip it.
+  run(hold(:position, 100ms), edit driver, edit frame)
+  driver.take_off_clip_on()
+  run(ramp(:force, to: 30_000.0, rate: 2000.0), edit driver, edit frame)
+}
+
+fn run(segment: Segment, edit driver: Driver, edit frame: Rig) {
+  driver.start(segment)
+  while driver.is_running() { frame.drive(driver.tick(frame.read()).valve) }
+}
+```
+
+**Taking it off** has its effect at once. Whatever stretch is read, or none, is then ignored, and a segment that needs it is refused with `:no_stretch`. Earlier samples keep their stretches, so a turning point or a break report may still have one.
+
+**Fitting it** makes the next tick's reading its first. That may have any value, and nothing is zeroed. If it has no stretch, the clip-on stays off until you fit it again, so look at that sample or at `grip()`. Until that tick it's still off, and taking it off cancels the fitting. Fitting one that's trusted changes nothing.
+
+**Only handle it while the driver has it as off.** Otherwise that's a slip, and a clip-on that has slipped is never used again in the test. Taking it off is then accepted, but `grip()` still shows the slip.
+
+| The refusal | When |
+|-|-|
+| `:in_stretch_control` | You take it off in stretch control, even between segments. Start one in another mode first. |
+| `:stretch_is_watched` | You take it off while an end condition or a limit on the stretch is in force. Limits outlast their segment. |
+| `:has_slipped` | You fit it after a slip. |
+
+Stretch control has to learn how the stretch follows the ram, over the first 0.01 mm of travel after a fitting, just as it does when a test begins. So a ramp that starts from rest before then lags for up to 0.2 s. On the default beam, that's by up to 350 N in a ramp that's worth 6,700 N/s, and 660 N at 20,000 N/s. A lower `stretch_ratio` lags more.
 
 ## Stops
 `ramp`, `hold` and `cycles` take `until` and `limits`, and `cycles` takes a `fatigue_stop` too. The sensors are `:force`, `:travel` and `:stretch`.
@@ -146,7 +195,10 @@ These hold for any settings and readings. The claims are on `Driver` and its met
 - On a tick that changes the mode, the valve command is exactly the last one. No tick moves it by more than `max_valve_step`.
 - The tick that reports a break halts the test and is in position control, and so is every later tick. From the next tick until the halt is cleared, the force readings have no effect on the valve.
 - A break report never changes. Its `detected` is the sample of the tick that made it, and its cycle count is the driver's on that tick. Its `before` is a sample from earlier in the test, with the stiffness that had been found by then, and its time is no later than `detected`'s. Its greatest force is the reading that was furthest from zero, from the first up to `detected`. Which earlier sample it picks, and which mode it names, are only tested.
-- The reading that shows a slip has no other effect, later stretch readings have none at all, and stretch is never controlled again.
+- The reading that shows a slip has no other effect, later stretch readings have none at all, and stretch is never controlled again, even if the clip-on is taken off and fitted.
+- While the clip-on is off, no stretch reading has any effect, but for the first after a fitting. That one makes it trusted if it has a stretch, and otherwise leaves it off. Fitting it and taking it off are refused just as under The clip-on, and a refusal changes nothing. Neither touches the segment, its stops, the halt or the ending.
+- In force or position control, with no end condition or limit on the stretch, the valve commands are the same however the clip-on is fitted and taken off, and whatever it reads.
+- A clip-on that's fitted in mid-test is trusted for exactly as long as in a test that began with that reading, and gives stretch control exactly the same slope to tune by. How well it's then followed is only tested.
 - A segment counts no more cycles than its readings made, by reaching the high limit and then the low one. It counts all of those, up to the number asked for, until it stops itself or the driver halts. Ramps, holds and the tick of a halt count none.
 - Once a segment of position cycles has read `min_break_drop`, none of its later cycles is counted unless a reading in it reached `contact_force`. `:load_gone` is only given for such a cycle that had none, on the tick that would have completed it.
 - `start` refuses a segment if the driver is halted, if the specimen has broken and the mode isn't position, if it follows or watches the stretch with no trusted clip-on, if a pair of its limits is equal or out of order, if it aims at or beyond the machine's range, or if the last reading already meets its end condition or is beyond its limits. It accepts every other. The reason that it gives is a true one, and a refusal changes nothing.
@@ -164,6 +216,7 @@ These hold for any settings and readings. The claims are on `Driver` and its met
 - That a sound beam isn't reported as broken, on random beams that yield, wear and reverse. One can be if its elastic range is too short to measure, as when a stiff beam that yields at 2,000 N is struck at speed, if it wears so fast that it loses a fifth of its load as a tear would, or if it springs back about twice as steeply as it took up its load. Very rarely, so can one whose crack is followed by fast wear.
 - That different ramps in one direction keep their rates as they replace each other, and don't make up a fast one's lag.
 - That force control doesn't strike across a gap, within the limits under Gaps, even if it stops on the way.
+- That a clip-on that's fitted at speed or under load raises no false alarm, and how soon stretch control then keeps up.
 - That a stop doesn't hide a tear, or make a sound beam look broken.
 - How well the loops track, that force control takes over smoothly on a beam that's just been seated or has yielded, and how far the ram coasts after a halt or an end condition, which may take it beyond the range. These are tested on the simulated frame only, and **the driver has never run a real machine**.
 - The stiffness estimate, against least squares worked out afresh, the turning points, against their definition, and the bounds on a beam's springback, against its true stiffness. The margins around those bounds are only tested by their outcomes, so a small change to one may pass.
