@@ -178,6 +178,10 @@ pub type Driver {
     identical(@last, old @last) and @grip() == (old self).grip()
   }
 
+  claim every pub method except [tick, fit_clip_on, take_off_clip_on] {
+    identical(@clip_on, old @clip_on)
+  }
+
   claim every pub method {
     if (old self).grip() is :slipped(_) { @grip() == (old self).grip() }
   }
@@ -398,7 +402,8 @@ pub fn Driver.take_off_clip_on(edit self) fails ClipOnRefusal {
   }
 
   claim if fails { identical(self, old self) }
-  claim if succeeds { @grip() != :gripping and not @clip_on.is_being_fitted }
+  claim if succeeds { not @clip_on.is_being_fitted }
+  claim if succeeds and (old self).grip() is not :slipped(_) { @grip() == :absent }
   claim if succeeds {
     identical(self, Driver {
       ..old self,
