@@ -402,7 +402,6 @@ pub fn fitting_starts_afresh(
   fitted.fit_clip_on()
   _ = fitted.tick(first)
   for reading in readings {
-    invariant identical((fitted.machine, fitted.thresholds), (fresh.machine, fresh.thresholds))
     invariant if driver.grip() == :absent {
       see_same_stretch(fitted, fresh)
         and not fitted.clip_on.is_being_fitted

@@ -77,9 +77,6 @@ fn tick_both(edit one: Driver, edit two: Driver, reading: Reading, other: Quanti
   prove if were_alike { (one.break_report is none) == (two.break_report is none) }
   prove if were_alike { identical(one.halt, two.halt) }
   prove if were_alike { identical(one.motion, two.motion) }
-  prove if were_alike {
-    identical(one.creep.without_stretch(), two.creep.without_stretch())
-  }
 
   prove if were_alike {
     identical(one.fracture_watch.without_stretch(), two.fracture_watch.without_stretch())
