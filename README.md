@@ -191,23 +191,51 @@ That rule has limits. The figures are for the default frame, thresholds and beam
 A report's `greatest_force` is right whatever the tear.
 
 ## What's proved
-These hold for any settings and readings. The claims are on `Driver` and its methods in beamrig.stet, and in proved.stet.
+These hold for any settings and readings. The claims are on `Driver` and its methods in beamrig.stet, and in proved.stet. Two gaps apply to all of them:
+- **A break or a slip here means one that the driver has noticed.** Noticing is only tested, and some are missed.
+- **They're about what the driver decides, and not where the ram goes.** That the valve takes the ram to its setpoint, or stops it after a halt, is only tested.
+
+**The valve**
 - On a tick that changes the mode, the valve command is exactly the last one. No tick moves it by more than `max_valve_step`.
-- The tick that reports a break halts the test and is in position control, and so is every later tick. From the next tick until the halt is cleared, the force readings have no effect on the valve.
-- A break report never changes. Its `detected` is the sample of the tick that made it, and its cycle count is the driver's on that tick. Its `before` is a sample from earlier in the test, with the stiffness that had been found by then, and its time is no later than `detected`'s. Its greatest force is the reading that was furthest from zero, from the first up to `detected`. Which earlier sample it picks, and which mode it names, are only tested.
-- The reading that shows a slip has no other effect, later stretch readings have none at all, and stretch is never controlled again, even if the clip-on is taken off and fitted.
-- While the clip-on is off, no stretch reading has any effect, but for the first after a fitting. That one makes it trusted if it has a stretch, and otherwise leaves it off. Fitting it and taking it off are refused just as under The clip-on, and a refusal changes nothing. Neither touches the segment, its stops, the halt or the ending.
+
+**Breaks**
+- The tick that reports a break halts the test. The driver is in position control from that tick on. From the next tick until the halt is cleared, the force readings have no effect on the valve.
+- A break report never changes. Its `detected` sample and its cycle count are those of the tick that made it. Its greatest force is the reading that was furthest from zero up to then.
+- The report's `before` is a real sample from earlier in the test, and its stiffness is the estimate at that moment. That it picks the right sample and names the right mode is only tested, and so is the estimate.
+
+**The clip-on**
+- From the reading that shows a slip on, no stretch is used, put out or controlled, even if the clip-on is taken off and fitted.
+- While the clip-on is off, no stretch reading has any effect, except the first after a fitting. That one makes it trusted if it has a stretch, and otherwise leaves it off.
+- Fitting it and taking it off are refused in just the cases listed under The clip-on, and a refusal changes nothing. Neither call touches the segment, its stops, the halt or the ending.
 - In force or position control, with no end condition or limit on the stretch, the valve commands are the same however the clip-on is fitted and taken off, and whatever it reads.
-- A clip-on that's fitted in mid-test is trusted for exactly as long as in a test that began with that reading, and gives stretch control exactly the same slope to tune by. How well it's then followed is only tested.
-- A segment counts no more cycles than its readings made, by reaching the high limit and then the low one. It counts all of those, up to the number asked for, until it stops itself or the driver halts. Ramps, holds and the tick of a halt count none.
-- Once a segment of position cycles has read `min_break_drop`, none of its later cycles is counted unless a reading in it reached `contact_force`. `:load_gone` is only given for such a cycle that had none, on the tick that would have completed it.
-- `start` refuses a segment if the driver is halted, if the specimen has broken and the mode isn't position, if it follows or watches the stretch with no trusted clip-on, if a pair of its limits is equal or out of order, if it aims at or beyond the machine's range, or if the last reading already meets its end condition or is beyond its limits. It accepts every other. The reason that it gives is a true one, and a refusal changes nothing.
-- A force or a travel that's read beyond the machine's range halts the driver on that tick, unless it's holding a position or ramping the position the other way. `:over_force`, `:over_travel` and `:lost_stretch` are only given when they're true, and position control never halts with `:gave_way`.
-- From a segment's start until another's or a halt, a reading that's beyond its limits halts the test on that tick, and so does a slip if one is on the stretch. `:beyond_limit` names the first limit that the reading is beyond. It wins over `:load_gone`, and loses to a break, the machine's range and a lost stretch. That it loses to `:gave_way` is only tested.
-- A segment ends on the first reading that meets its end condition, and on the first cycle that meets its fatigue stop. Its ending gives a true reason, in the order under Stops, with that tick's sample, and stays until another starts. Unless it halted, the driver keeps the value that's given there.
-- Just the ticks that count a cycle put out a record. Its number, its extremes and its stiffness are exactly those of that cycle's readings.
-- A halt puts the position setpoint at the travel that was read on its tick, and it stays there until the halt is cleared, even if another halt follows.
-- A hold keeps the same setpoint, however often it's started again. Asking again for the ramp that's running, on any ticks, changes no valve command and nothing else in the driver. With another end condition or other limits, it changes only those.
+- A clip-on that's fitted in mid-test is trusted for exactly as long as in a test that began with that reading. Until another segment starts, the driver also learns just the same about how its stretch follows the ram. That stretch control then follows it as well is only tested.
+
+**Cycles**
+- A cycle is counted only when the readings reach its high limit and then its low one. Every such cycle is counted, up to the number asked for, until the segment stops itself or the driver halts. Ramps, holds and the tick of a halt count none.
+- Once a segment of position cycles has read a force of `min_break_drop`, a later cycle of it is counted only if a reading in that cycle reached `contact_force`. `:load_gone` is only given for a cycle that fails this, on the tick that would have completed it.
+- A tick puts out a record exactly when it counts a cycle. The record's number, extremes and stiffness are true to that cycle's readings.
+
+**Starting a segment**
+- `start` refuses a segment in these cases, and accepts every other. The reason that it gives is a true one, and a refusal changes nothing.
+  - The driver is halted.
+  - The specimen has broken, and the mode isn't position.
+  - It follows or watches the stretch, and there's no trusted clip-on.
+  - A pair of its limits is equal or out of order.
+  - It aims at a force or a travel that's at or beyond the machine's range. The stretch has no range.
+  - The last reading already meets its end condition, or is beyond its limits.
+- A hold keeps the same setpoint, however often it's started again.
+- Asking again for the ramp that's running replaces its end condition and its limits, and changes nothing else.
+
+**Halts and endings**
+- A force or a travel that's read beyond the machine's range halts the driver on that tick, unless it's holding a position or ramping the position the other way. It's also holding one after a position segment has ended.
+- From a segment's start until the next start or a halt, a reading that's beyond its limits halts the test on that tick. So does a slip, if there's a limit on the stretch.
+- `:beyond_limit` names a limit that the reading is beyond, in the order force, travel, stretch. It wins over `:load_gone`, and loses to a break, the machine's range and a lost stretch. That it loses to `:gave_way` is only tested.
+- `:over_force`, `:over_travel` and `:lost_stretch` are only given when they're true. Position control never halts with `:gave_way`, but whether that reason is true in the other modes is only tested.
+- A halt puts the position setpoint at the travel that was read on its tick. It stays there until the halt is cleared, even if another halt follows.
+- A segment ends on the first reading that meets its end condition, or on the first cycle that meets its fatigue stop. Unless it halted, the driver then keeps the value described under Stops.
+- An ending has its tick's sample, and stays until another segment starts. Its reason is a true one, and ties go as under Stops. That a hold has lasted its full time when it's `:finished` is only tested.
+
+**Running**
 - A tick always ends, and doesn't use the heap. The driver can't panic, short of counting 2^63 cycles.
 
 ## What's only tested
