@@ -34,3 +34,31 @@ README.md or NOTES.md names each of these gaps. I tried them, and they could hur
 - **Changing mode on every tick breaks the beam.** Swapping force and position holds, from a ram at 5 mm/s, does so in 0.8 s.
 - **A tear in a falling ramp can pass for unloading.** With `collapse_time: 1s`, a snap at 1 mm and then `ramp(:position, 0.0, 1.0)` ends with a broken beam, no halt and no report.
 - **Two cracks are one break, however far apart.** In a position hold, two of 12% that are ten minutes apart halt with `:broke`, dated from the first. The beam still carries 7,450 of its 9,520 N, and force control is refused for the rest of the test.
+
+## 2027-01-09, a second review, at ec0dcc1
+I looked where the first didn't, from callers on the simulated frame. I tried tests that begin under load, other thresholds, slow ramps, tears after fourteen kinds of history, cycles in compression or near the noise, and a force sensor that's late, rounded or not zeroed. I also ran 33,800 random programs on sound beams, with one or two of the settings, the valve's faults or the force's zero changed. Only a force that wasn't zeroed gave a false break, and none gave a false slip. No history made the driver miss a tear.
+
+As above, the seed is 1, all that isn't named is the default, and each segment runs until it ends.
+
+### Bugs, worst first
+1. **In a test that begins on a seated beam, a tear goes unreported, with no halt.**
+   - Input: `Beam { collapse_time: 1s }`. Seat it with `ramp(:force, 500.0, 5000.0)`, and begin a new `Driver` from the frame's next reading. Run `ramp(:force, 5000.0, 5000.0)`, start `ramp(:position, 0.0, 0.1)`, and `snap()`.
+   - Right: `:broke`, with a report of about 5,000 N. This is within rule 7, on the default frame, thresholds and beam: it carries over 2,500 N, and the load is gone in 19% of the retreat. Nothing says that a test has to begin unloaded, and the first driver, if it's kept, reports it in all of seeds 1 to 20.
+   - Seen: the load falls to 0, the ramp runs to its end, and `halt` and `break_report` are none, in all 20 seeds. It's the same at 14,000 N, after a start at 2,000 N. With a tear of 8 s that begins 1,000 ticks into `hold(:stretch, 1m)`, in place of the falling ramp, 16 of the 20 are missed.
+2. **A lower `break_share` misses tears that the default one reports.**
+   - Input: `Thresholds { break_share: 0.05 }` and `Beam { collapse_time: 500ms }`. Run `ramp(:force, 3000.0, 5000.0)`, start `ramp(:position, 0.0, 0.1)`, and `snap()`.
+   - Right: `:broke`. A break is "the loss of this share of the load", so a loss that's a break at 20% is one at 5%. With 0.2, it's reported at about 3,000 N in all of seeds 1 to 20.
+   - Seen: the whole load goes with no halt and no report, in all 20. With a tear of 5 s that begins 1,000 ticks into `hold(:stretch, 1m)`, 16 of the 20 are missed, against none at 0.2.
+3. **The simulated beam wears while the ram isn't touching it.**
+   - Input: `Beam { slack: 2.0, wear: 0.03 }`. Run `cycles(:position, -1.0, 1.0, 5.0, 10)`, which stay in the gap, and then `ramp(:position, 3.0, 1.0)`.
+   - Right: about 9,200 N. `wear` is "how fast flexing softens it", and the beam has only been flexed by 1 mm. With no wear it carries 9,527 N.
+   - Seen: 2,716 N, though the frame's true force was 0 all through the cycles. One approach across a `slack` of 20 mm costs it 44% of its stiffness.
+
+### For the owner to decide
+README.md or NOTES.md allows each of these but the first, on which they're silent. They could hurt a user.
+- **A force sensor that isn't zeroed defeats the care that's taken over gaps.** I added a constant to each force reading, as a grip's weight would. With 150 N, `ramp(:force, 1000.0, 10_000.0)` strikes `Beam { stiffness: 100_000.0, slack: 0.05 }` with 6,780 N, even after 2,000 ticks at rest. On `Beam { slack: 0.2 }`, `ramp(:position, -1.0, 0.5)` then finds that a sound clip-on has slipped, and with 300 N it reports the sound beam as broken. Should README.md say to zero it?
+- **A slow tear in a slow rising ramp is reported far too low, or never.** README.md only says that tears of over 1 s aren't tested there, and rule 7 gives no limit. Run `ramp(:force, 10_000.0, 5000.0)`, start a position ramp to 5 mm at 1 mm a minute, and `snap()`. With a `collapse_time` of 30 s the report says 5,015 N, and with 40 s it says 2,269 N, both with a stiffness under zero. With 60 s there's no halt or report, in all 20 seeds.
+- **Noise alone can count cycles,** since it's a reading that has to reach each limit. On a beam of 100,000 N/mm, `cycles(:stretch, 0.0009, 0.0012, 0.0003, 1000)` asks for swings of 1,000 N over 2,000 s. From a start at the low limit, all are counted in 17 s, and their median swing is 55 N. With twice the span and rate, it's 900 N in place of 2,000 N. Should a span of only a few times the noise be refused?
+- **A loose clip-on in a stretch hold overloads a stiff beam.** On one of 100,000 N/mm, run `ramp(:stretch, 0.001, 0.001)`, hold the stretch for 200 ticks, and `loosen_clip()`. The travel that it takes to notice brings the beam from about 3,000 N to its yield at 15,000 N, in all of seeds 1 to 6.
+- **In compression, a fatigue stop leaves the beam under its greatest load,** since cycles end at their low limit. With `wear: 0.01`, `cycles(:force, -9000.0, -1000.0, 16_000.0, 100, fatigue_stop: 0.25)` stops after 47 and keeps -9,000 N, and the beam breaks a minute later. Its mirror image keeps 1,000 N, and is whole ten minutes later.
+- **A brittle beam that's seated across a gap gets a wrong stiffness in its report.** `ramp(:position, 5.0, 0.1)` breaks `Beam { stiffness: 100_000.0, slack: 2.0, break_deflection: 0.05 }`, and the report says 33,574 N/mm against a true 66,667. With no gap, it rightly has none.
