@@ -1,6 +1,6 @@
 // A driver that's wired to a simulated frame, for the other tests to share.
 
-import beamrig { BreakReport, Driver, Ending, Machine, Output, Reading, Segment }
+import beamrig { BreakReport, Driver, Ending, Machine, Output, Reading, Segment, Thresholds, ramp }
 import beamrig/rig { Beam, Hydraulics, Rig }
 
 // One tick: what the driver put out, and the true state of the frame that it was looking at.
@@ -17,10 +17,20 @@ pub fn Bench.new(
   seed: u64 = 1,
   hydraulics: Hydraulics = Hydraulics {},
   has_stretch: Bool = true,
+  thresholds: Thresholds = Thresholds {},
 ) -> Bench {
   var rig = Rig(Machine {}, beam, hydraulics, seed)
-  driver = Driver(Machine {}, read_rig(edit rig, has_stretch))
+  driver = Driver(Machine {}, read_rig(edit rig, has_stretch), thresholds)
   Bench { rig, driver, has_stretch }
+}
+
+// Loads the beam by force, at 5,000 N/s.
+pub fn Bench.load(edit self, force: F64) { _ = @run(ramp(:force, to: force, rate: 5000.0)) }
+
+// Loads the beam, and begins a new test from there.
+pub fn Bench.seat(edit self, force: F64, thresholds: Thresholds = Thresholds {}) {
+  @load(force)
+  @driver = Driver(@driver.machine, read_rig(edit @rig, @has_stretch), thresholds)
 }
 
 fn read_rig(edit rig: Rig, has_stretch: Bool) -> Reading {

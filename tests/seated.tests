@@ -1,0 +1,48 @@
+// Tears in a test that began under load, or that has a low `break_share`.
+
+import beamrig { Mode, Thresholds, hold, ramp }
+import beamrig/rig { Beam }
+import ./bench { Bench }
+
+// Tears the beam as the position falls slowly, or in a stretch hold.
+fn expect_tear_at(edit bench: Bench, load: F64, mode: Mode) {
+  bench.load(load)
+  if mode == :position {
+    bench.driver.start(ramp(:position, to: 0.0, rate: 0.1))
+  } else {
+    bench.driver.start(hold(mode, 1m))
+    _ = bench.wait(1000)
+  }
+
+  bench.rig.snap()
+  while bench.driver.is_running() { _ = bench.tick() }
+  expect bench.driver.halt == :broke
+  expect bench.report().before.force.is_near(load, 0.05 * load) and bench.report().mode == mode
+}
+
+test "a seated beam's tear is reported from where it began" {
+  (seat, load, collapse_time, mode) = each(
+    (500.0, 5000.0, 1s, Mode.position),
+    (2000.0, 14_000.0, 1s, Mode.position),
+    (500.0, 5000.0, 8s, Mode.stretch),
+  )
+
+  var bench = Bench(Beam { collapse_time }, u64(each(1..=20)))
+  bench.seat(seat)
+  expect_tear_at(edit bench, load, mode)
+}
+
+test "a low `break_share` doesn't hide a tear" {
+  (collapse_time, mode) = each((500ms, Mode.position), (5s, Mode.stretch))
+  thresholds = Thresholds { break_share: 0.05 }
+  var bench = Bench(Beam { collapse_time }, u64(each(1..=20)), thresholds: thresholds)
+  expect_tear_at(edit bench, 3000.0, mode)
+}
+
+test "a beam that yielded as it was seated may spring back steeply" {
+  var bench = Bench(Beam { yield_force: 400.0, break_deflection: 40.0 }, u64(each(1..=20)))
+  bench.seat(500.0, Thresholds { break_share: each(0.2, 0.05) })
+  bench.load(5000.0)
+  _ = bench.run(ramp(:position, to: 0.0, rate: 0.1))
+  expect bench.driver.halt is none and bench.driver.break_report is none
+}
