@@ -1,14 +1,16 @@
 // Tears of the default beam, out to each limit that README.md gives under Tears. If a figure
 // changes here, it has to change there, and in NOTES.md.
 
-import beamrig { Mode, Segment, cycles, hold, ramp }
+import beamrig { Mode, Segment, Thresholds, cycles, hold, ramp }
 import beamrig/rig { Beam }
 import ./bench { Bench }
 import ./onsets { Seen, Sense, Tenths, bench_of, expect_tear_reported, full_scale, watch }
 
-const greatest_load = 14_000.0  // The beam yields at 15,000 N.
-const longest_retreat = 0.3     // As a share of the one that would unload a sound beam.
-const slowest_loss = 500.0      // In N/s.
+const greatest_load = 14_000.0   // The beam yields at 15,000 N.
+const longest_retreat = 0.3      // As a share of the one that would unload a sound beam.
+const slowest_loss = 500.0       // In N/s.
+const heaviest_seat = 1.0 / 7.0  // As a share of the load at which the beam tears.
+const least_break_share = 0.02
 
 // A cycle may turn this far short of its limit, since the stretch's noise is worth 67 N.
 const leeway = 100.0
@@ -24,8 +26,11 @@ fn rate_of(pace: Tenths) -> F64 { 1000.0 * (50.0).pow(F64(pace) / 10.0) }
 
 fn ticks_in(seconds: F64) -> Size { (1000.0 * seconds).to_int_clamped(0, 100_000) }
 
+// How a test begins. At 0, that's with no load and the default `break_share`.
+data Start { seat: Tenths = 0, wariness: Tenths = 0 }
+
 // Lets a test speak in newtons toward one side, whichever sensor is being followed.
-data Loading { mode: Mode, sense: Sense }
+data Loading { mode: Mode, sense: Sense, start: Start = Start {} }
 
 fn Loading.value(self, load: F64) -> F64 { load / 10_000.0 * full_scale(:usual, @mode, @sense) }
 
@@ -40,9 +45,16 @@ fn Loading.cycles(self, low: F64, high: F64, rate: F64) -> Segment {
   cycles(@mode, low: min(one, other), high: max(one, other), rate: @value(rate).abs(), count: 1000)
 }
 
-// A beam that carries this load, and will take this many seconds to tear.
-fn Loading.bench(self, load: F64, tear: F64, seed: u64) -> Bench {
+// A beam that carries this load, and will take this many seconds to tear from another.
+fn Loading.bench(self, load: F64, tear: F64, tear_load: F64, seed: u64) -> Bench {
   var bench = bench_of(Beam {}, ticks_in(tear) * 1ms, seed)
+  start = each(Start {}, @start)
+  if start != Start {} {
+    seat = between(0.0, heaviest_seat * tear_load, start.seat)
+    break_share = between(0.2, least_break_share, start.wariness)
+    bench.seat(@value(1.0).sign() * seat, Thresholds { break_share })
+  }
+
   _ = bench.run(@ramp(load, 20_000.0))
   bench
 }
@@ -66,7 +78,7 @@ test "a tear in a ramp that rises at any rate is reported, down to the least loa
   seed: u64,
 ) {
   start = between(least_load(loading.mode), greatest_load, load)
-  var bench = loading.bench(start - 100.0, between(0.0, 1.0, tear).powi(2), seed)
+  var bench = loading.bench(start - 100.0, between(0.0, 1.0, tear).powi(2), start, seed)
   bench.driver.start(loading.ramp(90_000.0, rate_of(pace)))
   before = loading.watch_until(edit bench, start, is_rising: true)
   expect_tear_reported(edit bench, before, 1500)
@@ -77,7 +89,7 @@ test "at 2,000 N/s, a tear of 0.35 s is reported from its start, and one of 1 s 
 ) {
   (tear, load) = each((0.35, 10_000.0), (1.0, 10_600.0))
   loading = Loading { mode: :force, sense: :tension }
-  var bench = loading.bench(9000.0, tear, seed)
+  var bench = loading.bench(9000.0, tear, load, seed)
   bench.driver.start(loading.ramp(90_000.0, 2000.0))
   before = loading.watch_until(edit bench, 10_000.0, is_rising: true)
   expect_tear_reported(edit bench, before, 1500)
@@ -92,7 +104,7 @@ test "a tear in a hold is reported, down to the slowest loss" (
 ) {
   start = between(least_load(loading.mode), 6000.0, load)
   tear = start / slowest_loss / F64(1 + haste)
-  var bench = loading.bench(start, tear, seed)
+  var bench = loading.bench(start, tear, start, seed)
   bench.driver.start(hold(loading.mode, 1m))
   before = watch(edit bench, 600)
   expect_tear_reported(edit bench, before, ticks_in(tear) + 200)
@@ -107,7 +119,7 @@ test "a tear in a ramp that falls at any rate is reported, up to the longest ret
 ) {
   (start, rate) = (between(least_load(loading.mode), greatest_load - 1000.0, load), rate_of(pace))
   seconds = between(0.0, longest_retreat, tear) * start / rate
-  var bench = loading.bench(min(start + 0.3 * rate, greatest_load), seconds, seed)
+  var bench = loading.bench(min(start + 0.3 * rate, greatest_load), seconds, start, seed)
   bench.driver.start(loading.ramp(0.0, rate))
   before = loading.watch_until(edit bench, start + rate / 1000.0, is_rising: false)
   expect_tear_reported(edit bench, before, ticks_in(seconds) + 500)
@@ -149,7 +161,7 @@ test "a quick tear is reported in cycles of any depth, even those that reverse t
   (low, rate) = (high * between(0.8, -1.0, depth), rate_of(pace))
   start = between(max(low, least) + leeway, high - leeway, place)
   seconds = between(0.0, min(0.3, longest_retreat * start / rate), tear)
-  var bench = loading.bench(high, seconds, seed)
+  var bench = loading.bench(high, seconds, start, seed)
   bench.driver.start(loading.cycles(low, high, rate))
   expect_tear_in_cycle_reported(edit bench, loading, low, start, is_rising, 1000)
 }
@@ -167,9 +179,9 @@ test "a tear of up to half a cycle is reported in cycles that keep half of their
   low = between(least_load(loading.mode), greatest_load / 2.0, load)
   (high, rate) = (low / between(0.9, 0.5, depth), rate_of(pace))
   half_cycle = (high - low) / rate
-  var bench = loading.bench(high, between(0.0, min(half_cycle, 2.0), tear), seed)
-  bench.driver.start(loading.cycles(low, high, rate))
   start = between(low + leeway, high - leeway, place)
+  var bench = loading.bench(high, between(0.0, min(half_cycle, 2.0), tear), start, seed)
+  bench.driver.start(loading.cycles(low, high, rate))
   expect_tear_in_cycle_reported(
     edit bench,
     loading,
@@ -184,7 +196,7 @@ test "a tear of up to half a cycle is reported in cycles that keep half of their
 test "force control halts on a tear that's under the least load, and the ram stops" (seed: u64) {
   (load, tear) = each((3358.0, 0.188), (2000.0, 0.25), (1000.0, 0.05), (1000.0, 1.0))
   loading = Loading { mode: :force, sense: :compression }
-  var bench = loading.bench(load, tear, seed)
+  var bench = loading.bench(load, tear, load, seed)
   bench.driver.start(loading.ramp(90_000.0, 4200.0))
   bench.rig.snap()
   _ = bench.wait(1500)

@@ -1,8 +1,9 @@
 // Tears in a test that began under load, or that has a low `break_share`.
 
-import beamrig { Mode, Thresholds, hold, ramp }
+import beamrig { Mode, Thresholds, cycles, hold, ramp }
 import beamrig/rig { Beam }
 import ./bench { Bench }
+import ./onsets { Tenths, bench_of, expect_tear_reported, watch }
 
 // Tears the beam as the position falls slowly, or in a stretch hold.
 fn expect_tear_at(edit bench: Bench, load: F64, mode: Mode) {
@@ -45,4 +46,32 @@ test "a beam that yielded as it was seated may spring back steeply" {
   bench.load(5000.0)
   _ = bench.run(ramp(:position, to: 0.0, rate: 0.1))
   expect bench.driver.halt is none and bench.driver.break_report is none
+}
+
+test "no springback from an unseen yield is a break, or the start of a later tear" (
+  seat: Tenths,
+  yield_share: Tenths,
+  wariness: Tenths,
+  pace: Tenths,
+  is_cycled: Bool,
+  seed: u64,
+) {
+  force = 700.0 + 50.0 * F64(seat)
+  beam = Beam { yield_force: force * (0.5 + 0.06 * F64(yield_share)) }
+  var bench = bench_of(beam, 50ms, seed)
+  bench.seat(force, Thresholds { break_share: 0.2 - 0.015 * F64(wariness) })
+  bench.load(6500.0)
+
+  (top, rate) = (bench.rig.travel, 0.1 + 0.07 * F64(pace))
+  if is_cycled {
+    _ = bench.run(cycles(:position, top - 1.0, top, rate: 10.0 * rate, count: 2))
+    _ = bench.run(ramp(:position, to: top, rate: 10.0 * rate))
+  }
+
+  bench.driver.start(ramp(:position, to: 0.0, rate))
+
+  // The springback is over within 0.3 mm, and the tear is a second after that.
+  _ = bench.wait((300.0 / rate + 900.0).to_int_clamped(0, 10_000))
+  before = watch(edit bench, 100)
+  expect_tear_reported(edit bench, before, 200)
 }
