@@ -18,6 +18,7 @@ Rules 6 to 8 hold wherever the readings can tell a tear from softening or unload
    - A tear that's beyond rule 7's limits may be reported from partway down.
 7. A beam that sheds its load, well beyond what the ram's retreat explains, is reported as broken, whichever way the ram is moving. The limits:
    - It carries at least 2,500 N, or 4,000 N in force control.
+   - The test began with no more than a seventh of that load on it. A lower `break_share`, down to 0.02, hides nothing.
    - In a hold, it loses at least 500 N/s.
    - In a falling ramp, the load is gone within 30% of the retreat that would unload a sound beam.
    - In cycles that keep half of their load, it's gone within half a cycle and within 2 s. In deeper ones, it's gone within 0.3 s and within that 30%.

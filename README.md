@@ -184,6 +184,7 @@ Timber and concrete tear over some tenths of a second. The driver may halt with 
 
 That rule has limits. The figures are for the default frame, thresholds and beam, at 1,000 to 50,000 N/s or the same speeds in the other modes. tests/limits.tests draws tears out to each of them.
 - **A light load.** The rest is for a tear that begins at 2,500 N or more, and in force control at 4,000 N or more. There a ram that's halted in mid-chase coasts and comes back by about 0.2 mm, which could have unloaded a sound beam, so a lighter tear may be left as `:gave_way`.
+- **A seated start.** The rest is for a test that began with no more than a seventh of the load at which the beam tears, and for a `break_share` of 0.02 to 0.2. The beam may have yielded unseen under its seat, and would then spring back steeply through twice that load. So with more, a tear in its first retreat, or in a stretch hold, may pass for springback. If it did yield there, a tear within a second of that springback may be reported from the top of it.
 - **In ramps and holds,** force control makes up the load that a slow tear loses. If it gets 200 N higher, the report is of that later peak, with more travel and less stiffness. At 2,000 N/s that happens to tears of more than about 0.35 s, and one of 1 s reads 6% high. In a rising ramp, tears of over 1 s aren't tested. In a hold, a tear that loses under 500 N/s may be reported from partway down, in the wrong mode, or not at all.
 - **While the ram backs off,** a tear is a break if the load is gone within 30% of the retreat that would unload a sound beam. From there to 50% it depends on the load and the noise. A slower one passes for unloading. Position control usually catches it if the ram comes back, but stretch control halts with `:gave_way` and no report, and a ramp down to zero ends with no halt at all.
 - **In cycles that keep at least half of their load,** a tear that's over within half a cycle, and within 2 s, is reported from where it began. **In deeper cycles,** it has to be over within 0.3 s and within that 30%. Either way, the cycle that was under way may still be counted. A slower tear may be reported from a later and lower peak, or be left as `:gave_way`, or pass for wear, with no report and its cycles counted, which in position control goes on until `:load_gone`. So may one that's still under way as the load passes through zero.

@@ -2,6 +2,7 @@
 // halt or turn back, so it shows as a run of small losses, between which the specimen looks sound.
 
 import ./machine { Machine }
+import ./springback { Allowance }
 import ./thresholds { Thresholds }
 import ./units { Mode, Sample }
 
@@ -37,10 +38,18 @@ fn Mark.loss(self, now: Sample, slope: F64) -> F64 {
   @load() - slope * @retreat(now) - @force.sign() * now.force
 }
 
+// The load that's gone since the mark, and that one bound or the other says isn't springback.
+fn Mark.whole_loss(self, now: Sample, springback: Allowance) -> F64 {
+  beyond_seen = @loss(now, whole_margin * springback.seen_slope)
+  if beyond_seen >= springback.unseen_loss { return beyond_seen }
+  @loss(now, whole_margin * springback.slope)
+}
+
 data Fall {
   start: Mark,
   last_seen: Sample,
-  left: F64,  // The share of the load that its small losses have left, or that's been regained.
+  left: F64,   // The share of the load that its small losses have left, or that's been regained.
+  doubt: F64,  // While all of its small losses could have been springback, the most that could be.
 }
 
 pub type FallWatch {
@@ -96,10 +105,17 @@ pub fn FallWatch.onset(self, thresholds: Thresholds, now: Sample) -> Onset? {
 }
 
 // Begins a fall, or keeps up the one that's under way.
-pub fn FallWatch.suspect(edit self, thresholds: Thresholds, now: Sample, loss: F64 = 0.0) {
+pub fn FallWatch.suspect(
+  edit self,
+  thresholds: Thresholds,
+  now: Sample,
+  loss: F64 = 0.0,
+  doubt: F64 = 0.0,
+) {
   if @mark.load() < thresholds.min_break_drop { return }
-  fall = @fall else Fall { start: @mark, last_seen: now, left: 1.0 }
-  @fall = Fall { ..fall, last_seen: now, left: fall.left * (1.0 - max(loss, 0.0) / @mark.load()) }
+  fall = @fall else Fall { start: @mark, last_seen: now, left: 1.0, doubt }
+  left = fall.left * (1.0 - max(loss, 0.0) / @mark.load())
+  @fall = Fall { ..fall, last_seen: now, left, doubt: min(fall.doubt, doubt) }
 }
 
 // Returns where the fall began, once it amounts to a break.
@@ -109,7 +125,7 @@ pub fn FallWatch.observe(
   thresholds: Thresholds,
   here: Onset,
   is_halted: Bool,
-  springback: F64,
+  springback: Allowance,
 ) -> Onset? {
   @last_drop = @last.sample.load() - here.sample.load()
   @last = here
@@ -122,12 +138,16 @@ pub fn FallWatch.observe(
   // doesn't let a long retreat excuse what's lost before and after it.
   held = fall.start.load()
   fall.left = max(fall.left, min(now.load() / held, 1.0))
-  loss = max(fall.start.loss(now, whole_margin * springback), (1.0 - fall.left) * held)
-  if thresholds.is_break(held, loss) { return fall.start.onset }
+  loss = max(fall.start.whole_loss(now, springback), (1.0 - fall.left) * held)
+  if thresholds.is_break(held, loss) and loss >= fall.doubt { return fall.start.onset }
 
   // A retreat hides further losses, so the fall lasts while the load is short and still dropping.
-  is_short = fall.start.loss(now, suspect_margin * springback) >= drop
-  if is_short and now.load() <= fall.last_seen.load() - drop { fall.last_seen = now }
+  // But one that may only be springback is over once it's no longer steep.
+  slope = suspect_margin * springback.seen_slope
+  is_short = fall.start.loss(now, slope) >= drop
+  dropped = fall.last_seen.load() - now.load()
+  is_steep = dropped > slope * (now.travel - fall.last_seen.travel).abs()
+  if is_short and dropped >= drop and (fall.doubt == 0.0 or is_steep) { fall.last_seen = now }
 
   // Only carrying a load shows that the specimen is sound. A halted ram may add some as it coasts.
   has_held = now.load() >= drop and now.time - fall.last_seen.time > thresholds.tear_pause
@@ -141,14 +161,16 @@ fn FallWatch.watch_for_loss(
   machine: Machine,
   thresholds: Thresholds,
   here: Onset,
-  springback: F64,
+  springback: Allowance,
 ) {
-  (now, slope) = (here.sample, suspect_margin * springback)
+  (now, slope) = (here.sample, suspect_margin * springback.seen_slope)
   @mark.follow_ram(now)
   loss = @mark.loss(now, slope)
   is_lost = loss >= thresholds.min_break_drop
   if is_lost {
-    @suspect(thresholds, now, @mark.loss(now, step_margin * springback))
+    is_sure = @mark.loss(now, suspect_margin * springback.slope) > 0.0
+    doubt = if is_sure { 0.0 } else { springback.unseen_loss }
+    @suspect(thresholds, now, @mark.loss(now, step_margin * springback.slope), doubt)
   }
 
   // A retreat that may be noise mustn't move the mark, or it would excuse a slow tear bit by bit.

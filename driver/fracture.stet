@@ -79,7 +79,7 @@ pub fn FractureWatch.observe(
 
   @springback.observe(machine, thresholds, now)
   here = Onset { sample: now, stiffness: stiffness.settled_value(), mode }
-  torn = @fall_watch.observe(machine, thresholds, here, is_halted, @springback.most(machine))
+  torn = @fall_watch.observe(machine, thresholds, here, is_halted, @springback.allowance(machine))
   if torn is some(onset) { :broken(onset) } else { verdict }
 }
 

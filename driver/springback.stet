@@ -21,14 +21,26 @@ fn steeper(best: Chord, next: Chord) -> Chord {
   if is_as_steep { Chord { ..best, most: min(best.most, next.most) } } else { best }
 }
 
+// Two bounds on the load that a sound specimen gives up in a retreat. Each holds by itself.
+pub data Allowance {
+  slope: F64,  // In N/mm.
+
+  // It keeps to this slope too, but for a part of its springback that may not have been seen.
+  seen_slope: F64,
+  unseen_loss: F64,
+}
+
 pub type Springback {
   steepest: Chord = Chord { least: 0.0, most: 0.0 },
+  seen: Chord = Chord { least: 0.0, most: 0.0 },  // The same, but no falling load has steepened it.
+  greatest_load: F64 = 0.0,
   chord_start: Sample,
   peak: Sample?,  // The end of the latest loading, until the chord down from it has been measured.
 
-  // The specimen may have yielded unseen, under a preload or within the first chord. So nothing is
-  // known until it has sprung back, or the load at that chord's end is too small to matter.
-  unseen_load: F64? = none,
+  // The specimen may have yielded unseen, under a preload or within the first chord, and then gives
+  // up this much load steeply. So the slope isn't known until it has sprung back, or this is too
+  // little to matter.
+  unseen_loss: F64? = none,
   is_known: Bool = false,
 }
 
@@ -51,17 +63,29 @@ pub fn Springback.most(self, machine: Machine) -> F64 {
   if @is_known { @steepest.most } else { machine.frame_stiffness }
 }
 
+// A first springback that's steep may be a tear. It can't be told from one until it has lost more
+// than a specimen could that had yielded unseen.
+pub fn Springback.allowance(self, machine: Machine) -> Allowance {
+  slope = @most(machine)
+  if @unseen_loss is some(unseen_loss) and unseen_loss < @greatest_load {
+    Allowance { slope, seen_slope: min(@seen.most, slope), unseen_loss }
+  } else {
+    Allowance { slope, seen_slope: slope, unseen_loss: 0.0 }
+  }
+}
+
 pub fn Springback.observe(edit self, machine: Machine, thresholds: Thresholds, now: Sample) {
   @follow_unloading(machine, thresholds, now)
   chord = chord_between(machine, thresholds, @chord_start, now) else return
   if now.load() > @chord_start.load() {
-    @steepest = steeper(@steepest, chord)
-    @peak = @peak else now
+    (@steepest, @seen) = (steeper(@steepest, chord), steeper(@seen, chord))
+    (@peak, @greatest_load) = (@peak else now, max(@greatest_load, now.load()))
 
     // A specimen springs back through twice the load at which it yields.
-    unseen_load = @unseen_load else now.load()
-    @unseen_load = unseen_load
-    if 2.0 * unseen_load <= thresholds.break_share * now.load() { @is_known = true }
+    if not @is_known {
+      unseen_loss = @unseen_loss else (2.0 * now.load())
+      (@unseen_loss, @is_known) = (unseen_loss, unseen_loss <= thresholds.break_share * now.load())
+    }
   }
 
   @chord_start = now
@@ -79,6 +103,7 @@ fn Springback.follow_unloading(edit self, machine: Machine, thresholds: Threshol
     chord = chord_between(machine, thresholds, peak, now) else return
     @peak = none
     if chord.least > machine.frame_stiffness { return }  // No specimen is that stiff. It's a crack.
+    if chord.most < @seen.most { @seen = chord }
     if chord.most < @steepest.most or not @is_known { (@steepest, @is_known) = (chord, true) }
   }
 }
