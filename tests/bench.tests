@@ -18,9 +18,10 @@ pub fn Bench.new(
   hydraulics: Hydraulics = Hydraulics {},
   has_stretch: Bool = true,
   thresholds: Thresholds = Thresholds {},
+  machine: Machine = Machine {},
 ) -> Bench {
-  var rig = Rig(Machine {}, beam, hydraulics, seed)
-  driver = Driver(Machine {}, read_rig(edit rig, has_stretch), thresholds)
+  var rig = Rig(machine, beam, hydraulics, seed)
+  driver = Driver(machine, read_rig(edit rig, has_stretch), thresholds)
   Bench { rig, driver, has_stretch }
 }
 
