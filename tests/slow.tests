@@ -1,8 +1,9 @@
 // Machines whose valve opens more slowly than the default one's, or whose tick is longer.
 
-import beamrig { Machine, cycles, ramp }
+import beamrig { Bounds, Limits, Machine, Mode, Segment, cycles, ramp }
 import beamrig/rig { Beam }
 import ./bench { Bench }
+import ./onsets { Tenths }
 
 const machines = [
   Machine { max_valve_step: 100 },
@@ -34,4 +35,97 @@ test "a fast position ramp doesn't fly past its target" {
   ticks = bench.run(ramp(:position, to: 3.3, rate: 50.0))
   expect ticks.size * machine.period <= 5s
   expect (ticks + bench.wait(1000)).all(tick => tick.travel <= 3.35) and bench.driver.halt is none
+}
+
+// README.md gives the figures in the rest of this file.
+data Slowness { valve: Tenths, tick: Tenths }
+
+// The valve takes from 20 ms to 1 s to open, or one tick, and a tick takes from 0.5 to 5 ms.
+fn Slowness.machine(self) -> Machine {
+  period = 500us + @tick * 450us
+  opening_time = if @valve == 0 { 0.0 } else { 0.02 * (50.0).pow(F64(@valve - 1) / 9.0) }
+  step = (32_767.0 * period.float_seconds() / opening_time).ceil().to_int_clamped(1, 32_767)
+  Machine { period, max_valve_step: step }
+}
+
+type Load = Int where -12 <= it <= 12  // In kN.
+data Move { to: Load, back_to: Load?, pace: Tenths }
+type Moves = List<Move> where it.size <= 3
+
+// The scale is the mode's value for each newton. The rates are worth 4 to 1,000 mm/s.
+fn Move.segment(self, mode: Mode, scale: F64, stiffness: F64) -> Segment {
+  (one, rate) =
+    (1000.0 * F64(@to) * scale, 4.0 * (250.0).pow(F64(@pace) / 10.0) * stiffness * scale)
+  if @back_to is some(load) and load != @to {
+    other = 1000.0 * F64(load) * scale
+    return cycles(mode, low: min(one, other), high: max(one, other), rate, count: 2)
+  }
+
+  ramp(mode, to: one, rate)
+}
+
+test "no ramp or cycle passes its target by 0.04 mm, however slow the machine" (
+  slowness: Slowness,
+  mode: Mode,
+  firmness: Tenths,
+  may_yield: Bool,
+  first: Move,
+  more: Moves,
+  seed: u64,
+) {
+  beam = Beam {
+    stiffness: 1000.0 * (100.0).pow(F64(firmness) / 10.0),
+    yield_force: if may_yield and mode == :force { 7000.0 } else { 15_000.0 },
+    break_deflection: 100.0,
+  }
+
+  stiffness = 1.0 / (1.0 / beam.stiffness + 1.0 / 200_000.0)
+  scale = match mode {
+    :position => 1.0 / stiffness
+    :force => 1.0
+    :stretch => beam.stretch_ratio / beam.stiffness
+  }
+
+  var bench = at_rest(slowness.machine(), beam, seed)
+  for move in [first] + more {
+    ends =
+      [bench.rig.force, 1000.0 * F64(move.to), 1000.0 * F64(move.back_to else move.to)].sorted()
+    (least, most) = (ends[0] - 0.04 * stiffness, ends[2] + 0.04 * stiffness)
+    ticks = bench.run(move.segment(mode, scale, stiffness)) + bench.wait(500)
+    expect ticks.all(tick => least <= tick.force <= most)
+    expect bench.ending().reason == :finished
+  }
+}
+
+test "a slow machine keeps a ramp's rate once its valve has opened" (
+  slowness: Slowness,
+  seed: u64,
+) {
+  machine = slowness.machine()
+  var bench = at_rest(machine, Beam { slack: 100.0 }, seed)
+  ticks = bench.run(ramp(:position, to: 45.0, rate: 10.0))
+  for at, tick in ticks {
+    seconds = ((at + 1) * machine.period).float_seconds()  // The setpoint moves on the first tick.
+    if 1.5 <= seconds <= 4.0 { expect tick.travel.is_near(10.0 * seconds, 0.01) }
+  }
+
+  expect ticks.size * machine.period <= 6s
+}
+
+test "a slow valve coasts further after a halt, and comes back without swinging past" {
+  (step, coast) = each((1600, 0.05), (200, 0.2), (100, 0.36))
+  var bench = at_rest(Machine { max_valve_step: step }, Beam { slack: 100.0 }, 1)
+  limits = Limits { travel: Bounds { upper: 10.0 } }
+  _ = bench.run(ramp(:position, to: 40.0, rate: 10.0, limits: limits))
+  travels = bench.wait(2000).map(tick => tick.travel - 10.0)
+  expect travels.max() is some(furthest) and furthest.is_near(coast, 0.015)
+  expect travels.all(travel => travel > -0.01)
+}
+
+test "a trim that a fast leg has wound the wrong way doesn't stall a braked ram" {
+  machine = Machine { period: 1400us, max_valve_step: 32_767 }
+  beam = Beam { stiffness: 1000.0, yield_force: 7000.0, break_deflection: 100.0 }
+  var bench = at_rest(machine, beam, 0)
+  _ = bench.run(ramp(:force, to: 0.0, rate: 3980.0)) + bench.wait(500)
+  expect bench.run(cycles(:force, low: -8000.0, high: 4000.0, rate: 62_931.0, count: 2)).size < 3000
 }
