@@ -40,6 +40,7 @@ These hold too.
 15. In force or position control, fitting the clip-on or taking it off changes no valve command by itself.
 16. While the clip-on is off, no stretch reading has any effect, unless it's the first after a fitting.
 17. A clip-on that's fitted in mid-test is watched as closely, and followed as well, as one that was on from the start. Like that one, it has to see the ram move about 0.01 mm before stretch control is tuned to it, so a ramp that starts sooner lags at first.
+18. Within README.md's limits, a slow valve or tick never makes a segment overload the beam.
 
 ## Other rules
 - A break is a change of mode too, so its tick repeats the last valve command. Position control closes the valve from the next tick on.

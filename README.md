@@ -168,6 +168,13 @@ Stretch control has to learn how the stretch follows the ram, over the first 0.0
 
 Force control may be going much faster than its rate suggests, as when it chases a tear or has just met the specimen. At 10,000 N/s, a ramp that's making up the lag from a gap can pass a stop by 2,000 N, so seat the specimen in position control.
 
+## Slower machines
+If `max_valve_step` is low or `period` is long, ramps and cycles are slowed as they near a target, by as much as the valve needs to stop there. They keep their rate elsewhere. The default machine needs none of this.
+
+These limits are for a valve that opens fully within 1 s, which is a step of 33 for each ms of the period, and a period of up to 5 ms, with the other settings at their defaults. tests/slow.tests draws cases out to them.
+- **A ramp or a cycle that starts from rest passes its target by under 0.04 mm,** on beams of 1,000 to 100,000 N/mm, at any rate. That's 400 N on the default beam, where the default machine passes by 0.025 mm. Tick for two seconds first, so that the driver finds the valve's leak.
+- **A slower machine coasts further after a halt,** and past an end condition, or when a segment is replaced at speed. From 10 mm/s in position control, it's 0.2 mm with a step of 200, and 0.36 mm with one of 100, against 0.05 mm. That grows with the square of the speed. The figures in the other sections are for the default machine.
+
 ## Gaps
 A gap looks like a very soft specimen. So while the load is under `contact_force`, force control moves the ram no faster than 20 × `bandwidth` × `contact_force` / `frame_stiffness`, which is 0.5 mm/s by default. A ramp or a cycle lags there, even on a soft beam. Once it's under load it makes that up, in about 0.1 s if the valve allows, and is faster than you asked for while it does. There's no cap on the speed under load.
 

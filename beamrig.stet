@@ -648,10 +648,19 @@ fn Driver.slope(self) -> F64 {
 // Dividing by the slope is what retunes the loop: a softer specimen needs more travel for a newton.
 fn Driver.demand(edit self, measured: F64) -> Demand {
   slope = @slope()
+
+  // The slope is too low just after a turn from a yield, and a slow valve couldn't stop in time.
+  steepest = if @motion.mode == :force {
+    max(slope, @fracture_watch.elastic_slope(@machine))
+  } else {
+    slope
+  }
+
   demand = Demand {
     mode: @motion.mode,
     error: (@motion.setpoint - measured) / slope,
     speed: @motion.rate / slope,
+    room: (@motion.target() - measured) / steepest,
 
     // A ram that's making up a creep's lag is so fast that the usual fade could overload the beam.
     is_urgent: @halt is some(:beyond_limit(_, _)) and @creep.lag.abs() > @thresholds.contact_force,

@@ -59,7 +59,7 @@ pub fn Creep.restrain(
       creep_in_contacts * machine.bandwidth * thresholds.contact_force / machine.frame_stiffness
     wanted = demand.speed + machine.bandwidth * demand.error
     @lag = demand.error * slope
-    @move_at(machine, now, wanted.clamp(-limit, limit))
+    Demand { ..@move_at(machine, now, wanted.clamp(-limit, limit)), room: demand.room }
   }
 }
 
@@ -77,7 +77,7 @@ fn Creep.catch_up(edit self, machine: Machine, demand: Demand, slope: F64) -> De
   distance = (@lag / slope).clamp(min(demand.error, 0.0), max(demand.error, 0.0))
   @lag = distance * slope * (1.0 - catch_up_share * machine.pace())
   Demand {
-    mode: :force,
+    ..demand,
     error: demand.error - distance,
     speed: demand.speed + catch_up_share * machine.bandwidth * distance,
   }

@@ -83,6 +83,11 @@ pub fn FractureWatch.observe(
   if torn is some(onset) { :broken(onset) } else { verdict }
 }
 
+// The specimen springs back at least this steeply, in N/mm, even if it's yielding now.
+pub fn FractureWatch.elastic_slope(self, machine: Machine) -> F64 {
+  min(@springback.least(), machine.frame_stiffness)
+}
+
 // The driver may have halted on a tear that it was hiding, in which case the load is about to fall.
 pub fn FractureWatch.note_halt(edit self, thresholds: Thresholds, now: Sample) {
   @halted_at = now.time

@@ -2,6 +2,13 @@ import ./units { Fraction, Mode, Positive, Quantity, Valve, valve_full }
 
 pub type ValveStep = Int where 1 <= it <= valve_full
 
+// Braking counts on this share of the valve's step, which leaves the rest for corrections.
+const braking_share = 0.7
+
+// A valve that steps by more than this share of its range is no use for braking, since it takes
+// some ticks to see how steeply the load is rising.
+const greatest_step_share = 0.05
+
 // What the driver has to know about its frame. The defaults describe a 100 kN teaching frame.
 pub data Machine {
   period: Duration = 1ms,  // The time from one tick to the next.
@@ -32,6 +39,24 @@ pub fn Machine.leak_error(self) -> F64 { @max_null_offset * @top_speed / @bandwi
 // How far the ram goes at this command, in mm, while the slowest valve that's allowed responds.
 pub fn Machine.coast(self, valve: Valve) -> F64 {
   F64(valve.abs()) / F64(valve_full) * @top_speed / (4.0 * @bandwidth)
+}
+
+fn Machine.step_share(self) -> F64 {
+  min(F64(@max_valve_step) / F64(valve_full), greatest_step_share)
+}
+
+// Near a target, the loop takes `pace` off the ram's speed in each tick. This says whether the
+// valve can do that from full speed, give or take a tenth, and so needs no braking.
+pub fn Machine.keeps_up(self) -> Bool { @pace() <= 1.1 * @step_share() }
+
+// The speed from which the valve can stop the ram within this distance, after a tick and the
+// slowest response that's allowed. It's never so low that the leak couldn't be corrected.
+pub fn Machine.stoppable_speed(self, distance: F64) -> F64 {
+  seconds = @period.float_seconds()
+  braking = braking_share * @step_share() * @top_speed / seconds
+  lost = braking * (seconds + 1.0 / (4.0 * @bandwidth))
+  speed = (lost * lost + 2.0 * braking * max(distance, 0.0)).sqrt() - lost
+  max(speed, @max_null_offset * @top_speed)
 }
 
 pub fn Machine.noise(self, mode: Mode) -> Positive {

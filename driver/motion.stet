@@ -41,6 +41,15 @@ pub fn Motion.new(mode: Mode, setpoint: F64, action: Action?) -> Motion {
 
 pub fn Motion.is_at_rest(self) -> Bool { @action is none | some(:hold(_)) }
 
+// Where the ram next has to stop.
+pub fn Motion.target(self) -> F64 {
+  match @action {
+    some(:ramp(ramp)) => ramp.to
+    some(:cycles(cycles)) => if @has_reached_high { cycles.low } else { cycles.high }
+    some(:hold(_)) | none => @setpoint
+  }
+}
+
 pub fn Motion.is_running_ramp(self, segment: Segment) -> Bool {
   segment.mode == @mode and segment.action is :ramp(_) and @action == segment.action
 }

@@ -11,7 +11,21 @@ const urgent_haste = 4.0
 
 // What's asked of the ram: a distance to make up, in mm, and a speed to keep. The units are the
 // same in every mode, so one loop and one integral term serve them all.
-pub data Demand { mode: Mode, error: F64, speed: F64, is_urgent: Bool = false }
+pub data Demand {
+  mode: Mode,
+  error: F64,
+  speed: F64,
+  room: F64 = 0.0,  // From the ram to where it has to stop.
+  is_urgent: Bool = false,
+}
+
+// The most flow in one direction from which the ram can stop in its room, and can stop gaining on
+// its setpoint once it's there.
+fn Demand.most_flow(self, machine: Machine, sign: F64) -> F64 {
+  if machine.keeps_up() { return F64.infinity() }
+  catching_up = max(sign * @speed, 0.0) + machine.stoppable_speed(sign * @error)
+  min(catching_up, machine.stoppable_speed(sign * @room)) / machine.top_speed
+}
 
 pub type Servo {
   pub readonly valve: Valve = 0,
@@ -39,14 +53,18 @@ pub fn Servo.steer(edit self, machine: Machine, demand: Demand) {
 
   @fade = max(@fade - @haste * machine.pace(), 0.0)
   correction = machine.bandwidth * demand.error / machine.top_speed
-  flow = demand.speed / machine.top_speed + correction + @trim
+  asked = demand.speed / machine.top_speed + correction
+  most = demand.most_flow(machine, asked.sign())
+  flow = min(asked.abs(), most).copysign(asked) + @trim
   own = flow.clamp(-1.0, 1.0) * F64(valve_full)
   wanted = (own + @fade * (@inherited - own)).round().to_int_clamped(-valve_full, valve_full)
   @valve = wanted.clamp(@valve - machine.max_valve_step, @valve + machine.max_valve_step)
 
-  // While the valve can't do as it's asked, the error says nothing about its leak.
-  if @valve == wanted and flow.abs() < 1.0 and @fade == 0.0 {
-    limit = machine.max_null_offset
+  // While the valve can't do as it's asked, the error says nothing about its leak. But a trim
+  // that's wrong could stall a ram that's braked to a crawl.
+  limit = machine.max_null_offset
+  is_braked = asked.abs() > most > 2.0 * limit
+  if @valve == wanted and flow.abs() < 1.0 and not is_braked and @fade == 0.0 {
     @trim = (@trim + correction * machine.pace() / trim_slowness).clamp(-limit, limit)
   }
 }
