@@ -3,6 +3,7 @@
 import beamrig { Mode, hold, ramp }
 import beamrig/rig { Beam }
 import ./bench { Bench }
+import ./onsets { Sense, Tenths, bench_of }
 
 fn held_in(mode: Mode, time: Duration) -> Bench {
   var bench = Bench(Beam { wear: 0.01 })
@@ -55,4 +56,54 @@ test "a slow tear still halts a force hold, and is reported" {
   bench.rig.snap()
   expect bench.wait(25_000).all(tick => tick.travel <= 1.7) and bench.driver.halt == :broke
   expect bench.report().before.force.is_near(10_000.0, 200.0)
+}
+
+// Softens the beam on each tick, so that it would deflect at this speed under a steady force.
+fn creep(edit bench: Bench, speed: F64, ticks: Size) {
+  for _ in 0..ticks {
+    deflection = bench.rig.travel - bench.rig.force / 200_000.0
+    bench.rig.crack(speed / 1000.0 / deflection.abs())
+    _ = bench.tick()
+  }
+}
+
+test "no creep of under 0.001 mm/s halts a hold, or changes the stiffness then or afterward" (
+  mode: Mode,
+  sense: Sense,
+  firmness: Tenths,
+  haste: Tenths,
+  has_ended: Bool,
+  seed: u64,
+) {
+  beam = Beam { stiffness: 1000.0 * (30.0).pow(F64(firmness) / 10.0) }
+  var bench = bench_of(beam, 0s, seed)
+  bench.load(if sense == :tension { 10_000.0 } else { -10_000.0 })
+  measured = bench.driver.stiffness() else panic("no stiffness")
+  bench.driver.start(hold(mode, if has_ended { 1ms } else { 1h }))
+  creep(edit bench, 0.00009 * F64(1 + haste), 60_000)
+  expect bench.driver.halt is none
+
+  // The stride that was under way may still end, by noise. So may one on the way down.
+  (least, most) = (0.9 * measured - 300.0, 1.1 * measured + 300.0)
+  expect_stiffness(bench, least, most)
+  _ = bench.run(ramp(:position, to: bench.rig.travel - 0.015 * bench.rig.force.sign(), rate: 0.1))
+  expect_stiffness(bench, least, most)
+}
+
+test "a beam that creeps faster than that gives way" {
+  (speed, ticks) = each((0.002, 500_000), (0.005, 130_000))
+  var bench = Bench()
+  bench.load(10_000.0)
+  creep(edit bench, speed, ticks)
+  expect bench.driver.halt == :gave_way
+}
+
+test "steps of less than a stride, with long holds between, still show the stiffness" {
+  var bench = Bench(Beam { stiffness: 100_000.0 })
+  for step in 1..=28 {
+    bench.load(500.0 * F64(step))
+    _ = bench.run(hold(:force, 20s))
+  }
+
+  expect bench.driver.stiffness() is some(stiffness) and stiffness.is_near(66_667.0, 3000.0)
 }
