@@ -41,6 +41,7 @@ These hold too.
 16. While the clip-on is off, no stretch reading has any effect, unless it's the first after a fitting.
 17. A clip-on that's fitted in mid-test is watched as closely, and followed as well, as one that was on from the start. Like that one, it has to see the ram move about 0.01 mm before stretch control is tuned to it, so a ramp that starts sooner lags at first.
 18. Within README.md's limits, a slow valve or tick never makes a segment overload the beam.
+19. Slow creep isn't taken for a failure. A beam that carries its load in a hold, while the ram creeps at under 0.001 mm/s, isn't giving way, and keeps its last measured stiffness.
 
 ## Other rules
 - A break is a change of mode too, so its tick repeats the last valve command. Position control closes the valve from the next tick on.
@@ -57,7 +58,7 @@ These hold too.
 - The reading that completes a cycle belongs to that cycle, and not to the next. Only position cycles halt with `:load_gone`.
 - A target or a cycle's limit that's at or beyond the machine's range is refused. Once a reading is beyond it, only a position hold, or a position ramp that backs off from where it began, will run.
 - Only a test's first break is reported, in whatever mode it happens, and it replaces any earlier reason for a halt. A load under `min_break_drop` can't break, so a beam that fails with almost no load on it isn't reported.
-- A specimen that still carries its load is taken to be softening, and force control follows it as fast as the valve allows. It halts once the load falls, or the stiffness is all but gone.
+- A specimen that still carries its load is taken to be softening, and force control follows it as fast as the valve allows. It halts once the load falls, or the stiffness is all but gone, which slow creep doesn't show.
 - A halt that follows another keeps the ram where the first one put it.
 - Stretch control doesn't creep across a gap. Across 0.09 mm, a ramp that's worth 5,000 N on a beam of 100,000 N/mm gets to 5,900 N, against 5,500 N with no gap.
 - A clip-on that's missing from the test's first reading, or from the first after a fitting, is off until it's fitted. One that goes missing while it's trusted has slipped.

@@ -175,6 +175,11 @@ These limits are for a valve that opens fully within 1 s, which is a step of 33 
 - **A ramp or a cycle that starts from rest passes its target by under 0.04 mm,** on beams of 1,000 to 100,000 N/mm, at any rate. That's 400 N on the default beam, where the default machine passes by 0.025 mm. Tick for two seconds first, so that the driver finds the valve's leak.
 - **A slower machine coasts further after a halt,** and past an end condition, or when a segment is replaced at speed. From 10 mm/s in position control, it's 0.2 mm with a step of 200, and 0.36 mm with one of 100, against 0.05 mm. That grows with the square of the speed. The figures in the other sections are for the default machine.
 
+## Creep
+**A beam that carries its load in a hold, while the ram creeps at under 0.001 mm/s (`max_creep_rate`), isn't giving way.** Such creep can't show the stiffness, so `stiffness()` and a break report keep the last one measured, even though the beam is softening. The same goes for a load that relaxes in a position or stretch hold, and for the value that's kept after a segment. Unload the beam by a few tenths of a mm to measure it again.
+
+That's for a load of `contact_force` or more, on a beam of 1,000 N/mm or more, and a hold of over 2.5 s. Faster creep looks like a flat yield. The stiffness then reads far too low, and force control may halt with `:gave_way`, which at 0.005 mm/s takes about 0.4 mm on the default beam. So may a force ramp that's slow enough for the beam to creep in it.
+
 ## Gaps
 A gap looks like a very soft specimen. So while the load is under `contact_force`, force control moves the ram no faster than 20 × `bandwidth` × `contact_force` / `frame_stiffness`, which is 0.5 mm/s by default. A ramp or a cycle lags there, even on a soft beam. Once it's under load it makes that up, in about 0.1 s if the valve allows, and is faster than you asked for while it does. There's no cap on the speed under load.
 

@@ -518,7 +518,7 @@ pub fn Driver.tick(edit self, reading: Reading) -> Output {
 fn Driver.respond(edit self) -> Output {
   (now, running) = (@last, @motion.action)
   @watch_for_break(now)
-  sampled_stiffness = @stiffness_fit.observe(now.travel, now.force)
+  sampled_stiffness = @sample_stiffness(now)
   if @danger(now, sampled_stiffness) is some(reason) { @stop(reason) }
   if now.stretch is none and @stops.needs_stretch() { @stop(:lost_stretch) }
 
@@ -563,6 +563,16 @@ fn Driver.watch_for_break(edit self, now: Sample) {
       }
     }
   }
+}
+
+fn Driver.sample_stiffness(edit self, now: Sample) -> F64? {
+  if @motion.is_at_rest() and @thresholds.is_loaded(now.force) {
+    @stiffness_fit.discount_creep(@machine, @thresholds.max_creep_rate, now.travel, now.force)
+  } else {
+    @stiffness_fit.end_spell()
+  }
+
+  @stiffness_fit.observe(now.travel, now.force)
 }
 
 // Beyond the machine's range, a ramp that backs off is still allowed, or nothing could unload it.

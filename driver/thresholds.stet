@@ -6,6 +6,9 @@ pub data Thresholds {
   // which leaves room for the scatter of the estimate.
   min_stiffness: Positive = 500.0,
 
+  // In a hold, a ram that's slower than this, in mm/s, is only following a specimen that creeps.
+  max_creep_rate: Positive = 0.001,
+
   // A break is the loss of this share of the load, and of at least this many newtons. Keep that
   // well above the force sensor's noise, and above what the travel's noise can hide, which is
   // 2 * `travel_noise` * the stiffness + 2 * `force_noise`. Or a sound specimen may seem to break.

@@ -41,6 +41,7 @@ fn Factors.thresholds(self) -> Thresholds {
   Thresholds {
     ..usual,
     min_stiffness: usual.min_stiffness * @force / @travel,
+    max_creep_rate: usual.max_creep_rate * @travel / F64(@time),
     min_break_drop: usual.min_break_drop * @force,
     tear_pause: usual.tear_pause * @time,
     turning_gate: usual.turning_gate * @force,

@@ -110,6 +110,16 @@ test "force control halts under a quarter of `min_stiffness`" (level: Level) {
   }
 }
 
+test "a hold only gives way if the ram is faster than `max_creep_rate`" (level: Level) {
+  max_creep_rate = 0.05 * F64(level)
+  for (share, is_halted) in [(0.99, false), (1.5, true)] {
+    var driver = loaded(Thresholds { max_creep_rate })
+    driver.start(hold(:force, 1m))
+    glide(edit driver, at(10_000.0, 1.0), at(10_000.0, 1.0 + 20.0 * share * max_creep_rate), 20_000)
+    expect (driver.halt == :gave_way) == is_halted
+  }
+}
+
 test "the stiffness takes ten strides, which go by the noise and `min_stiffness`" {
   (travel_noise, min_stiffness, stride) = each((0.01, 500.0, 0.2), (0.0005, 50.0, 0.1))
   var driver = Driver(Machine { travel_noise }, at(0.0, 0.0), Thresholds { min_stiffness })
