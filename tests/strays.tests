@@ -1,8 +1,11 @@
 // One wrong force reading.
 
-import beamrig { Bounds, Limits, Mode, Reading, hold, ramp }
+import beamrig {
+  Bounds, Driver, EndCondition, Limits, Machine, Mode, Reading, Segment, cycles, hold, ramp,
+}
 import beamrig/rig { Beam }
 import ./bench { Bench, Tick }
+import ./onsets { Kind, Sense, Tenths, beam_of, bench_of, expect_tear_reported, full_scale, watch }
 
 fn misread(edit bench: Bench, force: F64) -> Tick {
   bench.tick_with(Reading { ..bench.rig.read(), force })
@@ -44,4 +47,100 @@ test "a stray low reading is a break" {
   var bench = holding(sign)
   _ = misread(edit bench, sign * 3000.0)
   expect bench.driver.halt == :broke
+}
+
+type Shape = rising | held | falling
+type Moment = Int where 0 <= it <= 500
+
+test "no stray high reading in a ramp or a hold is a failure, or changes what a later tear shows" (
+  kind: Kind,
+  mode: Mode,
+  sense: Sense,
+  shape: Shape,
+  moment: Moment,
+  size: Tenths,
+  is_opposite: Bool,
+  seed: u64,
+) {
+  scale = full_scale(kind, mode, sense)
+  var bench = bench_of(beam_of(kind), 300ms, seed)
+  _ = bench.run(ramp(mode, to: 0.6 * scale, rate: 2.0 * scale.abs()))
+  bench.driver.start(match shape {
+    :rising => ramp(mode, to: 2.0 * scale, rate: 0.1 * scale.abs())
+    :held => hold(mode, 1m)
+    :falling => ramp(mode, to: 0.0, rate: 0.1 * scale.abs())
+  })
+
+  // From 800 N above the load to near the end of the machine's range.
+  _ = bench.wait(moment)
+  (force, stiffness) = (bench.rig.force, bench.driver.stiffness())
+  stray = (force + 800.0 * (110.0).pow(F64(size) / 10.0) * force.sign())
+    * if is_opposite { -1.0 } else { 1.0 }
+  expect misread(edit bench, stray).output.sample.force == stray
+  expect bench.driver.stiffness() == stiffness
+
+  before = watch(edit bench, 200)
+  expect bench.driver.halt is none and bench.driver.grip() == :gripping
+  expect_tear_reported(edit bench, before, 1000)
+  expect bench.report().greatest_force.abs() >= stray.abs()
+}
+
+test "force control never takes a stray reading as the value to keep" (sense: Sense, seed: u64) {
+  sign = if sense == :tension { 1.0 } else { -1.0 }
+  var bench = Bench(Beam {}, seed)
+  bench.load(sign * 5000.0)
+  until = if sense == :tension {
+    EndCondition.at_or_above(:force, 6000.0)
+  } else {
+    EndCondition.at_or_below(:force, -6000.0)
+  }
+
+  (running, next) = each<(Segment, Segment?)>(
+    (ramp(:force, to: sign * 9000.0, rate: 10.0, until), none),
+    (hold(:position, 1m), some(hold(:force, 1m))),
+    (ramp(:force, to: 0.0, rate: 10.0), some(hold(:force, 1m))),
+    (hold(:stretch, 1m), some(ramp(:force, to: 0.0, rate: 10.0))),
+  )
+
+  bench.driver.start(running)
+  _ = bench.wait(100)
+  force = misread(edit bench, sign * 20_000.0).force
+  if next is some(segment) {
+    bench.driver.start(segment)
+  } else {
+    expect bench.ending().reason == :met_condition
+  }
+
+  expect bench.wait(1000).all(tick => tick.force.is_near(force, 100.0))
+  expect bench.driver.halt is none
+}
+
+test "a stray reading still counts for cycles, records and turning points" {
+  var bench = Bench()
+  bench.driver.start(cycles(:force, low: 1000.0, high: 9000.0, rate: 10_000.0, count: 1))
+  _ = bench.wait(500)
+  ticks = [misread(edit bench, 12_000.0)] + bench.wait(1000)
+  expect bench.ending().reason == :finished and ticks.all(tick => tick.force < 5100.0)
+  expect ticks.filter_map(tick => tick.output.cycle).map(record => record.force.greatest)
+    == [12_000.0]
+  expect ticks[1].output.turning_point?.sample.force == 12_000.0
+}
+
+// Says whether these readings, which follow one of 1,000 N at 0 mm, are a break.
+fn ends_in_break(readings: [(F64, F64)]) -> Bool {
+  var driver = Driver(Machine {}, Reading { force: 1000.0, travel: 0.0 })
+  for (force, travel) in readings { _ = driver.tick(Reading { force, travel }) }
+  driver.break_report is not none
+}
+
+// README.md gives these limits.
+test ends_in_break {
+  [(1219.0, 0.0), (970.0, 0.0)]                                => true
+  [(1221.0, 0.0), (970.0, 0.0)]                                => false
+  [(3219.0, 0.01), (1000.0, 0.01)]                             => true
+  [(3221.0, 0.01), (1000.0, 0.01)]                             => false
+  [(3000.0, -0.01), (1000.0, -0.01)]                           => false
+  [(3000.0, 0.0), (3000.0, 0.0), (1000.0, 0.0)]                => true
+  [(3000.0, 0.0), (1000.0, 0.0), (3000.0, 0.0), (1000.0, 0.0)] => false
+  [(3000.0, 0.0), (700.0, 0.0)]                                => true
 }
