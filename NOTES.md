@@ -1,6 +1,7 @@
 # Notes
 
 ## Open questions about the spec
+- **What should force control keep after a stray reading?** An end condition keeps "the value just read", and a segment may start from the last reading. Either would load the beam to the stray force, so here the reading before it is used. The stray one still meets the end condition.
 - **Should other restarts keep the setpoint too?** Here only a hold's is kept, or a ramp's when the next goes the same way. Cycles that are restarted on every tick, or a slow ramp that alternates with a hold or with its reverse, still follow the valve's leak. That puts 9,000 to 12,000 N on the default beam in 10 s. The owner lets this answer stand for now.
 - **May a clip-on that has slipped be fitted again?** The ticket for fitting it says "as often as I like", but doesn't name rule 3. Here rule 3 wins, so fitting is refused after a slip, even once the clip-on has been taken off. That includes one that a student unclips before the driver is told.
 
@@ -42,6 +43,7 @@ These hold too.
 17. A clip-on that's fitted in mid-test is watched as closely, and followed as well, as one that was on from the start. Like that one, it has to see the ram move about 0.01 mm before stretch control is tuned to it, so a ramp that starts sooner lags at first.
 18. Within README.md's limits, a slow valve or tick never makes a segment overload the beam.
 19. Slow creep isn't taken for a failure. A beam that carries its load in a hold, while the ram creeps at under 0.001 mm/s, isn't giving way, and keeps its last measured stiffness.
+20. One stray high reading isn't taken for a failure. That's a force that's further from zero than the ram's movement could have made it, even on a rigid specimen. Rules 4 and 12 to 14 still go by it.
 
 ## Other rules
 - A break is a change of mode too, so its tick repeats the last valve command. Position control closes the valve from the next tick on.

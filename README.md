@@ -141,7 +141,7 @@ Stretch control has to learn how the stretch follows the ram, over the first 0.0
 ## Stops
 `ramp`, `hold` and `cycles` take `until` and `limits`, and `cycles` takes a `fatigue_stop` too. The sensors are `:force`, `:travel` and `:stretch`.
 
-**An end condition,** such as `until: :at_or_below(:travel, 0.2)`, ends the segment on the first reading that meets it, and a cycle that this reading completes is counted. There's no halt. The driver stays in its mode, and keeps the value just read, or a hold's own. So force control goes on chasing a beam that's tearing, and **it takes a limit to stop the ram.**
+**An end condition,** such as `until: :at_or_below(:travel, 0.2)`, ends the segment on the first reading that meets it, and a cycle that this reading completes is counted. There's no halt. The driver stays in its mode, and keeps the value just read, unless that's a stray force, or a hold's own. So force control goes on chasing a beam that's tearing, and **it takes a limit to stop the ram.**
 
 **Limits** give each sensor a `lower` bound, an `upper` one or both. A reading that's strictly beyond one halts the test on that tick, which counts no cycle. The halt names the force first, then the travel, then the stretch. Every other reason but `:load_gone` wins over it, and a later break replaces it. Limits outlast their segment, and go when another starts or the driver halts.
 
@@ -179,6 +179,11 @@ These limits are for a valve that opens fully within 1 s, which is a step of 33 
 **A beam that carries its load in a hold, while the ram creeps at under 0.001 mm/s (`max_creep_rate`), isn't giving way.** Such creep can't show the stiffness, so `stiffness()` and a break report keep the last one measured, even though the beam is softening. The same goes for a load that relaxes in a position or stretch hold, and for the value that's kept after a segment. Unload the beam by a few tenths of a mm to measure it again.
 
 That's for a load of `contact_force` or more, on a beam of 1,000 N/mm or more, and a hold of over 2.5 s. Faster creep looks like a flat yield. The stiffness then reads far too low, and force control may halt with `:gave_way`, which at 0.005 mm/s takes about 0.4 mm on the default beam. So may a force ramp that's slow enough for the beam to creep in it.
+
+## Stray readings
+**One force reading that's further from zero than the ram's movement could have made it, even on a rigid specimen, isn't a load that the beam can lose.** It has no say in a break, a slip or the stiffness. It still counts for limits, the machine's range, end conditions, cycles, records, turning points and the greatest force, and force control answers it for that one tick. If force control would keep it or start from it, the reading before it is used in its place.
+
+The limit is a rise of 2 × `force_noise` + `frame_stiffness` × (the ram's advance + 2 × `travel_noise`) since the last reading. On the default frame, that's 220 N and 200 N more for each 0.001 mm, so noise makes it up to 420 N at rest. A smaller rise is believed. So is the second of two stray readings in a row, and the first reading of a test, or of a fitting as far as the clip-on goes. **A stray low reading looks like a break, and is reported as one.**
 
 ## Gaps
 A gap looks like a very soft specimen. So while the load is under `contact_force`, force control moves the ram no faster than 20 × `bandwidth` × `contact_force` / `frame_stiffness`, which is 0.5 mm/s by default. A ramp or a cycle lags there, even on a soft beam. Once it's under load it makes that up, in about 0.1 s if the valve allows, and is faster than you asked for while it does. There's no cap on the speed under load.

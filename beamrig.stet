@@ -16,6 +16,7 @@ import ./driver/recorder { Recorder }
 import ./driver/servo { Demand, Servo }
 import ./driver/slope { Scale, Slope }
 import ./driver/stops { Stops, breaks_limits, has_crossed_bounds, meets, names_stretch }
+import ./driver/stray { StrayWatch }
 import ./driver/thresholds
 import ./driver/turning { TurnFinder }
 import ./driver/units
@@ -142,6 +143,7 @@ pub type Driver {
   internal readonly servo: Servo,
   internal readonly creep: Creep,
   internal readonly clip_on: ClipOn,
+  internal readonly stray_watch: StrayWatch,
   internal readonly stiffness_fit: Slope,
   internal readonly stretch_fit: Slope,
   internal readonly fracture_watch: FractureWatch,
@@ -165,6 +167,11 @@ pub type Driver {
   claim (@last.stretch is not none) == (@clip_on.grip is :gripping)
   claim if @motion.mode == :stretch { @clip_on.grip is not :absent }
   claim if names_stretch(@stops.until, @stops.limits) { @clip_on.grip is not :absent }
+
+  // Only a stray reading is ever passed over.
+  claim if not @stray_watch.is_stray {
+    @stray_watch.force == @last.force and @stray_watch.travel == @last.travel
+  }
 
   // Only a tick moves the valve, counts a cycle or judges the specimen.
   claim every pub method except [tick] {
@@ -223,6 +230,7 @@ pub fn Driver.new(
     servo: Servo(),
     creep: Creep(),
     clip_on: ClipOn(machine, thresholds, first),
+    stray_watch: StrayWatch(first),
     stiffness_fit: Slope(machine, force_scale, first.travel, first.force),
     stretch_fit: new_stretch_fit(machine, thresholds, first),
     fracture_watch: FractureWatch(sample),
@@ -261,13 +269,14 @@ pub fn Driver.start(edit self, segment: Segment) fails Refusal {
       and identical(@motion.origin, @motion.setpoint)
   }
 
-  // It starts from the value that's being kept in the same mode, or else from the last reading. A
-  // ramp may also carry on from the setpoint of one that's going its way.
+  // It starts from the value that's being kept in the same mode, or else from the last reading that
+  // isn't stray. A ramp may also carry on from the setpoint of one that's going its way.
   spec is_kept = is_same_mode and before.action is none | some(:hold(_))
   spec may_carry_on = is_same_mode and goes_same_way(before, segment.action)
+  spec believed = Sample { ..old @last, force: old @stray_watch.force }
   claim if succeeds and is_kept { identical(@motion.setpoint, before.setpoint) }
   claim if succeeds and not is_kept and not is_repeat {
-    (@last.value(segment.mode) is some(value) and @motion.setpoint == value)
+    (believed.value(segment.mode) is some(value) and @motion.setpoint == value)
       or (may_carry_on and identical(@motion.setpoint, before.setpoint))
   }
 
@@ -290,7 +299,7 @@ pub fn Driver.start(edit self, segment: Segment) fails Refusal {
   claim if fails :stops_at_once { is_over and not is_unfit }
 
   if @refusal(segment) is some(refusal) { fail refusal }
-  measured = @last.value(segment.mode) else fail :no_stretch
+  measured = @believed(segment.mode, @last.value(segment.mode) else fail :no_stretch)
   wanted = Stops { until: segment.until, limits: segment.limits }
   if wanted.needs_stretch() and @last.stretch is none { fail :no_stretch }
   if wanted.is_end(@last) or wanted.breach(@last) is not none { fail :stops_at_once }
@@ -307,6 +316,12 @@ pub fn Driver.start(edit self, segment: Segment) fails Refusal {
   @recorder = Recorder()
   @fatigue_watch = FatigueWatch()
   @ending = none
+}
+
+// What to keep or start from, in place of this last reading. Force control would load the specimen
+// to a stray one.
+fn Driver.believed(self, mode: Mode, measured: Quantity) -> Quantity {
+  if mode == :force and @stray_watch.is_stray { @stray_watch.force } else { measured }
 }
 
 spec fn goes_same_way(motion: Motion, action: Action) -> Bool {
@@ -453,6 +468,15 @@ pub fn Driver.tick(edit self, reading: Reading) -> Output {
       and @cycle_count == old @cycle_count
   }
 
+  // A stray reading is further from zero than the last, which wasn't stray. It isn't a break,
+  // or a measure of the stiffness, and the force before it is the one that's believed.
+  claim if @stray_watch.is_stray {
+    reading.force.abs() > (old @last.force).abs()
+      and not old @stray_watch.is_stray
+      and @stray_watch.force == old @last.force
+      and identical((@break_report, @stiffness()), (old @break_report, (old self).stiffness()))
+  }
+
   // A fitting has just one reading. Otherwise a clip-on that's off, or has slipped, stays that way.
   claim not @clip_on.is_being_fitted
   claim if old @clip_on.is_being_fitted {
@@ -511,6 +535,7 @@ pub fn Driver.tick(edit self, reading: Reading) -> Output {
   }
 
   @last = Sample { time, force: reading.force, travel: reading.travel, stretch }
+  @stray_watch.observe(@machine, reading)
   @respond()
 }
 
@@ -545,6 +570,9 @@ fn Driver.respond(edit self) -> Output {
 
 fn Driver.watch_for_break(edit self, now: Sample) {
   if @break_report is not none { return }
+  @fracture_watch.note_force(now)
+  if @stray_watch.is_stray { return }
+
   is_halted = @halt is not none
   match @fracture_watch.observe(
     @machine, @thresholds, @motion.mode, is_halted, now, @stiffness_fit,
@@ -566,6 +594,7 @@ fn Driver.watch_for_break(edit self, now: Sample) {
 }
 
 fn Driver.sample_stiffness(edit self, now: Sample) -> F64? {
+  if @stray_watch.is_stray { return none }
   if @motion.is_at_rest() and @thresholds.is_loaded(now.force) {
     @stiffness_fit.discount_creep(@machine, @thresholds.max_creep_rate, now.travel, now.force)
   } else {
@@ -621,7 +650,8 @@ fn Driver.end_if_due(edit self, action: Action, measured: Quantity, cycle: Cycle
   reason: EndReason = if @halt is some(halt) {
     :halted(halt)
   } else if @stops.is_end(@last) {
-    @motion.end_at(if action is :hold(_) { @motion.setpoint } else { measured })
+    kept = if action is :hold(_) { @motion.setpoint } else { @believed(@motion.mode, measured) }
+    @motion.end_at(kept)
     :met_condition
   } else if action is :cycles(wave)
       and cycle is some(record)

@@ -481,12 +481,15 @@ pub fn end_for_cause(edit driver: Driver, reading: Reading) -> Output {
   spec before = old driver.motion
   spec measured = value(reading, before.mode)
   spec until = old driver.stops.until
+  spec last_force = old driver.stray_watch.force
   spec is_cycle_over =
     before.action is some(:cycles(wave)) and before.has_reached_high and measured <= wave.low
 
   claim (result.cycle is not none) == (is_cycle_over and driver.halt is none)
   claim if before.action is some(action) {
     (kept, is_met) = (driver.motion.setpoint, meets(until, result.sample))
+    is_stray = before.mode == :force and driver.stray_watch.is_stray
+    believed = if is_stray { last_force } else { measured }
     is_done = match action {
       :ramp(ramp) =>
         kept == ramp.to and measured.is_near(ramp.to, driver.machine.noise(before.mode))
@@ -498,7 +501,7 @@ pub fn end_for_cause(edit driver: Driver, reading: Reading) -> Output {
       some(:halted(halt)) => driver.halt == halt
       some(:met_condition) => driver.halt is none
         and is_met
-        and identical(kept, if action is :hold(_) { before.setpoint } else { measured })
+        and identical(kept, if action is :hold(_) { before.setpoint } else { believed })
       some(:softened) => driver.halt is none
         and not is_met
         and is_cycle_over

@@ -9,6 +9,7 @@
 
 import ./machine { Machine }
 import ./standstill { Standstill }
+import ./stray { StrayWatch }
 import ./thresholds { Thresholds }
 import ./units { Quantity, Reading }
 
@@ -24,6 +25,7 @@ pub type ClipOn {
   deflection: F64,
   was_loaded: Bool,
   standstill: Standstill,
+  stray_watch: StrayWatch,  // It has its own, since a fitting forgets all earlier readings.
 }
   claim if @is_being_fitted { @grip is :absent }
 
@@ -39,6 +41,7 @@ pub fn ClipOn.new(machine: Machine, thresholds: Thresholds, first: Reading) -> C
     deflection: deflection_of(machine, first),
     was_loaded: thresholds.is_loaded(first.force),
     standstill: Standstill(stretch, deflection_of(machine, first)),
+    stray_watch: StrayWatch(first),
   }
 }
 
@@ -65,9 +68,13 @@ pub fn ClipOn.screen(
 
   if @grip is not :gripping { return none }
 
+  // A stray force would look like a deflection, by way of the frame's spring.
+  @stray_watch.observe(machine, reading)
+  believed = Reading { ..reading, force: @stray_watch.force }
+
   // With no load, the ram may be moving through the air, and the specimen not at all.
-  is_touching = @was_loaded and thresholds.is_loaded(reading.force)
-  @follow_ram(machine, thresholds, reading, is_touching)
+  is_touching = @was_loaded and thresholds.is_loaded(believed.force)
+  @follow_ram(machine, thresholds, believed, is_touching)
   if reading.stretch is some(stretch) {
     margin = tolerance(machine, thresholds)
     (low, high) = (max(@low, stretch - margin), min(@high, stretch + margin))

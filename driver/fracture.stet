@@ -62,6 +62,11 @@ pub spec fn FractureWatch.without_stretch(self) -> FractureWatch {
   }
 }
 
+// This takes every sample, even a stray one that `observe` isn't shown.
+pub fn FractureWatch.note_force(edit self, now: Sample) {
+  if now.force.abs() > @greatest_force.abs() { @greatest_force = now.force }
+}
+
 // This works the same way in tension and in compression.
 pub fn FractureWatch.observe(
   edit self,
@@ -72,7 +77,6 @@ pub fn FractureWatch.observe(
   now: Sample,
   stiffness: Slope,
 ) -> Verdict {
-  if now.force.abs() > @greatest_force.abs() { @greatest_force = now.force }
   @measure_chord(machine, thresholds, now)
   verdict = @judge(thresholds, mode, now, stiffness)
   if verdict is :broken(_) { return verdict }

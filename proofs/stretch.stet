@@ -6,7 +6,7 @@ spec fn differ_only_in_stretch(one: Driver, two: Driver) -> Bool {
   steer_alike(one, two)
     and identical((one.stops, one.stiffness_fit), (two.stops, two.stiffness_fit))
     and identical((one.cycle_load, one.recorder), (two.cycle_load, two.recorder))
-    and identical(one.fatigue_watch, two.fatigue_watch)
+    and identical((one.fatigue_watch, one.stray_watch), (two.fatigue_watch, two.stray_watch))
     and (one.break_report is none) == (two.break_report is none)
     and identical(one.last.without_stretch(), two.last.without_stretch())
     and identical(one.fracture_watch.without_stretch(), two.fracture_watch.without_stretch())
@@ -28,6 +28,7 @@ fn watched(
   stretch: Quantity?,
 ) -> (FractureWatch, Verdict) {
   Scene { machine, thresholds, mode, is_halted, now, stiffness } = scene
+  watch.note_force(now)
   verdict =
     watch.observe(machine, thresholds, mode, is_halted, Sample { ..now, stretch }, stiffness)
   (watch, verdict)
