@@ -1,6 +1,6 @@
-// Ramps that replace one another, as a jog button's do.
+// Segments that replace one another, as a jog button's do.
 
-import beamrig { Mode, Segment, ramp }
+import beamrig { Mode, Segment, cycles, hold, ramp }
 import beamrig/rig { Beam, Hydraulics }
 import ./bench { Bench, Tick }
 
@@ -119,4 +119,28 @@ test "a ramp that turns back starts from the ram, and not from a setpoint that's
   reached = bench.wait(50)[49].travel
   bench.driver.start(ramp(:position, to: 0.0, rate: 1.0))
   expect bench.wait(1000)[999].travel.is_near(reached - 1.0, 0.01)
+}
+
+const slow_fall = ramp(:position, to: -1.0, rate: 0.01)
+
+test "a slow ramp that takes turns with a hold or its reverse doesn't follow the leak" {
+  (other, end) = each((hold(:position, 1s), -0.05), (ramp(:position, to: 1.0, rate: 0.01), 0.0))
+  var bench = Bench()
+  ticks = jog(edit bench, [slow_fall, other], each(1, 5), 10_000)
+  expect bench.rig.travel.is_near(end, 0.01) and ticks.all(tick => tick.travel <= 0.02)
+}
+
+test "slow cycles that are restarted on every tick don't follow the leak" {
+  var bench = Bench()
+  ticks =
+    jog(edit bench, [cycles(:position, low: -0.2, high: -0.1, rate: 0.01, count: 5)], 1, 10_000)
+  expect bench.rig.travel.is_near(-0.1, 0.01) and ticks.all(tick => tick.travel <= 0.02)
+}
+
+test "a hold doesn't make up the distance that the ram fell behind a fast ramp" {
+  var bench = Bench(Beam { slack: 45.0 })
+  bench.driver.start(ramp(:position, to: 40.0, rate: 1000.0))
+  _ = bench.wait(50)
+  _ = bench.run(hold(:position, 1s))
+  expect bench.rig.travel.is_near(1.77, 0.01)
 }
