@@ -144,3 +144,97 @@ test "a hold doesn't make up the distance that the ram fell behind a fast ramp" 
   _ = bench.run(hold(:position, 1s))
   expect bench.rig.travel.is_near(1.77, 0.01)
 }
+
+type Shape = up | down | hold | cycles_up | cycles_down
+data Turn { shape: Shape, pace: Tenths }
+type Turns = List<Turn> where it.size <= 3
+
+// Every target is far off, so this is the speed that's asked for throughout, in mm/s.
+fn Turn.speed(self, slowest: F64) -> F64 {
+  speed = slowest * (2.0).powi(@pace)
+  match @shape {
+    :up | :cycles_up => speed
+    :down | :cycles_down => -speed
+    :hold => 0.0
+  }
+}
+
+fn Turn.segment(self, mode: Mode, slowest: F64) -> Segment {
+  (far, rate) = (9.0 * scale(mode), @speed(slowest).abs() * scale(mode))
+  match @shape {
+    :up => ramp(mode, to: far, rate)
+    :down => ramp(mode, to: -far, rate)
+    :hold => hold(mode, 1m)
+    :cycles_up => cycles(mode, low: -far, high: far, rate, count: 1)
+    :cycles_down => cycles(mode, low: -far, high: -0.9 * far, rate, count: 1)
+  }
+}
+
+test "any segments that take turns in one mode take the ram where their rates add up to" (
+  mode: Mode,
+  is_tension: Bool,
+  first: Turn,
+  more: Turns,
+  leak: Tenths,
+  interval: Interval,
+  seed: u64,
+) {
+  hydraulics = Hydraulics { null_offset: 0.004 * F64(leak - 5) }
+  var bench = Bench(Beam { yield_force: 1e6, break_deflection: 100.0 }, seed, hydraulics)
+  start = if is_tension { 2.5 } else { -2.5 }
+  _ = bench.run(ramp(:position, to: start, rate: 10.0))
+
+  // From 0.001 to 1 mm/s, for about two seconds in all.
+  turns = [first] + more
+  rounds = 2000 / (interval * turns.size)
+  segments = turns.map(turn => turn.segment(mode, 0.001))
+  _ = jog(edit bench, segments, interval, rounds * interval * turns.size)
+  distance = turns.sum(turn => turn.speed(0.001)) * F64(rounds * interval) / 1000.0
+  expect bench.driver.halt is none
+  expect bench.rig.travel.is_near(start + distance, 0.03 + 0.005 * distance.abs())
+}
+
+test "a fast ramp that takes turns with its reverse doesn't follow the leak" (
+  pace: Tenths,
+  interval: Interval,
+) {
+  var bench = Bench(Beam { slack: 100.0 })
+  rate = 5.0 + 1.5 * F64(pace)
+  ticks = jog(edit bench, [40.0, -40.0].map(to => ramp(:position, to, rate)), interval, 10_000)
+
+  // The valve can't turn that quickly, so the ram may be 20 ms of the rate beyond its swing.
+  expect ticks.all(tick => tick.travel.abs() <= rate * F64(interval + 20) / 1000.0)
+}
+
+test "however a fast ramp is handed on, a slow segment doesn't make up its lag" (
+  mode: Mode,
+  moment: Tenths,
+  between: Turns,
+  last: Shape,
+  seed: u64,
+) {
+  var bench = Bench(Beam { yield_force: 1e6, break_deflection: 100.0 }, seed)
+  _ = bench.run(ramp(:position, to: 0.5, rate: 10.0))
+  bench.driver.start(Turn { shape: each(Shape.up, :down), pace: 10 }.segment(mode, 1.0))
+  reached = bench.wait(1 + moment)[moment].travel
+  for turn in between { bench.driver.start(turn.segment(mode, 1.0)) }
+  bench.driver.start(Turn { shape: last, pace: 0 }.segment(mode, 0.001))
+  _ = bench.wait(1000)
+  expect bench.rig.travel.is_near(reached, 0.03)
+}
+
+test "a ramp to a place that only the setpoint has passed still halts on an overload" {
+  sign = each(1.0, -1.0)
+  var bench = Bench(Beam { stiffness: 100_000.0, yield_force: 1e6 })
+  bench.driver.start(ramp(:position, to: sign * 20.0, rate: 1000.0))
+  _ = bench.wait(10)
+  _ = bench.run(ramp(:position, to: sign * 3.0, rate: 1000.0))
+  expect bench.driver.halt == :over_force
+}
+
+test "a force ramp that turns back in a gap doesn't first make up what it lost by creeping" {
+  var bench = Bench(Beam { slack: 0.07 })
+  bench.driver.start(ramp(:force, to: 9000.0, rate: 10_000.0))
+  _ = bench.wait(100)
+  expect bench.run(ramp(:force, to: -500.0, rate: 10_000.0)).all(tick => tick.travel < 0.06)
+}
