@@ -2,13 +2,11 @@
 
 ## Open questions about the spec
 - **What should force control keep after a stray reading?** An end condition keeps "the value just read", and a segment may start from the last reading. Either would load the beam to the stray force, so here the reading before it is used. The stray one still meets the end condition.
-- **Should other restarts keep the setpoint too?** Here only a hold's is kept, or a ramp's when the next goes the same way. Cycles that are restarted on every tick, or a slow ramp that alternates with a hold or with its reverse, still follow the valve's leak. That puts 9,000 to 12,000 N on the default beam in 10 s. The owner lets this answer stand for now.
-- **May a clip-on that has slipped be fitted again?** The ticket for fitting it says "as often as I like", but doesn't name rule 3. Here rule 3 wins, so fitting is refused after a slip, even once the clip-on has been taken off. That includes one that a student unclips before the driver is told.
 
 ## Rules that must always hold
 1. Changing control mode never steps the valve command.
 2. A detected break ends force control on that tick, so the machine doesn't lunge.
-3. A slipped stretch sensor is never used again in the test, even if it's taken off and fitted again.
+3. A slipped stretch sensor is never used again in the test. It can't be fitted again, even once it has been taken off.
 4. A cycle counts only when both its limits were reached.
 5. A tick takes a fixed amount of arithmetic, however long the test has run.
 
@@ -48,8 +46,8 @@ These hold too.
 ## Other rules
 - A break is a change of mode too, so its tick repeats the last valve command. Position control closes the valve from the next tick on.
 - After a change of mode, the valve fades to the new mode's command over 1 / `bandwidth` seconds. To keep rule 10, it takes a quarter of that if a limit halts force control while it's more than `contact_force` behind from creeping. A caller who changes mode on every tick therefore keeps the valve where it is, which can break the beam, and isn't stopped.
-- A segment starts from the last setpoint if the one before was in the same mode, and has ended or is a hold. So does a ramp whose target lies further along the running one's way, unless the ram is far behind. Otherwise it starts from the last reading.
-- The ram is far behind if it lags by more than it might have on the new ramp. At rest on the default frame, that's about 0.02 mm, and 20 ms of the new rate.
+- A segment starts from the last setpoint if the one before was in the same mode, unless that was a ramp or cycles, still running, and the ram is far behind. Otherwise it starts from the last reading.
+- The ram is far behind if it lags by more than it might have on the new segment. At rest on the default frame, that's about 0.02 mm, and 20 ms of the new rate. It's also too far behind for a ramp to a place that the setpoint has reached and it hasn't.
 - A ramp slows as it nears its target, and ends when the reading is within the sensor's noise of it. A hold lasts a whole number of ticks, and at least one.
 - When a segment ends, the driver keeps its last value in its mode, and goes on watching for breaks, slips and the segment's limits.
 - Rule 9 comes before an end condition or a fatigue stop. A position cycle that carried nothing halts with `:load_gone` and isn't counted, even if its last reading meets the end condition.

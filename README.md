@@ -69,9 +69,9 @@ Units are newtons, millimeters and seconds. Force, travel and stretch must all r
 
 **Force control creeps until it touches the specimen,** so a ramp lags at first. Gaps, below, has the limits. Stretch control doesn't creep, so seat the specimen in position control before you use it.
 
-**You can ask for a ramp as often as you like,** as a jog button does. Asking again for the one that's running only replaces its end condition and its limits, so pass those each time. Another in the same mode and direction carries on at its own rate, and if the ram had fallen far behind, it doesn't make that up.
+**You can ask for a segment as often as you like,** as a jog button does. Asking again for the ramp that's running only replaces its end condition and its limits, so pass those each time. Any other segment in the same mode carries on from where the ram was meant to be, unless the ram had fallen far behind, and then it doesn't make that up. Cycles that are restarted begin their cycle again.
 
-**Don't restart cycles, reverse a ramp, swap it for a hold or change mode on every tick.** The first three start from the last reading each time, so the ram follows the valve's leak. A mode that keeps changing leaves the valve open.
+**Don't change mode on every tick.** A mode that keeps changing leaves the valve open.
 
 [`Machine`](driver/machine.stet) describes the frame, and [`Thresholds`](driver/thresholds.stet) says what counts as a break, a slip or a turning point. Set the sensors' noise and the thresholds for your own frame and specimen. Above all, keep `min_break_drop` above 2 × `travel_noise` × the specimen's stiffness + 2 × `force_noise`, or a sound specimen may be reported as broken. [`Rig`](rig.stet) is the simulated frame, whose beam can wear, yield, crack and break, and whose clip-on can skid or come loose.
 
@@ -260,7 +260,7 @@ These hold for any settings and readings. The claims are on `Driver` and its met
 - **Noticing** a break, a slip or a specimen that gives way, and not raising false alarms. A break is caught on its tick if it's sudden, and the load was more than the ram's retreat or the travel's noise could explain. A clip-on that creeps slowly may go unseen unless the ram is at rest. A specimen that loses its strength over more than about 0.1 s looks like one that's softening, so force control follows it for a while, by millimeters.
 - **Where a report says that the fall began,** against the simulated frame's own record of random tears, within the limits under Tears.
 - That a sound beam isn't reported as broken, on random beams that yield, wear and reverse. One can be if its elastic range is too short to measure, as when a stiff beam that yields at 2,000 N is struck at speed, if it wears so fast that it loses a fifth of its load as a tear would, or if it springs back about twice as steeply as it took up its load. Very rarely, so can one whose crack is followed by fast wear.
-- That different ramps in one direction keep their rates as they replace each other, and don't make up a fast one's lag.
+- That segments in one mode keep their rates as they replace each other, and don't make up a fast one's lag.
 - That force control doesn't strike across a gap, within the limits under Gaps, even if it stops on the way.
 - That a clip-on that's fitted at speed or under load raises no false alarm, and how soon stretch control then keeps up.
 - That a stop doesn't hide a tear, or make a sound beam look broken.

@@ -269,15 +269,14 @@ pub fn Driver.start(edit self, segment: Segment) fails Refusal {
       and identical(@motion.origin, @motion.setpoint)
   }
 
-  // It starts from the value that's being kept in the same mode, or else from the last reading that
-  // isn't stray. A ramp may also carry on from the setpoint of one that's going its way.
+  // It starts from the value that's being kept in the same mode. It may also carry on from any
+  // other setpoint in that mode, and otherwise starts from the last reading that isn't stray.
   spec is_kept = is_same_mode and before.action is none | some(:hold(_))
-  spec may_carry_on = is_same_mode and goes_same_way(before, segment.action)
   spec believed = Sample { ..old @last, force: old @stray_watch.force }
   claim if succeeds and is_kept { identical(@motion.setpoint, before.setpoint) }
-  claim if succeeds and not is_kept and not is_repeat {
+  claim if succeeds {
     (believed.value(segment.mode) is some(value) and @motion.setpoint == value)
-      or (may_carry_on and identical(@motion.setpoint, before.setpoint))
+      or (is_same_mode and identical(@motion.setpoint, before.setpoint))
   }
 
   // A segment is refused exactly when there's a reason to, and the reason that's given is true.
@@ -307,11 +306,13 @@ pub fn Driver.start(edit self, segment: Segment) fails Refusal {
   @stops = wanted
   if @motion.is_running_ramp(segment) { return }
 
-  // A setpoint that's moving may be far ahead of the ram. One that's at rest is exact.
-  keeps_setpoint = segment.mode == @motion.mode
-    and (@motion.is_at_rest() or @is_carried_on_by(segment.action, measured))
-  @motion =
-    Motion(segment.mode, if keeps_setpoint { @motion.setpoint } else { measured }, segment.action)
+  // If each segment began from the reading, the valve's leak would never be corrected.
+  @motion = if segment.mode == @motion.mode and not @is_far_behind(segment.action, measured) {
+    @motion.carried_on(segment.action, measured)
+  } else {
+    Motion(segment.mode, measured, segment.action)
+  }
+
   @cycle_load = CycleLoad()
   @recorder = Recorder()
   @fatigue_watch = FatigueWatch()
@@ -322,12 +323,6 @@ pub fn Driver.start(edit self, segment: Segment) fails Refusal {
 // to a stray one.
 fn Driver.believed(self, mode: Mode, measured: Quantity) -> Quantity {
   if mode == :force and @stray_watch.is_stray { @stray_watch.force } else { measured }
-}
-
-spec fn goes_same_way(motion: Motion, action: Action) -> Bool {
-  (some(:ramp(running)), :ramp(next)) = (motion.action, action) else return false
-  (running.to >= motion.origin and next.to > motion.setpoint)
-    or (running.to <= motion.origin and next.to < motion.setpoint)
 }
 
 spec fn aims_out_of_range(machine: Machine, segment: Segment) -> Bool {
@@ -360,16 +355,25 @@ fn Driver.refusal(self, segment: Segment) -> Refusal? {
   if is_in_range { none } else { :out_of_range }
 }
 
-// Says whether this is a ramp that takes over the running one's setpoint. If each began from the
-// reading, the valve's leak would never be corrected.
-fn Driver.is_carried_on_by(self, action: Action, measured: Quantity) -> Bool {
-  (some(:ramp(running)), :ramp(next)) = (@motion.action, action) else return false
-  @motion.lag_toward(next.to, measured) is some(lag) and lag <= @usual_lag(running, next)
+// Says whether the next action has to start from the reading, and not from the setpoint.
+fn Driver.is_far_behind(self, next: Action, measured: Quantity) -> Bool {
+  if @motion.is_at_rest() { return false }
+  (setpoint, lag) = (@motion.setpoint, @motion.lag(measured))
+  target = match next {
+    :ramp(ramp) => ramp.to
+    :hold(_) => setpoint
+    :cycles(wave) => if measured >= wave.high { wave.low } else { wave.high }
+  }
+
+  // A ramp to a place that only the setpoint has passed would seem to back off while it pushed on.
+  is_onward = (target - setpoint) * lag > 0.0
+  if next is :ramp(_) and not is_onward and (target - measured) * lag > 0.0 { return true }
+  lag.abs() > @usual_lag(next.rate(), is_onward)
 }
 
-// How far behind the reading might be if the next ramp had been running all along. Any more than
-// that was lost on a faster one, and isn't to be made up.
-fn Driver.usual_lag(self, running: Ramp, next: Ramp) -> F64 {
+// How far behind the reading might be if the setpoint had been going at this rate all along. Any
+// more than that was lost at a faster one, and isn't to be made up.
+fn Driver.usual_lag(self, rate: F64, is_onward: Bool) -> F64 {
   // A creep corrects the leak by itself, and its slope may be no more than the first guess.
   valve_lag = if @motion.mode == :force and not @thresholds.is_loaded(@last.force) {
     @thresholds.contact_force
@@ -377,8 +381,13 @@ fn Driver.usual_lag(self, running: Ramp, next: Ramp) -> F64 {
     (@machine.leak_error() + @machine.coast(@servo.valve)) * @slope()
   }
 
-  creep_lag = @creep.lag.abs() * min(next.rate / running.rate, 1.0)
-  valve_lag + creep_lag + next.rate / @machine.bandwidth + 2.0 * @machine.noise(@motion.mode)
+  creep_lag = if is_onward and @motion.action is some(running) {
+    @creep.lag.abs() * min(rate / running.rate(), 1.0)
+  } else {
+    0.0
+  }
+
+  valve_lag + creep_lag + rate / @machine.bandwidth + 2.0 * @machine.noise(@motion.mode)
 }
 
 // Allows segments again after a halt. This is a call of its own so that a loop over segments can't

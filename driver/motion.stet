@@ -18,6 +18,14 @@ pub data Cycles {
 
 pub type Action = ramp(Ramp) | hold(Duration) | cycles(Cycles)
 
+pub fn Action.rate(self) -> F64 {
+  match self {
+    :ramp(ramp) => ramp.rate
+    :hold(_) => 0.0
+    :cycles(cycles) => cycles.rate
+  }
+}
+
 // Its action's numbers are in the mode's own unit, which is N for force and otherwise mm.
 pub data Segment {
   mode: Mode,
@@ -33,6 +41,7 @@ pub type Motion {
   pub readonly rate: F64 = 0.0,  // How fast the setpoint moved in the last tick.
   pub readonly action: Action?,  // What's left to do. With none, the setpoint stays where it is.
   pub readonly has_reached_high: Bool = false,  // In the cycle that's under way.
+  owed: F64 = 0.0,  // The lag that it took over.
 }
 
 pub fn Motion.new(mode: Mode, setpoint: F64, action: Action?) -> Motion {
@@ -54,12 +63,23 @@ pub fn Motion.is_running_ramp(self, segment: Segment) -> Bool {
   segment.mode == @mode and segment.action is :ramp(_) and @action == segment.action
 }
 
-// How far the reading is behind the setpoint, if this target lies the way that a ramp is going.
-pub fn Motion.lag_toward(self, target: Quantity, measured: Quantity) -> F64? {
-  some(:ramp(running)) = @action else return none
-  if running.to >= @origin and target > @setpoint { return @setpoint - measured }
-  if running.to <= @origin and target < @setpoint { return measured - @setpoint }
-  none
+// From the reading to the setpoint, if the ram is behind. That's the way that the setpoint is
+// going, or the way that it was going when this took it over. A setpoint at rest has nothing behind
+// it.
+pub fn Motion.lag(self, measured: Quantity) -> F64 {
+  error = @setpoint - measured
+  heading = match @action {
+    some(:ramp(ramp)) => ramp.to - @origin
+    some(:cycles(_)) => if @has_reached_high { -1.0 } else { 1.0 }
+    some(:hold(_)) | none => return 0.0
+  }
+
+  if error * heading >= 0.0 { error } else { error.clamp(min(@owed, 0.0), max(@owed, 0.0)) }
+}
+
+// Begins another action from this one's setpoint.
+pub fn Motion.carried_on(self, action: Action, measured: Quantity) -> Motion {
+  Motion { ..Motion(@mode, @setpoint, action), owed: @lag(measured) }
 }
 
 // Says whether this may take a force or a travel that has this sign further from zero. Only a
