@@ -579,12 +579,9 @@ fn Driver.respond(edit self) -> Output {
 
 fn Driver.watch_for_break(edit self, now: Sample) {
   if @break_report is not none { return }
-  @fracture_watch.note_force(now)
-  if @stray_watch.is_stray { return }
-
   is_halted = @halt is not none
   match @fracture_watch.observe(
-    @machine, @thresholds, @motion.mode, is_halted, now, @stiffness_fit,
+    @machine, @thresholds, @motion.mode, is_halted, now, @stray_watch.is_stray, @stiffness_fit,
   ) {
     :holding => {}
     :tearing => @stop(:gave_way)

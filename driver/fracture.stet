@@ -62,11 +62,6 @@ pub spec fn FractureWatch.without_stretch(self) -> FractureWatch {
   }
 }
 
-// This takes every sample, even a stray one that `observe` isn't shown.
-pub fn FractureWatch.note_force(edit self, now: Sample) {
-  if now.force.abs() > @greatest_force.abs() { @greatest_force = now.force }
-}
-
 // This works the same way in tension and in compression.
 pub fn FractureWatch.observe(
   edit self,
@@ -75,8 +70,12 @@ pub fn FractureWatch.observe(
   mode: Mode,
   is_halted: Bool,
   now: Sample,
+  is_stray: Bool,
   stiffness: Slope,
 ) -> Verdict {
+  if now.force.abs() > @greatest_force.abs() { @greatest_force = now.force }
+  if is_stray { return :holding }
+
   @measure_chord(machine, thresholds, now)
   verdict = @judge(thresholds, mode, now, stiffness)
   if verdict is :broken(_) { return verdict }

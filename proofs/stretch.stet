@@ -19,6 +19,7 @@ data Scene {
   mode: Mode,
   is_halted: Bool,
   now: Sample,
+  is_stray: Bool,
   stiffness: Slope,
 }
 
@@ -27,10 +28,16 @@ fn watched(
   scene: Scene,
   stretch: Quantity?,
 ) -> (FractureWatch, Verdict) {
-  Scene { machine, thresholds, mode, is_halted, now, stiffness } = scene
-  watch.note_force(now)
-  verdict =
-    watch.observe(machine, thresholds, mode, is_halted, Sample { ..now, stretch }, stiffness)
+  Scene { machine, thresholds, mode, is_halted, now, is_stray, stiffness } = scene
+  verdict = watch.observe(
+    machine,
+    thresholds,
+    mode,
+    is_halted,
+    Sample { ..now, stretch },
+    is_stray,
+    stiffness,
+  )
   (watch, verdict)
 }
 
@@ -68,13 +75,16 @@ fn tick_both(edit one: Driver, edit two: Driver, reading: Reading, other: Quanti
     mode: was.motion.mode,
     is_halted: was.halt is not none,
     now: one.last,
+    is_stray: one.stray_watch.is_stray,
     stiffness: was.stiffness_fit,
   }
 
+  prove if were_alike { identical(one.stray_watch, two.stray_watch) }
   proof if were_alike {
     watch_ignores_stretch(was.fracture_watch, other_was.fracture_watch, scene, two.last.stretch)
   }
 
+  prove if were_alike { identical(one.stiffness_fit, two.stiffness_fit) }
   prove if were_alike { (one.break_report is none) == (two.break_report is none) }
   prove if were_alike { identical(one.halt, two.halt) }
   prove if were_alike { identical(one.motion, two.motion) }
@@ -83,5 +93,17 @@ fn tick_both(edit one: Driver, edit two: Driver, reading: Reading, other: Quanti
     identical(one.fracture_watch.without_stretch(), two.fracture_watch.without_stretch())
   }
 
+  prove if were_alike {
+    identical(
+      one.fracture_watch.elastic_slope(one.machine),
+      two.fracture_watch.elastic_slope(two.machine),
+    )
+  }
+
+  prove if were_alike {
+    identical(one.creep.without_stretch(), two.creep.without_stretch())
+  }
+
+  prove if were_alike { identical(one.servo, two.servo) }
   first.valve == second.valve
 }
