@@ -19,12 +19,13 @@ pub data Demand {
   is_urgent: Bool = false,
 }
 
-// The most flow in one direction from which the ram can stop in its room, and can stop gaining on
-// its setpoint once it's there.
-fn Demand.most_flow(self, machine: Machine, sign: F64) -> F64 {
-  if machine.keeps_up() { return F64.infinity() }
+// Cuts a flow down to one from which the ram can stop in its room, and can stop gaining on its
+// setpoint once it's there.
+fn Demand.braked(self, machine: Machine, flow: F64) -> F64 {
+  sign = flow.sign()
   catching_up = max(sign * @speed, 0.0) + machine.stoppable_speed(sign * @error)
-  min(catching_up, machine.stoppable_speed(sign * @room)) / machine.top_speed
+  most = min(catching_up, machine.stoppable_speed(sign * @room)) / machine.top_speed
+  sign * min(flow.abs(), most)
 }
 
 pub type Servo {
@@ -54,8 +55,8 @@ pub fn Servo.steer(edit self, machine: Machine, demand: Demand) {
   @fade = max(@fade - @haste * machine.pace(), 0.0)
   correction = machine.bandwidth * demand.error / machine.top_speed
   asked = demand.speed / machine.top_speed + correction
-  most = demand.most_flow(machine, asked.sign())
-  flow = min(asked.abs(), most).copysign(asked) + @trim
+  allowed = if machine.keeps_up() { asked } else { demand.braked(machine, asked) }
+  flow = allowed + @trim
   own = flow.clamp(-1.0, 1.0) * F64(valve_full)
   wanted = (own + @fade * (@inherited - own)).round().to_int_clamped(-valve_full, valve_full)
   @valve = wanted.clamp(@valve - machine.max_valve_step, @valve + machine.max_valve_step)
@@ -63,7 +64,7 @@ pub fn Servo.steer(edit self, machine: Machine, demand: Demand) {
   // While the valve can't do as it's asked, the error says nothing about its leak. But a trim
   // that's wrong could stall a ram that's braked to a crawl.
   limit = machine.max_null_offset
-  is_braked = asked.abs() > most > 2.0 * limit
+  is_braked = asked.abs() > allowed.abs() > 2.0 * limit
   if @valve == wanted and flow.abs() < 1.0 and not is_braked and @fade == 0.0 {
     @trim = (@trim + correction * machine.pace() / trim_slowness).clamp(-limit, limit)
   }
