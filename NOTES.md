@@ -15,9 +15,10 @@ Rules 6 to 8 hold wherever the readings can tell a tear from softening or unload
 6. A break report gives the load and the mode at which the beam began to fail, whether or not the driver halted on the way down. The limits:
    - If force control raises the load by 200 N after a tear has begun, the report is of that later peak.
    - A tear that's beyond rule 7's limits may be reported from partway down.
+   - If the beam yielded as it was seated, a tear within a second of its first springback may be reported from the top of that.
 7. A beam that sheds its load, well beyond what the ram's retreat explains, is reported as broken, whichever way the ram is moving. The limits:
    - It carries at least 2,500 N, or 4,000 N in force control.
-   - The test began with no more than a seventh of that load on it. A lower `break_share`, down to 0.02, hides nothing.
+   - The test began with no more than a seventh of the load at which it tears. A lower `break_share`, down to 0.02, hides nothing.
    - In a hold, it loses at least 500 N/s.
    - In a falling ramp, the load is gone within 30% of the retreat that would unload a sound beam.
    - In cycles that keep half of their load, it's gone within half a cycle and within 2 s. In deeper ones, it's gone within 0.3 s and within that 30%.

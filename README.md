@@ -73,7 +73,7 @@ Units are newtons, millimeters and seconds. Force, travel and stretch must all r
 
 **Don't change mode on every tick.** A mode that keeps changing leaves the valve open.
 
-[`Machine`](driver/machine.stet) describes the frame, and [`Thresholds`](driver/thresholds.stet) says what counts as a break, a slip or a turning point. Set the sensors' noise and the thresholds for your own frame and specimen. Above all, keep `min_break_drop` above 2 × `travel_noise` × the specimen's stiffness + 2 × `force_noise`, or a sound specimen may be reported as broken. [`Rig`](rig.stet) is the simulated frame, whose beam can wear, yield, crack and break, and whose clip-on can skid or come loose.
+[`Machine`](driver/machine.stet) describes the frame, and [`Thresholds`](driver/thresholds.stet) says what counts as a break, a slip, creep or a turning point. Set the sensors' noise and the thresholds for your own frame and specimen. Above all, keep `min_break_drop` above 2 × `travel_noise` × the specimen's stiffness + 2 × `force_noise`, or a sound specimen may be reported as broken. [`Rig`](rig.stet) is the simulated frame, whose beam can wear, yield, crack and break, and whose clip-on can skid or come loose.
 
 | The driver halts with | When |
 |-|-|
@@ -220,6 +220,7 @@ These hold for any settings and readings. The claims are on `Driver` and its met
 - The tick that reports a break halts the test. The driver is in position control from that tick on. From the next tick until the halt is cleared, the force readings have no effect on the valve.
 - A break report never changes. Its `detected` sample and its cycle count are those of the tick that made it. Its greatest force is the reading that was furthest from zero up to then.
 - The report's `before` is a real sample from earlier in the test, and its stiffness is the estimate at that moment. That it picks the right sample and names the right mode is only tested, and so is the estimate.
+- A reading that the driver takes as stray makes no break report on its tick, and leaves the stiffness as it was. Its force is further from zero than the last one's, and no two in a row are taken so. That it picks out the right ones, and that no break follows from one, is only tested.
 
 **The clip-on**
 - From the reading that shows a slip on, no stretch is used, put out or controlled, even if the clip-on is taken off and fitted.
@@ -258,11 +259,12 @@ These hold for any settings and readings. The claims are on `Driver` and its met
 
 ## What's only tested
 - **Noticing** a break, a slip or a specimen that gives way, and not raising false alarms. A break is caught on its tick if it's sudden, and the load was more than the ram's retreat or the travel's noise could explain. A clip-on that creeps slowly may go unseen unless the ram is at rest. A specimen that loses its strength over more than about 0.1 s looks like one that's softening, so force control follows it for a while, by millimeters.
-- **Where a report says that the fall began,** against the simulated frame's own record of random tears, within the limits under Tears.
+- **Where a report says that the fall began,** against the simulated frame's own record of random tears, within the limits under Tears, which take in seated starts and lower break shares.
 - That a sound beam isn't reported as broken, on random beams that yield, wear and reverse. One can be if its elastic range is too short to measure, as when a stiff beam that yields at 2,000 N is struck at speed, if it wears so fast that it loses a fifth of its load as a tear would, or if it springs back about twice as steeply as it took up its load. Very rarely, so can one whose crack is followed by fast wear.
 - That segments in one mode keep their rates as they replace each other, and don't make up a fast one's lag.
 - That force control doesn't strike across a gap, within the limits under Gaps, even if it stops on the way.
 - That a clip-on that's fitted at speed or under load raises no false alarm, and how soon stretch control then keeps up.
+- That a slow valve or tick doesn't make a segment overshoot, and that slow creep neither halts a hold nor spoils the stiffness, within the limits under Slower machines and Creep.
 - That a stop doesn't hide a tear, or make a sound beam look broken.
 - How well the loops track, that force control takes over smoothly on a beam that's just been seated or has yielded, and how far the ram coasts after a halt or an end condition, which may take it beyond the range. These are tested on the simulated frame only, and **the driver has never run a real machine**.
 - The stiffness estimate, against least squares worked out afresh, the turning points, against their definition, and the bounds on a beam's springback, against its true stiffness. The margins around those bounds are only tested by their outcomes, so a small change to one may pass.
