@@ -67,11 +67,13 @@ Units are newtons, millimeters and seconds. Force, travel and stretch must all r
 | `break_report` | The time, load, travel, stiffness and mode at which the specimen began to fail, the sample that showed the break, the greatest force, and the cycles counted by then. |
 | `stiffness()`, `cycle_count`, `grip()` | The running estimate, the completed cycles, and whether the clip-on is off (`:absent`), trusted (`:gripping`) or has slipped. |
 
-**Force control creeps until it touches the specimen,** so a ramp lags at first. Gaps, below, has the limits. Stretch control doesn't creep, so seat the specimen in position control before you use it.
+**Force control creeps until it touches the specimen,** so a ramp lags at first. Gaps, below, has the limits. Stretch control doesn't creep, so seat the specimen in position control before you use it. Across 0.09 mm, a stretch ramp that's worth 5,000 N on a beam of 100,000 N/mm gets to 5,900 N, against 5,500 N with no gap.
+
+**When a segment ends,** the driver keeps its last value in its mode, and goes on watching for breaks, slips and the segment's limits. Cycles go to their high limit first, and end at their low one.
 
 **You can ask for a segment as often as you like,** as a jog button does. Asking again for the ramp that's running only replaces its end condition and its limits, so pass those each time. Any other segment in the same mode carries on from where the ram was meant to be, unless the ram had fallen far behind, and then it doesn't make that up. Cycles that are restarted begin their cycle again.
 
-**Don't change mode on every tick.** A mode that keeps changing leaves the valve open.
+**Don't change mode on every tick.** A mode that keeps changing leaves the valve open, which can break the beam, and isn't stopped.
 
 [`Machine`](driver/machine.stet) describes the frame, and [`Thresholds`](driver/thresholds.stet) says what counts as a break, a slip, creep or a turning point. Set the sensors' noise and the thresholds for your own frame and specimen. Above all, keep `min_break_drop` above 2 × `travel_noise` × the specimen's stiffness + 2 × `force_noise`, or a sound specimen may be reported as broken. [`Rig`](rig.stet) is the simulated frame, whose beam can wear, yield, crack and break, and whose clip-on can skid or come loose.
 
@@ -135,6 +137,8 @@ fn run(segment: Segment, edit driver: Driver, edit frame: Rig) {
 | `:in_stretch_control` | You take it off in stretch control, even between segments. Start one in another mode first. |
 | `:stretch_is_watched` | You take it off while an end condition or a limit on the stretch is in force. Limits outlast their segment. |
 | `:has_slipped` | You fit it after a slip. |
+
+**Some slips go unseen,** and their wrong stretches are put out. A loose clip-on is only caught once the ram has moved about 0.25 mm under load, however slowly, and not if the specimen deflects by under about 0.2 mm. One that creeps goes unseen while the ram moves, even if it only shakes. A turning point or a break report may hold a stretch that was read before a slip was caught.
 
 Stretch control has to learn how the stretch follows the ram, over the first 0.01 mm of travel after a fitting, just as it does when a test begins. So a ramp that starts from rest before then lags for up to 0.2 s. On the default beam, that's by up to 350 N in a ramp that's worth 6,700 N/s, and 660 N at 20,000 N/s. A lower `stretch_ratio` lags more.
 
@@ -260,7 +264,7 @@ These hold for any settings and readings. The claims are on `Driver` and its met
 ## What's only tested
 - **Noticing** a break, a slip or a specimen that gives way, and not raising false alarms. A break is caught on its tick if it's sudden, and the load was more than the ram's retreat or the travel's noise could explain. A clip-on that creeps slowly may go unseen unless the ram is at rest. A specimen that loses its strength over more than about 0.1 s looks like one that's softening, so force control follows it for a while, by millimeters.
 - **Where a report says that the fall began,** against the simulated frame's own record of random tears, within the limits under Tears, which take in seated starts and lower break shares.
-- That a sound beam isn't reported as broken, on random beams that yield, wear and reverse. One can be if its elastic range is too short to measure, as when a stiff beam that yields at 2,000 N is struck at speed, if it wears so fast that it loses a fifth of its load as a tear would, or if it springs back about twice as steeply as it took up its load. Very rarely, so can one whose crack is followed by fast wear.
+- That a sound beam isn't reported as broken, on random beams that yield, wear and reverse. One can be if its elastic range is too short to measure, as when a stiff beam that yields at 2,000 N is struck at speed, if it wears so fast that it loses a fifth of its load as a tear would, or if it springs back about twice as steeply as it took up its load. So can one whose crack is followed by fast wear, in about 3 runs in 20,000 after a crack of a tenth with a wear of 0.03. On a noisy travel sensor, so can a touch of barely `min_break_drop`.
 - That segments in one mode keep their rates as they replace each other, and don't make up a fast one's lag.
 - That force control doesn't strike across a gap, within the limits under Gaps, even if it stops on the way.
 - That a clip-on that's fitted at speed or under load raises no false alarm, and how soon stretch control then keeps up.

@@ -42,7 +42,7 @@ test "a beam that yields, wears, unloads or reverses isn't reported as broken" (
   expect_no_break(edit bench, moves)
 }
 
-// Noise makes a light touch and fast wear likelier to pass for a break. NOTES.md has those limits.
+// Noise makes a light touch and fast wear likelier to pass for a break. README.md has those limits.
 test "a noisy travel sensor makes no break, if `min_break_drop` is above what it can hide" (
   material: Material,
   noise: Level,
