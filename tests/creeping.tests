@@ -42,6 +42,16 @@ test "a long stretch hold keeps the stiffness" {
   expect_stiffness(bench, 4000.0, 10_500.0)
 }
 
+test "unloading after a long hold measures the stiffness again" {
+  (mode, least, most) = each((Mode.force, 8300.0, 8700.0), (Mode.stretch, 4700.0, 5000.0))
+  var bench = held_in(mode, 20m)
+  while bench.driver.is_running() { _ = bench.tick() }
+  expect bench.driver.stiffness() is some(kept) and 9200.0 <= kept <= 9400.0
+
+  _ = bench.run(ramp(:force, to: 1000.0, rate: 2000.0))
+  expect bench.driver.stiffness() is some(measured) and least <= measured <= most
+}
+
 test "a beam that yields flat still halts force control" {
   var bench = Bench(Beam { hardening: 0.0, break_deflection: 40.0 })
   ticks = bench.run(ramp(:force, to: 16_000.0, rate: 5000.0)) + bench.wait(1000)

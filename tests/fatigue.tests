@@ -42,6 +42,15 @@ test "without the stop, they break it in the 48th" {
   expect bench.report().cycle_count == 47
 }
 
+test "in compression, cycles that end as softened keep their greatest load" {
+  var bench = Bench(Beam { wear: 0.01 })
+  _ = bench.run(cycles(:force, -9000.0, -1000.0, rate: 16_000.0, count: 100, fatigue_stop: 0.5))
+  expect bench.ending().reason == :softened and bench.driver.cycle_count == 33
+
+  _ = bench.wait(1000)
+  expect bench.driver.halt is none and bench.rig.force.is_near(-9000.0, 50.0)
+}
+
 test "cycles on a tearing beam end as softened, unless the load is gone first" {
   (share, counted, reason) =
     each((0.5, 5, EndReason.softened), (0.01, 6, EndReason.halted(:load_gone)))

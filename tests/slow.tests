@@ -37,6 +37,15 @@ test "a fast position ramp doesn't fly past its target" {
   expect (ticks + bench.wait(1000)).all(tick => tick.travel <= 3.35) and bench.driver.halt is none
 }
 
+test "a break on a slow valve repeats the last command, and the ram doesn't lunge" {
+  var bench = at_rest(Machine { max_valve_step: 100 }, Beam { break_deflection: 1.2 }, 1)
+  ticks = bench.run(ramp(:force, to: 14_000.0, rate: 10_000.0))
+  expect bench.driver.halt == :broke and bench.report().mode == :force
+  expect 11_970.0 <= bench.report().before.force <= 12_030.0
+  expect ticks.last_items(2) is [before, broken] and broken.output.valve == before.output.valve
+  expect bench.wait(2000).all(tick => tick.travel <= 1.28)
+}
+
 // README.md gives the figures in the rest of this file.
 data Slowness { valve: Tenths, tick: Tenths }
 

@@ -11,17 +11,17 @@ fn misread(edit bench: Bench, force: F64) -> Tick {
   bench.tick_with(Reading { ..bench.rig.read(), force })
 }
 
-fn holding(sign: F64, limits: Limits = Limits {}) -> Bench {
+fn holding(mode: Mode, sign: F64, limits: Limits = Limits {}) -> Bench {
   var bench = Bench(Beam { collapse_time: 1s })
   bench.load(sign * 5000.0)
-  bench.driver.start(hold(each(Mode.all), 1m, limits: limits))
+  bench.driver.start(hold(mode, 1m, limits: limits))
   _ = bench.wait(1000)
   bench
 }
 
 test "a stray high reading isn't a break, or the start of a later one" {
   (sign, stray) = (each(1.0, -1.0), each(6500.0, 20_000.0))
-  var bench = holding(sign)
+  var bench = holding(each(Mode.all), sign)
   _ = misread(edit bench, sign * stray)
   _ = bench.wait(1000)
   expect bench.driver.halt is none and bench.driver.break_report is none
@@ -35,16 +35,67 @@ test "a stray high reading isn't a break, or the start of a later one" {
 
 test "a stray high reading still counts for a limit, and no break follows" {
   (sign, stray) = (each(1.0, -1.0), each(6500.0, 20_000.0))
-  var bench = holding(sign, Limits { force: Bounds { lower: -6000.0, upper: 6000.0 } })
+  limits = Limits { force: Bounds { lower: -6000.0, upper: 6000.0 } }
+  var bench = holding(each(Mode.all), sign, limits)
   _ = misread(edit bench, sign * stray)
   _ = bench.wait(1000)
   expect bench.driver.halt == :beyond_limit(:force, if sign > 0.0 { :upper } else { :lower })
   expect bench.driver.break_report is none
 }
 
+test "a stray reading that's beyond the range halts all but a position hold, and does no more" {
+  mode = each(Mode.all)
+  var bench = holding(mode, 1.0)
+  _ = misread(edit bench, 150_000.0)
+  expect bench.driver.halt == if mode == :position { none } else { :over_force }
+  expect bench.driver.is_running() == (mode == :position)
+
+  _ = bench.wait(1000)
+  expect bench.driver.break_report is none and bench.driver.grip() == :gripping
+  expect bench.rig.force.is_near(5000.0, 100.0)
+}
+
+test "a segment whose limit a stray reading is beyond is refused, until the next tick" {
+  var bench = holding(:force, 1.0)
+  _ = misread(edit bench, 6500.0)
+  limited = hold(:force, 1m, limits: Limits { force: Bounds { upper: 6000.0 } })
+  expect bench.driver.start(limited) fails :stops_at_once
+  _ = bench.tick()
+  expect bench.driver.start(limited) succeeds
+}
+
+test "a clip-on believes the first force after its fitting, so a stray one there makes it slip" {
+  is_first = each(true, false)
+  var bench = Bench()
+  bench.load(5000.0)
+  bench.driver.start(hold(:position, 1m))
+  bench.driver.take_off_clip_on()
+  _ = bench.wait(1000)
+  bench.driver.fit_clip_on()
+  if not is_first { _ = bench.tick() }
+  _ = misread(edit bench, 90_000.0)
+  _ = bench.tick()
+  expect (bench.driver.grip() is :slipped(_)) == is_first
+
+  _ = bench.wait(1000)
+  expect (bench.driver.grip() == :gripping) == not is_first and bench.driver.halt is none
+}
+
+test "a stray reading in a gap doesn't make force control strike the beam" {
+  var bench = Bench(Beam { stiffness: 100_000.0, slack: 0.05 })
+  _ = bench.wait(1000)
+  bench.driver.start(ramp(:force, to: 1000.0, rate: 10_000.0))
+  var ticks = bench.wait(50)
+  expect misread(edit bench, 5000.0).force == 0.0
+
+  while bench.driver.is_running() { ticks.push(bench.tick()) }
+  expect (ticks + bench.wait(500)).all(tick => tick.output.sample.force <= 1100.0)
+  expect bench.ending().reason == :finished and bench.driver.halt is none
+}
+
 test "a stray low reading is a break" {
   sign = each(1.0, -1.0)
-  var bench = holding(sign)
+  var bench = holding(each(Mode.all), sign)
   _ = misread(edit bench, sign * 3000.0)
   expect bench.driver.halt == :broke
 }
