@@ -8,8 +8,8 @@ import ./beamrig {
   Action, BreakReport, CycleRecord, Cycles, Driver, Limits, Machine, Mode, Output, Quantity, Ramp,
   Reading, Sample, Segment, Span, Thresholds,
 }
-import ./driver/fall { Place, has_place }
 import ./driver/fracture { FractureWatch, Verdict }
+import ./driver/mark { Place, has_place }
 import ./driver/slope { Slope }
 import ./driver/stops { Stops, breaks_limits, is_beyond, is_outside, meets, names_stretch }
 

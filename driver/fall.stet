@@ -2,47 +2,21 @@
 // halt or turn back, so it shows as a run of small losses, between which the specimen looks sound.
 
 import ./machine { Machine }
+import ./mark { Mark, Onset, Place, has_place }
 import ./springback { Allowance }
 import ./thresholds { Thresholds }
-import ./units { Mode, Sample }
+import ./units { Sample }
 
 // How many times steeper than the springback a loss has to be.
 const suspect_margin = 1.15  // To be worth following.
 const whole_margin = 1.6     // To count toward a break, when it's measured over a whole fall.
 const step_margin = 2.0      // To count by itself, as a small loss.
 
-// A place where a fall may have begun, with the mode that was loading the specimen.
-pub data Onset { sample: Sample, stiffness: F64?, mode: Mode }
-
-// A force from which losses are measured.
-data Mark {
-  force: F64,
-  furthest: F64,  // How far the ram has pushed since, which is where a retreat starts.
-  onset: Onset,   // The last place where nothing had been lost.
-}
-
-fn Mark.new(here: Onset) -> Mark {
-  Mark { force: here.sample.force, furthest: here.sample.travel, onset: here }
-}
-
-fn Mark.load(self) -> F64 { @force.abs() }
-
-fn Mark.follow_ram(edit self, now: Sample) {
-  if @force * (now.travel - @furthest) > 0.0 { @furthest = now.travel }
-}
-
-fn Mark.retreat(self, now: Sample) -> F64 { (@furthest - now.travel).abs() }
-
-// The load that's gone since the mark, less what the ram's retreat explains at this slope.
-fn Mark.loss(self, now: Sample, slope: F64) -> F64 {
-  @load() - slope * @retreat(now) - @force.sign() * now.force
-}
-
 // The load that's gone since the mark, and that one bound or the other says isn't springback.
-fn Mark.whole_loss(self, now: Sample, springback: Allowance) -> F64 {
-  beyond_seen = @loss(now, whole_margin * springback.seen_slope)
-  if beyond_seen >= springback.unseen_loss { return beyond_seen }
-  @loss(now, whole_margin * springback.slope)
+fn whole_loss(start: Mark, now: Sample, allowance: Allowance) -> F64 {
+  beyond_seen = start.loss(now, whole_margin * allowance.seen_slope)
+  if beyond_seen >= allowance.unseen_loss { return beyond_seen }
+  start.loss(now, whole_margin * allowance.slope)
 }
 
 data Fall {
@@ -59,17 +33,7 @@ pub type FallWatch {
   fall: Fall? = none,
 }
 
-pub fn FallWatch.new(first: Sample) -> FallWatch {
-  last = Onset { sample: first, stiffness: none, mode: :position }
-  FallWatch { last, mark: Mark(last) }
-}
-
-// For proofs: a sample, with the stiffness that had been found by then.
-pub data Place { sample: Sample, stiffness: F64? }
-
-pub spec fn has_place(places: [Place], sample: Sample, stiffness: F64?) -> Bool {
-  any place in places { identical(place, Place { sample, stiffness }) }
-}
+pub fn FallWatch.new(first: Onset) -> FallWatch { FallWatch { last: first, mark: Mark(first) } }
 
 // Says whether each place that it might give as the start of a fall is one of these.
 pub spec fn FallWatch.is_among(self, places: [Place]) -> Bool {
@@ -78,10 +42,6 @@ pub spec fn FallWatch.is_among(self, places: [Place]) -> Bool {
     and has_place(places, @mark.onset.sample, @mark.onset.stiffness)
     and has_place(places, oldest.sample, oldest.stiffness)
 }
-
-spec fn Onset.without_stretch(self) -> Onset { Onset { ..self, sample: @sample.without_stretch() } }
-
-spec fn Mark.without_stretch(self) -> Mark { Mark { ..self, onset: @onset.without_stretch() } }
 
 spec fn Fall.without_stretch(self) -> Fall {
   Fall { ..self, start: @start.without_stretch(), last_seen: @last_seen.without_stretch() }
@@ -125,11 +85,11 @@ pub fn FallWatch.observe(
   thresholds: Thresholds,
   here: Onset,
   is_halted: Bool,
-  springback: Allowance,
+  allowance: Allowance,
 ) -> Onset? {
   @last_drop = @last.sample.load() - here.sample.load()
   @last = here
-  @watch_for_loss(machine, thresholds, here, springback)
+  @watch_for_loss(machine, thresholds, here, allowance)
   edit fall = @fall else return none
   (now, drop) = (here.sample, thresholds.min_break_drop)
   fall.start.follow_ram(now)
@@ -138,12 +98,12 @@ pub fn FallWatch.observe(
   // doesn't let a long retreat excuse what's lost before and after it.
   held = fall.start.load()
   fall.left = max(fall.left, min(now.load() / held, 1.0))
-  loss = max(fall.start.whole_loss(now, springback), (1.0 - fall.left) * held)
+  loss = max(whole_loss(fall.start, now, allowance), (1.0 - fall.left) * held)
   if thresholds.is_break(held, loss) and loss >= fall.doubt { return fall.start.onset }
 
   // A retreat hides further losses, so the fall lasts while the load is short and still dropping.
   // But one that may only be springback is over once it's no longer steep.
-  slope = suspect_margin * springback.seen_slope
+  slope = suspect_margin * allowance.seen_slope
   is_short = fall.start.loss(now, slope) >= drop
   dropped = fall.last_seen.load() - now.load()
   is_steep = dropped > slope * (now.travel - fall.last_seen.travel).abs()
@@ -161,16 +121,16 @@ fn FallWatch.watch_for_loss(
   machine: Machine,
   thresholds: Thresholds,
   here: Onset,
-  springback: Allowance,
+  allowance: Allowance,
 ) {
-  (now, slope) = (here.sample, suspect_margin * springback.seen_slope)
+  (now, slope) = (here.sample, suspect_margin * allowance.seen_slope)
   @mark.follow_ram(now)
   loss = @mark.loss(now, slope)
   is_lost = loss >= thresholds.min_break_drop
   if is_lost {
-    is_sure = @mark.loss(now, suspect_margin * springback.slope) > 0.0
-    doubt = if is_sure { 0.0 } else { springback.unseen_loss }
-    @suspect(thresholds, now, @mark.loss(now, step_margin * springback.slope), doubt)
+    is_sure = @mark.loss(now, suspect_margin * allowance.slope) > 0.0
+    doubt = if is_sure { 0.0 } else { allowance.unseen_loss }
+    @suspect(thresholds, now, @mark.loss(now, step_margin * allowance.slope), doubt)
   }
 
   // A retreat that may be noise mustn't move the mark, or it would excuse a slow tear bit by bit.

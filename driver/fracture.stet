@@ -1,7 +1,8 @@
 // Catches a break: a fall in the load that the ram's own retreat doesn't explain.
 
-import ./fall { FallWatch, Onset, Place, has_place }
+import ./fall { FallWatch }
 import ./machine { Machine }
+import ./mark { Mark, Onset, Place, has_place }
 import ./slope { Slope }
 import ./springback { Springback }
 import ./thresholds { Thresholds }
@@ -13,13 +14,8 @@ const springback_margin = 2.0
 pub type Verdict = holding | tearing | broken(Onset)
 
 pub type FractureWatch {
-  // The last sample at which the specimen carried all that it should, and its stiffness then.
-  sound: Sample,
-  sound_stiffness: F64? = none,
+  sound: Mark,  // The last sample at which the specimen carried all that it should.
   pub readonly greatest_force: F64,
-
-  // The furthest that the ram has pushed since that sample, which is where a retreat starts.
-  furthest: F64,
 
   // Where force control began to make up the load that's been lost since that sample.
   chase_start: F64,
@@ -36,20 +32,20 @@ pub type FractureWatch {
 }
 
 pub fn FractureWatch.new(first: Sample) -> FractureWatch {
+  here = Onset { sample: first, stiffness: none, mode: :position }
   FractureWatch {
-    sound: first,
+    sound: Mark(here),
     greatest_force: first.force,
-    furthest: first.travel,
     chase_start: first.travel,
     chord_start: first,
-    fall_watch: FallWatch(first),
+    fall_watch: FallWatch(here),
     springback: Springback(first),
   }
 }
 
 // Says whether each place that it might give as the start of a break is one of these.
 pub spec fn FractureWatch.is_among(self, places: [Place]) -> Bool {
-  @fall_watch.is_among(places) and has_place(places, @sound, @sound_stiffness)
+  @fall_watch.is_among(places) and has_place(places, @sound.onset.sample, @sound.onset.stiffness)
 }
 
 pub spec fn FractureWatch.without_stretch(self) -> FractureWatch {
@@ -77,11 +73,11 @@ pub fn FractureWatch.observe(
   if is_stray { return :holding }
 
   @measure_chord(machine, thresholds, now)
-  verdict = @judge(thresholds, mode, now, stiffness)
+  here = Onset { sample: now, stiffness: stiffness.settled_value(), mode }
+  verdict = @judge(thresholds, here, stiffness.value)
   if verdict is :broken(_) { return verdict }
 
   @springback.observe(machine, thresholds, now)
-  here = Onset { sample: now, stiffness: stiffness.settled_value(), mode }
   torn = @fall_watch.observe(machine, thresholds, here, is_halted, @springback.allowance(machine))
   if torn is some(onset) { :broken(onset) } else { verdict }
 }
@@ -99,41 +95,27 @@ pub fn FractureWatch.note_halt(edit self, thresholds: Thresholds, now: Sample) {
 
 // Compares the load with the last sound one. The slope is rough and its margin is wide, so this
 // only catches what's quick, or happens while the ram isn't backing off.
-fn FractureWatch.judge(
-  edit self,
-  thresholds: Thresholds,
-  mode: Mode,
-  now: Sample,
-  stiffness: Slope,
-) -> Verdict {
-  claim if result is :tearing { mode == :force }
+fn FractureWatch.judge(edit self, thresholds: Thresholds, here: Onset, estimate: F64) -> Verdict {
+  claim if result is :tearing { here.mode == :force }
 
-  held = @sound.force.abs()
-  direction = @sound.force.sign()
-  if direction * (now.travel - @furthest) > 0.0 { @furthest = now.travel }
-  retreat = (@furthest - now.travel).abs()
+  now = here.sample
+  @sound.follow_ram(now)
 
   // If the chords missed the elastic range, the start of an unloading is the first to show it.
-  slope = max(max(@steepest, stiffness.value), @springback.least())
-  springback = springback_margin * slope * retreat
-  loss = held - springback - direction * now.force
+  slope = max(max(@steepest, estimate), @springback.least())
+  (held, loss) = (@sound.load(), @sound.loss(now, springback_margin * slope))
   if loss <= 0.0 or held < thresholds.min_break_drop {
-    (@sound, @sound_stiffness) = (now, stiffness.settled_value())
-    (@furthest, @chase_start) = (now.travel, now.travel)
+    (@sound, @chase_start) = (Mark(here), now.travel)
     return :holding
   }
 
-  if mode != :force { @chase_start = now.travel }
+  if here.mode != :force { @chase_start = now.travel }
   if loss < thresholds.min_break_drop { return :holding }
-  if loss >= thresholds.break_share * held { return :broken(@onset(thresholds, now)) }
+  if thresholds.is_break(held, loss) { return :broken(@onset(thresholds, now)) }
 
   // Force control hides a slow tear by lunging after it, so add the load that the ram has made up.
-  made_up = (@sound_stiffness else 0.0) * direction * (now.travel - @chase_start)
-  if made_up > 0.0 and loss + made_up >= thresholds.break_share * held {
-    :tearing
-  } else {
-    :holding
-  }
+  made_up = (@sound.onset.stiffness else 0.0) * @sound.force.sign() * (now.travel - @chase_start)
+  if made_up > 0.0 and thresholds.is_break(held, loss + made_up) { :tearing } else { :holding }
 }
 
 // A break dates from the last sound sample, unless that's partway down a fall, or is from before a
@@ -141,9 +123,10 @@ fn FractureWatch.judge(
 fn FractureWatch.onset(self, thresholds: Thresholds, now: Sample) -> Onset {
   earlier = @fall_watch.onset(thresholds, now)
   onset = earlier else @fall_watch.last
-  is_partway = earlier is not none and onset.sample.time < @sound.time
-  if is_partway or @sound.time < @halted_at { return onset }
-  Onset { sample: @sound, stiffness: @sound_stiffness, mode: onset.mode }
+  sound_at = @sound.onset.sample.time
+  is_partway = earlier is not none and onset.sample.time < sound_at
+  if is_partway or sound_at < @halted_at { return onset }
+  Onset { ..@sound.onset, mode: onset.mode }
 }
 
 // Chords are half of the smallest break, so that even a light load has had one.
