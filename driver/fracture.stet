@@ -90,7 +90,7 @@ pub fn FractureWatch.elastic_slope(self, machine: Machine) -> F64 {
 // The driver may have halted on a tear that it was hiding, in which case the load is about to fall.
 pub fn FractureWatch.note_halt(edit self, thresholds: Thresholds, now: Sample) {
   @halted_at = now.time
-  @fall_watch.suspect(thresholds, now)
+  @fall_watch.suspect(thresholds, now, loss: 0.0, is_sure: true)
 }
 
 // Compares the load with the last sound one. The slope is rough and its margin is wide, so this
