@@ -1,6 +1,13 @@
 // Catches a break: a fall in the load that the ram's own retreat doesn't explain.
+//
+// It looks in two ways, each with its own measure of what a retreat explains:
+// - A quick loss is judged here, against the last sound load. The slope is a rough one from
+//   `LoadingChords`, with a wide margin.
+// - A tear is followed by `FallWatch`, from where its fall began. That needs the close bounds on
+//   the slope that `Springback` keeps.
 
 import ./fall { FallWatch }
+import ./loading_chords { LoadingChords }
 import ./machine { Machine }
 import ./mark { Mark, Onset, Place, has_place }
 import ./slope { Slope }
@@ -19,11 +26,7 @@ pub type FractureWatch {
 
   // Where force control began to make up the load that's been lost since that sample.
   chase_start: F64,
-
-  // A beam that has yielded springs back as stiff as it was when new, which the running estimate
-  // has forgotten. So the watch keeps the steepest chord along which the load ever grew.
-  steepest: F64 = 0.0,
-  chord_start: Sample,
+  loading_chords: LoadingChords,
 
   // Any retreat that explains a loss moves `sound` on, even in mid-tear. These keep hold of a tear.
   fall_watch: FallWatch,
@@ -37,24 +40,9 @@ pub fn FractureWatch.new(first: Sample) -> FractureWatch {
     sound: Mark(here),
     greatest_force: first.force,
     chase_start: first.travel,
-    chord_start: first,
+    loading_chords: LoadingChords(first),
     fall_watch: FallWatch(here),
     springback: Springback(first),
-  }
-}
-
-// Says whether each place that it might give as the start of a break is one of these.
-pub spec fn FractureWatch.is_among(self, places: [Place]) -> Bool {
-  @fall_watch.is_among(places) and has_place(places, @sound.onset.sample, @sound.onset.stiffness)
-}
-
-pub spec fn FractureWatch.without_stretch(self) -> FractureWatch {
-  FractureWatch {
-    ..self,
-    sound: @sound.without_stretch(),
-    chord_start: @chord_start.without_stretch(),
-    fall_watch: @fall_watch.without_stretch(),
-    springback: @springback.without_stretch(),
   }
 }
 
@@ -72,9 +60,9 @@ pub fn FractureWatch.observe(
   if now.force.abs() > @greatest_force.abs() { @greatest_force = now.force }
   if is_stray { return :holding }
 
-  @measure_chord(machine, thresholds, now)
+  @loading_chords.observe(machine, thresholds, now)
   here = Onset { sample: now, stiffness: stiffness.settled_value(), mode }
-  verdict = @judge(thresholds, here, stiffness.value)
+  verdict = @judge_quick_loss(thresholds, here, stiffness.value)
   if verdict is :broken(_) { return verdict }
 
   @springback.observe(machine, thresholds, now)
@@ -93,16 +81,20 @@ pub fn FractureWatch.note_halt(edit self, thresholds: Thresholds, now: Sample) {
   @fall_watch.suspect(thresholds, now, loss: 0.0, is_sure: true)
 }
 
-// Compares the load with the last sound one. The slope is rough and its margin is wide, so this
-// only catches what's quick, or happens while the ram isn't backing off.
-fn FractureWatch.judge(edit self, thresholds: Thresholds, here: Onset, estimate: F64) -> Verdict {
+// With its wide margin, this only catches what's quick, or happens while the ram isn't backing off.
+fn FractureWatch.judge_quick_loss(
+  edit self,
+  thresholds: Thresholds,
+  here: Onset,
+  estimate: F64,
+) -> Verdict {
   claim if result is :tearing { here.mode == :force }
 
   now = here.sample
   @sound.follow_ram(now)
 
   // If the chords missed the elastic range, the start of an unloading is the first to show it.
-  slope = max(max(@steepest, estimate), @springback.least())
+  slope = max(max(@loading_chords.steepest, estimate), @springback.least())
   (held, loss) = (@sound.load(), @sound.loss(now, springback_margin * slope))
   if loss <= 0.0 or held < thresholds.min_break_drop {
     (@sound, @chase_start) = (Mark(here), now.travel)
@@ -129,18 +121,19 @@ fn FractureWatch.onset(self, thresholds: Thresholds, now: Sample) -> Onset {
   Onset { ..@sound.onset, mode: onset.mode }
 }
 
-// Chords are half of the smallest break, so that even a light load has had one.
-fn FractureWatch.measure_chord(edit self, machine: Machine, thresholds: Thresholds, now: Sample) {
-  // One that began across a gap would make the specimen look far softer than it is.
-  if now.load() <= machine.force_noise { @chord_start = now }
+// The rest of this file is for claims.
 
-  rise = (now.force - @chord_start.force).abs()
-  if rise < thresholds.min_break_drop / 2.0 { return }
+// Says whether each place that it might give as the start of a break is one of these.
+pub spec fn FractureWatch.is_among(self, places: [Place]) -> Bool {
+  @fall_watch.is_among(places) and has_place(places, @sound.onset.sample, @sound.onset.stiffness)
+}
 
-  if now.force.abs() > @chord_start.force.abs() {
-    run = max((now.travel - @chord_start.travel).abs(), rise / machine.frame_stiffness)
-    @steepest = max(@steepest, rise / run)
+pub spec fn FractureWatch.without_stretch(self) -> FractureWatch {
+  FractureWatch {
+    ..self,
+    sound: @sound.without_stretch(),
+    loading_chords: @loading_chords.without_stretch(),
+    fall_watch: @fall_watch.without_stretch(),
+    springback: @springback.without_stretch(),
   }
-
-  @chord_start = now
 }

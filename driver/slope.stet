@@ -4,7 +4,7 @@
 // noise of a hold would drag the slope to zero, and forgetting during one would wind up the
 // covariance. So its memory is a distance: about ten strides.
 
-import ./chords { Chords }
+import ./tuning_chords { TuningChords }
 import ./machine { Machine }
 
 const forgetting = 0.9
@@ -35,7 +35,7 @@ pub type Slope {
   is_advancing: Bool = true,
   scale: Scale,
   pub readonly stride: F64,
-  chords: Chords,
+  chords: TuningChords,
 
   // Where the last sample ended.
   travel: F64,
@@ -49,7 +49,7 @@ pub type Slope {
 pub fn Slope.new(machine: Machine, scale: Scale, travel: F64, reading: F64) -> Slope {
   // The second bound keeps the scatter of the estimate to about an eighth of the floor.
   stride = max(stride_in_noise * machine.travel_noise, 0.5 * scale.noise / scale.floor)
-  chords = Chords(machine, scale.ceiling, scale.noise, travel, reading)
+  chords = TuningChords(machine, scale.ceiling, scale.noise, travel, reading)
   Slope { value: scale.ceiling, scale, stride, chords, travel, reading }
 }
 

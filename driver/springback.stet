@@ -1,4 +1,5 @@
-// Puts a close bound on how fast a sound specimen gives up its load when the ram backs off.
+// Puts close bounds on how fast a sound specimen gives up its load when the ram backs off, for
+// following a tear. A slow valve also brakes by the lower one.
 //
 // The running estimate of the stiffness can't, since a beam that tears during a retreat looks
 // stiffer, and that would excuse the tear. So this keeps the steepest chord along which the load

@@ -1,4 +1,5 @@
-// Notices at once that a sensor's reading has begun to rise steeply with the ram's travel.
+// Lowers the loop's gain at once when a sensor's reading begins to rise steeply with the ram's
+// travel. These chords soon fade, and have no say in a break.
 //
 // The running estimate takes many strides to forget the air or a yield. A gain that's tuned for
 // those would set the ram hammering on a stiff specimen long before then.
@@ -9,7 +10,7 @@ import ./machine { Machine }
 // this share of the steepest possible slope, which is enough to keep the loop stable.
 const greatest_share = 0.125
 
-pub type Chords {
+pub type TuningChords {
   pub readonly least: F64 = 0.0,  // The least slope that explains the recent chords.
   limit: F64,
   reading_play: F64,
@@ -20,8 +21,14 @@ pub type Chords {
   reading: F64,
 }
 
-pub fn Chords.new(machine: Machine, ceiling: F64, noise: F64, travel: F64, reading: F64) -> Chords {
-  Chords {
+pub fn TuningChords.new(
+  machine: Machine,
+  ceiling: F64,
+  noise: F64,
+  travel: F64,
+  reading: F64,
+) -> TuningChords {
+  TuningChords {
     limit: greatest_share * ceiling,
     reading_play: 2.0 * noise,
     travel_play: 2.0 * machine.travel_noise,
@@ -30,7 +37,7 @@ pub fn Chords.new(machine: Machine, ceiling: F64, noise: F64, travel: F64, readi
   }
 }
 
-pub fn Chords.observe(edit self, travel: F64, reading: F64) {
+pub fn TuningChords.observe(edit self, travel: F64, reading: F64) {
   (moved, change) = (travel - @travel, reading - @reading)
   run = moved.abs()
 
@@ -40,4 +47,4 @@ pub fn Chords.observe(edit self, travel: F64, reading: F64) {
   if run > 2.0 * @travel_play { (@travel, @reading) = (travel, reading) }
 }
 
-pub fn Chords.fade(edit self) { @least /= 2.0 }
+pub fn TuningChords.fade(edit self) { @least /= 2.0 }
