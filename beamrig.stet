@@ -138,6 +138,7 @@ pub type Driver {
   pub readonly machine: Machine,
   internal readonly thresholds: Thresholds,
   internal readonly last: Sample,
+  internal readonly greatest_force: F64,  // The furthest from zero so far, with its sign.
   internal readonly motion: Motion,
   internal readonly stops: Stops = Stops {},
   internal readonly servo: Servo,
@@ -226,11 +227,12 @@ pub fn Driver.new(
     machine,
     thresholds,
     last: sample,
+    greatest_force: first.force,
     motion: Motion(:position, first.travel, none),
     servo: Servo(),
     creep: Creep(),
-    clip_on: ClipOn(machine, thresholds, first),
-    stray_watch: StrayWatch(first),
+    clip_on: ClipOn(machine, thresholds, sample),
+    stray_watch: StrayWatch(sample),
     stiffness_fit: Slope(machine, force_scale, first.travel, first.force),
     stretch_fit: new_stretch_fit(machine, thresholds, first),
     fracture_watch: FractureWatch(sample),
@@ -298,7 +300,7 @@ pub fn Driver.start(edit self, segment: Segment) fails Refusal {
   claim if fails :stops_at_once { is_over and not is_unfit }
 
   if @refusal(segment) is some(refusal) { fail refusal }
-  measured = @believed(segment.mode, @last.value(segment.mode) else fail :no_stretch)
+  measured = @believed().value(segment.mode) else fail :no_stretch
   wanted = Stops { until: segment.until, limits: segment.limits }
   if wanted.needs_stretch() and @last.stretch is none { fail :no_stretch }
   if wanted.is_end(@last) or wanted.breach(@last) is not none { fail :stops_at_once }
@@ -319,11 +321,8 @@ pub fn Driver.start(edit self, segment: Segment) fails Refusal {
   @ending = none
 }
 
-// What to keep or start from, in place of this last reading. Force control would load the specimen
-// to a stray one.
-fn Driver.believed(self, mode: Mode, measured: Quantity) -> Quantity {
-  if mode == :force and @stray_watch.is_stray { @stray_watch.force } else { measured }
-}
+// What to keep or start from, since force control would load the specimen to a stray reading.
+fn Driver.believed(self) -> Sample { @stray_watch.believed(@last) }
 
 spec fn aims_out_of_range(machine: Machine, segment: Segment) -> Bool {
   limit = match segment.mode {
@@ -532,27 +531,28 @@ pub fn Driver.tick(edit self, reading: Reading) -> Output {
   claim never frees
 
   time = @last.time + @machine.period
+  raw = Sample { time, force: reading.force, travel: reading.travel, stretch: reading.stretch }
   stretch = if @clip_on.is_being_fitted {
     // It never goes back on in the same place, so all that's known of it starts afresh.
-    @clip_on = ClipOn(@machine, @thresholds, reading)
+    @clip_on = ClipOn(@machine, @thresholds, raw)
     @stretch_fit = new_stretch_fit(@machine, @thresholds, reading)
     reading.stretch
   } else {
-    screened = @clip_on.screen(@machine, @thresholds, time, reading)
+    screened = @clip_on.screen(@machine, @thresholds, raw)
     if screened is some(trusted) { _ = @stretch_fit.observe(reading.travel, trusted) }
     screened
   }
 
-  @last = Sample { time, force: reading.force, travel: reading.travel, stretch }
-  @stray_watch.observe(@machine, reading)
+  @last = Sample { ..raw, stretch }
+  @stray_watch.observe(@machine, @last)
+  if @last.load() > @greatest_force.abs() { @greatest_force = reading.force }
   @respond()
 }
 
 // Acts on the newest sample. Nothing from here on sees the raw stretch.
 fn Driver.respond(edit self) -> Output {
   (now, running) = (@last, @motion.action)
-  @watch_for_break(now)
-  sampled_stiffness = @sample_stiffness(now)
+  sampled_stiffness = if @stray_watch.is_stray { none } else { @examine_specimen(now) }
   if @danger(now, sampled_stiffness) is some(reason) { @stop(reason) }
   if now.stretch is none and @stops.needs_stretch() { @stop(:lost_stretch) }
 
@@ -570,18 +570,24 @@ fn Driver.respond(edit self) -> Output {
   @cycle_load.observe(@thresholds, now)
   @recorder.observe(now)
   cycle = if @motion.advance(@machine, measured) { @end_cycle() } else { none }
-  if running is some(action) { @end_if_due(action, measured, cycle) }
+  if running is some(action) { @end_if_due(action, cycle) }
   demand = @demand(measured)
   @servo.steer(@machine, demand)
   turning_point = @turn_finder.observe(@thresholds.turning_gate, now)
   Output { valve: @servo.valve, mode: @servo.mode, sample: now, turning_point, cycle }
 }
 
+// Returns the stiffness over the last stride, if this sample ends one.
+fn Driver.examine_specimen(edit self, now: Sample) -> F64? {
+  @watch_for_break(now)
+  @sample_stiffness(now)
+}
+
 fn Driver.watch_for_break(edit self, now: Sample) {
   if @break_report is not none { return }
   is_halted = @halt is not none
   match @fracture_watch.observe(
-    @machine, @thresholds, @motion.mode, is_halted, now, @stray_watch.is_stray, @stiffness_fit,
+    @machine, @thresholds, @motion.mode, is_halted, now, @stiffness_fit,
   ) {
     :holding => {}
     :tearing => @stop(:gave_way)
@@ -592,7 +598,7 @@ fn Driver.watch_for_break(edit self, now: Sample) {
         before: onset.sample,
         detected: now,
         stiffness: onset.stiffness,
-        greatest_force: @fracture_watch.greatest_force,
+        greatest_force: @greatest_force,
         cycle_count: @cycle_count,
       }
     }
@@ -600,7 +606,6 @@ fn Driver.watch_for_break(edit self, now: Sample) {
 }
 
 fn Driver.sample_stiffness(edit self, now: Sample) -> F64? {
-  if @stray_watch.is_stray { return none }
   if @motion.is_at_rest() and @thresholds.is_loaded(now.force) {
     @stiffness_fit.discount_creep(@machine, @thresholds.max_creep_rate, now.travel, now.force)
   } else {
@@ -652,12 +657,12 @@ fn Driver.end_cycle(edit self) -> CycleRecord? {
 }
 
 // The action is the one that this tick began with, since the motion may have dropped it by now.
-fn Driver.end_if_due(edit self, action: Action, measured: Quantity, cycle: CycleRecord?) {
+fn Driver.end_if_due(edit self, action: Action, cycle: CycleRecord?) {
   reason: EndReason = if @halt is some(halt) {
     :halted(halt)
   } else if @stops.is_end(@last) {
-    kept = if action is :hold(_) { @motion.setpoint } else { @believed(@motion.mode, measured) }
-    @motion.end_at(kept)
+    reached = if action is :hold(_) { none } else { @believed().value(@motion.mode) }
+    @motion.end_at(reached else @motion.setpoint)
     :met_condition
   } else if action is :cycles(wave)
       and cycle is some(record)

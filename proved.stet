@@ -455,7 +455,7 @@ pub fn run_to_break(
   for call in calls {
     invariant driver.break_report is none
     invariant driver.fracture_watch.is_among(earlier)
-    invariant is_greatest(driver.fracture_watch.greatest_force, earlier)
+    invariant is_greatest(driver.greatest_force, earlier)
     invariant every place in earlier { place.sample.time <= driver.last.time }
 
     match call {

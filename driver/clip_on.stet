@@ -11,7 +11,7 @@ import ./machine { Machine }
 import ./standstill { Standstill }
 import ./stray { StrayWatch }
 import ./thresholds { Thresholds }
-import ./units { Quantity, Reading }
+import ./units { Quantity, Sample }
 
 // A sensor is absent if its first reading had no stretch, or it has been taken off. One that goes
 // missing while it grips has slipped.
@@ -29,7 +29,7 @@ pub type ClipOn {
 }
   claim if @is_being_fitted { @grip is :absent }
 
-pub fn ClipOn.new(machine: Machine, thresholds: Thresholds, first: Reading) -> ClipOn {
+pub fn ClipOn.new(machine: Machine, thresholds: Thresholds, first: Sample) -> ClipOn {
   claim (result.grip is :gripping) == (first.stretch is not none)
 
   stretch = first.stretch else 0.0
@@ -55,13 +55,12 @@ pub fn ClipOn.take_off(edit self) {
   @is_being_fitted = false
 }
 
-// Returns the stretch if it can be trusted. The reading that shows a slip is already held back.
+// Returns the raw sample's stretch if it can be trusted. The one that shows a slip is held back.
 pub fn ClipOn.screen(
   edit self,
   machine: Machine,
   thresholds: Thresholds,
-  time: Duration,
-  reading: Reading,
+  raw: Sample,
 ) -> Quantity? {
   claim (result is not none) == (@grip is :gripping)
   claim if old @grip is not :gripping { identical(self, old self) }
@@ -69,13 +68,13 @@ pub fn ClipOn.screen(
   if @grip is not :gripping { return none }
 
   // A stray force would look like a deflection, by way of the frame's spring.
-  @stray_watch.observe(machine, reading)
-  believed = Reading { ..reading, force: @stray_watch.force }
+  @stray_watch.observe(machine, raw)
+  believed = @stray_watch.believed(raw)
 
   // With no load, the ram may be moving through the air, and the specimen not at all.
   is_touching = @was_loaded and thresholds.is_loaded(believed.force)
   @follow_ram(machine, thresholds, believed, is_touching)
-  if reading.stretch is some(stretch) {
+  if raw.stretch is some(stretch) {
     margin = tolerance(machine, thresholds)
     (low, high) = (max(@low, stretch - margin), min(@high, stretch + margin))
     standstill = if is_touching {
@@ -90,7 +89,7 @@ pub fn ClipOn.screen(
     }
   }
 
-  @grip = :slipped(time)
+  @grip = :slipped(raw.time)
   none
 }
 
@@ -98,11 +97,11 @@ fn ClipOn.follow_ram(
   edit self,
   machine: Machine,
   thresholds: Thresholds,
-  reading: Reading,
+  now: Sample,
   is_touching: Bool,
 ) {
   // The deflection is followed with some play, or noise would widen the range on every tick.
-  measured = deflection_of(machine, reading)
+  measured = deflection_of(machine, now)
   play = deflection_noise(machine)
   deflection = @deflection.clamp(measured - play, measured + play)
   moved = deflection - @deflection
@@ -111,12 +110,12 @@ fn ClipOn.follow_ram(
   most = thresholds.max_stretch_ratio * moved
   @low += min(least, most)
   @high += max(least, most)
-  (@deflection, @was_loaded) = (deflection, thresholds.is_loaded(reading.force))
+  (@deflection, @was_loaded) = (deflection, thresholds.is_loaded(now.force))
 }
 
 // The frame's own spring takes some of the travel, and gives it to the specimen when that cracks.
-fn deflection_of(machine: Machine, reading: Reading) -> F64 {
-  reading.travel - reading.force / machine.frame_stiffness
+fn deflection_of(machine: Machine, now: Sample) -> F64 {
+  now.travel - now.force / machine.frame_stiffness
 }
 
 fn deflection_noise(machine: Machine) -> F64 {

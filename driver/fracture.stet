@@ -22,7 +22,6 @@ pub type Verdict = holding | tearing | broken(Onset)
 
 pub type FractureWatch {
   sound: Mark,  // The last sample at which the specimen carried all that it should.
-  pub readonly greatest_force: F64,
 
   // Where force control began to make up the load that's been lost since that sample.
   chase_start: F64,
@@ -38,7 +37,6 @@ pub fn FractureWatch.new(first: Sample) -> FractureWatch {
   here = Onset { sample: first, stiffness: none, mode: :position }
   FractureWatch {
     sound: Mark(here),
-    greatest_force: first.force,
     chase_start: first.travel,
     loading_chords: LoadingChords(first),
     fall_watch: FallWatch(here),
@@ -54,12 +52,8 @@ pub fn FractureWatch.observe(
   mode: Mode,
   is_halted: Bool,
   now: Sample,
-  is_stray: Bool,
   stiffness: Slope,
 ) -> Verdict {
-  if now.force.abs() > @greatest_force.abs() { @greatest_force = now.force }
-  if is_stray { return :holding }
-
   @loading_chords.observe(machine, thresholds, now)
   here = Onset { sample: now, stiffness: stiffness.settled_value(), mode }
   verdict = @judge_quick_loss(thresholds, here, stiffness.value)

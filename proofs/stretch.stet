@@ -19,7 +19,6 @@ data Scene {
   mode: Mode,
   is_halted: Bool,
   now: Sample,
-  is_stray: Bool,
   stiffness: Slope,
 }
 
@@ -28,16 +27,9 @@ fn watched(
   scene: Scene,
   stretch: Quantity?,
 ) -> (FractureWatch, Verdict) {
-  Scene { machine, thresholds, mode, is_halted, now, is_stray, stiffness } = scene
-  verdict = watch.observe(
-    machine,
-    thresholds,
-    mode,
-    is_halted,
-    Sample { ..now, stretch },
-    is_stray,
-    stiffness,
-  )
+  Scene { machine, thresholds, mode, is_halted, now, stiffness } = scene
+  sample = Sample { ..now, stretch }
+  verdict = watch.observe(machine, thresholds, mode, is_halted, sample, stiffness)
   (watch, verdict)
 }
 
@@ -75,7 +67,6 @@ fn tick_both(edit one: Driver, edit two: Driver, reading: Reading, other: Quanti
     mode: was.motion.mode,
     is_halted: was.halt is not none,
     now: one.last,
-    is_stray: one.stray_watch.is_stray,
     stiffness: was.stiffness_fit,
   }
 
