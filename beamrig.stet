@@ -9,8 +9,9 @@ import ./driver/clip_on { ClipOn }
 import ./driver/creep { Creep }
 import ./driver/cycle_load { CycleLoad }
 import ./driver/fatigue { FatigueWatch }
-import ./driver/fracture { FractureWatch }
+import ./driver/fracture { FractureWatch, Verdict }
 import ./driver/machine
+import ./driver/mark { Onset }
 import ./driver/motion { Motion }
 import ./driver/recorder { Recorder }
 import ./driver/servo { Demand, Servo }
@@ -549,27 +550,23 @@ pub fn Driver.tick(edit self, reading: Reading) -> Output {
   @respond()
 }
 
+// What a sample shows of the specimen.
+data Findings { fracture: Verdict = :holding, is_limp: Bool = false }
+
 // Acts on the newest sample. Nothing from here on sees the raw stretch.
 fn Driver.respond(edit self) -> Output {
   (now, running) = (@last, @motion.action)
-  sampled_stiffness = if @stray_watch.is_stray { none } else { @examine_specimen(now) }
-  if @danger(now, sampled_stiffness) is some(reason) { @stop(reason) }
-  if now.stretch is none and @stops.needs_stretch() { @stop(:lost_stretch) }
+  findings = if @stray_watch.is_stray { Findings {} } else { @examine_specimen(now) }
+  @cycle_load.observe(@thresholds, now)
+  @recorder.observe(now)
 
-  var measured = now.value(@motion.mode) else {
-    @stop(:lost_stretch)
+  measured = @value_to_follow(now, findings) catch reason {
+    @stop(reason)
     now.travel
   }
 
-  // A halt takes the limits away, so each of the reasons above wins over them.
-  if @stops.breach(now) is some((sensor, side)) {
-    @stop(:beyond_limit(sensor, side))
-    measured = now.travel
-  }
-
-  @cycle_load.observe(@thresholds, now)
-  @recorder.observe(now)
-  cycle = if @motion.advance(@machine, measured) { @end_cycle() } else { none }
+  if findings.fracture is :broken(onset) { @break_report = @report_from(onset) }
+  cycle: CycleRecord? = if @motion.advance(@machine, measured) { @count_cycle() } else { none }
   if running is some(action) { @end_if_due(action, cycle) }
   demand = @demand(measured)
   @servo.steer(@machine, demand)
@@ -577,78 +574,82 @@ fn Driver.respond(edit self) -> Output {
   Output { valve: @servo.valve, mode: @servo.mode, sample: now, turning_point, cycle }
 }
 
-// Returns the stiffness over the last stride, if this sample ends one.
-fn Driver.examine_specimen(edit self, now: Sample) -> F64? {
-  @watch_for_break(now)
-  @sample_stiffness(now)
-}
+// Returns the reading that's being controlled, unless the driver has to halt. Every reason for that
+// is here, and the first one wins.
+fn Driver.value_to_follow(self, now: Sample, findings: Findings) -> Quantity fails Halt {
+  if findings.fracture is :broken(_) { fail :broke }
+  if findings.fracture is :tearing { fail :gave_way }
 
-fn Driver.watch_for_break(edit self, now: Sample) {
-  if @break_report is not none { return }
-  is_halted = @halt is not none
-  match @fracture_watch.observe(
-    @machine, @thresholds, @motion.mode, is_halted, now, @stiffness_fit,
-  ) {
-    :holding => {}
-    :tearing => @stop(:gave_way)
-    :broken(onset) => {
-      @stop(:broke)
-      @break_report = BreakReport {
-        mode: onset.mode,
-        before: onset.sample,
-        detected: now,
-        stiffness: onset.stiffness,
-        greatest_force: @greatest_force,
-        cycle_count: @cycle_count,
-      }
-    }
+  // Beyond the machine's range, a ramp that backs off is still allowed, or nothing could unload it.
+  if now.load() > @machine.max_force and @motion.may_worsen(now.force) { fail :over_force }
+  if now.travel.abs() > @machine.max_travel and @motion.may_worsen(now.travel) { fail :over_travel }
+  if findings.is_limp { fail :gave_way }
+
+  measured = now.value(@motion.mode) else fail :lost_stretch
+  if now.stretch is none and @stops.needs_stretch() { fail :lost_stretch }
+  if @stops.breach(now) is some((sensor, side)) { fail :beyond_limit(sensor, side) }
+
+  // The travel reaches its limits with or without a specimen, so a position cycle needs a load too.
+  if @motion.mode == :position and @cycle_load.is_missing and @motion.ends_cycle(measured) {
+    fail :load_gone
   }
+
+  measured
 }
 
-fn Driver.sample_stiffness(edit self, now: Sample) -> F64? {
-  if @motion.is_at_rest() and @thresholds.is_loaded(now.force) {
+fn Driver.examine_specimen(edit self, now: Sample) -> Findings {
+  fracture: Verdict = if @break_report is none {
+    is_halted = @halt is not none
+    @fracture_watch.observe(@machine, @thresholds, @motion.mode, is_halted, now, @stiffness_fit)
+  } else {
+    :holding
+  }
+
+  // A tear or a break halts the ram on this tick, which begins a hold.
+  is_held = @motion.is_at_rest() or fracture is not :holding
+  if is_held and @thresholds.is_loaded(now.force) {
     @stiffness_fit.discount_creep(@machine, @thresholds.max_creep_rate, now.travel, now.force)
   } else {
     @stiffness_fit.end_spell()
   }
 
-  @stiffness_fit.observe(now.travel, now.force)
+  sampled = @stiffness_fit.observe(now.travel, now.force)
+  Findings { fracture, is_limp: sampled is some(newest) and @is_limp(now, newest) }
 }
 
-// Beyond the machine's range, a ramp that backs off is still allowed, or nothing could unload it.
-fn Driver.danger(self, now: Sample, sampled_stiffness: F64?) -> Halt? {
-  if now.force.abs() > @machine.max_force and @motion.may_worsen(now.force) { return :over_force }
-  if now.travel.abs() > @machine.max_travel and @motion.may_worsen(now.travel) {
-    return :over_travel
-  }
-
+// Says whether the specimen has stopped resisting, so that this mode would run away with the ram.
+fn Driver.is_limp(self, now: Sample, sampled_stiffness: F64) -> Bool {
   // The newest sample has to agree with the estimate, which is stale when the ram meets the beam.
-  if max(try sampled_stiffness, try @stiffness()) >= @thresholds.min_stiffness / 4.0 { return none }
+  estimate = @stiffness() else return false
+  if max(sampled_stiffness, estimate) >= @thresholds.min_stiffness / 4.0 { return false }
 
   is_loaded = @thresholds.is_loaded(now.force)
   match @motion.mode {
-    :position => none
+    :position => false
 
     // A beam that yields flat goes on stretching, so stretch control only runs away in the air.
-    :stretch if is_loaded => none
+    :stretch => not is_loaded
 
     // It also springs back, so its yield says nothing once the ram has turned.
-    :force if is_loaded and not @stiffness_fit.is_settled_this_way() => none
+    :force if is_loaded => @stiffness_fit.is_settled_this_way()
 
     // Light cycles through a small gap are nearly all air, though the ram is going nowhere.
-    :force if not is_loaded and not @creep.has_searched(@thresholds, now, @stiffness_fit.stride) =>
-      none
-    :force | :stretch => :gave_way
+    :force => @creep.has_searched(@thresholds, now, @stiffness_fit.stride)
   }
 }
 
-// The travel reaches its limits with or without a specimen, so a position cycle needs a load too.
-fn Driver.end_cycle(edit self) -> CycleRecord? {
-  if @motion.mode == :position and @cycle_load.is_missing {
-    @stop(:load_gone)
-    return none
+fn Driver.report_from(self, onset: Onset) -> BreakReport {
+  BreakReport {
+    mode: onset.mode,
+    before: onset.sample,
+    detected: @last,
+    stiffness: onset.stiffness,
+    greatest_force: @greatest_force,
+    cycle_count: @cycle_count,
   }
+}
 
+fn Driver.count_cycle(edit self) -> CycleRecord {
   @cycle_count += 1
   @cycle_load.begin_cycle()
   record = @recorder.end_cycle(@cycle_count)

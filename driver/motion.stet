@@ -94,6 +94,11 @@ pub fn Motion.may_worsen(self, value: Quantity) -> Bool {
   }
 }
 
+// Says whether this reading would complete the cycle that's under way.
+pub fn Motion.ends_cycle(self, measured: Quantity) -> Bool {
+  @action is some(:cycles(cycles)) and @has_reached_high and measured <= cycles.low
+}
+
 // Returns true if this reading completes a cycle.
 pub fn Motion.advance(edit self, machine: Machine, measured: Quantity) -> Bool {
   @rate = 0.0
@@ -115,7 +120,7 @@ pub fn Motion.end_at(edit self, value: F64) { (@setpoint, @rate, @action) = (val
 
 // It's the reading that turns a cycle around. The setpoint only waits at each limit until it does.
 fn Motion.cycle(edit self, machine: Machine, cycles: Cycles, measured: Quantity) -> Bool {
-  is_complete = @has_reached_high and measured <= cycles.low
+  is_complete = @ends_cycle(measured)
   @has_reached_high = not is_complete and (@has_reached_high or measured >= cycles.high)
   if is_complete {
     if cycles.count == 1 {
