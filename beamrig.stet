@@ -12,7 +12,7 @@ import ./driver/fatigue { FatigueWatch }
 import ./driver/fracture { FractureWatch, Verdict }
 import ./driver/machine
 import ./driver/mark { Onset }
-import ./driver/motion { Motion }
+import ./driver/motion { Motion, is_in_order, is_in_range }
 import ./driver/recorder { Recorder }
 import ./driver/servo { Demand, Servo }
 import ./driver/slope { Scale, Slope }
@@ -300,13 +300,8 @@ pub fn Driver.start(edit self, segment: Segment) fails Refusal {
   claim if fails :out_of_range { is_too_far }
   claim if fails :stops_at_once { is_over and not is_unfit }
 
-  if @refusal(segment) is some(refusal) { fail refusal }
-  measured = @believed().value(segment.mode) else fail :no_stretch
-  wanted = Stops { until: segment.until, limits: segment.limits }
-  if wanted.needs_stretch() and @last.stretch is none { fail :no_stretch }
-  if wanted.is_end(@last) or wanted.breach(@last) is not none { fail :stops_at_once }
-
-  @stops = wanted
+  measured = @admit(segment)
+  @stops = Stops { until: segment.until, limits: segment.limits }
   if @motion.is_running_ramp(segment) { return }
 
   // If each segment began from the reading, the valve's leak would never be corrected.
@@ -320,6 +315,21 @@ pub fn Driver.start(edit self, segment: Segment) fails Refusal {
   @recorder = Recorder()
   @fatigue_watch = FatigueWatch()
   @ending = none
+}
+
+// Returns the reading that the segment would control, unless it's refused. Every reason for that is
+// here, and the first one wins.
+fn Driver.admit(self, segment: Segment) -> Quantity fails Refusal {
+  if @halt is some(halt) { fail :halted(halt) }
+  if @break_report is not none and segment.mode != :position { fail :specimen_is_broken }
+  if not is_in_order(segment) { fail :limits_out_of_order }
+  if not is_in_range(@machine, segment) { fail :out_of_range }
+
+  measured = @believed().value(segment.mode) else fail :no_stretch
+  wanted = Stops { until: segment.until, limits: segment.limits }
+  if wanted.needs_stretch() and @last.stretch is none { fail :no_stretch }
+  if wanted.is_end(@last) or wanted.breach(@last) is not none { fail :stops_at_once }
+  measured
 }
 
 // What to keep or start from, since force control would load the specimen to a stray reading.
@@ -337,22 +347,6 @@ spec fn aims_out_of_range(machine: Machine, segment: Segment) -> Bool {
     :hold(_) => false
     :cycles(wave) => not (-limit < wave.low < limit and -limit < wave.high < limit)
   }
-}
-
-fn Driver.refusal(self, segment: Segment) -> Refusal? {
-  if @halt is some(halt) { return :halted(halt) }
-  if @break_report is not none and segment.mode != :position { return :specimen_is_broken }
-  if not segment.limits.are_in_order() { return :limits_out_of_order }
-
-  (low, high) = match segment.action {
-    :ramp(ramp) => (ramp.to, ramp.to)
-    :hold(_) => return none
-    :cycles(wave) if wave.low < wave.high => (wave.low, wave.high)
-    :cycles(_) => return :limits_out_of_order
-  }
-
-  is_in_range = @machine.allows(segment.mode, low) and @machine.allows(segment.mode, high)
-  if is_in_range { none } else { :out_of_range }
 }
 
 // Says whether the next action has to start from the reading, and not from the setpoint.

@@ -34,6 +34,20 @@ pub data Segment {
   limits: Limits = Limits {},
 }
 
+pub fn is_in_order(segment: Segment) -> Bool {
+  is_crossed = segment.action is :cycles(cycles) and cycles.low >= cycles.high
+  segment.limits.are_in_order() and not is_crossed
+}
+
+pub fn is_in_range(machine: Machine, segment: Segment) -> Bool {
+  mode = segment.mode
+  match segment.action {
+    :ramp(ramp) => machine.allows(mode, ramp.to)
+    :hold(_) => true
+    :cycles(cycles) => machine.allows(mode, cycles.low) and machine.allows(mode, cycles.high)
+  }
+}
+
 pub type Motion {
   pub readonly mode: Mode,
   pub readonly origin: F64,  // Where the setpoint began.
