@@ -10,6 +10,7 @@ import ./driver/creep { Creep }
 import ./driver/cycle_load { CycleLoad }
 import ./driver/fatigue { FatigueWatch }
 import ./driver/fracture { FractureWatch, Verdict }
+import ./driver/handover { Handover, Tracking }
 import ./driver/machine
 import ./driver/mark { Onset }
 import ./driver/motion { Motion, is_in_order, is_in_range }
@@ -141,6 +142,7 @@ pub type Driver {
   internal readonly last: Sample,
   internal readonly greatest_force: F64,  // The furthest from zero so far, with its sign.
   internal readonly motion: Motion,
+  internal readonly handover: Handover,
   internal readonly stops: Stops = Stops {},
   internal readonly servo: Servo,
   internal readonly creep: Creep,
@@ -230,6 +232,7 @@ pub fn Driver.new(
     last: sample,
     greatest_force: first.force,
     motion: Motion(:position, first.travel, none),
+    handover: Handover(),
     servo: Servo(),
     creep: Creep(),
     clip_on: ClipOn(machine, thresholds, sample),
@@ -304,13 +307,15 @@ pub fn Driver.start(edit self, segment: Segment) fails Refusal {
   @stops = Stops { until: segment.until, limits: segment.limits }
   if @motion.is_running_ramp(segment) { return }
 
-  // If each segment began from the reading, the valve's leak would never be corrected.
-  @motion = if segment.mode == @motion.mode and not @is_far_behind(segment.action, measured) {
-    @motion.carried_on(segment.action, measured)
-  } else {
-    Motion(segment.mode, measured, segment.action)
+  tracking = Tracking {
+    measured,
+    slope: @slope(),
+    valve: @servo.valve,
+    is_loaded: @thresholds.is_loaded(@last.force),
+    creep_lag: @creep.lag,
   }
 
+  @motion = @handover.begin(@machine, @thresholds, @motion, segment, tracking)
   @cycle_load = CycleLoad()
   @recorder = Recorder()
   @fatigue_watch = FatigueWatch()
@@ -347,41 +352,6 @@ spec fn aims_out_of_range(machine: Machine, segment: Segment) -> Bool {
     :hold(_) => false
     :cycles(wave) => not (-limit < wave.low < limit and -limit < wave.high < limit)
   }
-}
-
-// Says whether the next action has to start from the reading, and not from the setpoint.
-fn Driver.is_far_behind(self, next: Action, measured: Quantity) -> Bool {
-  if @motion.is_at_rest() { return false }
-  (setpoint, lag) = (@motion.setpoint, @motion.lag(measured))
-  target = match next {
-    :ramp(ramp) => ramp.to
-    :hold(_) => setpoint
-    :cycles(wave) => if measured >= wave.high { wave.low } else { wave.high }
-  }
-
-  // A ramp to a place that only the setpoint has passed would seem to back off while it pushed on.
-  is_onward = (target - setpoint) * lag > 0.0
-  if next is :ramp(_) and not is_onward and (target - measured) * lag > 0.0 { return true }
-  lag.abs() > @usual_lag(next.rate(), is_onward)
-}
-
-// How far behind the reading might be if the setpoint had been going at this rate all along. Any
-// more than that was lost at a faster one, and isn't to be made up.
-fn Driver.usual_lag(self, rate: F64, is_onward: Bool) -> F64 {
-  // A creep corrects the leak by itself, and its slope may be no more than the first guess.
-  valve_lag = if @motion.mode == :force and not @thresholds.is_loaded(@last.force) {
-    @thresholds.contact_force
-  } else {
-    (@machine.leak_error() + @machine.coast(@servo.valve)) * @slope()
-  }
-
-  creep_lag = if is_onward and @motion.action is some(running) {
-    @creep.lag.abs() * min(rate / running.rate(), 1.0)
-  } else {
-    0.0
-  }
-
-  valve_lag + creep_lag + rate / @machine.bandwidth + 2.0 * @machine.noise(@motion.mode)
 }
 
 // Allows segments again after a halt. This is a call of its own so that a loop over segments can't

@@ -55,7 +55,6 @@ pub type Motion {
   pub readonly rate: F64 = 0.0,  // How fast the setpoint moved in the last tick.
   pub readonly action: Action?,  // What's left to do. With none, the setpoint stays where it is.
   pub readonly has_reached_high: Bool = false,  // In the cycle that's under way.
-  owed: F64 = 0.0,  // The lag that it took over.
 }
 
 pub fn Motion.new(mode: Mode, setpoint: F64, action: Action?) -> Motion {
@@ -75,25 +74,6 @@ pub fn Motion.target(self) -> F64 {
 
 pub fn Motion.is_running_ramp(self, segment: Segment) -> Bool {
   segment.mode == @mode and segment.action is :ramp(_) and @action == segment.action
-}
-
-// From the reading to the setpoint, if the ram is behind. That's the way that the setpoint is
-// going, or the way that it was going when this took it over. A setpoint at rest has nothing behind
-// it.
-pub fn Motion.lag(self, measured: Quantity) -> F64 {
-  error = @setpoint - measured
-  heading = match @action {
-    some(:ramp(ramp)) => ramp.to - @origin
-    some(:cycles(_)) => if @has_reached_high { -1.0 } else { 1.0 }
-    some(:hold(_)) | none => return 0.0
-  }
-
-  if error * heading >= 0.0 { error } else { error.clamp(min(@owed, 0.0), max(@owed, 0.0)) }
-}
-
-// Begins another action from this one's setpoint.
-pub fn Motion.carried_on(self, action: Action, measured: Quantity) -> Motion {
-  Motion { ..Motion(@mode, @setpoint, action), owed: @lag(measured) }
 }
 
 // Says whether this may take a force or a travel that has this sign further from zero. Only a

@@ -5,6 +5,7 @@ part of proved
 spec fn differ_only_in_stretch(one: Driver, two: Driver) -> Bool {
   steer_alike(one, two)
     and identical((one.stops, one.stiffness_fit), (two.stops, two.stiffness_fit))
+    and identical(one.handover, two.handover)
     and identical((one.cycle_load, one.recorder), (two.cycle_load, two.recorder))
     and identical((one.fatigue_watch, one.stray_watch), (two.fatigue_watch, two.stray_watch))
     and (one.break_report is none) == (two.break_report is none)
