@@ -22,7 +22,7 @@ The rest hold within the limits that README.md gives, which the owner has accept
 
 ## Other rules
 **Segments**
-- After a change of mode, as on a break, the valve fades to the new mode's command over 1 / `bandwidth` seconds. To keep rule 12, it takes a quarter of that if a limit halts force control while it's more than `contact_force` behind from creeping.
+- After a change of mode, as on a break, the valve fades to the new mode's command over 1 / `bandwidth` seconds. To keep rule 12, it takes a quarter of that if a limit halts force control while it's more than `contact_force` behind from crawling.
 - A segment starts from the last setpoint if the one before was in the same mode, unless that was a ramp or cycles, still running, and the ram is far behind. Otherwise it starts from the last reading. Far behind is more than the ram might have lagged on the new segment, which at rest on the default frame is about 0.02 mm and 20 ms of the new rate. It's also too far behind for a ramp to a place that the setpoint has reached and it hasn't.
 - A ramp slows as it nears its target, and ends when the reading is within the sensor's noise of it. A hold lasts a whole number of ticks, and at least one.
 - An end condition is only in force while its segment runs, so a slip after that doesn't halt the test on its account.
@@ -35,7 +35,7 @@ The rest hold within the limits that README.md gives, which the owner has accept
 
 **The specimen**
 - Only a test's first break is reported, in whatever mode it happens, and it replaces any earlier reason for a halt. A load under `min_break_drop` can't break, so a beam that fails with almost no load on it isn't reported.
-- A specimen that still carries its load is taken to be softening, and force control follows it as fast as the valve allows. It halts once the load falls, or the stiffness is all but gone over about 0.1 mm in one direction. Under `contact_force`, it only halts once the ram has crept about 0.15 mm, and as far again as would unload a specimen of `min_stiffness`, which is up to 0.2 mm.
+- A specimen that still carries its load is taken to be softening, and force control follows it as fast as the valve allows. It halts once the load falls, or the stiffness is all but gone over about 0.1 mm in one direction. Under `contact_force`, it only halts once the ram has crawled about 0.15 mm, and as far again as would unload a specimen of `min_stiffness`, which is up to 0.2 mm.
 - The stiffness is that of the specimen and the frame in series, over about the last 0.1 mm of travel with the default settings. Just after the ram has met the specimen, or has turned back from a yield, it's therefore far too low, and may be under zero. The gain doesn't wait for it, and falls as soon as the force rises steeply.
 
 **The clip-on**

@@ -67,7 +67,7 @@ Units are newtons, millimeters and seconds. Force, travel and stretch must all r
 | `break_report` | The time, load, travel, stiffness and mode at which the specimen began to fail, the sample that showed the break, the greatest force, and the cycles counted by then. |
 | `stiffness()`, `cycle_count`, `grip()` | The running estimate, the completed cycles, and whether the clip-on is off (`:absent`), trusted (`:gripping`) or has slipped. |
 
-**Force control creeps until it touches the specimen,** so a ramp lags at first. Gaps, below, has the limits. Stretch control doesn't creep, so seat the specimen in position control before you use it. Across 0.09 mm, a stretch ramp that's worth 5,000 N on a beam of 100,000 N/mm gets to 5,900 N, against 5,500 N with no gap.
+**Force control crawls until it touches the specimen,** so a ramp lags at first. Gaps, below, has the limits. Stretch control doesn't crawl, so seat the specimen in position control before you use it. Across 0.09 mm, a stretch ramp that's worth 5,000 N on a beam of 100,000 N/mm gets to 5,900 N, against 5,500 N with no gap.
 
 **When a segment ends,** the driver keeps its last value in its mode, and goes on watching for breaks, slips and the segment's limits. Cycles go to their high limit first, and end at their low one.
 

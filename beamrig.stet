@@ -6,7 +6,7 @@ pub module
 must only panic explicitly
 
 import ./driver/clip_on { ClipOn }
-import ./driver/creep { Creep }
+import ./driver/crawl { Crawl }
 import ./driver/cycle_load { CycleLoad }
 import ./driver/fatigue { FatigueWatch }
 import ./driver/fracture { FractureWatch, Verdict }
@@ -145,7 +145,7 @@ pub type Driver {
   internal readonly handover: Handover,
   internal readonly stops: Stops = Stops {},
   internal readonly servo: Servo,
-  internal readonly creep: Creep,
+  internal readonly crawl: Crawl,
   internal readonly clip_on: ClipOn,
   internal readonly stray_watch: StrayWatch,
   internal readonly stiffness_fit: Slope,
@@ -234,7 +234,7 @@ pub fn Driver.new(
     motion: Motion(:position, first.travel, none),
     handover: Handover(),
     servo: Servo(),
-    creep: Creep(),
+    crawl: Crawl(),
     clip_on: ClipOn(machine, thresholds, sample),
     stray_watch: StrayWatch(sample),
     stiffness_fit: Slope(machine, force_scale, first.travel, first.force),
@@ -312,7 +312,7 @@ pub fn Driver.start(edit self, segment: Segment) fails Refusal {
     slope: @slope(),
     valve: @servo.valve,
     is_loaded: @thresholds.is_loaded(@last.force),
-    creep_lag: @creep.lag,
+    crawl_lag: @crawl.lag,
   }
 
   @motion = @handover.begin(@machine, @thresholds, @motion, segment, tracking)
@@ -598,7 +598,7 @@ fn Driver.is_limp(self, now: Sample, sampled_stiffness: F64) -> Bool {
     :force if is_loaded => @stiffness_fit.is_settled_this_way()
 
     // Light cycles through a small gap are nearly all air, though the ram is going nowhere.
-    :force => @creep.has_searched(@thresholds, now, @stiffness_fit.stride)
+    :force => @crawl.has_searched(@thresholds, now, @stiffness_fit.stride)
   }
 }
 
@@ -678,9 +678,9 @@ fn Driver.demand(edit self, measured: F64) -> Demand {
     speed: @motion.rate / slope,
     room: (@motion.target() - measured) / steepest,
 
-    // A ram that's making up a creep's lag is so fast that the usual fade could overload the beam.
-    is_urgent: @halt is some(:beyond_limit(_, _)) and @creep.lag.abs() > @thresholds.contact_force,
+    // A ram that's making up a crawl's lag is so fast that the usual fade could overload the beam.
+    is_urgent: @halt is some(:beyond_limit(_, _)) and @crawl.lag.abs() > @thresholds.contact_force,
   }
 
-  @creep.restrain(@machine, @thresholds, @last, demand, slope)
+  @crawl.restrain(@machine, @thresholds, @last, demand, slope)
 }

@@ -47,7 +47,7 @@ spec fn is_halted_broken(driver: Driver) -> Bool {
 spec fn steer_alike(one: Driver, two: Driver) -> Bool {
   identical((one.machine, one.motion, one.servo), (two.machine, two.motion, two.servo))
     and identical((one.thresholds, one.halt), (two.thresholds, two.halt))
-    and identical(one.creep.without_stretch(), two.creep.without_stretch())
+    and identical(one.crawl.without_stretch(), two.crawl.without_stretch())
 }
 
 pub data Fork { reading: Reading, other_force: Quantity }

@@ -1,6 +1,6 @@
 const tight = Hydraulics { null_offset: 0.0 }
 
-// Creeps to a travel, with no feedback but the true position.
+// Moves slowly to a travel, with no feedback but the true position.
 fn Rig.move_to(edit self, travel: F64) {
   direction = if travel > @travel { 1 } else { -1 }
   while (travel - @travel) * F64(direction) > 0.0 { @drive(direction * 300) }

@@ -15,7 +15,7 @@ pub data Tracking {
   slope: F64,          // How much the reading that's being controlled rises for each mm of travel.
   valve: Valve,
   is_loaded: Bool,
-  creep_lag: F64,  // The part of the force's error that's due to creeping.
+  crawl_lag: F64,  // The part of the force's error that's due to crawling.
 }
 
 pub type Handover {
@@ -87,18 +87,18 @@ fn Tracking.usual_lag(
   rate: F64,
   is_onward: Bool,
 ) -> F64 {
-  // A creep corrects the leak by itself, and its slope may be no more than the first guess.
+  // A crawl corrects the leak by itself, and its slope may be no more than the first guess.
   valve_lag = if running.mode == :force and not @is_loaded {
     thresholds.contact_force
   } else {
     (machine.leak_error() + machine.coast(@valve)) * @slope
   }
 
-  creep_lag = if is_onward and running.action is some(action) {
-    @creep_lag.abs() * min(rate / action.rate(), 1.0)
+  crawl_lag = if is_onward and running.action is some(action) {
+    @crawl_lag.abs() * min(rate / action.rate(), 1.0)
   } else {
     0.0
   }
 
-  valve_lag + creep_lag + rate / machine.bandwidth + 2.0 * machine.noise(running.mode)
+  valve_lag + crawl_lag + rate / machine.bandwidth + 2.0 * machine.noise(running.mode)
 }

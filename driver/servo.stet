@@ -62,7 +62,7 @@ pub fn Servo.steer(edit self, machine: Machine, demand: Demand) {
   @valve = wanted.clamp(@valve - machine.max_valve_step, @valve + machine.max_valve_step)
 
   // While the valve can't do as it's asked, the error says nothing about its leak. But a trim
-  // that's wrong could stall a ram that's braked to a crawl.
+  // that's wrong could stall a ram that's braked almost to rest.
   limit = machine.max_null_offset
   is_braked = asked.abs() > allowed.abs() > 2.0 * limit
   if @valve == wanted and flow.abs() < 1.0 and not is_braked and @fade == 0.0 {

@@ -21,7 +21,7 @@ pub data Thresholds {
   // How far the force has to come back from a peak or a valley for that to count as one.
   turning_gate: Positive = 100.0,
 
-  // Under this force, the ram may not be touching the specimen, so force control creeps.
+  // Under this force, the ram may not be touching the specimen, so force control crawls.
   contact_force: Positive = 100.0,
 
   // The bounds on the clip-on's stretch for each mm that the specimen deflects, and how far its

@@ -93,7 +93,7 @@ fn tick_both(edit one: Driver, edit two: Driver, reading: Reading, other: Quanti
   }
 
   prove if were_alike {
-    identical(one.creep.without_stretch(), two.creep.without_stretch())
+    identical(one.crawl.without_stretch(), two.crawl.without_stretch())
   }
 
   prove if were_alike { identical(one.servo, two.servo) }

@@ -129,7 +129,7 @@ test "force control can take over from a ram that's nearing the beam at 0.5 mm/s
   expect bench.driver.halt is none and greatest_load(ticks) <= 520.0
 }
 
-test "the ram creeps at 0.5 mm/s, which goes by `contact_force`, and halts in an empty frame" {
+test "the ram crawls at 0.5 mm/s, which goes by `contact_force`, and halts in an empty frame" {
   (contact_force, speed) = each((100.0, 0.5), (40.0, 0.2))
   var bench = Bench(Beam { slack: 100.0 })
   bench.driver = Driver(Machine {}, bench.rig.read(), Thresholds { contact_force })

@@ -96,13 +96,13 @@ test "a ramp that follows one the ram couldn't keep up with starts from the ram,
   expect bench.rig.travel.is_near(reached + 0.1 * to.sign(), 0.03)
 }
 
-test "a slow force ramp doesn't make up what a new test lost on a fast one while it crept" {
+test "a slow force ramp doesn't make up what a new test lost on a fast one while it crawled" {
   var bench = Bench()
   bench.driver.start(ramp(:force, to: 14_000.0, rate: each(50_000.0, 1e6)))
   _ = bench.wait(each(5, 20))
   bench.driver.start(ramp(:force, to: 14_000.0, rate: 100.0))
   _ = bench.wait(1000)
-  expect 50.0 <= bench.rig.force <= 200.0  // It may still be creeping, and lag.
+  expect 50.0 <= bench.rig.force <= 200.0  // It may still be crawling, and lag.
 }
 
 test "force ramps that take turns cross a gap, and don't strike" (pace: Tenths, seed: u64) {
@@ -232,7 +232,7 @@ test "a ramp to a place that only the setpoint has passed still halts on an over
   expect bench.driver.halt == :over_force
 }
 
-test "a force ramp that turns back in a gap doesn't first make up what it lost by creeping" {
+test "a force ramp that turns back in a gap doesn't first make up what it lost by crawling" {
   var bench = Bench(Beam { slack: 0.07 })
   bench.driver.start(ramp(:force, to: 9000.0, rate: 10_000.0))
   _ = bench.wait(100)

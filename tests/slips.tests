@@ -87,17 +87,17 @@ test "a clip-on that comes loose in a slow force ramp is caught" {
   expect bench.driver.grip() is :slipped(_)
 }
 
-// The ram creeps one way while it shakes to and fro, by up to 0.05 mm.
+// The ram crawls one way while it shakes to and fro, by up to 0.05 mm.
 type Shake = Int where 0 <= it <= 50
-type Creep = Int where 1 <= it <= 20
-data Wander { shake: Shake, creep: Creep, is_back: Bool, seed: u64 }
+type Crawl = Int where 1 <= it <= 20
+data Wander { shake: Shake, crawl: Crawl, is_back: Bool, seed: u64 }
 
-// The readings along 0.6 mm of creep under load, with a stretch that follows at this ratio.
+// The readings along 0.6 mm of crawl under load, with a stretch that follows at this ratio.
 fn Wander.readings(self, ratio: F64) -> List<Reading> {
   (machine, sign) = (Machine {}, if @is_back { -1.0 } else { 1.0 })
   var rng = random.new(@seed)
-  List.filled_by(3000 / @creep, at => {
-    travel = sign * 0.0002 * F64(@creep * at) + 0.001 * F64(@shake) * rng.float()
+  List.filled_by(3000 / @crawl, at => {
+    travel = sign * 0.0002 * F64(@crawl * at) + 0.001 * F64(@shake) * rng.float()
     Reading {
       force: 5000.0 + machine.force_noise * (2.0 * rng.float() - 1.0),
       travel: travel + machine.travel_noise * (2.0 * rng.float() - 1.0),

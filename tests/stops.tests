@@ -126,7 +126,7 @@ test "no stop takes a force ramp 500 N past its target across a gap" (
 }
 
 // With the usual fade, this got to 3,925 N.
-test "a limit that halts the ram as it makes up a creep's lag doesn't overload the stiffest beam" {
+test "a limit that halts the ram as it makes up a crawl's lag doesn't overload the stiffest beam" {
   beam = Beam { stiffness: 100_000.0, slack: 0.115 }
   stop = Stop { sensor: :force, is_limit: true }
   expect peak_across(beam, to: 3000.0, rate: 10_000.0, stop, value: 700.0, seed: 5) <= 3000.0
@@ -154,7 +154,7 @@ test "the ram coasts past a stop, further if that changes the mode, and comes ba
   expect bench.rig.travel.is_near(bench.ending().sample.travel, 0.003 + noise)
 }
 
-test "a force ramp that's making up a creep's lag passes a stop by up to 2,000 N" (
+test "a force ramp that's making up a crawl's lag passes a stop by up to 2,000 N" (
   is_limit: Bool,
   stiffness: Tenths,
   gap: Tenths,
