@@ -17,6 +17,7 @@ import ./driver/motion { Motion, is_in_order, is_in_range }
 import ./driver/recorder { Recorder }
 import ./driver/servo { Demand, Servo }
 import ./driver/slope { Scale, Slope }
+import ./driver/span
 import ./driver/stops { Stops, breaks_limits, has_crossed_bounds, meets, names_stretch }
 import ./driver/stray { StrayWatch }
 import ./driver/thresholds
@@ -42,7 +43,7 @@ pub type Sample = units.Sample
 pub type Segment = motion.Segment
 pub type Sensor = units.Sensor
 pub type Side = stops.Side
-pub type Span = recorder.Span
+pub type Span = span.Span<Quantity>
 pub type Thresholds = thresholds.Thresholds
 pub type Turn = turning.Turn
 pub type TurningPoint = turning.TurningPoint

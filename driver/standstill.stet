@@ -1,18 +1,9 @@
 // Measures how far the specimen has deflected while the stretch changed by no more than its noise.
 
 import ./machine { Machine }
+import ./span { Span }
 
-data Span { low: F64, high: F64 }
-
-fn Span.new(value: F64) -> Span { Span { low: value, high: value } }
-
-fn Span.including(self, value: F64) -> Span {
-  Span { low: min(@low, value), high: max(@high, value) }
-}
-
-fn Span.width(self) -> F64 { @high - @low }
-
-pub type Standstill { stretch: Span, deflection: Span }
+pub type Standstill { stretch: Span<F64>, deflection: Span<F64> }
 
 pub fn Standstill.new(stretch: F64, deflection: F64) -> Standstill {
   Standstill { stretch: Span(stretch), deflection: Span(deflection) }
