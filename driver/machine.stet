@@ -2,6 +2,9 @@ import ./units { Fraction, Mode, Positive, Quantity, Valve, valve_full }
 
 pub type ValveStep = Int where 1 <= it <= valve_full
 
+// The slowest valve that's allowed responds at this many times the loop's `bandwidth`.
+internal const valve_bandwidth_ratio = 4.0
+
 // Braking counts on this share of the valve's step, which leaves the rest for corrections.
 const braking_share = 0.7
 
@@ -38,7 +41,7 @@ pub fn Machine.leak_error(self) -> F64 { @max_null_offset * @top_speed / @bandwi
 
 // How far the ram goes at this command, in mm, while the slowest valve that's allowed responds.
 pub fn Machine.coast(self, valve: Valve) -> F64 {
-  F64(valve.abs()) / F64(valve_full) * @top_speed / (4.0 * @bandwidth)
+  F64(valve.abs()) / F64(valve_full) * @top_speed / (valve_bandwidth_ratio * @bandwidth)
 }
 
 fn Machine.step_share(self) -> F64 {
@@ -54,7 +57,7 @@ pub fn Machine.keeps_up(self) -> Bool { @pace() <= 1.1 * @step_share() }
 pub fn Machine.stoppable_speed(self, distance: F64) -> F64 {
   seconds = @period.float_seconds()
   braking = braking_share * @step_share() * @top_speed / seconds
-  lost = braking * (seconds + 1.0 / (4.0 * @bandwidth))
+  lost = braking * (seconds + 1.0 / (valve_bandwidth_ratio * @bandwidth))
   speed = (lost * lost + 2.0 * braking * max(distance, 0.0)).sqrt() - lost
   max(speed, @max_null_offset * @top_speed)
 }

@@ -125,7 +125,7 @@ fn Motion.cycle(edit self, machine: Machine, cycles: Cycles, measured: Quantity)
     @action = :cycles(Cycles { ..cycles, count: cycles.count - 1 })
   }
 
-  // Aimed at the limit itself, the reading could creep toward it and never get there.
+  // Aimed at the limit itself, the reading could close in on it and never get there.
   margin = machine.noise(@mode)
   target = if @has_reached_high { cycles.low - margin } else { cycles.high + margin }
   @approach(machine, target, cycles.rate)

@@ -1,13 +1,13 @@
 // The loop that sets the valve.
 
-import ./machine { Machine }
+import ./machine { Machine, valve_bandwidth_ratio }
 import ./units { Mode, Valve, valve_full }
 
 // The trim only has to find the valve's leak. Any faster, and it would overshoot a ramp's end.
 const trim_slowness = 16.0
 
 // An urgent change of mode fades this much sooner, which is as fast as the slowest valve responds.
-const urgent_haste = 4.0
+const urgent_haste = valve_bandwidth_ratio
 
 // What's asked of the ram: a distance to make up, in mm, and a speed to keep. The units are the
 // same in every mode, so one loop and one integral term serve them all.

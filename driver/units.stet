@@ -27,14 +27,16 @@ pub fn Sample.load(self) -> F64 { @force.abs() }
 
 pub spec fn Sample.without_stretch(self) -> Sample { Sample { ..self, stretch: none } }
 
-pub fn Sample.value(self, mode: Mode) -> Quantity? {
-  match mode {
-    :position => @travel
-    :force => @force
-    :stretch => @stretch
-  }
+// The reading that this mode controls, which for `:position` is the travel.
+pub fn Sample.value(self, mode: Mode) -> Quantity? { @of(followed_sensor(mode)) }
+
+table followed_sensor(mode: Mode) -> Sensor {
+  :position => :travel
+  :force    => :force
+  :stretch  => :stretch
 }
 
+// The reading of one sensor, as an end condition or a limit names it.
 pub fn Sample.of(self, sensor: Sensor) -> Quantity? {
   match sensor {
     :force => @force
