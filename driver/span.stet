@@ -12,4 +12,4 @@ internal fn Span.including<T: Plain + Ordered>(self, value: T) -> Span<T> {
   }
 }
 
-internal fn Span.width<T: Addable>(self) -> T { @greatest - @least }
+internal fn Span.width<T: Number>(self) -> F64 { F64(@greatest) - F64(@least) }
