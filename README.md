@@ -175,7 +175,7 @@ Force control may be going much faster than its rate suggests, as when it chases
 ## Slower machines
 If `max_valve_step` is low or `period` is long, ramps and cycles are slowed as they near a target, by as much as the valve needs to stop there. They keep their rate elsewhere. The default machine needs none of this.
 
-These limits are for a valve that opens fully within 1 s, which is a step of 33 for each ms of the period, and a period of up to 5 ms, with the other settings at their defaults. tests/slow.tests draws cases out to them.
+These limits are for a valve that opens fully within 1 s, which is a step of 33 for each ms of the period, and a period of up to 5 ms, with the other settings at their defaults. tests/control/slow_machines.tests draws cases out to them.
 - **A ramp or a cycle that starts from rest passes its target by under 0.04 mm,** on beams of 1,000 to 100,000 N/mm, at any rate. That's 400 N on the default beam, where the default machine passes by 0.025 mm. Tick for two seconds first, so that the driver finds the valve's leak.
 - **A slower machine coasts further after a halt,** and past an end condition, or when a segment is replaced at speed. From 10 mm/s in position control, it's 0.2 mm with a step of 200, and 0.36 mm with one of 100, against 0.05 mm. That grows with the square of the speed. The figures in the other sections are for the default machine.
 
@@ -192,7 +192,7 @@ The limit is a rise of 2 × `force_noise` + `frame_stiffness` × (the ram's adva
 ## Gaps
 A gap looks like a very soft specimen. So while the load is under `contact_force`, force control moves the ram no faster than 20 × `bandwidth` × `contact_force` / `frame_stiffness`, which is 0.5 mm/s by default. A ramp or a cycle lags there, even on a soft beam. Once it's under load it makes that up, in about 0.1 s if the valve allows, and is faster than you asked for while it does. There's no cap on the speed under load.
 
-These limits are for the default frame and thresholds, and tests/gaps.tests draws cases out to them.
+These limits are for the default frame and thresholds, and tests/control/gaps.tests draws cases out to them.
 - **On beams of up to 100,000 N/mm, at up to 10,000 N/s, no gap takes a force ramp more than 500 N past its target,** in either direction. A higher `contact_force` makes for a harder strike.
 - **A gap of over 0.08 mm may halt with `:gave_way`.** Ramps and cycles cross a smaller one, on beams down to `min_stiffness`. A reversal crosses the simulated beam's `slack` twice.
 - **The ram mustn't be nearing the beam at over 0.5 mm/s when force control takes over,** since a change of mode can't step the valve. At 2 mm/s it can strike the stiffest beam with 1,100 N.
@@ -203,7 +203,7 @@ Timber and concrete tear over some tenths of a second. The driver may halt with 
 
 **The report is of where the last fall in the load began.** A fall begins when 200 N (`min_break_drop`) is lost that the ram's retreat doesn't explain, or when the driver halts. It's over once the specimen has carried a load for 0.5 s (`tear_pause`) and lost no more, or has been loaded to 200 N above where the fall began. Whatever was lost before the last fall counts as softening. A drop that's a whole break in one tick is a fall of its own, unless 200 N went in the tick before too. A crack whose loss hasn't been made up or unloaded is still part of the fall.
 
-That rule has limits. The figures are for the default frame, thresholds and beam, at 1,000 to 50,000 N/s or the same speeds in the other modes. tests/limits.tests draws tears out to each of them.
+That rule has limits. The figures are for the default frame, thresholds and beam, at 1,000 to 50,000 N/s or the same speeds in the other modes. tests/breaks/tear_extremes.tests draws tears out to each of them.
 - **A light load.** The rest is for a tear that begins at 2,500 N or more, and in force control at 4,000 N or more. There a ram that's halted in mid-chase coasts and comes back by about 0.2 mm, which could have unloaded a sound beam, so a lighter tear may be left as `:gave_way`.
 - **A seated start.** The rest is for a test that began with no more than a seventh of the load at which the beam tears, and for a `break_share` of 0.02 to 0.2. The beam may have yielded unseen under its seat, and would then spring back steeply through twice that load. So with more, a tear in its first retreat, or in a stretch hold, may pass for springback. If it did yield there, a tear within a second of that springback may be reported from the top of it.
 - **In ramps and holds,** force control makes up the load that a slow tear loses. If it gets 200 N higher, the report is of that later peak, with more travel and less stiffness. At 2,000 N/s that happens to tears of more than about 0.35 s, and one of 1 s reads 6% high. In a rising ramp, tears of over 1 s aren't tested. In a hold, a tear that loses under 500 N/s may be reported from partway down, in the wrong mode, or not at all.

@@ -2,7 +2,7 @@
 
 import beamrig { Driver, Machine, Mode, Reading, Segment, Thresholds, cycles, hold, ramp }
 import beamrig/rig { Beam, Hydraulics, Rig }
-import ./bench { Bench }
+import /tests/support/bench { Bench }
 
 type Tenths = Int where -10 <= it <= 10
 type Pace = Int where 1 <= it <= 8

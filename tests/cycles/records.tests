@@ -1,7 +1,7 @@
 // The record of each cycle.
 
 import beamrig { Bounds, CycleRecord, Driver, Limits, Machine, Reading, Segment, Span, cycles }
-import ./bench { Bench }
+import /tests/support/bench { Bench }
 
 const two_cycles = cycles(:position, low: 0.1, high: 0.3, rate: 1.0, count: 2)
 const swings = [(20.0, 0.2), (40.0, 0.3), (10.0, 0.1), (45.0, 0.35), (-15.0, 0.05)]

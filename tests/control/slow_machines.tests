@@ -2,8 +2,8 @@
 
 import beamrig { Bounds, Limits, Machine, Mode, Segment, cycles, ramp }
 import beamrig/rig { Beam }
-import ./bench { Bench }
-import ./onsets { Tenths }
+import /tests/support/bench { Bench }
+import /tests/breaks/tear_onsets { Tenths }
 
 const machines = [
   Machine { max_valve_step: 100 },

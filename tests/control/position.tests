@@ -1,6 +1,6 @@
 import beamrig { hold, ramp }
 import beamrig/rig { Beam }
-import ./bench { Bench }
+import /tests/support/bench { Bench }
 
 test "a new driver holds the ram still against the valve's leak" {
   var bench = Bench()

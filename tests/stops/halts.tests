@@ -1,6 +1,6 @@
 import beamrig { Driver, Machine, Reading, cycles, hold, ramp }
 import beamrig/rig { Beam }
-import ./bench { Bench }
+import /tests/support/bench { Bench }
 
 test "force control halts on a beam that yields flat without breaking" (seed: u64) {
   var bench = Bench(Beam { hardening: 0.0, break_deflection: 40.0 }, seed)

@@ -1,6 +1,6 @@
 import beamrig { Driver, Machine, Mode, Reading, hold, ramp }
 import beamrig/rig { Beam }
-import ./bench { Bench }
+import /tests/support/bench { Bench }
 
 test "a break ends force control on its tick, and the ram stays where it was" (seed: u64) {
   sign = each(1.0, -1.0)

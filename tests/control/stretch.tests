@@ -1,6 +1,6 @@
 import beamrig { cycles, hold, ramp }
 import beamrig/rig { Beam }
-import ./bench { Bench }
+import /tests/support/bench { Bench }
 
 test "a stretch ramp keeps its rate along a flat yield, where force control can't go" (seed: u64) {
   stretch_ratio = each(0.015, 0.15)

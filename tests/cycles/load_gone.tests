@@ -2,7 +2,7 @@
 
 import beamrig { Driver, Halt, Machine, Reading, Thresholds, cycles, ramp }
 import beamrig/rig { Beam }
-import ./bench { Bench }
+import /tests/support/bench { Bench }
 
 test "position cycles halt at the end of the first one in which a torn beam carried nothing" {
   (low, high, count, counted) = each((0.1, 1.0, 100, 6), (0.1, 1.0, 7, 6), (-1.0, -0.1, 100, 7))

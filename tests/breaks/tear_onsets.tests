@@ -3,7 +3,7 @@
 
 import beamrig { Mode, Sample, Segment, cycles, hold, ramp }
 import beamrig/rig { Beam }
-import ./bench { Bench }
+import /tests/support/bench { Bench }
 
 pub type Kind = soft | usual | stiff | yielding | wearing
 pub type Sense = tension | compression

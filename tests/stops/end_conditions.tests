@@ -2,7 +2,7 @@
 
 import beamrig { Driver, EndCondition, EndReason, Machine, Reading, cycles, hold, ramp }
 import beamrig/rig { Beam }
-import ./bench { Bench }
+import /tests/support/bench { Bench }
 
 const contact = EndCondition.at_or_above(:force, 500.0)
 

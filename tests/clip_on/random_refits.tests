@@ -2,7 +2,7 @@
 
 import beamrig { Quantity, Reading, cycles, ramp }
 import beamrig/rig { Beam }
-import ./bench { Bench, Tick }
+import /tests/support/bench { Bench, Tick }
 
 type Offset = Int where -5000 <= it <= 5000  // In microns.
 data Change { after: u8, offset: Offset, stray: Quantity? }

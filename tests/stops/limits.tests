@@ -2,7 +2,7 @@
 
 import beamrig { Bounds, Driver, Halt, Limits, Machine, Reading, cycles, hold, ramp }
 import beamrig/rig { Beam }
-import ./bench { Bench }
+import /tests/support/bench { Bench }
 
 const too_far = Halt.beyond_limit(:travel, :upper)
 

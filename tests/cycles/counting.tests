@@ -1,6 +1,6 @@
 import beamrig { Driver, Machine, Reading, cycles, ramp }
 import beamrig/rig { Beam, Hydraulics }
-import ./bench { Bench, Tick }
+import /tests/support/bench { Bench, Tick }
 
 // Counts the times that the true force went up to one limit and then down to the other.
 fn swings(ticks: [Tick], low: F64, high: F64) -> Int {

@@ -2,7 +2,7 @@
 
 import beamrig { Driver, Machine, Reading, Segment, cycles, hold, ramp }
 import beamrig/rig { Beam }
-import ./bench { Bench }
+import /tests/support/bench { Bench }
 
 const overload = ramp(:force, to: 30_000.0, rate: 2000.0)
 

@@ -2,7 +2,7 @@
 
 import beamrig { Mode, Segment, cycles, hold, ramp }
 import beamrig/rig { Beam, Hydraulics }
-import ./bench { Bench, Tick }
+import /tests/support/bench { Bench, Tick }
 
 // Starts the segments in turn, one before every few ticks.
 fn jog(edit bench: Bench, segments: [Segment], interval: Size, ticks: Size) -> List<Tick> {

@@ -2,7 +2,7 @@
 
 import beamrig { Driver, Machine, Thresholds, cycles, ramp }
 import beamrig/rig { Beam, Hydraulics }
-import ./bench { Bench, Tick }
+import /tests/support/bench { Bench, Tick }
 
 fn greatest_load(ticks: [Tick]) -> F64 {
   ticks.map(tick => tick.output.sample.force.abs()).max() else panic("no ticks")

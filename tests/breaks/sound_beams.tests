@@ -2,7 +2,7 @@
 
 import beamrig { Driver, Machine, Reading, Thresholds, cycles, ramp }
 import beamrig/rig { Beam, Rig }
-import ./bench { Bench }
+import /tests/support/bench { Bench }
 
 type Tenths = Int where -10 <= it <= 10
 type Level = Int where 0 <= it <= 2

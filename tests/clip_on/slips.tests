@@ -1,7 +1,7 @@
 import beamrig { Driver, Machine, Reading, cycles, hold, ramp }
 import random
 import beamrig/rig { Beam }
-import ./bench { Bench }
+import /tests/support/bench { Bench }
 
 test "a clip-on that grips is trusted through slack, yield, cracks and reversals" (seed: u64) {
   var bench = Bench(Beam { slack: 0.5, stretch_ratio: each(0.011, 0.19) }, seed)

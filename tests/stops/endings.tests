@@ -2,7 +2,7 @@
 
 import beamrig { cycles, hold, ramp }
 import beamrig/rig { Beam }
-import ./bench { Bench }
+import /tests/support/bench { Bench }
 
 test "a segment that runs to its end has finished, with the sample of its last tick" {
   var bench = Bench()

@@ -1,6 +1,6 @@
 import beamrig { Mode, hold, ramp }
 import beamrig/rig { Beam }
-import ./bench { Bench }
+import /tests/support/bench { Bench }
 
 test "a force ramp keeps its rate on soft and stiff beams, with no tuning by hand" (seed: u64) {
   stiffness = each(1000.0, 10_000.0, 100_000.0)

@@ -2,7 +2,7 @@
 
 import beamrig { Bounds, Limits, Quantity, Reading, cycles, hold, ramp }
 import beamrig/rig { Beam }
-import ./bench { Bench, Tick }
+import /tests/support/bench { Bench, Tick }
 
 const slow_ramp = ramp(:position, to: 1.0, rate: 0.5)
 

@@ -1,7 +1,7 @@
 // Taking the clip-on off during a test.
 
 import beamrig { Bounds, Limits, hold, ramp }
-import ./bench { Bench }
+import /tests/support/bench { Bench }
 
 const stretch_limit = Limits { stretch: Bounds { upper: 0.1 } }
 

@@ -4,7 +4,7 @@ import beamrig {
   Bounds, Driver, EndCondition, EndReason, Limits, Machine, Reading, cycles, hold, ramp,
 }
 import beamrig/rig { Beam }
-import ./bench { Bench }
+import /tests/support/bench { Bench }
 
 test "position cycles end as softened on the first that's down to half of the second's stiffness" {
   var bench = Bench(Beam { wear: 0.03 })

@@ -1,7 +1,7 @@
 // Which refusal is given, when there's more than one reason to refuse a segment.
 
 import beamrig { Bounds, Limits, Segment, cycles, hold, ramp }
-import ./bench { Bench }
+import /tests/support/bench { Bench }
 
 const overload = ramp(:force, to: 100_000.0, rate: 5000.0)
 
