@@ -2,8 +2,9 @@
 
 import beamrig { Mode, hold, ramp }
 import beamrig/rig { Beam }
+import /tests/support/beams { bench_of }
 import /tests/support/bench { Bench }
-import /tests/breaks/tear_onsets { Sense, Tenths, bench_of }
+import /tests/support/draws { Sense, Tenths }
 
 fn held_in(mode: Mode, time: Duration) -> Bench {
   var bench = Bench(Beam { wear: 0.01 })

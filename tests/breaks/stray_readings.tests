@@ -4,10 +4,10 @@ import beamrig {
   Bounds, Driver, EndCondition, Limits, Machine, Mode, Reading, Segment, cycles, hold, ramp,
 }
 import beamrig/rig { Beam }
+import /tests/support/beams { Kind, beam_of, bench_of, full_scale }
 import /tests/support/bench { Bench, Tick }
-import /tests/breaks/tear_onsets {
-  Kind, Sense, Tenths, beam_of, bench_of, expect_tear_reported, full_scale, watch,
-}
+import /tests/support/draws { Sense, Tenths }
+import /tests/support/tearing { expect_tear_reported, watch }
 
 fn misread(edit bench: Bench, force: F64) -> Tick {
   bench.tick_with(Reading { ..bench.rig.read(), force })

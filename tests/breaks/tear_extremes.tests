@@ -3,10 +3,10 @@
 
 import beamrig { Mode, Segment, Thresholds, cycles, hold, ramp }
 import beamrig/rig { Beam }
+import /tests/support/beams { bench_of, full_scale }
 import /tests/support/bench { Bench }
-import /tests/breaks/tear_onsets {
-  Seen, Sense, Tenths, bench_of, expect_tear_reported, full_scale, watch,
-}
+import /tests/support/draws { Sense, Tenths }
+import /tests/support/tearing { Seen, expect_tear_reported, watch }
 
 const greatest_load = 14_000.0   // The beam yields at 15,000 N.
 const longest_retreat = 0.3      // As a share of the one that would unload a sound beam.

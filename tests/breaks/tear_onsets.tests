@@ -1,74 +1,21 @@
 // Tears that are made up at random. The simulated frame knows when each began, so the report is
 // compared with that, whatever the driver did on the way down.
 
-import beamrig { Mode, Sample, Segment, cycles, hold, ramp }
+import beamrig { Mode, Segment, cycles, hold, ramp }
 import beamrig/rig { Beam }
+import /tests/support/beams { Kind, beam_of, bench_of, full_scale }
 import /tests/support/bench { Bench }
+import /tests/support/draws { Sense, Tenths }
+import /tests/support/tearing { expect_tear_reported, watch }
 
-pub type Kind = soft | usual | stiff | yielding | wearing
-pub type Sense = tension | compression
-pub type Tenths = Int where 0 <= it <= 10
 type Moment = Int where 0 <= it <= 1000
 type Slowness = Int where 1 <= it <= 16
-
-pub table beam_of(kind: Kind) -> Beam {
-  :soft     => Beam { stiffness: 3000.0 }
-  :usual    => Beam {}
-  :stiff    => Beam { stiffness: 30_000.0 }
-  :yielding => Beam { yield_force: 7000.0, hardening: 3000.0 }
-  :wearing  => Beam { wear: 0.03 }
-}
-
-// The beam only breaks when it's told to.
-pub fn bench_of(beam: Beam, collapse_time: Duration, seed: u64) -> Bench {
-  Bench(Beam { ..beam, break_deflection: 100.0, collapse_time }, seed)
-}
-
-// The mode's value when the beam, new and elastic, carries 10,000 N.
-pub fn full_scale(kind: Kind, mode: Mode, sense: Sense) -> F64 {
-  beam = beam_of(kind)
-  force = if sense == :tension { 10_000.0 } else { -10_000.0 }
-  match mode {
-    :position => force / beam.stiffness + force / 200_000.0
-    :force => force
-    :stretch => beam.stretch_ratio * force / beam.stiffness
-  }
-}
-
-// A sample, with the stiffness that the driver had found by then, and the mode that it went on in.
-pub data Seen { sample: Sample, stiffness: F64?, mode: Mode }
-
-pub fn watch(edit bench: Bench, ticks: Size) -> List<Seen> {
-  List.filled_by(ticks, _ => {
-    stiffness = bench.driver.stiffness()
-    output = bench.tick().output
-    Seen { sample: output.sample, stiffness, mode: output.mode }
-  })
-}
 
 // Tears the beam in 100 ticks' time. A `next` segment starts on the tear's first tick.
 fn expect_true_report(edit bench: Bench, next: Segment? = none) {
   before = watch(edit bench, 100)
   if next is some(segment) { bench.driver.start(segment) }
   expect_tear_reported(edit bench, before, 1500)
-}
-
-// Tears the beam now. The report has to be of one moment, which is neither well before the tear nor
-// partway down it. Force control may raise the load a little after the tear has begun.
-pub fn expect_tear_reported(edit bench: Bench, before: [Seen], ticks: Size) {
-  expect bench.driver.break_report is none
-
-  bench.rig.snap()
-  after = watch(edit bench, ticks)
-  expect bench.driver.halt == :broke
-
-  report = bench.report()
-  top = after.map(seen => seen.sample.force.abs()).max() else panic("no ticks")
-  expect report.before.force.abs().is_near(top, 0.02 * top + 250.0)
-  expect (before + after).any(
-    seen => seen.sample == report.before and seen.stiffness == report.stiffness
-  )
-  expect report.mode == after[0].mode
 }
 
 test "a tear in a rising ramp or a hold is reported from where its fall began" (

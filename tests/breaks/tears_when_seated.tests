@@ -2,8 +2,10 @@
 
 import beamrig { Mode, Thresholds, cycles, hold, ramp }
 import beamrig/rig { Beam }
+import /tests/support/beams { bench_of }
 import /tests/support/bench { Bench }
-import /tests/breaks/tear_onsets { Tenths, bench_of, expect_tear_reported, watch }
+import /tests/support/draws { Tenths }
+import /tests/support/tearing { expect_tear_reported, watch }
 
 // Tears the beam as the position falls slowly, or in a stretch hold.
 fn expect_tear_at(edit bench: Bench, load: F64, mode: Mode) {

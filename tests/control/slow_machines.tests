@@ -3,7 +3,7 @@
 import beamrig { Bounds, Limits, Machine, Mode, Segment, cycles, ramp }
 import beamrig/rig { Beam }
 import /tests/support/bench { Bench }
-import /tests/breaks/tear_onsets { Tenths }
+import /tests/support/draws { Tenths }
 
 const machines = [
   Machine { max_valve_step: 100 },

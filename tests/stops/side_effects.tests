@@ -2,10 +2,10 @@
 
 import beamrig { Bounds, EndCondition, Limits, Mode, Segment, Sensor, hold, ramp }
 import beamrig/rig { Beam }
+import /tests/support/beams { Kind, beam_of, bench_of, full_scale }
 import /tests/support/bench { Bench }
-import /tests/breaks/tear_onsets {
-  Kind, Sense, Tenths, beam_of, bench_of, expect_tear_reported, full_scale, watch,
-}
+import /tests/support/draws { Sense, Tenths }
+import /tests/support/tearing { expect_tear_reported, watch }
 
 table mode_of(sensor: Sensor) -> Mode {
   :force   => :force
