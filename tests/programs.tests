@@ -3,10 +3,16 @@
 import beamrig { Driver, Machine, Mode, Reading, Segment, Thresholds, cycles, hold, ramp }
 import beamrig/rig { Beam, Hydraulics, Rig }
 import /tests/support/bench { Bench }
+import /tests/support/draws { Level, SignedTenths }
 
-type Tenths = Int where -10 <= it <= 10
-type Pace = Int where 1 <= it <= 8
-type Step = ramp(Mode, Tenths, Pace) | hold(Mode) | cycle(Mode, Pace) | interrupt(Mode, Tenths, u8)
+type Pace = Level
+
+type Step =
+  | ramp(Mode, SignedTenths, Pace)
+  | hold(Mode)
+  | cycle(Mode, Pace)
+  | interrupt(Mode, SignedTenths, u8)
+
 type Steps = List<Step> where it.size <= 8
 type Kind = soft | usual | stiff | yielding | wearing
 

@@ -5,6 +5,7 @@
 
 import beamrig { Driver, Machine, Mode, Reading, Segment, Thresholds, cycles, hold, ramp }
 import beamrig/rig { Beam, Rig }
+import /tests/support/draws { Level, SignedTenths }
 
 data Factors { force: F64, travel: F64, stretch: F64, time: Int, sign: F64 = 1.0 }
 
@@ -60,9 +61,7 @@ fn Factors.reading(self, reading: Reading) -> Reading {
   }
 }
 
-type Tenths = Int where -10 <= it <= 10
-type Level = Int where 1 <= it <= 8
-type Shape = ramp(Tenths) | hold | cycles
+type Shape = ramp(SignedTenths) | hold | cycles
 type Mishap = crack(Level) | snap | skid | loosen | refit
 data Step { mode: Mode, shape: Shape, pace: Level, length: Level, mishap: Mishap? }
 type Steps = List<Step> where it.size <= 4

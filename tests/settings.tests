@@ -2,8 +2,7 @@
 // noise, so that a test can stand on each side of an edge.
 
 import beamrig { Driver, Machine, Mode, Quantity, Reading, Thresholds, hold, ramp }
-
-type Level = Int where 1 <= it <= 8
+import /tests/support/draws { Level }
 
 fn at(force: Quantity, travel: Quantity, stretch: Quantity? = none) -> Reading {
   Reading { force, travel, stretch }
@@ -13,16 +12,16 @@ fn at(force: Quantity, travel: Quantity, stretch: Quantity? = none) -> Reading {
 fn glide(edit driver: Driver, from: Reading, to: Reading, ticks: Int) {
   for tick in 1..=ticks {
     share = F64(tick) / F64(ticks)
-    var reading = at(between(from.force, to.force, share), between(from.travel, to.travel, share))
+    var reading = at(partway(from.force, to.force, share), partway(from.travel, to.travel, share))
     if (from.stretch, to.stretch) is (some(start), some(end)) {
-      reading.stretch = between(start, end, share)
+      reading.stretch = partway(start, end, share)
     }
 
     _ = driver.tick(reading)
   }
 }
 
-fn between(from: F64, to: F64, share: F64) -> F64 { from + share * (to - from) }
+fn partway(from: F64, to: F64, share: F64) -> F64 { from + share * (to - from) }
 
 // A driver that has seen a beam of 10,000 N/mm take 10,000 N.
 fn loaded(thresholds: Thresholds) -> Driver {

@@ -4,7 +4,7 @@ import beamrig { Mode, hold, ramp }
 import beamrig/rig { Beam }
 import /tests/support/beams { bench_of }
 import /tests/support/bench { Bench }
-import /tests/support/draws { Sense, Tenths }
+import /tests/support/draws { Sense, Tenths, log_between }
 
 fn held_in(mode: Mode, time: Duration) -> Bench {
   var bench = Bench(Beam { wear: 0.01 })
@@ -86,7 +86,7 @@ test "no creep of under 0.001 mm/s halts a hold, or changes the stiffness then o
   has_ended: Bool,
   seed: u64,
 ) {
-  beam = Beam { stiffness: 1000.0 * (30.0).pow(F64(firmness) / 10.0) }
+  beam = Beam { stiffness: log_between(1000.0, 30_000.0, firmness) }
   var bench = bench_of(beam, 0s, seed)
   bench.load(if sense == :tension { 10_000.0 } else { -10_000.0 })
   measured = bench.driver.stiffness() else panic("no stiffness")

@@ -3,40 +3,40 @@
 import beamrig { Driver, Machine, Reading, Thresholds, cycles, ramp }
 import beamrig/rig { Beam, Rig }
 import /tests/support/bench { Bench }
+import /tests/support/draws { Percent, SignedTenths }
 
-type Tenths = Int where -10 <= it <= 10
-type Level = Int where 0 <= it <= 2
+type Grade = Int where 0 <= it <= 2
 
 // It goes to one travel, and may then cycle from there through a span.
-data Move { to: Tenths, span: Level, speed: Level }
+data Move { to: SignedTenths, span: Grade, speed: Grade }
 type Moves = List<Move> where it.size <= 5
 
 data Material {
-  stiffness: Level,
-  yield_force: Level,
-  hardening: Level,
-  wear: Level,
+  stiffness: Grade,
+  yield_force: Grade,
+  hardening: Grade,
+  wear: Grade,
   has_slack: Bool,
 }
 
-fn beam_of(material: Material) -> Beam {
+fn Material.beam(self) -> Beam {
   Beam {
-    stiffness: [3000.0, 10_000.0, 60_000.0][material.stiffness],
-    yield_force: [6000.0, 15_000.0, 50_000.0][material.yield_force],
-    hardening: [0.0, 500.0, 2000.0][material.hardening],
-    wear: [0.0, 0.03, 0.1][material.wear],
-    slack: if material.has_slack { 0.3 } else { 0.0 },
+    stiffness: [3000.0, 10_000.0, 60_000.0][@stiffness],
+    yield_force: [6000.0, 15_000.0, 50_000.0][@yield_force],
+    hardening: [0.0, 500.0, 2000.0][@hardening],
+    wear: [0.0, 0.03, 0.1][@wear],
+    slack: if @has_slack { 0.3 } else { 0.0 },
     break_deflection: 100.0,
   }
 }
 
 test "a beam that yields, wears, unloads or reverses isn't reported as broken" (
   material: Material,
-  preload: Tenths,
+  preload: SignedTenths,
   moves: Moves,
   seed: u64,
 ) {
-  var bench = Bench(beam_of(material), seed)
+  var bench = Bench(material.beam(), seed)
   _ = bench.run(ramp(:position, to: 0.2 * F64(preload), rate: 10.0))
   bench.driver = Driver(Machine {}, bench.rig.read())
   expect_no_break(edit bench, moves)
@@ -45,12 +45,12 @@ test "a beam that yields, wears, unloads or reverses isn't reported as broken" (
 // Noise makes a light touch and fast wear likelier to pass for a break. README.md has those limits.
 test "a noisy travel sensor makes no break, if `min_break_drop` is above what it can hide" (
   material: Material,
-  noise: Level,
+  noise: Grade,
   moves: Moves,
   seed: u64,
 ) {
   machine = Machine { travel_noise: [0.002, 0.005, 0.01][noise] }
-  beam = Beam { ..beam_of(material), slack: 0.0, wear: 0.0 }
+  beam = Beam { ..material.beam(), slack: 0.0, wear: 0.0 }
   hidden = 2.0 * machine.travel_noise * beam.stiffness + 2.0 * machine.force_noise
   var rig = Rig(machine, beam, seed: seed)
   driver = Driver(machine, rig.read(), Thresholds { min_break_drop: max(hidden, 200.0) })
@@ -109,8 +109,6 @@ test "force control may touch a stiff beam lightly across a gap, and back off" {
   _ = bench.wait(300)
   expect bench.driver.break_report is none
 }
-
-type Percent = Int where 1 <= it <= 100
 
 test "no light touch is a break, however wide the gap and however fast the ram leaves" (
   gap: Percent,

@@ -6,7 +6,7 @@ import beamrig {
 import beamrig/rig { Beam }
 import /tests/support/beams { Kind, beam_of, bench_of, full_scale }
 import /tests/support/bench { Bench, Tick }
-import /tests/support/draws { Sense, Tenths }
+import /tests/support/draws { Sense, Tenths, log_between }
 import /tests/support/tearing { expect_tear_reported, watch }
 
 fn misread(edit bench: Bench, force: F64) -> Tick {
@@ -127,7 +127,7 @@ test "no stray high reading in a ramp or a hold is a failure, or changes what a 
   // From 800 N above the load to near the end of the machine's range.
   _ = bench.wait(moment)
   (force, stiffness) = (bench.rig.force, bench.driver.stiffness())
-  stray = (force + 800.0 * (110.0).pow(F64(size) / 10.0) * force.sign())
+  stray = (force + log_between(800.0, 88_000.0, size) * force.sign())
     * if is_opposite { -1.0 } else { 1.0 }
   expect misread(edit bench, stray).output.sample.force == stray
   expect bench.driver.stiffness() == stiffness

@@ -5,7 +5,7 @@ import beamrig { Mode, Segment, Thresholds, cycles, hold, ramp }
 import beamrig/rig { Beam }
 import /tests/support/beams { bench_of, full_scale }
 import /tests/support/bench { Bench }
-import /tests/support/draws { Sense, Tenths }
+import /tests/support/draws { Sense, Tenths, between, log_between }
 import /tests/support/tearing { Seen, expect_tear_reported, watch }
 
 const greatest_load = 14_000.0   // The beam yields at 15,000 N.
@@ -21,10 +21,8 @@ fn least_load(mode: Mode) -> F64 {
   if mode == :force { 4000.0 } else { 2500.0 }
 }
 
-fn between(low: F64, high: F64, tenths: Tenths) -> F64 { low + (high - low) * F64(tenths) / 10.0 }
-
-// From 1,000 to 50,000 N/s.
-fn rate_of(pace: Tenths) -> F64 { 1000.0 * (50.0).pow(F64(pace) / 10.0) }
+// In N/s.
+fn rate_of(pace: Tenths) -> F64 { log_between(1000.0, 50_000.0, pace) }
 
 fn ticks_in(seconds: F64) -> Size { (1000.0 * seconds).to_int_clamped(0, 100_000) }
 

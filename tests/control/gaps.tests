@@ -3,6 +3,7 @@
 import beamrig { Driver, Machine, Thresholds, cycles, ramp }
 import beamrig/rig { Beam, Hydraulics }
 import /tests/support/bench { Bench, Tick }
+import /tests/support/draws { Percent, Tenths, log_between }
 
 fn greatest_load(ticks: [Tick]) -> F64 {
   ticks.map(tick => tick.output.sample.force.abs()).max() else panic("no ticks")
@@ -26,16 +27,8 @@ test "force cycles that reverse through a small gap run to their end, in good ti
   expect greatest_load(ticks) <= 5500.0
 }
 
-type Tenths = Int where 0 <= it <= 10
-type Percent = Int where 1 <= it <= 100
-
-// Each tenth multiplies it by the same factor.
-fn between(low: F64, high: F64, tenths: Tenths) -> F64 {
-  low * (high / low).pow(F64(tenths) / 10.0)
-}
-
-fn beam_of(stiffness: Tenths, slack: F64) -> Beam {
-  Beam { stiffness: between(500.0, 100_000.0, stiffness), slack, break_deflection: 100.0 }
+fn loose_beam(stiffness: Tenths, slack: F64) -> Beam {
+  Beam { stiffness: log_between(500.0, 100_000.0, stiffness), slack, break_deflection: 100.0 }
 }
 
 // What the ram did before a force ramp, which is all that the driver knows of the stiffness.
@@ -45,13 +38,13 @@ data Crossing { stiffness: Tenths, past: Past, load: Tenths, pace: Tenths, is_te
 
 // Runs a force ramp across the gap, and returns the bench and how far the force passed the target.
 fn Crossing.run(self, slack: F64, seed: u64) -> (Bench, F64) {
-  (beam, sign) = (beam_of(@stiffness, slack), if @is_tension { 1.0 } else { -1.0 })
+  (beam, sign) = (loose_beam(@stiffness, slack), if @is_tension { 1.0 } else { -1.0 })
   var bench = Bench(beam, seed)
   travels: List<F64> = match @past {
     :nothing => []
     :moved_in_gap(place) => [slack, -slack, slack * (0.18 * F64(place) - 1.0)]
     :loaded_other_way(load) => [
-      -slack - between(50.0, 10_000.0, load) * (1.0 / beam.stiffness + 1.0 / 200_000.0),
+      -slack - log_between(50.0, 10_000.0, load) * (1.0 / beam.stiffness + 1.0 / 200_000.0),
     ]
   }
 
@@ -60,8 +53,8 @@ fn Crossing.run(self, slack: F64, seed: u64) -> (Bench, F64) {
     _ = bench.wait(300)
   }
 
-  load = between(20.0, 14_000.0, @load)
-  ticks = bench.run(ramp(:force, to: sign * load, rate: between(1000.0, 10_000.0, @pace)))
+  load = log_between(20.0, 14_000.0, @load)
+  ticks = bench.run(ramp(:force, to: sign * load, rate: log_between(1000.0, 10_000.0, @pace)))
     + bench.wait(500)
   furthest = ticks.map(tick => sign * tick.output.sample.force).max() else panic("no ticks")
   (bench, furthest - load)
@@ -93,10 +86,10 @@ test "force cycles of any size reverse through a gap of up to 0.08 mm, and don't
   pace: Tenths,
   seed: u64,
 ) {
-  (low, high) = (-between(20.0, 5000.0, push), between(20.0, 5000.0, pull))
-  var bench = Bench(beam_of(stiffness, 0.0004 * F64(gap)), seed)
+  (low, high) = (-log_between(20.0, 5000.0, push), log_between(20.0, 5000.0, pull))
+  var bench = Bench(loose_beam(stiffness, 0.0004 * F64(gap)), seed)
   _ = bench.wait(1000)
-  ticks = bench.run(cycles(:force, low, high, rate: between(1000.0, 10_000.0, pace), count: 3))
+  ticks = bench.run(cycles(:force, low, high, rate: log_between(1000.0, 10_000.0, pace), count: 3))
   expect bench.driver.cycle_count == 3
   expect ticks.all(tick => low - 500.0 <= tick.output.sample.force <= high + 500.0)
 }

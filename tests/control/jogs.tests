@@ -3,6 +3,7 @@
 import beamrig { Mode, Segment, cycles, hold, ramp }
 import beamrig/rig { Beam, Hydraulics }
 import /tests/support/bench { Bench, Tick }
+import /tests/support/draws { Tenths }
 
 // Starts the segments in turn, one before every few ticks.
 fn jog(edit bench: Bench, segments: [Segment], interval: Size, ticks: Size) -> List<Tick> {
@@ -36,7 +37,6 @@ test "a slow ramp doesn't make up the distance that the ram fell behind a fast o
   expect 2.7 <= sign * bench.rig.travel <= 3.0
 }
 
-type Tenths = Int where 0 <= it <= 10
 type Interval = Int where 1 <= it <= 20
 
 // The mode's value for each mm of the ram's travel, on the default beam.
@@ -209,7 +209,7 @@ test "a fast ramp that takes turns with its reverse doesn't follow the leak" (
 test "however a fast ramp is handed on, a slow segment doesn't make up its lag" (
   mode: Mode,
   moment: Tenths,
-  between: Turns,
+  relays: Turns,
   last: Shape,
   seed: u64,
 ) {
@@ -217,7 +217,7 @@ test "however a fast ramp is handed on, a slow segment doesn't make up its lag" 
   _ = bench.run(ramp(:position, to: 0.5, rate: 10.0))
   bench.driver.start(Turn { shape: each(Shape.up, :down), pace: 10 }.segment(mode, 1.0))
   reached = bench.wait(1 + moment)[moment].travel
-  for turn in between { bench.driver.start(turn.segment(mode, 1.0)) }
+  for turn in relays { bench.driver.start(turn.segment(mode, 1.0)) }
   bench.driver.start(Turn { shape: last, pace: 0 }.segment(mode, 0.001))
   _ = bench.wait(1000)
   expect bench.rig.travel.is_near(reached, 0.03)

@@ -3,7 +3,7 @@
 import beamrig { Bounds, Limits, Machine, Mode, Segment, cycles, ramp }
 import beamrig/rig { Beam }
 import /tests/support/bench { Bench }
-import /tests/support/draws { Tenths }
+import /tests/support/draws { Tenths, log_between }
 
 const machines = [
   Machine { max_valve_step: 100 },
@@ -63,8 +63,7 @@ type Moves = List<Move> where it.size <= 3
 
 // The scale is the mode's value for each newton. The rates are worth 4 to 1,000 mm/s.
 fn Move.segment(self, mode: Mode, scale: F64, stiffness: F64) -> Segment {
-  (one, rate) =
-    (1000.0 * F64(@to) * scale, 4.0 * (250.0).pow(F64(@pace) / 10.0) * stiffness * scale)
+  (one, rate) = (1000.0 * F64(@to) * scale, log_between(4.0, 1000.0, @pace) * stiffness * scale)
   if @back_to is some(load) and load != @to {
     other = 1000.0 * F64(load) * scale
     return cycles(mode, low: min(one, other), high: max(one, other), rate, count: 2)
@@ -83,7 +82,7 @@ test "no ramp or cycle passes its target by 0.04 mm, however slow the machine" (
   seed: u64,
 ) {
   beam = Beam {
-    stiffness: 1000.0 * (100.0).pow(F64(firmness) / 10.0),
+    stiffness: log_between(1000.0, 100_000.0, firmness),
     yield_force: if may_yield and mode == :force { 7000.0 } else { 15_000.0 },
     break_deflection: 100.0,
   }
