@@ -5,13 +5,13 @@
 
 import beamrig { Driver, Machine, Mode, Reading, Segment, Thresholds, cycles, hold, ramp }
 import beamrig/rig { Beam, Rig }
-import /tests/support/draws { Level, SignedTenths }
+import /tests/support/draws { Level, Sense, SignedTenths }
 
-data Factors { force: F64, travel: F64, stretch: F64, time: Int, sign: F64 = 1.0 }
+data Factors { force: F64, travel: F64, stretch: F64, time: Int, sense: Sense = :tension }
 
 const unscaled = Factors { force: 1.0, travel: 1.0, stretch: 1.0, time: 1 }
 const rescaled = Factors { force: 1.0 / 64.0, travel: 8.0, stretch: 32.0, time: 4 }
-const mirrored = Factors { ..unscaled, sign: -1.0 }
+const mirrored = Factors { ..unscaled, sense: :compression }
 
 fn Factors.of(self, mode: Mode) -> F64 {
   match mode {
@@ -55,9 +55,9 @@ fn Factors.thresholds(self) -> Thresholds {
 
 fn Factors.reading(self, reading: Reading) -> Reading {
   Reading {
-    force: @sign * reading.force * @force,
-    travel: @sign * reading.travel * @travel,
-    stretch: if reading.stretch is some(stretch) { @sign * stretch * @stretch } else { none },
+    force: @sense.sign * reading.force * @force,
+    travel: @sense.sign * reading.travel * @travel,
+    stretch: if reading.stretch is some(stretch) { @sense.sign * stretch * @stretch } else { none },
   }
 }
 
@@ -76,7 +76,7 @@ fn Factors.segment(self, step: Step) -> Segment {
   full = @of(step.mode) * full_scale(step.mode)
   rate = 0.5 * full * F64(step.pace) / F64(@time)
   match step.shape {
-    :ramp(to) => ramp(step.mode, to: @sign * 0.1 * F64(to) * full, rate)
+    :ramp(to) => ramp(step.mode, to: @sense.sign * 0.1 * F64(to) * full, rate)
     :hold => hold(step.mode, 200ms * @time)
     :cycles => cycles(step.mode, low: -0.1 * full, high: 0.5 * full, rate, count: 2)
   }
@@ -117,7 +117,7 @@ fn expect_same_test(scaled: Factors, steps: [Step], collapse: Level, has_slack: 
 
       reading = rig.read()
       (usual, other) = (one.tick(reading), two.tick(scaled.reading(reading)))
-      expect F64(other.valve) == scaled.sign * F64(usual.valve) and other.mode == usual.mode
+      expect F64(other.valve) == scaled.sense.sign * F64(usual.valve) and other.mode == usual.mode
       expect other.turning_point?.sample.time
         == usual.turning_point.map(point => point.sample.time * scaled.time)
       expect (other.sample.stretch is none) == (usual.sample.stretch is none)

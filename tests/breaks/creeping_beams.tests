@@ -88,7 +88,7 @@ test "no creep of under 0.001 mm/s halts a hold, or changes the stiffness then o
 ) {
   beam = Beam { stiffness: log_between(1000.0, 30_000.0, firmness) }
   var bench = bench_of(beam, 0s, seed)
-  bench.load(if sense == :tension { 10_000.0 } else { -10_000.0 })
+  bench.load(sense.sign * 10_000.0)
   measured = bench.driver.stiffness() else panic("no stiffness")
   bench.driver.start(hold(mode, if has_ended { 1ms } else { 1h }))
   creep(edit bench, 0.00009 * F64(1 + haste), 60_000)
@@ -97,7 +97,7 @@ test "no creep of under 0.001 mm/s halts a hold, or changes the stiffness then o
   // The stride that was under way may still end, by noise. So may one on the way down.
   (least, most) = (0.9 * measured - 300.0, 1.1 * measured + 300.0)
   expect_stiffness(bench, least, most)
-  _ = bench.run(ramp(:position, to: bench.rig.travel - 0.015 * bench.rig.force.sign(), rate: 0.1))
+  _ = bench.run(ramp(:position, to: bench.rig.travel - sense.sign * 0.015, rate: 0.1))
   expect_stiffness(bench, least, most)
 }
 

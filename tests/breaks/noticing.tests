@@ -1,11 +1,12 @@
 import beamrig { Driver, Machine, Mode, Reading, hold, ramp }
 import beamrig/rig { Beam }
 import /tests/support/bench { Bench }
+import /tests/support/draws { Sense }
 
 test "a break ends force control on its tick, and the ram stays where it was" (seed: u64) {
-  sign = each(1.0, -1.0)
+  sense = each(Sense.all)
   var bench = Bench(Beam { break_deflection: 1.2 }, seed)
-  ticks = bench.run(ramp(:force, to: sign * 14_000.0, rate: 10_000.0))
+  ticks = bench.run(ramp(:force, to: sense.sign * 14_000.0, rate: 10_000.0))
   [before, broken] = ticks.last_items(2) else panic("the ramp was too short")
   expect before.force.abs() > 11_900.0 and before.output.mode == :force
   expect broken.force == 0.0 and broken.output.mode == :position
@@ -15,9 +16,9 @@ test "a break ends force control on its tick, and the ram stays where it was" (s
 
   report = bench.report()
   expect report.mode == :force and report.detected.time == ticks.size * 1ms
-  expect report.before.force.is_near(sign * 12_000.0, 30.0)
+  expect report.before.force.is_near(sense.sign * 12_000.0, 30.0)
   expect report.greatest_force == report.before.force
-  expect report.detected.travel.is_near(sign * 1.26, 0.003)
+  expect report.detected.travel.is_near(sense.sign * 1.26, 0.003)
   expect report.stiffness is some(stiffness) and stiffness.is_near(9524.0, 300.0)
 }
 

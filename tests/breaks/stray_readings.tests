@@ -13,41 +13,41 @@ fn misread(edit bench: Bench, force: F64) -> Tick {
   bench.tick_with(Reading { ..bench.rig.read(), force })
 }
 
-fn holding(mode: Mode, sign: F64, limits: Limits = Limits {}) -> Bench {
+fn holding(mode: Mode, sense: Sense, limits: Limits = Limits {}) -> Bench {
   var bench = Bench(Beam { collapse_time: 1s })
-  bench.load(sign * 5000.0)
+  bench.load(sense.sign * 5000.0)
   bench.driver.start(hold(mode, 1m, limits: limits))
   _ = bench.wait(1000)
   bench
 }
 
 test "a stray high reading isn't a break, or the start of a later one" {
-  (sign, stray) = (each(1.0, -1.0), each(6500.0, 20_000.0))
-  var bench = holding(each(Mode.all), sign)
-  _ = misread(edit bench, sign * stray)
+  (sense, stray) = (each(Sense.all), each(6500.0, 20_000.0))
+  var bench = holding(each(Mode.all), sense)
+  _ = misread(edit bench, sense.sign * stray)
   _ = bench.wait(1000)
   expect bench.driver.halt is none and bench.driver.break_report is none
 
   bench.driver.start(ramp(:position, to: 0.0, rate: 0.1))
   bench.rig.snap()
   _ = bench.wait(2000)
-  expect bench.report().before.force.is_near(sign * 5000.0, 250.0)
-  expect bench.report().greatest_force == sign * stray
+  expect bench.report().before.force.is_near(sense.sign * 5000.0, 250.0)
+  expect bench.report().greatest_force == sense.sign * stray
 }
 
 test "a stray high reading still counts for a limit, and no break follows" {
-  (sign, stray) = (each(1.0, -1.0), each(6500.0, 20_000.0))
+  (sense, stray) = (each(Sense.all), each(6500.0, 20_000.0))
   limits = Limits { force: Bounds { lower: -6000.0, upper: 6000.0 } }
-  var bench = holding(each(Mode.all), sign, limits)
-  _ = misread(edit bench, sign * stray)
+  var bench = holding(each(Mode.all), sense, limits)
+  _ = misread(edit bench, sense.sign * stray)
   _ = bench.wait(1000)
-  expect bench.driver.halt == :beyond_limit(:force, if sign > 0.0 { :upper } else { :lower })
+  expect bench.driver.halt == :beyond_limit(:force, if sense == :tension { :upper } else { :lower })
   expect bench.driver.break_report is none
 }
 
 test "a stray reading that's beyond the range halts all but a position hold, and does no more" {
   mode = each(Mode.all)
-  var bench = holding(mode, 1.0)
+  var bench = holding(mode, :tension)
   _ = misread(edit bench, 150_000.0)
   expect bench.driver.halt == if mode == :position { none } else { :over_force }
   expect bench.driver.is_running() == (mode == :position)
@@ -58,7 +58,7 @@ test "a stray reading that's beyond the range halts all but a position hold, and
 }
 
 test "a segment whose limit a stray reading is beyond is refused, until the next tick" {
-  var bench = holding(:force, 1.0)
+  var bench = holding(:force, :tension)
   _ = misread(edit bench, 6500.0)
   limited = hold(:force, 1m, limits: Limits { force: Bounds { upper: 6000.0 } })
   expect bench.driver.start(limited) fails :stops_at_once
@@ -96,9 +96,9 @@ test "a stray reading in a gap doesn't make force control strike the beam" {
 }
 
 test "a stray low reading is a break" {
-  sign = each(1.0, -1.0)
-  var bench = holding(each(Mode.all), sign)
-  _ = misread(edit bench, sign * 3000.0)
+  sense = each(Sense.all)
+  var bench = holding(each(Mode.all), sense)
+  _ = misread(edit bench, sense.sign * 3000.0)
   expect bench.driver.halt == :broke
 }
 
@@ -139,9 +139,8 @@ test "no stray high reading in a ramp or a hold is a failure, or changes what a 
 }
 
 test "force control never takes a stray reading as the value to keep" (sense: Sense, seed: u64) {
-  sign = if sense == :tension { 1.0 } else { -1.0 }
   var bench = Bench(Beam {}, seed)
-  bench.load(sign * 5000.0)
+  bench.load(sense.sign * 5000.0)
   until = if sense == :tension {
     EndCondition.at_or_above(:force, 6000.0)
   } else {
@@ -149,7 +148,7 @@ test "force control never takes a stray reading as the value to keep" (sense: Se
   }
 
   (running, next) = each<(Segment, Segment?)>(
-    (ramp(:force, to: sign * 9000.0, rate: 10.0, until), none),
+    (ramp(:force, to: sense.sign * 9000.0, rate: 10.0, until), none),
     (hold(:position, 1m), some(hold(:force, 1m))),
     (ramp(:force, to: 0.0, rate: 10.0), some(hold(:force, 1m))),
     (hold(:stretch, 1m), some(ramp(:force, to: 0.0, rate: 10.0))),
@@ -157,7 +156,7 @@ test "force control never takes a stray reading as the value to keep" (sense: Se
 
   bench.driver.start(running)
   _ = bench.wait(100)
-  force = misread(edit bench, sign * 20_000.0).force
+  force = misread(edit bench, sense.sign * 20_000.0).force
   if next is some(segment) {
     bench.driver.start(segment)
   } else {

@@ -34,7 +34,7 @@ data Loading { mode: Mode, sense: Sense, start: Start = Start {} }
 
 fn Loading.value(self, load: F64) -> F64 { load / 10_000.0 * full_scale(:usual, @mode, @sense) }
 
-fn Loading.load(self, bench: Bench) -> F64 { @value(1.0).sign() * bench.rig.force }
+fn Loading.load(self, bench: Bench) -> F64 { @sense.sign * bench.rig.force }
 
 fn Loading.ramp(self, load: F64, rate: F64) -> Segment {
   ramp(@mode, to: @value(load), rate: @value(rate).abs())
@@ -52,7 +52,7 @@ fn Loading.bench(self, load: F64, tear: F64, tear_load: F64, seed: u64) -> Bench
   if start != Start {} {
     seat = between(0.0, heaviest_seat * tear_load, start.seat)
     break_share = between(0.2, least_break_share, start.wariness)
-    bench.seat(@value(1.0).sign() * seat, Thresholds { break_share })
+    bench.seat(@sense.sign * seat, Thresholds { break_share })
   }
 
   _ = bench.run(@ramp(load, 20_000.0))

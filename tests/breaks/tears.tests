@@ -3,6 +3,7 @@
 import beamrig { Driver, Machine, Reading, Segment, cycles, hold, ramp }
 import beamrig/rig { Beam }
 import /tests/support/bench { Bench }
+import /tests/support/draws { Sense }
 
 const overload = ramp(:force, to: 30_000.0, rate: 2000.0)
 
@@ -82,35 +83,38 @@ test "a snap is reported from its own moment, however soon it follows a crack or
 }
 
 // A force ramp gets to 10,000 N, and then loses just under a break's worth in a tick.
-fn halted_by_crack(sign: F64) -> Driver {
+fn halted_by_crack(sense: Sense) -> Driver {
   var driver = Driver(Machine {}, Reading { force: 0.0, travel: 0.0 })
-  driver.start(ramp(:force, to: sign * 30_000.0, rate: 10_000.0))
+  driver.start(ramp(:force, to: sense.sign * 30_000.0, rate: 10_000.0))
   for at in 1..=1000 {
-    _ = driver.tick(Reading { force: sign * 10.0 * F64(at), travel: sign * F64(at) / 1000.0 })
+    _ = driver.tick(Reading {
+      force: sense.sign * 10.0 * F64(at),
+      travel: sense.sign * F64(at) / 1000.0,
+    })
   }
 
-  _ = driver.tick(Reading { force: sign * 8005.0, travel: sign * 1.001 })
+  _ = driver.tick(Reading { force: sense.sign * 8005.0, travel: sense.sign * 1.001 })
   expect driver.halt == :gave_way
   driver
 }
 
 test "a crack that the beam survives isn't part of a later snap, even if the ram never moves" {
-  sign = each(1.0, -1.0)
-  var driver = halted_by_crack(sign)
+  sense = each(Sense.all)
+  var driver = halted_by_crack(sense)
   for _ in 0..each(1, 1000) {
-    _ = driver.tick(Reading { force: sign * 8005.0, travel: sign * 1.001 })
+    _ = driver.tick(Reading { force: sense.sign * 8005.0, travel: sense.sign * 1.001 })
   }
 
-  _ = driver.tick(Reading { force: 0.0, travel: sign * 1.001 })
-  expect driver.break_report is some(report) and report.before.force == sign * 8005.0
+  _ = driver.tick(Reading { force: 0.0, travel: sense.sign * 1.001 })
+  expect driver.break_report is some(report) and report.before.force == sense.sign * 8005.0
 }
 
 test "a break over two ticks is reported from its start, though the first halts the driver" {
-  sign = each(1.0, -1.0)
-  var driver = halted_by_crack(sign)
-  _ = driver.tick(Reading { force: sign * each(0.0, 6000.0), travel: sign * 1.002 })
+  sense = each(Sense.all)
+  var driver = halted_by_crack(sense)
+  _ = driver.tick(Reading { force: sense.sign * each(0.0, 6000.0), travel: sense.sign * 1.002 })
   expect driver.break_report is some(report)
-    and report.before.force == sign * 10_000.0
+    and report.before.force == sense.sign * 10_000.0
     and report.mode == :force
 }
 

@@ -2,6 +2,7 @@ import beamrig { Driver, Machine, Reading, cycles, hold, ramp }
 import random
 import beamrig/rig { Beam }
 import /tests/support/bench { Bench }
+import /tests/support/draws { Sense }
 
 test "a clip-on that grips is trusted through slack, yield, cracks and reversals" (seed: u64) {
   var bench = Bench(Beam { slack: 0.5, stretch_ratio: each(0.011, 0.19) }, seed)
@@ -90,14 +91,14 @@ test "a clip-on that comes loose in a slow force ramp is caught" {
 // The ram crawls one way while it shakes to and fro, by up to 0.05 mm.
 type Shake = Int where 0 <= it <= 50
 type Crawl = Int where 1 <= it <= 20
-data Wander { shake: Shake, crawl: Crawl, is_back: Bool, seed: u64 }
+data Wander { shake: Shake, crawl: Crawl, sense: Sense, seed: u64 }
 
 // The readings along 0.6 mm of crawl under load, with a stretch that follows at this ratio.
 fn Wander.readings(self, ratio: F64) -> List<Reading> {
-  (machine, sign) = (Machine {}, if @is_back { -1.0 } else { 1.0 })
+  machine = Machine {}
   var rng = random.new(@seed)
   List.filled_by(3000 / @crawl, at => {
-    travel = sign * 0.0002 * F64(@crawl * at) + 0.001 * F64(@shake) * rng.float()
+    travel = @sense.sign * 0.0002 * F64(@crawl * at) + 0.001 * F64(@shake) * rng.float()
     Reading {
       force: 5000.0 + machine.force_noise * (2.0 * rng.float() - 1.0),
       travel: travel + machine.travel_noise * (2.0 * rng.float() - 1.0),

@@ -1,6 +1,7 @@
 import beamrig { Mode, hold, ramp }
 import beamrig/rig { Beam }
 import /tests/support/bench { Bench }
+import /tests/support/draws { Sense }
 
 test "a force ramp keeps its rate on soft and stiff beams, with no tuning by hand" (seed: u64) {
   stiffness = each(1000.0, 10_000.0, 100_000.0)
@@ -90,7 +91,7 @@ type Microns = Int where 0 <= it <= 100
 type Past = air | flat_yield | hardening_yield
 
 // Leaves a beam at rest under load. The travel that led there says little of its stiffness.
-fn bench_after(past: Past, stiffness: F64, sign: F64, beyond: F64, seed: u64) -> Bench {
+fn bench_after(past: Past, stiffness: F64, sense: Sense, beyond: F64, seed: u64) -> Bench {
   beam = Beam { stiffness, yield_force: 2000.0, break_deflection: 100.0 }
   compliance = 1.0 / stiffness + 1.0 / 200_000.0
   (specimen, travel) = match past {
@@ -100,7 +101,7 @@ fn bench_after(past: Past, stiffness: F64, sign: F64, beyond: F64, seed: u64) ->
   }
 
   var bench = Bench(specimen, seed)
-  _ = bench.run(ramp(:position, to: sign * (travel + beyond), rate: 1.0))
+  _ = bench.run(ramp(:position, to: sense.sign * (travel + beyond), rate: 1.0))
   _ = bench.wait(1000)
   bench
 }
@@ -111,12 +112,12 @@ test "force control takes over smoothly on any beam, whatever the ram went throu
   beyond: Microns,
   seed: u64,
 ) {
-  sign = each(1.0, -1.0)
-  var bench = bench_after(past, 1000.0 * F64(stiffness), sign, 0.001 * F64(beyond), seed)
-  start = sign * bench.rig.force
-  ticks = bench.run(ramp(:force, to: sign * (start - 200.0), rate: 1000.0))
-  expect ticks.all(tick => start - 300.0 < sign * tick.force < start + 100.0)
-  expect bench.wait(500).all(tick => (sign * tick.force).is_near(start - 200.0, 50.0))
+  sense = each(Sense.all)
+  var bench = bench_after(past, 1000.0 * F64(stiffness), sense, 0.001 * F64(beyond), seed)
+  start = sense.sign * bench.rig.force
+  ticks = bench.run(ramp(:force, to: sense.sign * (start - 200.0), rate: 1000.0))
+  expect ticks.all(tick => start - 300.0 < sense.sign * tick.force < start + 100.0)
+  expect bench.wait(500).all(tick => (sense.sign * tick.force).is_near(start - 200.0, 50.0))
   expect bench.driver.halt is none
 }
 
@@ -132,7 +133,7 @@ test "a crack in a position hold doesn't leave force control sluggish" (seed: u6
 }
 
 test "a soft beam that has yielded doesn't give way as it's unloaded by force" {
-  var bench = bench_after(:hardening_yield, 1000.0, sign: -1.0, beyond: 0.001, seed: 128)
+  var bench = bench_after(:hardening_yield, 1000.0, :compression, beyond: 0.001, seed: 128)
   _ = bench.run(ramp(:force, to: bench.rig.force + 200.0, rate: 1000.0))
   expect bench.driver.halt is none
 }

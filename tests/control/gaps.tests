@@ -3,7 +3,7 @@
 import beamrig { Driver, Machine, Thresholds, cycles, ramp }
 import beamrig/rig { Beam, Hydraulics }
 import /tests/support/bench { Bench, Tick }
-import /tests/support/draws { Percent, Tenths, log_between }
+import /tests/support/draws { Percent, Sense, Tenths, log_between }
 
 fn greatest_load(ticks: [Tick]) -> F64 {
   ticks.map(tick => tick.output.sample.force.abs()).max() else panic("no ticks")
@@ -34,11 +34,11 @@ fn loose_beam(stiffness: Tenths, slack: F64) -> Beam {
 // What the ram did before a force ramp, which is all that the driver knows of the stiffness.
 type Past = nothing | moved_in_gap(Tenths) | loaded_other_way(Tenths)
 
-data Crossing { stiffness: Tenths, past: Past, load: Tenths, pace: Tenths, is_tension: Bool }
+data Crossing { stiffness: Tenths, past: Past, load: Tenths, pace: Tenths, sense: Sense }
 
 // Runs a force ramp across the gap, and returns the bench and how far the force passed the target.
 fn Crossing.run(self, slack: F64, seed: u64) -> (Bench, F64) {
-  (beam, sign) = (loose_beam(@stiffness, slack), if @is_tension { 1.0 } else { -1.0 })
+  beam = loose_beam(@stiffness, slack)
   var bench = Bench(beam, seed)
   travels: List<F64> = match @past {
     :nothing => []
@@ -49,14 +49,15 @@ fn Crossing.run(self, slack: F64, seed: u64) -> (Bench, F64) {
   }
 
   for travel in travels {
-    _ = bench.run(ramp(:position, to: sign * travel, rate: 2.0))
+    _ = bench.run(ramp(:position, to: @sense.sign * travel, rate: 2.0))
     _ = bench.wait(300)
   }
 
   load = log_between(20.0, 14_000.0, @load)
-  ticks = bench.run(ramp(:force, to: sign * load, rate: log_between(1000.0, 10_000.0, @pace)))
-    + bench.wait(500)
-  furthest = ticks.map(tick => sign * tick.output.sample.force).max() else panic("no ticks")
+  ticks = bench.run(
+    ramp(:force, to: @sense.sign * load, rate: log_between(1000.0, 10_000.0, @pace))
+  ) + bench.wait(500)
+  furthest = ticks.map(tick => @sense.sign * tick.output.sample.force).max() else panic("no ticks")
   (bench, furthest - load)
 }
 

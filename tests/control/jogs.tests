@@ -3,7 +3,7 @@
 import beamrig { Mode, Segment, cycles, hold, ramp }
 import beamrig/rig { Beam, Hydraulics }
 import /tests/support/bench { Bench, Tick }
-import /tests/support/draws { Tenths }
+import /tests/support/draws { Sense, Tenths }
 
 // Starts the segments in turn, one before every few ticks.
 fn jog(edit bench: Bench, segments: [Segment], interval: Size, ticks: Size) -> List<Tick> {
@@ -28,13 +28,13 @@ test "slow ramps that take turns each go at their own rate" {
 }
 
 test "a slow ramp doesn't make up the distance that the ram fell behind a fast one" {
-  sign = each(1.0, -1.0)
+  sense = each(Sense.all)
   var bench = Bench(Beam { slack: 45.0 })
-  bench.driver.start(ramp(:position, to: sign * 40.0, rate: 1000.0))
+  bench.driver.start(ramp(:position, to: sense.sign * 40.0, rate: 1000.0))
   _ = bench.wait(50)
-  bench.driver.start(ramp(:position, to: sign * 40.0, rate: 1.0))
+  bench.driver.start(ramp(:position, to: sense.sign * 40.0, rate: 1.0))
   _ = bench.wait(1000)
-  expect 2.7 <= sign * bench.rig.travel <= 3.0
+  expect 2.7 <= sense.sign * bench.rig.travel <= 3.0
 }
 
 type Interval = Int where 1 <= it <= 20
@@ -48,30 +48,29 @@ table scale(mode: Mode) -> F64 {
 
 test "ramps that go one way keep the rates that were asked for, in any mode, with any leak" (
   mode: Mode,
-  is_tension: Bool,
+  sense: Sense,
   pace: Tenths,
   other_pace: Tenths,
   leak: Tenths,
   interval: Interval,
   seed: u64,
 ) {
-  sign = if is_tension { 1.0 } else { -1.0 }
   hydraulics = Hydraulics { null_offset: 0.004 * F64(leak - 5) }
   var bench = Bench(Beam { yield_force: 1e6, break_deflection: 100.0 }, seed, hydraulics)
-  _ = bench.run(ramp(:position, to: sign * 0.3, rate: 10.0))
+  _ = bench.run(ramp(:position, to: sense.sign * 0.3, rate: 10.0))
 
   // From 0.003 to 3 mm/s, for about a second each.
   speeds = [pace, other_pace].map(tenths => 0.003 * (2.0).powi(tenths))
   ramps = [
-    ramp(mode, to: sign * 8.0 * scale(mode), rate: speeds[0] * scale(mode)),
-    ramp(mode, to: sign * 9.0 * scale(mode), rate: speeds[1] * scale(mode)),
+    ramp(mode, to: sense.sign * 8.0 * scale(mode), rate: speeds[0] * scale(mode)),
+    ramp(mode, to: sense.sign * 9.0 * scale(mode), rate: speeds[1] * scale(mode)),
   ]
 
   ticks = 2 * interval * (1000 / interval)
   _ = jog(edit bench, ramps, interval, ticks)
   expected = 0.3 + speeds.sum() * F64(ticks) / 2000.0
   expect bench.driver.halt is none
-  expect (sign * bench.rig.travel).is_near(expected, 0.02 + 0.005 * expected)
+  expect (sense.sign * bench.rig.travel).is_near(expected, 0.02 + 0.005 * expected)
 }
 
 test "fast position ramps that take turns keep their rate" (pace: Tenths, interval: Interval) {
@@ -86,14 +85,15 @@ test "a ramp that follows one the ram couldn't keep up with starts from the ram,
   moment: Tenths,
   seed: u64,
 ) {
-  to = each(9.0, -9.0)
+  sense = each(Sense.all)
+  to = sense.sign * 9.0
   var bench = Bench(Beam { yield_force: 1e6, break_deflection: 100.0 }, seed)
   _ = bench.run(ramp(:position, to: 0.03 * to, rate: 10.0))
   bench.driver.start(ramp(mode, to: to * scale(mode), rate: 1000.0 * scale(mode)))
   reached = bench.wait(1 + 5 * moment)[5 * moment].travel
   bench.driver.start(ramp(mode, to: to * scale(mode), rate: 0.1 * scale(mode)))
   _ = bench.wait(1000)
-  expect bench.rig.travel.is_near(reached + 0.1 * to.sign(), 0.03)
+  expect bench.rig.travel.is_near(reached + sense.sign * 0.1, 0.03)
 }
 
 test "a slow force ramp doesn't make up what a new test lost on a fast one while it crawled" {
@@ -172,7 +172,7 @@ fn Turn.segment(self, mode: Mode, slowest: F64) -> Segment {
 
 test "any segments that take turns in one mode take the ram where their rates add up to" (
   mode: Mode,
-  is_tension: Bool,
+  sense: Sense,
   first: Turn,
   more: Turns,
   leak: Tenths,
@@ -181,7 +181,7 @@ test "any segments that take turns in one mode take the ram where their rates ad
 ) {
   hydraulics = Hydraulics { null_offset: 0.004 * F64(leak - 5) }
   var bench = Bench(Beam { yield_force: 1e6, break_deflection: 100.0 }, seed, hydraulics)
-  start = if is_tension { 2.5 } else { -2.5 }
+  start = sense.sign * 2.5
   _ = bench.run(ramp(:position, to: start, rate: 10.0))
 
   // From 0.001 to 1 mm/s, for about two seconds in all.
@@ -224,11 +224,11 @@ test "however a fast ramp is handed on, a slow segment doesn't make up its lag" 
 }
 
 test "a ramp to a place that only the setpoint has passed still halts on an overload" {
-  sign = each(1.0, -1.0)
+  sense = each(Sense.all)
   var bench = Bench(Beam { stiffness: 100_000.0, yield_force: 1e6 })
-  bench.driver.start(ramp(:position, to: sign * 20.0, rate: 1000.0))
+  bench.driver.start(ramp(:position, to: sense.sign * 20.0, rate: 1000.0))
   _ = bench.wait(10)
-  _ = bench.run(ramp(:position, to: sign * 3.0, rate: 1000.0))
+  _ = bench.run(ramp(:position, to: sense.sign * 3.0, rate: 1000.0))
   expect bench.driver.halt == :over_force
 }
 

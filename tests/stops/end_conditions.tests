@@ -3,17 +3,19 @@
 import beamrig { Driver, EndCondition, EndReason, Machine, Reading, cycles, hold, ramp }
 import beamrig/rig { Beam }
 import /tests/support/bench { Bench }
+import /tests/support/draws { Sense }
 
 const contact = EndCondition.at_or_above(:force, 500.0)
 
 test "a ramp ends on the first reading that meets its condition, and stays there" {
-  (sign, until) = each((1.0, contact), (-1.0, EndCondition.at_or_below(:force, -500.0)))
+  sense = each(Sense.all)
+  until = if sense == :tension { contact } else { EndCondition.at_or_below(:force, -500.0) }
   var bench = Bench(Beam { slack: 2.0 })
-  ticks = bench.run(ramp(:position, to: sign * 10.0, rate: 0.5, until))
-  expect ticks.find_where(tick => sign * tick.output.sample.force >= 500.0) == ticks.size - 1
+  ticks = bench.run(ramp(:position, to: sense.sign * 10.0, rate: 0.5, until))
+  expect ticks.find_where(tick => sense.sign * tick.output.sample.force >= 500.0) == ticks.size - 1
   expect bench.ending().reason == :met_condition
-  expect 2.05 <= sign * bench.ending().sample.travel <= 2.055
-  expect bench.wait(1000).all(tick => 450.0 <= sign * tick.output.sample.force <= 560.0)
+  expect 2.05 <= sense.sign * bench.ending().sample.travel <= 2.055
+  expect bench.wait(1000).all(tick => 450.0 <= sense.sign * tick.output.sample.force <= 560.0)
   expect bench.driver.halt is none
 }
 

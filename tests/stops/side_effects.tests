@@ -121,10 +121,15 @@ test "no stop takes a force ramp 500 N past its target across a gap" (
     (Sensor.travel, 0.005 + 0.017 * F64(level))
   }
 
-  sign = if sense == :tension { 1.0 } else { -1.0 }
   (to, rate) = (300.0 + 300.0 * F64(target), 1000.0 + 900.0 * F64(pace))
-  expect peak_across(beam, sign * to, rate, Stop { sensor, is_limit }, sign * value, seed)
-    <= to + 500.0
+  expect peak_across(
+    beam,
+    sense.sign * to,
+    rate,
+    Stop { sensor, is_limit },
+    sense.sign * value,
+    seed,
+  ) <= to + 500.0
 }
 
 // With the usual fade, this got to 3,925 N.

@@ -23,7 +23,7 @@ pub fn bench_of(beam: Beam, collapse_time: Duration, seed: u64) -> Bench {
 // The mode's value when the beam, new and elastic, carries 10,000 N.
 pub fn full_scale(kind: Kind, mode: Mode, sense: Sense) -> F64 {
   beam = beam_of(kind)
-  force = if sense == :tension { 10_000.0 } else { -10_000.0 }
+  force = sense.sign * 10_000.0
   match mode {
     :position => force / beam.stiffness + force / 200_000.0
     :force => force

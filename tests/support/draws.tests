@@ -1,6 +1,11 @@
 // The values that tests draw at random.
 
-pub type Sense = tension | compression
+// The way that the ram loads the beam.
+pub table Sense | sign: F64 {
+  tension       | 1.0
+  compression   | -1.0
+}
+
 pub type Tenths = Int where 0 <= it <= 10
 pub type SignedTenths = Int where -10 <= it <= 10
 pub type Percent = Int where 1 <= it <= 100
