@@ -2,6 +2,7 @@
 
 import beamrig { Driver, Machine, Mode, Reading, Segment, Thresholds, cycles, hold, ramp }
 import beamrig/rig { Beam, Hydraulics, Rig }
+import /tests/support/beams { Kind, value_at }
 import /tests/support/bench { Bench }
 import /tests/support/draws { Level, SignedTenths }
 
@@ -14,9 +15,9 @@ type Step =
   | interrupt(Mode, SignedTenths, u8)
 
 type Steps = List<Step> where it.size <= 8
-type Kind = soft | usual | stiff | yielding | wearing
 
-table beam_of(kind: Kind) -> Beam {
+// These are further apart than the beams that the tests of tears use.
+table sound_beam(kind: Kind) -> Beam {
   :soft     => Beam { stiffness: 1500.0, break_deflection: 100.0 }
   :usual    => Beam {}
   :stiff    => Beam { stiffness: 60_000.0, yield_force: 1e6 }
@@ -24,24 +25,16 @@ table beam_of(kind: Kind) -> Beam {
   :wearing  => Beam { wear: 0.02 }
 }
 
-// The mode's value when the beam, still elastic, is deflected by 1 mm.
-fn full_scale(beam: Beam, mode: Mode) -> F64 {
-  match mode {
-    :position => 1.0
-    :force => beam.stiffness
-    :stretch => beam.stretch_ratio
-  }
-}
-
+// Its scale is a deflection of 1 mm.
 fn segment_of(beam: Beam, step: Step) -> Segment {
   match step {
     :ramp(mode, to, pace) => {
-      scale = full_scale(beam, mode)
+      scale = value_at(beam, mode, beam.stiffness)
       ramp(mode, to: scale * F64(to) / 10.0, rate: scale * F64(pace))
     }
     :hold(mode) => hold(mode, 200ms)
     :cycle(mode, pace) => {
-      scale = full_scale(beam, mode)
+      scale = value_at(beam, mode, beam.stiffness)
       cycles(mode, low: -0.3 * scale, high: 0.8 * scale, rate: scale * F64(pace), count: 1)
     }
     :interrupt(mode, to, _) => segment_of(beam, :ramp(mode, to, 5))
@@ -53,7 +46,7 @@ test "a sound beam raises no alarm, and its break is then caught" (
   steps: Steps,
   seed: u64,
 ) {
-  beam = beam_of(kind)
+  beam = sound_beam(kind)
   var bench = Bench(beam, seed), ticks = bench.wait(1)
 
   // A very short ramp can end while the ram is still coasting, so the last hold brings it to rest.

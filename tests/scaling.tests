@@ -5,6 +5,7 @@
 
 import beamrig { Driver, Machine, Mode, Reading, Segment, Thresholds, cycles, hold, ramp }
 import beamrig/rig { Beam, Rig }
+import /tests/support/beams { value_at }
 import /tests/support/draws { Level, Sense, SignedTenths }
 
 data Factors { force: F64, travel: F64, stretch: F64, time: Int, sense: Sense = :tension }
@@ -66,14 +67,8 @@ type Mishap = crack(Level) | snap | skid | loosen | refit
 data Step { mode: Mode, shape: Shape, pace: Level, length: Level, mishap: Mishap? }
 type Steps = List<Step> where it.size <= 4
 
-table full_scale(mode: Mode) -> F64 {
-  :position => 2.0
-  :force    => 16_000.0
-  :stretch  => 0.06
-}
-
 fn Factors.segment(self, step: Step) -> Segment {
-  full = @of(step.mode) * full_scale(step.mode)
+  full = @of(step.mode) * value_at(Beam {}, step.mode, 20_000.0)
   rate = 0.5 * full * F64(step.pace) / F64(@time)
   match step.shape {
     :ramp(to) => ramp(step.mode, to: @sense.sign * 0.1 * F64(to) * full, rate)

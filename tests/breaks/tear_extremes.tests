@@ -3,7 +3,7 @@
 
 import beamrig { Mode, Segment, Thresholds, cycles, hold, ramp }
 import beamrig/rig { Beam }
-import /tests/support/beams { bench_of, full_scale }
+import /tests/support/beams { bench_of, value_at }
 import /tests/support/bench { Bench }
 import /tests/support/draws { Sense, Tenths, between, log_between }
 import /tests/support/tearing { Seen, expect_tear_reported, watch }
@@ -32,7 +32,7 @@ data Start { seat: Tenths = 0, wariness: Tenths = 0 }
 // Lets a test speak in newtons toward one side, whichever sensor is being followed.
 data Loading { mode: Mode, sense: Sense, start: Start = Start {} }
 
-fn Loading.value(self, load: F64) -> F64 { load / 10_000.0 * full_scale(:usual, @mode, @sense) }
+fn Loading.value(self, load: F64) -> F64 { value_at(Beam {}, @mode, @sense.sign * load) }
 
 fn Loading.load(self, bench: Bench) -> F64 { @sense.sign * bench.rig.force }
 

@@ -1,18 +1,19 @@
 import beamrig { Mode, hold, ramp }
 import beamrig/rig { Beam }
+import /tests/support/beams { in_series }
 import /tests/support/bench { Bench }
 import /tests/support/draws { Sense }
 
 test "a force ramp keeps its rate on soft and stiff beams, with no tuning by hand" (seed: u64) {
   stiffness = each(1000.0, 10_000.0, 100_000.0)
-  var bench = Bench(Beam { stiffness, break_deflection: 100.0 }, seed)
+  beam = Beam { stiffness, break_deflection: 100.0 }
+  var bench = Bench(beam, seed)
   ticks = bench.run(ramp(:force, to: 10_000.0, rate: 5000.0))
   for at in 500..1950 { expect ticks[at].force.is_near(5.0 * F64(at), 100.0) }
   expect bench.run(hold(:force, 500ms)).all(tick => tick.force.is_near(10_000.0, 40.0))
 
-  in_series = 1.0 / (1.0 / stiffness + 1.0 / 200_000.0)
-  expect bench.driver.stiffness() is some(found)
-    and found.is_near(in_series, 0.03 * in_series + 200.0)
+  actual = in_series(beam)
+  expect bench.driver.stiffness() is some(found) and found.is_near(actual, 0.03 * actual + 200.0)
 }
 
 test "the stiffness is unknown until the ram has moved" {
@@ -93,7 +94,7 @@ type Past = air | flat_yield | hardening_yield
 // Leaves a beam at rest under load. The travel that led there says little of its stiffness.
 fn bench_after(past: Past, stiffness: F64, sense: Sense, beyond: F64, seed: u64) -> Bench {
   beam = Beam { stiffness, yield_force: 2000.0, break_deflection: 100.0 }
-  compliance = 1.0 / stiffness + 1.0 / 200_000.0
+  compliance = 1.0 / in_series(beam)
   (specimen, travel) = match past {
     :air => (Beam { ..beam, slack: 0.5 + beyond }, 0.5 + 400.0 * compliance)
     :flat_yield => (Beam { ..beam, hardening: 0.0 }, 0.7 + 2000.0 * compliance)

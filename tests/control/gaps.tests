@@ -2,6 +2,7 @@
 
 import beamrig { Driver, Machine, Thresholds, cycles, ramp }
 import beamrig/rig { Beam, Hydraulics }
+import /tests/support/beams { in_series }
 import /tests/support/bench { Bench, Tick }
 import /tests/support/draws { Percent, Sense, Tenths, log_between }
 
@@ -43,9 +44,7 @@ fn Crossing.run(self, slack: F64, seed: u64) -> (Bench, F64) {
   travels: List<F64> = match @past {
     :nothing => []
     :moved_in_gap(place) => [slack, -slack, slack * (0.18 * F64(place) - 1.0)]
-    :loaded_other_way(load) => [
-      -slack - log_between(50.0, 10_000.0, load) * (1.0 / beam.stiffness + 1.0 / 200_000.0),
-    ]
+    :loaded_other_way(load) => [-slack - log_between(50.0, 10_000.0, load) / in_series(beam)]
   }
 
   for travel in travels {

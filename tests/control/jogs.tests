@@ -2,6 +2,7 @@
 
 import beamrig { Mode, Segment, cycles, hold, ramp }
 import beamrig/rig { Beam, Hydraulics }
+import /tests/support/beams { in_series, value_at }
 import /tests/support/bench { Bench, Tick }
 import /tests/support/draws { Sense, Tenths }
 
@@ -40,11 +41,7 @@ test "a slow ramp doesn't make up the distance that the ram fell behind a fast o
 type Interval = Int where 1 <= it <= 20
 
 // The mode's value for each mm of the ram's travel, on the default beam.
-table scale(mode: Mode) -> F64 {
-  :position => 1.0
-  :force    => 9524.0
-  :stretch  => 0.02857
-}
+fn per_mm(mode: Mode) -> F64 { value_at(Beam {}, mode, in_series(Beam {})) }
 
 test "ramps that go one way keep the rates that were asked for, in any mode, with any leak" (
   mode: Mode,
@@ -62,8 +59,8 @@ test "ramps that go one way keep the rates that were asked for, in any mode, wit
   // From 0.003 to 3 mm/s, for about a second each.
   speeds = [pace, other_pace].map(tenths => 0.003 * (2.0).powi(tenths))
   ramps = [
-    ramp(mode, to: sense.sign * 8.0 * scale(mode), rate: speeds[0] * scale(mode)),
-    ramp(mode, to: sense.sign * 9.0 * scale(mode), rate: speeds[1] * scale(mode)),
+    ramp(mode, to: sense.sign * 8.0 * per_mm(mode), rate: speeds[0] * per_mm(mode)),
+    ramp(mode, to: sense.sign * 9.0 * per_mm(mode), rate: speeds[1] * per_mm(mode)),
   ]
 
   ticks = 2 * interval * (1000 / interval)
@@ -89,9 +86,9 @@ test "a ramp that follows one the ram couldn't keep up with starts from the ram,
   to = sense.sign * 9.0
   var bench = Bench(Beam { yield_force: 1e6, break_deflection: 100.0 }, seed)
   _ = bench.run(ramp(:position, to: 0.03 * to, rate: 10.0))
-  bench.driver.start(ramp(mode, to: to * scale(mode), rate: 1000.0 * scale(mode)))
+  bench.driver.start(ramp(mode, to: to * per_mm(mode), rate: 1000.0 * per_mm(mode)))
   reached = bench.wait(1 + 5 * moment)[5 * moment].travel
-  bench.driver.start(ramp(mode, to: to * scale(mode), rate: 0.1 * scale(mode)))
+  bench.driver.start(ramp(mode, to: to * per_mm(mode), rate: 0.1 * per_mm(mode)))
   _ = bench.wait(1000)
   expect bench.rig.travel.is_near(reached + sense.sign * 0.1, 0.03)
 }
@@ -160,7 +157,7 @@ fn Turn.speed(self, slowest: F64) -> F64 {
 }
 
 fn Turn.segment(self, mode: Mode, slowest: F64) -> Segment {
-  (far, rate) = (9.0 * scale(mode), @speed(slowest).abs() * scale(mode))
+  (far, rate) = (9.0 * per_mm(mode), @speed(slowest).abs() * per_mm(mode))
   match @shape {
     :up => ramp(mode, to: far, rate)
     :down => ramp(mode, to: -far, rate)

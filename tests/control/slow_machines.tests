@@ -2,6 +2,7 @@
 
 import beamrig { Bounds, Limits, Machine, Mode, Segment, cycles, ramp }
 import beamrig/rig { Beam }
+import /tests/support/beams { in_series, value_at }
 import /tests/support/bench { Bench }
 import /tests/support/draws { Tenths, log_between }
 
@@ -61,11 +62,12 @@ type Load = Int where -12 <= it <= 12  // In kN.
 data Move { to: Load, back_to: Load?, pace: Tenths }
 type Moves = List<Move> where it.size <= 3
 
-// The scale is the mode's value for each newton. The rates are worth 4 to 1,000 mm/s.
-fn Move.segment(self, mode: Mode, scale: F64, stiffness: F64) -> Segment {
-  (one, rate) = (1000.0 * F64(@to) * scale, log_between(4.0, 1000.0, @pace) * stiffness * scale)
+// The rates are worth 4 to 1,000 mm/s.
+fn Move.segment(self, beam: Beam, mode: Mode) -> Segment {
+  one = value_at(beam, mode, 1000.0 * F64(@to))
+  rate = value_at(beam, mode, log_between(4.0, 1000.0, @pace) * in_series(beam))
   if @back_to is some(load) and load != @to {
-    other = 1000.0 * F64(load) * scale
+    other = value_at(beam, mode, 1000.0 * F64(load))
     return cycles(mode, low: min(one, other), high: max(one, other), rate, count: 2)
   }
 
@@ -87,19 +89,13 @@ test "no ramp or cycle passes its target by 0.04 mm, however slow the machine" (
     break_deflection: 100.0,
   }
 
-  stiffness = 1.0 / (1.0 / beam.stiffness + 1.0 / 200_000.0)
-  scale = match mode {
-    :position => 1.0 / stiffness
-    :force => 1.0
-    :stretch => beam.stretch_ratio / beam.stiffness
-  }
-
+  overshoot = 0.04 * in_series(beam)
   var bench = at_rest(slowness.machine(), beam, seed)
   for move in [first] + more {
     ends =
       [bench.rig.force, 1000.0 * F64(move.to), 1000.0 * F64(move.back_to else move.to)].sorted()
-    (least, most) = (ends[0] - 0.04 * stiffness, ends[2] + 0.04 * stiffness)
-    ticks = bench.run(move.segment(mode, scale, stiffness)) + bench.wait(500)
+    (least, most) = (ends[0] - overshoot, ends[2] + overshoot)
+    ticks = bench.run(move.segment(beam, mode)) + bench.wait(500)
     expect ticks.all(tick => least <= tick.force <= most)
     expect bench.ending().reason == :finished
   }

@@ -20,13 +20,19 @@ pub fn bench_of(beam: Beam, collapse_time: Duration, seed: u64) -> Bench {
   Bench(Beam { ..beam, break_deflection: 100.0, collapse_time }, seed)
 }
 
-// The mode's value when the beam, new and elastic, carries 10,000 N.
-pub fn full_scale(kind: Kind, mode: Mode, sense: Sense) -> F64 {
-  beam = beam_of(kind)
-  force = sense.sign * 10_000.0
+// The stiffness of the beam, new and elastic, and the default frame together.
+pub fn in_series(beam: Beam) -> F64 { 1.0 / (1.0 / beam.stiffness + 1.0 / 200_000.0) }
+
+// The mode's value when the beam, new and elastic, carries this force.
+pub fn value_at(beam: Beam, mode: Mode, force: F64) -> F64 {
   match mode {
-    :position => force / beam.stiffness + force / 200_000.0
+    :position => force / in_series(beam)
     :force => force
     :stretch => beam.stretch_ratio * force / beam.stiffness
   }
+}
+
+// The same at 10,000 N.
+pub fn full_scale(kind: Kind, mode: Mode, sense: Sense) -> F64 {
+  value_at(beam_of(kind), mode, sense.sign * 10_000.0)
 }
