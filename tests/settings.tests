@@ -2,6 +2,7 @@
 // noise, so that a test can stand on each side of an edge.
 
 import beamrig { Driver, Machine, Mode, Quantity, Reading, Thresholds, hold, ramp }
+import /tests/support/bench { driver_at_zero }
 import /tests/support/draws { Level }
 
 fn at(force: Quantity, travel: Quantity, stretch: Quantity? = none) -> Reading {
@@ -25,7 +26,7 @@ fn partway(from: F64, to: F64, share: F64) -> F64 { from + share * (to - from) }
 
 // A driver that has seen a beam of 10,000 N/mm take 10,000 N.
 fn loaded(thresholds: Thresholds) -> Driver {
-  var driver = Driver(Machine {}, at(0.0, 0.0), thresholds)
+  var driver = driver_at_zero(thresholds)
   glide(edit driver, at(0.0, 0.0), at(10_000.0, 1.0), 1000)
   driver
 }
@@ -102,7 +103,7 @@ test "a peak comes out once the force is `turning_gate` below it" (gate: Level) 
 test "force control halts under a quarter of `min_stiffness`" (level: Level) {
   min_stiffness = 300.0 * F64(level)
   for (share, is_halted) in [(0.26, false), (0.24, true)] {
-    var driver = Driver(Machine {}, at(0.0, 0.0), Thresholds { min_stiffness })
+    var driver = driver_at_zero(Thresholds { min_stiffness })
     driver.start(ramp(:force, to: 50_000.0, rate: 1000.0))
     glide(edit driver, at(0.0, 0.0), at(10.0 * share * min_stiffness, 10.0), 1000)
     expect (driver.halt == :gave_way) == is_halted
@@ -121,7 +122,7 @@ test "a hold only gives way if the ram is faster than `max_creep_rate`" (level: 
 
 test "the stiffness takes ten strides, which go by the noise and `min_stiffness`" {
   (travel_noise, min_stiffness, stride) = each((0.01, 500.0, 0.2), (0.0005, 50.0, 0.1))
-  var driver = Driver(Machine { travel_noise }, at(0.0, 0.0), Thresholds { min_stiffness })
+  var driver = driver_at_zero(Thresholds { min_stiffness }, Machine { travel_noise })
   glide(edit driver, at(0.0, 0.0), at(0.0, 9.9 * stride), 9900)
   expect driver.stiffness() is none
   glide(edit driver, at(0.0, 9.9 * stride), at(0.0, 10.1 * stride), 200)
@@ -174,7 +175,8 @@ test "a clip-on may drift either way by `stretch_drift` and `stretch_noise`" (
   (stretch_drift, stretch_noise) = (0.01 * F64(drift), 0.01 * F64(noise))
   span = 2.0 * (stretch_drift + stretch_noise)
   for (creep, is_trusted) in [(span, true), (span + 0.001, false)] {
-    var driver = Driver(Machine { stretch_noise }, at(0.0, 0.0, 0.0), Thresholds { stretch_drift })
+    var driver =
+      driver_at_zero(Thresholds { stretch_drift }, Machine { stretch_noise }, stretch: 0.0)
     glide(edit driver, at(0.0, 0.0, 0.0), at(0.0, 0.0, creep), 100)
     expect (driver.grip() == :gripping) == is_trusted
   }
@@ -188,7 +190,7 @@ test "a ramp ends within the noise of its own sensor" (mode: Mode, level: Level)
     :stretch => Machine { stretch_noise: noise }
   }
 
-  var driver = Driver(machine, at(0.0, 0.0, 0.0), Thresholds { stretch_drift: 1.0 })
+  var driver = driver_at_zero(Thresholds { stretch_drift: 1.0 }, machine, stretch: 0.0)
   driver.start(ramp(mode, to: 0.0, rate: 1.0))
   for (error, is_running) in [(1.01 * noise, true), (0.99 * noise, false)] {
     _ = driver.tick(at(error, error, error))
@@ -210,7 +212,7 @@ test "the valve's gain goes by `bandwidth` and `top_speed`, and at first `frame_
   // Either way, the ram is 0.01 mm short.
   (mode, reading) =
     each((Mode.position, at(0.0, -0.01)), (Mode.force, at(-300.0 * F64(frame), 0.0)))
-  var driver = Driver(machine, at(0.0, 0.0))
+  var driver = driver_at_zero(machine: machine)
   driver.start(hold(mode, 1s))
   glide(edit driver, at(0.0, 0.0), at(0.0, 0.0), 200)
   share = 0.01 * machine.bandwidth / machine.top_speed
@@ -220,7 +222,7 @@ test "the valve's gain goes by `bandwidth` and `top_speed`, and at first `frame_
 test "the valve is trimmed by no more than `max_null_offset`" (level: Level) {
   max_null_offset = 0.005 * F64(level)
   travel = each(-0.01, 0.01)
-  var driver = Driver(Machine { max_null_offset }, at(0.0, 0.0))
+  var driver = driver_at_zero(machine: Machine { max_null_offset })
   glide(edit driver, at(0.0, travel), at(0.0, travel), 2000)
   trim = F64(driver.tick(at(0.0, 0.0)).valve)
   expect trim.is_near(-travel.sign() * max_null_offset * 32_767.0, 0.51)
@@ -228,7 +230,7 @@ test "the valve is trimmed by no more than `max_null_offset`" (level: Level) {
 
 test "a hold, and the samples' times, go by `period`" (level: Level) {
   period = level * 500us
-  var driver = Driver(Machine { period }, at(0.0, 0.0))
+  var driver = driver_at_zero(machine: Machine { period })
   driver.start(hold(:position, 10 * period))
   for tick in 1..=10 {
     expect driver.is_running() and driver.tick(at(0.0, 0.0)).sample.time == tick * period

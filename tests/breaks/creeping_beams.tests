@@ -38,7 +38,7 @@ test "a force hold of an hour runs to its end, and keeps the stiffness" {
 
 test "a long stretch hold keeps the stiffness" {
   var bench = held_in(:stretch, 20m)
-  while bench.driver.is_running() { _ = bench.tick() }
+  bench.finish()
   expect bench.ending().reason == :finished
   expect_stiffness(bench, 4000.0, 10_500.0)
 }
@@ -46,7 +46,7 @@ test "a long stretch hold keeps the stiffness" {
 test "unloading after a long hold measures the stiffness again" {
   (mode, least, most) = each((Mode.force, 8300.0, 8700.0), (Mode.stretch, 4700.0, 5000.0))
   var bench = held_in(mode, 20m)
-  while bench.driver.is_running() { _ = bench.tick() }
+  bench.finish()
   expect bench.driver.stiffness() is some(kept) and 9200.0 <= kept <= 9400.0
 
   _ = bench.run(ramp(:force, to: 1000.0, rate: 2000.0))

@@ -2,7 +2,7 @@
 
 import beamrig { Driver, Machine, Reading, Thresholds, cycles, ramp }
 import beamrig/rig { Beam, Rig }
-import /tests/support/bench { Bench }
+import /tests/support/bench { Bench, driver_at_zero }
 import /tests/support/draws { Percent, SignedTenths }
 
 type Grade = Int where 0 <= it <= 2
@@ -72,7 +72,7 @@ fn expect_no_break(edit bench: Bench, moves: [Move]) {
 }
 
 test "a beam may spring back nearly twice as steeply as it took up its load" {
-  var driver = Driver(Machine {}, Reading { force: 0.0, travel: 0.0 })
+  var driver = driver_at_zero()
   for at in 0..=1000 {
     _ = driver.tick(Reading { force: 10.0 * F64(at), travel: F64(at) / 1000.0 })
   }
@@ -97,7 +97,7 @@ test "a crack and the wear of later cycles don't add up to a break" (seed: u64) 
   bench.driver.start(cycles(:position, low: 0.3, high: 1.0, rate: 5.0, count: 20))
   _ = bench.wait(each(200, 300, 400, 500))
   bench.rig.crack(0.1)
-  while bench.driver.is_running() { _ = bench.tick() }
+  bench.finish()
   expect bench.driver.halt is none and bench.driver.cycle_count == 20
 }
 
@@ -117,7 +117,7 @@ test "no light touch is a break, however wide the gap and however fast the ram l
   extra: Percent,
 ) {
   (edge, slope) = (0.01 * F64(gap), 1000.0 * F64(stiffness))
-  var driver = Driver(Machine {}, Reading { force: 0.0, travel: 0.0 })
+  var driver = driver_at_zero()
   for at in 1..=1000 {
     _ = driver.tick(Reading { force: 0.0, travel: edge * F64(at) / 1000.0 })
   }

@@ -1,8 +1,8 @@
 // Beams that shed their load over many ticks.
 
-import beamrig { Driver, Machine, Reading, Segment, cycles, hold, ramp }
+import beamrig { Driver, Reading, Segment, cycles, hold, ramp }
 import beamrig/rig { Beam }
-import /tests/support/bench { Bench }
+import /tests/support/bench { Bench, driver_at_zero }
 import /tests/support/draws { Sense }
 
 const overload = ramp(:force, to: 30_000.0, rate: 2000.0)
@@ -84,7 +84,7 @@ test "a snap is reported from its own moment, however soon it follows a crack or
 
 // A force ramp gets to 10,000 N, and then loses just under a break's worth in a tick.
 fn halted_by_crack(sense: Sense) -> Driver {
-  var driver = Driver(Machine {}, Reading { force: 0.0, travel: 0.0 })
+  var driver = driver_at_zero()
   driver.start(ramp(:force, to: sense.sign * 30_000.0, rate: 10_000.0))
   for at in 1..=1000 {
     _ = driver.tick(Reading {

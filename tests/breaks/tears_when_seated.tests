@@ -18,7 +18,7 @@ fn expect_tear_at(edit bench: Bench, load: F64, mode: Mode) {
   }
 
   bench.rig.snap()
-  while bench.driver.is_running() { _ = bench.tick() }
+  bench.finish()
   expect bench.driver.halt == :broke
   expect bench.report().before.force.is_near(load, 0.05 * load) and bench.report().mode == mode
 }

@@ -64,7 +64,7 @@ test "a fitting whose reading has no stretch comes to nothing, and the next one 
   expect bench.wait(400).all(tick => tick.output.sample.stretch is not none)
   bench.rig.slip_clip(0.02)
   expect have_no_stretch(bench.wait(1)) and bench.driver.grip() == :slipped(1201ms)
-  while bench.driver.is_running() { _ = bench.tick() }
+  bench.finish()
   expect bench.ending().reason == :finished
 }
 

@@ -29,7 +29,7 @@ test "it can't be taken off in stretch control, even between segments" {
   expect bench.driver.take_off_clip_on() fails :in_stretch_control
   _ = bench.wait(300)
   expect bench.driver.take_off_clip_on() fails :in_stretch_control
-  while bench.driver.is_running() { _ = bench.tick() }
+  bench.finish()
   _ = bench.wait(100)
   expect bench.driver.take_off_clip_on() fails :in_stretch_control
   expect bench.driver.grip() == :gripping and bench.ending().reason == :finished
@@ -54,7 +54,7 @@ test "it can't be taken off under an end condition on the stretch, until that se
   _ = bench.wait(500)
   expect bench.driver.take_off_clip_on() fails :stretch_is_watched
   expect bench.driver.grip() == :gripping
-  while bench.driver.is_running() { _ = bench.tick() }
+  bench.finish()
 
   bench.driver.take_off_clip_on()
   bench.driver.take_off_clip_on()

@@ -1,6 +1,6 @@
-import beamrig { Driver, Machine, Reading, cycles, ramp }
+import beamrig { Reading, cycles, ramp }
 import beamrig/rig { Beam, Hydraulics }
-import /tests/support/bench { Bench, Tick }
+import /tests/support/bench { Bench, Tick, driver_at_zero }
 
 // Counts the times that the true force went up to one limit and then down to the other.
 fn swings(ticks: [Tick], low: F64, high: F64) -> Int {
@@ -67,7 +67,7 @@ test "the count runs on from one segment to the next" {
 
 // The cycles from 1 mm to 2 mm that the driver counts in these readings.
 fn counted(travels: [F64]) -> Int {
-  var driver = Driver(Machine {}, Reading { force: 0.0, travel: 0.0 })
+  var driver = driver_at_zero()
   driver.start(cycles(:position, low: 1.0, high: 2.0, rate: 1.0, count: 2))
   for travel in travels { _ = driver.tick(Reading { force: 0.0, travel }) }
   driver.cycle_count
@@ -83,7 +83,7 @@ test counted {
 }
 
 test "cycles that end with the setpoint at speed leave the valve closed" {
-  var driver = Driver(Machine {}, Reading { force: 0.0, travel: 0.0 })
+  var driver = driver_at_zero()
   driver.start(cycles(:position, low: 1.0, high: 2.0, rate: 10.0, count: 1))
   for travel in [2.0, 1.0] { _ = driver.tick(Reading { force: 0.0, travel }) }
   expect not driver.is_running()

@@ -1,10 +1,8 @@
 // Cycles with a fatigue stop.
 
-import beamrig {
-  Bounds, Driver, EndCondition, EndReason, Limits, Machine, Reading, cycles, hold, ramp,
-}
+import beamrig { Bounds, Driver, EndCondition, EndReason, Limits, Reading, cycles, hold, ramp }
 import beamrig/rig { Beam }
-import /tests/support/bench { Bench }
+import /tests/support/bench { Bench, driver_at_zero }
 
 test "position cycles end as softened on the first that's down to half of the second's stiffness" {
   var bench = Bench(Beam { wear: 0.03 })
@@ -72,7 +70,7 @@ fn stroked(edit driver: Driver, strokes: [F64], until: EndCondition? = none) -> 
 }
 
 fn outcome(strokes: [F64], until: EndCondition? = none) -> EndReason? {
-  var driver = Driver(Machine {}, Reading { force: 0.0, travel: 0.0 })
+  var driver = driver_at_zero()
   stroked(edit driver, strokes, until)
 }
 
@@ -94,7 +92,7 @@ test "an end condition wins over softening" {
 }
 
 test "each segment takes its own reference" {
-  var driver = Driver(Machine {}, Reading { force: 0.0, travel: 0.0 })
+  var driver = driver_at_zero()
   expect stroked(edit driver, [1.0, 1.0]) is none
   expect stroked(edit driver, [2.0, 2.0, 3.0]) is none
   expect stroked(edit driver, [2.0, 2.0, 4.0]) == :softened

@@ -1,8 +1,8 @@
 // Position cycles on a beam that has stopped carrying a load.
 
-import beamrig { Driver, Halt, Machine, Reading, Thresholds, cycles, ramp }
+import beamrig { Driver, Halt, Reading, Thresholds, cycles, ramp }
 import beamrig/rig { Beam }
-import /tests/support/bench { Bench }
+import /tests/support/bench { Bench, driver_at_zero }
 
 test "position cycles halt at the end of the first one in which a torn beam carried nothing" {
   (low, high, count, counted) = each((0.1, 1.0, 100, 6), (0.1, 1.0, 7, 6), (-1.0, -0.1, 100, 7))
@@ -46,7 +46,7 @@ fn cycled(edit driver: Driver, forces: [F64]) -> (Int, Halt?) {
 }
 
 fn outcome(forces: [F64], thresholds: Thresholds = Thresholds {}) -> (Int, Halt?) {
-  var driver = Driver(Machine {}, Reading { force: 0.0, travel: 0.0 }, thresholds)
+  var driver = driver_at_zero(thresholds)
   cycled(edit driver, forces)
 }
 
@@ -65,20 +65,20 @@ test "the cycle that first meets the load is counted, even if that's under `cont
 }
 
 test "a load in an earlier segment asks nothing of the next one" {
-  var driver = Driver(Machine {}, Reading { force: 0.0, travel: 0.0 })
+  var driver = driver_at_zero()
   expect cycled(edit driver, [5000.0, 0.0]) == (1, none)
   expect cycled(edit driver, [0.0, 0.0, 0.0, 0.0]) == (3, none)
 }
 
 test "another reason on the same tick wins" {
-  var driver = Driver(Machine {}, Reading { force: 0.0, travel: 0.0 })
+  var driver = driver_at_zero()
   expect cycled(edit driver, [5000.0, 0.0, 0.0]) == (1, none)
   _ = driver.tick(Reading { force: 0.0, travel: -51.0 })
   expect driver.halt == :over_travel and driver.cycle_count == 1
 }
 
 test "force cycles need no more load than their limits" {
-  var driver = Driver(Machine {}, Reading { force: 0.0, travel: 0.0 })
+  var driver = driver_at_zero()
   driver.start(cycles(:force, low: 10.0, high: 50.0, rate: 1.0, count: 2))
   for force in [250.0, 0.0, 50.0, 0.0] {
     _ = driver.tick(Reading { force, travel: force / 10_000.0 })

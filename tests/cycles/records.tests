@@ -1,12 +1,10 @@
 // The record of each cycle.
 
-import beamrig { Bounds, CycleRecord, Driver, Limits, Machine, Reading, Segment, Span, cycles }
-import /tests/support/bench { Bench }
+import beamrig { Bounds, CycleRecord, Driver, Limits, Reading, Segment, Span, cycles }
+import /tests/support/bench { Bench, driver_at_zero }
 
 const two_cycles = cycles(:position, low: 0.1, high: 0.3, rate: 1.0, count: 2)
 const swings = [(20.0, 0.2), (40.0, 0.3), (10.0, 0.1), (45.0, 0.35), (-15.0, 0.05)]
-
-fn at_rest() -> Driver { Driver(Machine {}, Reading { force: 0.0, travel: 0.0 }) }
 
 // Returns what each tick puts out for these forces and travels.
 fn recorded(edit driver: Driver, segment: Segment, readings: [(F64, F64)]) -> List<CycleRecord?> {
@@ -17,7 +15,7 @@ fn recorded(edit driver: Driver, segment: Segment, readings: [(F64, F64)]) -> Li
 fn span(least: F64, greatest: F64) -> Span { Span { least, greatest } }
 
 test "a record has the readings from the tick after the last cycle, through its own" {
-  var driver = at_rest()
+  var driver = driver_at_zero()
   [none, none, some(first), none, some(second)] =
     recorded(edit driver, two_cycles, swings) else panic("the records are on the wrong ticks")
 
@@ -29,28 +27,28 @@ test "a record has the readings from the tick after the last cycle, through its 
 }
 
 test "the reading that meets an end condition still gives a record" {
-  var driver = at_rest()
+  var driver = driver_at_zero()
   segment = Segment { ..two_cycles, until: :at_or_below(:force, -15.0) }
   expect recorded(edit driver, segment, swings)[4]?.number == 2
   expect driver.cycle_count == 2 and driver.ending?.reason == :met_condition
 }
 
 test "a reading that's beyond a limit counts no cycle, and gives no record" {
-  var driver = at_rest()
+  var driver = driver_at_zero()
   segment = Segment { ..two_cycles, limits: Limits { force: Bounds { lower: -10.0 } } }
   expect recorded(edit driver, segment, swings)[4] is none
   expect driver.cycle_count == 1 and driver.halt == :beyond_limit(:force, :lower)
 }
 
 test "a new segment goes on with the test's numbers, but not with the last one's readings" {
-  var driver = at_rest()
+  var driver = driver_at_zero()
   _ = recorded(edit driver, two_cycles, swings[..4])
   expect recorded(edit driver, two_cycles, [(30.0, 0.3), (25.0, 0.1)])[1] is some(record)
     and (record.number, record.force, record.travel) == (2, span(25.0, 30.0), span(0.1, 0.3))
 }
 
 test "a cycle whose travel didn't vary has no stiffness" {
-  var driver = at_rest()
+  var driver = driver_at_zero()
   segment = cycles(:force, low: -40.0, high: -10.0, rate: 1.0, count: 1)
   expect recorded(edit driver, segment, [(-10.0, -0.2), (-40.0, -0.2)])[1] == CycleRecord {
     number: 1,

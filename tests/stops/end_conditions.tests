@@ -2,7 +2,7 @@
 
 import beamrig { Driver, EndCondition, EndReason, Machine, Reading, cycles, hold, ramp }
 import beamrig/rig { Beam }
-import /tests/support/bench { Bench }
+import /tests/support/bench { Bench, driver_at_zero }
 import /tests/support/draws { Sense }
 
 const contact = EndCondition.at_or_above(:force, 500.0)
@@ -74,7 +74,7 @@ test "a reading that's exactly at the value meets it, and another such segment i
   )
 
   segment = each(ramp(:position, to: 1.0, rate: 0.1, until), hold(:position, 1ms, until))
-  var driver = Driver(Machine {}, Reading { force: 0.0, travel: 0.0 })
+  var driver = driver_at_zero()
   driver.start(segment)
   _ = driver.tick(Reading { force, travel: 0.0 })
   expect driver.ending?.reason == :met_condition and driver.halt is none

@@ -1,6 +1,6 @@
 import beamrig { Driver, Machine, Reading, cycles, hold, ramp }
 import beamrig/rig { Beam }
-import /tests/support/bench { Bench }
+import /tests/support/bench { Bench, driver_at_zero }
 import /tests/support/draws { Sense }
 
 test "force control halts on a beam that yields flat without breaking" (seed: u64) {
@@ -68,7 +68,7 @@ test "force control works on the softest beam, and halts at the end of the trave
 }
 
 test "a target beyond the machine's range is refused, and the running segment carries on" {
-  var driver = Driver(Machine {}, Reading { force: 0.0, travel: 0.0 })
+  var driver = driver_at_zero()
   driver.start(hold(:force, 1s))
   segment = each(
     ramp(:force, to: 100_000.0, rate: 1.0),

@@ -2,7 +2,7 @@
 
 import beamrig { Bounds, Driver, Halt, Limits, Machine, Reading, cycles, hold, ramp }
 import beamrig/rig { Beam }
-import /tests/support/bench { Bench }
+import /tests/support/bench { Bench, driver_at_zero }
 
 const too_far = Halt.beyond_limit(:travel, :upper)
 
@@ -62,11 +62,10 @@ test "the running ramp takes new limits, and keeps them if the next are refused"
   expect bench.driver.halt == too_far and bench.ending().sample.travel.is_near(0.2, 0.002)
 }
 
-const at_rest = Reading { force: 0.0, travel: 0.0 }
 const narrow = Limits { force: Bounds { upper: 50.0 }, travel: Bounds { lower: -0.01 } }
 
 fn halt_on(force: F64, travel: F64) -> Halt? {
-  var driver = Driver(Machine {}, at_rest)
+  var driver = driver_at_zero()
   driver.start(ramp(:position, to: 1.0, rate: 0.1, limits: narrow))
   _ = driver.tick(Reading { force, travel })
   driver.halt
@@ -80,7 +79,7 @@ test "a reading has to be beyond a limit, the force is named first, and the fram
 }
 
 test "a limit wins over an end condition" {
-  var driver = Driver(Machine {}, at_rest)
+  var driver = driver_at_zero()
   driver.start(ramp(:position, 1.0, 0.1, until: :at_or_above(:force, 50.0), limits: narrow))
   force = each(50.0, 50.5)
   _ = driver.tick(Reading { force, travel: 0.0 })
@@ -91,7 +90,7 @@ test "a limit wins over an end condition" {
 test "limits that are equal or the wrong way around are refused" {
   bounds = Bounds { lower: 50.0, upper: each(50.0, -50.0) }
   limits = each(Limits { force: bounds }, Limits { travel: bounds }, Limits { stretch: bounds })
-  var driver = Driver(Machine {}, Reading { ..at_rest, stretch: 0.0 })
+  var driver = driver_at_zero(stretch: 0.0)
   expect driver.start(
     each(ramp(:position, 1.0, 0.1, limits: limits), hold(:force, 1s, none, limits))
   ) fails :limits_out_of_order

@@ -1,7 +1,18 @@
-// A driver that's wired to a simulated frame, for the other tests to share.
+// A driver for the other tests to share, which is either wired to a simulated frame or bare.
 
-import beamrig { BreakReport, Driver, Ending, Machine, Output, Reading, Segment, Thresholds, ramp }
+import beamrig {
+  BreakReport, Driver, Ending, Machine, Output, Quantity, Reading, Segment, Thresholds, ramp,
+}
 import beamrig/rig { Beam, Hydraulics, Rig }
+
+// For tests that write their readings out. Its first has no force and no travel.
+pub fn driver_at_zero(
+  thresholds: Thresholds = Thresholds {},
+  machine: Machine = Machine {},
+  stretch: Quantity? = none,
+) -> Driver {
+  Driver(machine, Reading { force: 0.0, travel: 0.0, stretch }, thresholds)
+}
 
 // One tick: what the driver put out, and the true state of the frame that it was looking at.
 pub data Tick { output: Output, force: F64, travel: F64 }
@@ -59,6 +70,11 @@ pub fn Bench.run(edit self, segment: Segment) -> List<Tick> {
   }
 
   ticks
+}
+
+// Ticks until the running segment ends, and keeps nothing, so it may take hours.
+pub fn Bench.finish(edit self) {
+  while @driver.is_running() { _ = @tick() }
 }
 
 pub fn Bench.report(self) -> BreakReport {
