@@ -466,7 +466,7 @@ pub fn Driver.tick(edit self, reading: Reading) -> Output {
     result.sample.stretch is none and result.mode != :stretch
   }
 
-  // Ramps and holds count no cycles. proved.stet has the rule for those that are counted.
+  // Ramps and holds count no cycles. proofs/cycles.stet says which ones are counted.
   claim if old @motion.action is not some(:cycles(_)) { @cycle_count == old @cycle_count }
 
   // Only the tick that counts a cycle has a record, and no halted one does.
@@ -627,6 +627,7 @@ fn Driver.end_if_due(edit self, action: Action, cycle: CycleRecord?) {
   reason: EndReason = if @halt is some(halt) {
     :halted(halt)
   } else if @stops.is_end(@last) {
+    // A hold keeps its own value.
     reached = if action is :hold(_) { none } else { @believed().value(@motion.mode) }
     @motion.end_at(reached else @motion.setpoint)
     :met_condition

@@ -1,6 +1,6 @@
 // The rules that compare two runs, span many ticks, or would crowd `Driver.tick`. Each is a
 // function that makes the real calls. This module is only here for its proofs, and the package's
-// users can't import it. Its parts follow README.md's subjects, and this file has what they share.
+// users can't import it. It has a part for each subject, and this file has what they share.
 
 part proofs/breaks, proofs/clip_on, proofs/cycles, proofs/starts, proofs/halts
 

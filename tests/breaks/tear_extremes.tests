@@ -1,5 +1,5 @@
-// Tears of the default beam, out to each limit that README.md gives under Tears. If a figure
-// changes here, it has to change there.
+// Tears of the default beam, out to each limit that README.md gives. If a figure changes here,
+// it has to change there.
 
 import beamrig { Mode, Segment, Thresholds, cycles, hold, ramp }
 import beamrig/rig { Beam }

@@ -17,7 +17,7 @@ test "limits that are out of order come before the range, and that before a miss
   expect bench.driver.start(crossed) fails :limits_out_of_order
 }
 
-test "a halt comes before a broken specimen, and that before the range or a missing stretch" {
+test "a halt comes before a broken specimen, and that before any other reason" {
   var bench = Bench(has_stretch: false)
   bench.load(5000.0)
   bench.rig.snap()
@@ -27,4 +27,5 @@ test "a halt comes before a broken specimen, and that before the range or a miss
   bench.driver.clear_halt()
   expect bench.driver.start(overload) fails :specimen_is_broken
   expect bench.driver.start(hold(:stretch, 1m)) fails :specimen_is_broken
+  expect bench.driver.start(cycles(:force, 20.0, 10.0, 1.0, 1)) fails :specimen_is_broken
 }
