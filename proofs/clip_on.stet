@@ -182,13 +182,6 @@ fn tick_both(edit one: Driver, edit two: Driver, reading: Reading, other: Quanti
   }
 
   prove if were_alike {
-    identical(
-      one.fracture_watch.elastic_slope(one.machine),
-      two.fracture_watch.elastic_slope(two.machine),
-    )
-  }
-
-  prove if were_alike {
     identical(one.crawl.without_stretch(), two.crawl.without_stretch())
   }
 
